@@ -1,0 +1,45 @@
+// Draws small mines for tests.
+import ./grid { Direction, cell_at }
+import ./workings { Fitting, Workings }
+
+fn fan(facing: Direction) -> Fitting { Fitting { kind: :fan, facing } }
+
+// The drawing's first line is row 1, just under the surface. `#` is rock, `.` a tunnel, `*` marked
+// rock, `!` urgent rock, `%` rubble, `D` a door, `P` a pump, `H` a hoist, and `v>^<` are fans.
+pub fn dig(drawing: Str) -> Workings {
+  var mine = Workings.new()
+  for index, line in drawing.lines() {
+    for column, symbol in line.bytes {
+      cell = cell_at(column, index + 1)
+      if symbol is not '#' | '*' | '!' { mine.open_up(cell) }
+      match symbol {
+        '#' | '.' => {}
+        '*' => mine.mark(cell, :normal)
+        '!' => mine.mark(cell, :urgent)
+        '%' => mine.collapse(cell)
+        'D' => mine.fit(cell, Fitting { kind: :door })
+        'P' => mine.fit(cell, Fitting { kind: :pump })
+        'H' => mine.fit(cell, Fitting { kind: :hoist })
+        'v' => mine.fit(cell, fan(:down))
+        '>' => mine.fit(cell, fan(:right))
+        '^' => mine.fit(cell, fan(:up))
+        '<' => mine.fit(cell, fan(:left))
+        else => panic("unknown symbol in a drawing")
+      }
+    }
+  }
+
+  mine
+}
+
+// Digs a tangle of tunnels, 8 cells wide and 8 deep, from generated bytes.
+pub fn tangle(bytes: [u8; 64]) -> Workings {
+  symbols = "......#.#.#.#D%v>^<."
+  var drawing = ""
+  for index, byte in bytes {
+    drawing.push(symbols[(Int(byte) + index * 7) % symbols.size])
+    if index % 8 == 7 { drawing.add("\n") }
+  }
+
+  dig(drawing)
+}

@@ -1,0 +1,97 @@
+// What has been dug, what is marked for digging, and what has been fitted in the tunnels.
+import ./grid { Cell, Direction, cell_count, is_surface, neighbor, row_of }
+
+// Rubble stops crews and carts, but water and a little air get through it.
+pub type Ground = solid | open | rubble
+
+pub type Mark = unmarked | normal | urgent
+
+pub table Kind | title: Str | price: Int {
+  fan          | "fan"      | 4000
+  door         | "door"     | 500
+  pump         | "pump"     | 5000
+  hoist        | "hoist"    | 8000
+}
+
+// Only a fan uses `facing`. A door that's on is shut.
+pub data Fitting { kind: Kind, facing: Direction = :down, is_on: Bool = true }
+
+pub data Tile {
+  ground: Ground = :solid,
+  mark: Mark = :unmarked,
+  progress: Size = 0,  // the work done toward digging it out, or toward its next tub of ore
+  fitting: Fitting? = none,
+}
+
+pub type Workings { pub readonly tiles: List<Tile> } where tiles.size == cell_count
+
+// How many rows a hoist's rope reaches down a straight shaft.
+pub const rope_rows = 15
+
+pub fn Workings.new() -> Workings {
+  Workings {
+    tiles: List.filled_by(cell_count, cell => Tile {
+      ground: if is_surface(cell) { :open } else { :solid },
+    }),
+  }
+}
+
+pub fn Workings.is_open(self, cell: Cell) -> Bool { @tiles[cell].ground is :open }
+
+pub fn Workings.is_dug(self, cell: Cell) -> Bool { @tiles[cell].ground is not :solid }
+
+pub fn Workings.is_marked(self, cell: Cell) -> Bool { @tiles[cell].mark is not :unmarked }
+
+// Returns the cell's fitting if it's of this kind and is on.
+pub fn Workings.active(self, cell: Cell, kind: Kind) -> Fitting? {
+  fitting = try @tiles[cell].fitting
+  if fitting.kind == kind and fitting.is_on { fitting } else { none }
+}
+
+// A cell that's already open stays unmarked.
+pub fn Workings.mark(edit self, cell: Cell, mark: Mark) {
+  if not @is_open(cell) { @tiles[cell].mark = mark }
+}
+
+// Adds work to a cell, and returns true each time that it comes to `effort`.
+pub fn Workings.work(edit self, cell: Cell, amount: Size, effort: Int) -> Bool {
+  edit tile = @tiles[cell]
+  tile.progress += amount
+  if tile.progress < effort { return false }
+  tile.progress = 0
+  true
+}
+
+pub fn Workings.open_up(edit self, cell: Cell) { @tiles[cell] = Tile { ground: :open } }
+
+// Crews clear a fall without being asked.
+pub fn Workings.collapse(edit self, cell: Cell) {
+  require @is_open(cell) and not is_surface(cell) and @tiles[cell].fitting is none
+
+  @tiles[cell] = Tile { ground: :rubble, mark: :urgent }
+}
+
+pub fn Workings.fit(edit self, cell: Cell, fitting: Fitting?) {
+  require @is_open(cell)
+
+  @tiles[cell].fitting = fitting
+}
+
+// Returns, for each cell, whether a hoist that's on lifts carts into it from the cell below.
+pub fn Workings.ropes(self) -> List<Bool> {
+  claim result.size == cell_count
+
+  var has_rope = List.filled(cell_count, false)
+  for top in 0..cell_count {
+    if @active(top, :hoist) is none { continue }
+    var cell: Cell = top
+    while row_of(cell) < row_of(top) + rope_rows
+        and neighbor(cell, :down) is some(below)
+        and @is_open(below) {
+      has_rope[cell] = true
+      cell = below
+    }
+  }
+
+  has_rope
+}
