@@ -1,0 +1,91 @@
+// The water in the mine, in litres. It comes in by `seep` and leaves by `pump`, and by no other
+// way.
+import ./grid { Cell, Direction, cell_count, neighbor, row_of, width }
+import ./workings { Workings }
+
+pub const cell_capacity = 10_000
+
+pub type Level = Int where 0 <= it <= cell_capacity
+
+pub type Water {
+  pub readonly levels: List<Level>,
+  pub readonly seeped: Int = 0,
+  pub readonly pumped: Int = 0,
+} where levels.size == cell_count
+  // Every litre that came in is still in the mine or was pumped out.
+  claim @levels.sum() + @pumped == @seeped
+
+pub fn Water.new() -> Water { Water { levels: List.filled(cell_count, 0) } }
+
+pub fn Water.percent_full(self, cell: Cell) -> Int { @levels[cell] * 100 / cell_capacity }
+
+// Nobody can wade through a flooded cell.
+pub fn Water.is_flooded(self, cell: Cell) -> Bool { @percent_full(cell) >= 75 }
+
+// What doesn't fit stays in the rock.
+pub fn Water.seep(edit self, cell: Cell, litres: Size) {
+  claim @pumped == old @pumped
+  claim @levels[cell] == min((old @levels)[cell] + litres, cell_capacity)
+
+  amount = min(litres, cell_capacity - @levels[cell])
+  @levels[cell] += amount
+  @seeped += amount
+}
+
+pub fn Water.pump(edit self, cell: Cell, litres: Size) {
+  claim @seeped == old @seeped
+  claim @levels[cell] == max((old @levels)[cell] - litres, 0)
+
+  amount = min(litres, @levels[cell])
+  @levels[cell] -= amount
+  @pumped += amount
+}
+
+// There's no more water above any depth than there was before.
+spec fn has_not_risen(before: [Level], after: [Level]) -> Bool {
+  before.size == cell_count and after.size == cell_count and every rows in 0..=grid.height {
+    after[..rows * width].sum() <= before[..rows * width].sum()
+  }
+}
+
+// Moves water about one cell: down if there's room, and otherwise toward a lower level beside it.
+pub fn Water.flow(edit self, workings: Workings) {
+  claim @seeped == old @seeped and @pumped == old @pumped
+
+  claim has_not_risen(old @levels, @levels)
+
+  // It never soaks into solid rock.
+  claim every cell in 0..cell_count {
+    if not workings.is_dug(cell) { @levels[cell] == (old @levels)[cell] }
+  }
+
+  for cell in reverse width..cell_count {
+    invariant has_not_risen(old @levels, @levels)
+
+    if @levels[cell] == 0 or not workings.is_dug(cell) { continue }
+    if neighbor(cell, :down) is some(below) and workings.is_dug(below) {
+      @pour(cell, below, min(@levels[cell], cell_capacity - @levels[below]))
+    }
+
+    @level_out(workings, cell, :left)
+    @level_out(workings, cell, :right)
+  }
+}
+
+fn Water.level_out(edit self, workings: Workings, cell: Cell, side: Direction) {
+  proved require side is :left | :right
+  claim has_not_risen(old @levels, @levels)
+
+  beside = neighbor(cell, side) else return
+  if workings.is_dug(beside) and @levels[cell] > @levels[beside] {
+    @pour(cell, beside, (@levels[cell] - @levels[beside]) / 2)
+  }
+}
+
+fn Water.pour(edit self, from: Cell, to: Cell, litres: Size) {
+  proved require row_of(to) >= row_of(from)
+  claim has_not_risen(old @levels, @levels)
+
+  @levels[from] -= litres
+  @levels[to] += litres
+}
