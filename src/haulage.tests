@@ -1,0 +1,72 @@
+import ./geology { Geology }
+import ./grid { cell_at }
+import ./sketch
+import ./walks { Walks }
+
+fn mine_of(drawing: Str) -> Mine {
+  Mine { geology: Geology.uniform(:vein), workings: sketch.dig(drawing) }
+}
+
+fn with_tubs(mine: Mine, cells: [Cell], carts: Int) -> Ore {
+  var ore = Ore.survey(mine.geology)
+  for cell in cells { ore.fill_tub(cell_at(30, 50), 100, cell) }
+  for _ in 0..carts { ore.add_cart(cell_at(0, 0)) }
+  ore
+}
+
+// Ticks for one cart to fetch one tub, or none if it never does.
+fn round_trip(drawing: Str, tub: Cell, hoist_percent: Int = 100) -> Int? {
+  mine = mine_of(drawing)
+  var ore = with_tubs(mine, [tub], 1)
+  for ticks in 1..500 {
+    _ = step(edit ore, mine, hoist_percent)
+    if ore.sold > 0 { return ticks }
+  }
+
+  none
+}
+
+test "a hoist is quicker than winching by hand, as far as it has power" {
+  shaft = "H" + "\n.".repeat(5)
+  expect round_trip(shaft, cell_at(0, 6)) == 2 * (8 + 5) + 2
+  expect round_trip(shaft, cell_at(0, 6), hoist_percent: 50) == 2 * (8 + 10) + 2
+  expect round_trip(shaft, cell_at(0, 6), hoist_percent: 0) == 2 * 6 * 8 + 2
+}
+
+test "a shortcut speeds the carts, and a door in it slows them a little" {
+  tub = cell_at(4, 3)
+  expect ticks_to_surface(mine_of("H\n.\n.###.\n....."), 100, tub) == 8 + 4 + 3 + 8
+  expect ticks_to_surface(mine_of("H\n.\n.....\n....."), 100, tub) == 4 + 2 + 8
+  expect ticks_to_surface(mine_of("H\n.\n..D..\n....."), 100, tub) == 4 + 2 + 2 + 8
+}
+
+test "a tub behind a fall stays there, and doesn't hold up the others" {
+  mine = mine_of(".\n..%.")
+  var ore = with_tubs(mine, [cell_at(3, 2), cell_at(1, 2)], 1)
+  for _ in 0..100 { _ = step(edit ore, mine, 100) }
+  expect ore.sold == 100 and ore.tubs_at(cell_at(3, 2)) == 1
+}
+
+test "only one cart goes for each tub" {
+  mine = mine_of(".\n..")
+  var ore = with_tubs(mine, [cell_at(1, 2), cell_at(1, 2)], 3)
+  _ = step(edit ore, mine, 100)
+  expect ore.carts.count(cart => cart.errand is not none) == 2
+}
+
+test "in any tunnels, carts sharing the work bring up just the tubs that have a way out" (
+  bytes: [u8; 64],
+  places: [u8; 4],
+) {
+  mine = Mine { geology: Geology.uniform(:vein), workings: sketch.tangle(bytes) }
+  cells: List<Cell> = places.map(place => cell_at(place % 8, place / 8 % 8 + 1))
+  var ore = with_tubs(mine, cells, 3)
+  for _ in 0..700 {
+    entered = step(edit ore, mine, 100)
+    expect entered.all(cell => mine.is_passable(cell))
+  }
+
+  ways_out =
+    Walks.toward([cell_at(0, 0)], List.filled_by(cell_count, cell => mine.is_passable(cell)))
+  expect ore.sold == 100 * cells.count(cell => ways_out.steps(cell) is not none)
+}
