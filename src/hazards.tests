@@ -1,0 +1,31 @@
+import ./climate { Fouling }
+import ./geology { Geology }
+import ./grid { cell_at }
+import ./power { Speeds }
+import ./sketch
+
+fn shaft(rows: Int) -> Mine {
+  Mine { geology: Geology.uniform(:granite), workings: sketch.dig(".\n".repeat(rows)) }
+}
+
+test "water slows a crew, then keeps it away, and then drives it out" {
+  var mine = shaft(1)
+  cell = cell_at(0, 1)
+  expect pace(mine, cell) == 100
+  mine.water.seep(cell, 3999)
+  expect pace(mine, cell) == 75 and danger_at(mine, cell, inviting) is not none
+  mine.water.seep(cell, 1)
+  expect danger_at(mine, cell)?.describe() == "deep water (40% full) at 20 m"
+}
+
+test "foul air and hot air are dangers" {
+  var mine = shaft(50)
+  running = Speeds { fans: 100, pumps: 100, hoists: 100 }
+  for _ in 0..80 {
+    mine.step(running, [Fouling { cell: cell_at(0, 10), amount: 50_000 }])
+  }
+
+  expect danger_at(mine, cell_at(0, 1)) is none
+  expect danger_at(mine, cell_at(0, 10))?.hazard == :bad_air
+  expect danger_at(mine, cell_at(0, 50))?.hazard == :heat
+}
