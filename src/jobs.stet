@@ -1,5 +1,5 @@
 // Which crew digs which marked cell. Urgent marks come first, and then the nearest.
-import ./grid { Cell, Direction, cell_count, neighbor }
+import ./grid { Cell, Direction, are_adjacent, cell_count, neighbor }
 import ./hazards { Danger, danger_at }
 import ./mine { Mine }
 import ./walks { Walks }
@@ -15,30 +15,27 @@ data Site { face: Cell, stand: Cell }
 
 data Offer { crew: Size, site: Site, is_urgent: Bool, steps: Int }
 
-// Returns an assignment for the crew in each of these cells. No two get the same face.
-pub fn assign(mine: Mine, crews: [Cell]) -> List<Assignment> {
+// Returns an assignment for the crew in each of these cells, or none where there's no crew to be
+// had. No two get the same face.
+pub fn assign(mine: Mine, crews: [Cell?]) -> List<Assignment?> {
   claim result.size == crews.size
+  claim every crew in 0..crews.size {
+    if crews[crew] is some(at) and result[crew] is some(:walk(_, step)) {
+      are_adjacent(at, step) and mine.is_passable(step)
+    }
+  }
 
   sites = find_sites(mine)
   is_safe =
     List.filled_by(cell_count, cell => mine.is_passable(cell) and danger_at(mine, cell) is none)
-  var offers = List<Offer>()
-  for crew, at in crews {
-    offers.append(offers_for(mine, crew, Walks.toward([at], is_safe), sites))
-  }
-
-  offers.sort_by(offer => (not offer.is_urgent, offer.steps))
-
-  var taken = List<Offer>()
-  for offer in offers {
-    if not taken.any(other => other.crew == offer.crew or other.site.face == offer.site.face) {
-      taken.push(offer)
+  offers = make_offers(mine, crews, sites, is_safe)
+  taken = take_best(offers)
+  List.filled_by(crews.size, crew => {
+    at = try crews[crew]
+    match taken.first_where(offer => offer.crew == crew) {
+      some(offer) => head_for(offer.site, at, is_safe)
+      none => :wait(holdup(mine, at, sites, offers.filter(offer => offer.crew == crew)))
     }
-  }
-
-  List.filled_by(crews.size, crew => match taken.first_where(offer => offer.crew == crew) {
-    some(offer) => head_for(offer.site, crews[crew], is_safe)
-    none => :wait(holdup(mine, crews[crew], sites, offers.filter(offer => offer.crew == crew)))
   })
 }
 
@@ -56,12 +53,31 @@ fn find_sites(mine: Mine) -> List<Site> {
   sites
 }
 
-fn offers_for(mine: Mine, crew: Size, walks: Walks, sites: [Site]) -> List<Offer> {
-  sites.filter_map(site => {
-    steps = try walks.steps(site.stand)
-    if steps > 0 and danger_at(mine, site.stand, hazards.inviting) is not none { return none }
-    Offer { crew, site, is_urgent: mine.workings.tiles[site.face].mark is :urgent, steps }
-  })
+// Each site that each crew could safely work from, best first.
+fn make_offers(mine: Mine, crews: [Cell?], sites: [Site], is_safe: [Bool]) -> List<Offer> {
+  var offers = List<Offer>()
+  for crew, at in crews {
+    walks = Walks.toward([at else continue], is_safe)
+    for site in sites {
+      steps = walks.steps(site.stand) else continue
+      if steps > 0 and danger_at(mine, site.stand, hazards.inviting) is not none { continue }
+      is_urgent = mine.workings.tiles[site.face].mark is :urgent
+      offers.push(Offer { crew, site, is_urgent, steps })
+    }
+  }
+
+  offers.sorted_by(offer => (not offer.is_urgent, offer.steps))
+}
+
+fn take_best(offers: [Offer]) -> List<Offer> {
+  var taken = List<Offer>()
+  for offer in offers {
+    if not taken.any(other => other.crew == offer.crew or other.site.face == offer.site.face) {
+      taken.push(offer)
+    }
+  }
+
+  taken
 }
 
 fn head_for(site: Site, at: Cell, is_safe: [Bool]) -> Assignment {

@@ -37,5 +37,5 @@ test "a crew stays at a face that it wouldn't set out for" {
   var mine = mine_of(".\n..*")
   mine.water.seep(cell_at(1, 2), 3500)
   expect assign(mine, [cell_at(1, 2)]) == [:dig(cell_at(2, 2))]
-  expect assign(mine, [cell_at(0, 2)])[0] is :wait(:unsafe(_))
+  expect assign(mine, [cell_at(0, 2)])[0] is some(:wait(:unsafe(_)))
 }

@@ -1,0 +1,179 @@
+// What a crew does next, and why. Its duty always holds the reason that it isn't digging.
+import ./grid { Cell, are_adjacent, cell_count, depth_in_meters, is_surface, width }
+import ./hazards { Danger, danger_at }
+import ./jobs { Assignment, Holdup }
+import ./mine { Mine }
+import ./ore { Ore }
+import ./walks { Walks }
+
+const rest_ticks = 18
+
+// A crew that's trapped in danger for this long is lost.
+pub const endurance_ticks = 432
+
+// A crew has no room to fill more tubs than this.
+const max_tubs = 3
+
+pub type Duty =
+  | digging(face: Cell)
+  | walking(face: Cell)
+  | waiting_for_carts
+  | idle(Holdup)
+  | cut_off  // safe for now, but with no work and no way out
+  | withdrawing(Danger)
+  | trapped(Danger, ticks: Size)
+  | resting(Danger, ticks_left: Size)
+
+pub data Crew { name: Text, at: Cell, duty: Duty = :idle(:nothing_marked) }
+
+// Returns the crews as they are one tick later.
+pub fn step(crews: [Crew], mine: Mine, ore: Ore) -> List<Crew> {
+  claim result.size == crews.size
+  claim every at in 0..crews.size { behaves(mine, crews[at], result[at]) }
+
+  // A crew that has to leave does so, if there's any way out from a cell beside it.
+  claim every at in 0..crews.size {
+    every route: [Cell] {
+      if must_leave(mine, crews[at])
+          and is_way_out(mine, route)
+          and are_adjacent(crews[at].at, route[0]) {
+        result[at].duty is :withdrawing(_) and result[at].at != crews[at].at
+      }
+    }
+  }
+
+  exits = ways_out(mine)
+  prove every route: [Cell] {
+    if is_way_out(mine, route) { exits.ways[route[0]] is not none }
+  } by {
+    if is_way_out(mine, route) { walks.finds_every_route(exits, route) }
+  }
+
+  retreats = crews.map(crew => crew.retreat(mine, exits))
+  available: List<Cell?> =
+    List.filled_by(crews.size, at => if retreats[at] is none { crews[at].at } else { none })
+  assignments = jobs.assign(mine, available)
+  List.filled_by(
+    crews.size,
+    at => retreats[at]
+      else crews[at].follow(assignments[at] else panic("it was available"), ore, exits),
+  )
+}
+
+// What every crew does in every tick. It moves at most one step, into a passable cell. And if it's
+// in danger where it stands, it doesn't work.
+spec fn behaves(mine: Mine, before: Crew, after: Crew) -> Bool {
+  (after.at == before.at or (are_adjacent(before.at, after.at) and mine.is_passable(after.at)))
+    and if is_in_danger(mine, before.at) { after.duty is :withdrawing(_) | :trapped(_, _) }
+    and if after.duty is :digging(_) { after.at == before.at }
+}
+
+spec fn is_in_danger(mine: Mine, cell: Cell) -> Bool {
+  not is_surface(cell)
+    and (mine.water.levels[cell] >= 4000
+      or mine.climate.percent_fresh(cell) < 50
+      or mine.climate.degrees(cell) >= 36)
+}
+
+spec fn must_leave(mine: Mine, crew: Crew) -> Bool {
+  is_in_danger(mine, crew.at) or (crew.duty is :withdrawing(_) and not is_surface(crew.at))
+}
+
+// A chain of passable cells that ends at the surface.
+spec fn is_way_out(mine: Mine, route: [Cell]) -> Bool {
+  route.size > 0
+    and is_surface(route[route.size - 1])
+    and (every at in 0..route.size { mine.is_passable(route[at]) })
+    and every at in 1..route.size { are_adjacent(route[at - 1], route[at]) }
+}
+
+// The walks to the surface.
+fn ways_out(mine: Mine) -> Walks {
+  claim every cell: Cell { result.passable[cell] == mine.is_passable(cell) }
+  claim every cell: Cell { result.goals.has(cell) == is_surface(cell) }
+
+  surface: List<Cell> = List.filled_by(width, column => column)
+  prove every cell: Cell {
+    if is_surface(cell) { surface[cell] == cell }
+  }
+
+  Walks.toward(surface, List.filled_by(cell_count, cell => mine.is_passable(cell)))
+}
+
+// Returns none if the crew is free to work. Once it starts to withdraw, it goes all the way out.
+fn Crew.retreat(self, mine: Mine, exits: Walks) -> Crew? {
+  if is_surface(@at) { return @rest() }
+  here = danger_at(mine, @at)
+  cause = if @duty is :withdrawing(first) { first } else { try here }
+  if exits.next_step(@at) is some(next) {
+    return Crew { ..self, at: next, duty: :withdrawing(cause) }
+  }
+
+  danger = try here
+  ticks = if @duty is :trapped(_, so_far) { so_far + 1 } else { 0 }
+  Crew { ..self, at: step_to_refuge(mine, @at) else @at, duty: :trapped(danger, ticks) }
+}
+
+fn Crew.rest(self) -> Crew? {
+  match @duty {
+    :withdrawing(danger) => Crew { ..self, duty: :resting(danger, rest_ticks) }
+    :resting(danger, left) if left > 0 => Crew { ..self, duty: :resting(danger, left - 1) }
+    else => none
+  }
+}
+
+// A step toward the nearest safe cell, for a crew that has no way out.
+fn step_to_refuge(mine: Mine, from: Cell) -> Cell? {
+  passable = List.filled_by(cell_count, cell => mine.is_passable(cell))
+  cells: List<Cell> = List.filled_by(cell_count, cell => cell)
+  refuges = cells.filter(cell => passable[cell] and danger_at(mine, cell) is none)
+  Walks.toward(refuges, passable).next_step(from)
+}
+
+fn Crew.follow(self, assignment: Assignment, ore: Ore, exits: Walks) -> Crew {
+  duty: Duty = match assignment {
+    :dig(face) if ore.unmined[face] > 0 and ore.tubs_at(@at) >= max_tubs => :waiting_for_carts
+    :dig(face) => :digging(face)
+    :walk(face, next) => return Crew { ..self, at: next, duty: :walking(face) }
+    :wait(_) if exits.steps(@at) is none => :cut_off
+    :wait(holdup) => :idle(holdup)
+  }
+
+  Crew { ..self, duty }
+}
+
+pub fn Crew.is_lost(self) -> Bool { @duty is :trapped(_, ticks) and ticks >= endurance_ticks }
+
+// What the crew is doing or why it has stopped, to follow its name.
+pub fn Crew.explain(self) -> Text {
+  match @duty {
+    :digging(face) => "is digging at {depth_in_meters(face)} m"
+    :walking(face) => "is walking to a face at {depth_in_meters(face)} m"
+    :waiting_for_carts => "has stopped: its tubs are full, and no cart has come"
+    :idle(:nothing_marked) => "has stopped: nothing is marked for digging"
+    :idle(:out_of_reach) => "has stopped: no tunnel leads from here to the marked rock"
+    :idle(:faces_taken) => "has stopped: other crews have every face it can reach"
+    :idle(:unsafe(danger)) => "won't go to the face: {danger.describe()}"
+    :cut_off => "is cut off: water or a fall blocks every way out"
+    :withdrawing(danger) => "is withdrawing from {danger.describe()}"
+    :trapped(danger, _) => "is TRAPPED, with no way out of {danger.describe()}"
+    :resting(danger, _) => "is resting, after fleeing {danger.describe()}"
+  }
+}
+
+// The same in at most 20 columns.
+pub fn Crew.brief(self) -> Text {
+  match @duty {
+    :digging(face) => "digging, {depth_in_meters(face)} m"
+    :walking(face) => "walking to {depth_in_meters(face)} m"
+    :waiting_for_carts => "waiting for carts"
+    :idle(:nothing_marked) => "nothing is marked"
+    :idle(:out_of_reach) => "can't reach marks"
+    :idle(:faces_taken) => "no free face"
+    :idle(:unsafe(danger)) => "won't go: {danger.brief()}"
+    :cut_off => "CUT OFF"
+    :withdrawing(danger) => "fleeing {danger.brief()}"
+    :trapped(danger, _) => "TRAPPED, {danger.brief()}"
+    :resting(danger, _) => "resting, {danger.brief()}"
+  }
+}

@@ -1,0 +1,92 @@
+import ./geology { Geology }
+import ./grid { Direction, cell_at, neighbor }
+import ./sketch
+
+fn mine_of(drawing: Str) -> Mine {
+  Mine { geology: Geology.uniform(:vein), workings: sketch.dig(drawing) }
+}
+
+const untouched = Ore.survey(Geology.uniform(:vein))
+
+fn after(ticks: Int, take crew: Crew, mine: Mine) -> Crew {
+  for _ in 0..ticks { crew = step([crew], mine, untouched)[0] }
+  crew
+}
+
+fn crew_at(cell: Cell) -> Crew { Crew { name: "Pascoe", at: cell } }
+
+test "a crew walks to a face and digs" {
+  mine = mine_of(".\n..*")
+  expect after(1, crew_at(cell_at(0, 0)), mine).explain() == "is walking to a face at 40 m"
+  expect after(4, crew_at(cell_at(0, 0)), mine).explain() == "is digging at 40 m"
+}
+
+test "a crew withdraws from water, rests, and won't go back while it's there" {
+  var mine = mine_of(".\n..*")
+  mine.water.seep(cell_at(1, 2), 8000)
+  crew = crew_at(cell_at(1, 2))
+  expect after(2, crew, mine).explain() == "is withdrawing from deep water (80% full) at 40 m"
+  expect after(4, crew, mine).explain() == "is resting, after fleeing deep water (80% full) at 40 m"
+  expect after(40, crew, mine).explain() == "won't go to the face: deep water (80% full) at 40 m"
+  expect after(40, crew, mine).at == cell_at(0, 0)
+}
+
+test "a crew with no room for another tub waits for the carts" {
+  var ore = untouched
+  for _ in 0..max_tubs { ore.fill_tub(cell_at(1, 1), 10, cell_at(0, 1)) }
+  expect step([crew_at(cell_at(0, 1))], mine_of(".*"), ore)[0].duty == :waiting_for_carts
+}
+
+test "a crew behind a fall makes for a safe cell, and digs itself out" {
+  var mine = mine_of(".\n%\n.\n.\n.")
+  mine.water.seep(cell_at(0, 5), 6000)
+  expect after(1, crew_at(cell_at(0, 5)), mine).duty is :trapped(_, _)
+  expect after(3, crew_at(cell_at(0, 5)), mine).duty == :digging(cell_at(0, 2))
+}
+
+test "a crew beyond a flood is cut off, and is lost only if it has nowhere safe" {
+  var mine = mine_of(".\n...")
+  mine.water.seep(cell_at(1, 2), 9000)
+  expect after(500, crew_at(cell_at(2, 2)), mine).duty == :cut_off
+  mine.water.seep(cell_at(2, 2), 5000)
+  expect not after(endurance_ticks, crew_at(cell_at(2, 2)), mine).is_lost()
+  expect after(endurance_ticks + 1, crew_at(cell_at(2, 2)), mine).is_lost()
+}
+
+// Spreads out from the cell until it finds daylight or runs out of tunnel.
+fn has_way_out(mine: Mine, start: Cell) -> Bool {
+  var reached: List<Cell> = [start], at = 0
+  while at < reached.size {
+    for direction in Direction.all {
+      next = neighbor(reached[at], direction) else continue
+      if mine.workings.is_open(next) and mine.water.levels[next] < 7500 {
+        reached.push_unique(next)
+      }
+    }
+
+    at += 1
+  }
+
+  reached.any(cell => cell < width)
+}
+
+test "in any tunnels, a crew in danger reaches the surface just when there's a way" (
+  bytes: [u8; 64],
+  floods: [u8; 8],
+  place: u8,
+) {
+  var mine = Mine { geology: Geology.uniform(:vein), workings: sketch.tangle(bytes) }
+  start = cell_at(place % 8, place / 8 % 8 + 1)
+  mine.workings.open_up(start)
+  mine.water.seep(start, 5000)
+  for index, flood in floods {
+    mine.water.seep(cell_at(flood % 8, index + 1), Int(flood) * 50)
+  }
+
+  var crew = crew_at(start)
+  for _ in 0..64 {
+    if not is_surface(crew.at) { crew = after(1, crew, mine) }
+  }
+
+  expect is_surface(crew.at) == has_way_out(mine, start)
+}
