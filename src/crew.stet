@@ -1,4 +1,5 @@
 // What a crew does next, and why. Its duty always holds the reason that it isn't digging.
+import ./calendar { ticks_per_day, ticks_per_hour }
 import ./grid { Cell, are_adjacent, cell_count, depth_in_meters, is_surface, width }
 import ./hazards { Danger, danger_at }
 import ./jobs { Assignment, Holdup }
@@ -6,10 +7,10 @@ import ./mine { Mine }
 import ./ore { Ore }
 import ./walks { Walks }
 
-const rest_ticks = 18
+const rest_ticks = 3 * ticks_per_hour
 
 // A crew that's trapped in danger for this long is lost.
-pub const endurance_ticks = 432
+pub const endurance_ticks = 3 * ticks_per_day
 
 // A crew has no room to fill more tubs than this.
 const max_tubs = 3

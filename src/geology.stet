@@ -13,6 +13,7 @@ pub table Rock | title: Str       | effort: Int | wetness: Int | richness: Int {
 }
 
 pub const tubs_per_cell = 4
+pub const rubble_effort = 3000
 
 // The inherited shaft goes down to the level of the first vein.
 pub const shaft_column: Column = 9

@@ -1,0 +1,167 @@
+// A campaign. This one value is all of its state, and `step` uses nothing else, not even a clock or
+// a random source. So a copy of a game always carries on just as the original would.
+import random
+import ./accounts { Accounts, dollars }
+import ./calendar { day_of, ticks_per_day }
+import ./climate { Fouling }
+import ./crew { Crew }
+import ./geology { shaft_column }
+import ./grid { cell_at, cell_count }
+import ./haulage
+import ./hazards
+import ./mine { Mine }
+import ./ore { Ore }
+import ./power { Priority, Speeds }
+
+// To win, sell this many kilograms and repay the loan, by the end of the last day.
+pub const copper_goal = 240_000
+pub const last_day = 180
+
+pub const shaft_head = cell_at(shaft_column, 0)
+
+pub const crew_names: [Str; 9] = [
+  "Pascoe", "Okafor", "Rojas", "Lahti", "Mwale", "Novak", "Quispe", "Tanaka", "Bevan",
+]
+
+// How much air a crew uses, as a Fouling's amount.
+const breathing = 4500
+const compensation = 40_000
+const kept_news = 100
+
+pub table Ending | headline: Str {
+  won            | "The mine is yours, free and clear"
+  foreclosed     | "The bank has foreclosed on your overdraft"
+  out_of_time    | "The lease has run out"
+}
+
+// An alarm is news that should stop the clock.
+pub data News { tick: Size, text: Text, is_alarm: Bool }
+
+type Traffic = List<Size> where it.size == cell_count
+
+pub data Game {
+  seed: Int,
+  tick: Size = 0,
+  mine: Mine,
+  ore: Ore,
+  crews: List<Crew> = [],
+  crews_lost: Size = 0,
+  accounts: Accounts = Accounts.new(),
+  generated_power: Size = 120,  // in kilowatts
+  priority: Priority = :pumps_first,
+  // 100 for each cart that has entered, fading daily
+  traffic: Traffic = List.filled(cell_count, 0),
+  news: List<News> = [],
+  ending: Ending? = none,
+}
+
+pub fn Game.new(seed: Int) -> Game {
+  inherited = Mine.inherited(seed)
+  var game = Game { seed, ore: Ore.survey(inherited.geology), mine: inherited }
+  for name in crew_names[..2] {
+    game.crews.push(Crew { name, at: shaft_head })
+    game.ore.add_cart(shaft_head)
+  }
+
+  game
+}
+
+pub fn Game.power_supply(self) -> Size { @generated_power }
+
+pub fn Game.speeds(self) -> Speeds {
+  power.speeds(@power_supply(), power.demand(@mine.workings), @priority)
+}
+
+pub fn Game.step(edit self) uses nothing {
+  if @ending is not none { return }
+  @tick += 1
+  var rng = random.stream(@seed, @tick)
+  speeds = @speeds()
+  @accounts.meter(min(@power_supply(), power.demand(@mine.workings).total()))
+  @mine.step(speeds, @foulings())
+  @move_crews()
+  @dig()
+  @haul(speeds.hoists)
+  if @tick % ticks_per_day == 0 { @close_day(edit rng) }
+  @ending = @verdict()
+}
+
+pub fn Game.announce(edit self, text: Str, is_alarm: Bool = false) {
+  @news.push(News { tick: @tick, text, is_alarm })
+  if @news.size > kept_news { _ = @news.remove(0) }
+}
+
+fn Game.foulings(self) -> List<Fouling> {
+  @crews.map(crew => Fouling { cell: crew.at, amount: breathing })
+}
+
+fn Game.move_crews(edit self) {
+  moved = crew.step(@crews, @mine, @ore)
+  before = replace(edit @crews, moved.filter(each => not each.is_lost()))
+  for at, after in moved { @report_on(before[at], after) }
+}
+
+fn Game.report_on(edit self, before: Crew, after: Crew) {
+  if after.is_lost() {
+    @crews_lost += 1
+    @accounts.charge(compensation)
+    @announce("{after.name}'s crew is lost. You pay {dollars(compensation)} to the families.", true)
+    return
+  }
+
+  was_stuck = before.duty is :trapped(_, _) | :cut_off
+  is_stuck = after.duty is :trapped(_, _) | :cut_off
+  is_newly_trapped = after.duty is :trapped(_, 0)
+  sets_out = after.duty is :withdrawing(_) and before.duty is not :withdrawing(_)
+  if sets_out or is_newly_trapped or (is_stuck and not was_stuck) {
+    @announce("{after.name}'s crew {after.explain()}.", is_alarm: is_stuck)
+  }
+}
+
+fn Game.dig(edit self) {
+  for digger in @crews {
+    :digging(face) = digger.duty else continue
+    is_rubble = @mine.workings.is_dug(face)
+    effort = if is_rubble { geology.rubble_effort } else { @mine.geology.effort(face) }
+    if not @mine.workings.work(face, hazards.pace(@mine, digger.at), effort) { continue }
+    if @ore.unmined[face] > 0 { @ore.fill_tub(face, @mine.geology.grade(face), digger.at) }
+    if @ore.unmined[face] == 0 {
+      @mine.workings.open_up(face)
+      @mine.climate.spread(digger.at, face)
+    }
+  }
+}
+
+fn Game.haul(edit self, hoist_percent: Int) {
+  sold_before = @ore.sold
+  for cell in haulage.step(edit @ore, @mine, hoist_percent) { @traffic[cell] += 100 }
+  @accounts.sell_copper(@ore.sold - sold_before)
+}
+
+fn Game.close_day(edit self, edit rng: random.Rng) {
+  @accounts.close_day(@crews.size, edit rng)
+  for edit passes in @traffic { passes /= 2 }
+
+  overdrawn = @accounts.days_overdrawn
+  if 0 < overdrawn < accounts.overdraft_days {
+    days = (accounts.overdraft_days - overdrawn).with_noun("day", "days")
+    @announce("You're overdrawn. The bank will foreclose in {days}.", is_alarm: overdrawn % 5 == 1)
+  }
+
+  days_left = last_day + 1 - day_of(@tick)
+  if days_left is 30 | 10 | 1 {
+    @announce("The lease ends in {days_left.with_noun("day", "days")}.", is_alarm: true)
+  }
+}
+
+fn Game.verdict(self) -> Ending? {
+  if @ore.sold >= copper_goal and @accounts.debt == 0 and @accounts.cash >= 0 {
+    :won
+  } else if @accounts.days_overdrawn >= accounts.overdraft_days {
+    :foreclosed
+  } else if day_of(@tick) > last_day {
+    :out_of_time
+  } else {
+    none
+  }
+}

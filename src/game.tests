@@ -1,0 +1,69 @@
+import ./geology { Geology, first_vein_column, first_vein_row }
+import ./sketch
+
+fn Game.run_days(edit self, days: Int) {
+  for _ in 0..days * ticks_per_day { @step() }
+}
+
+fn Game.has_heard(self, text: Str) -> Bool { @news.any(news => news.text.contains(text)) }
+
+test "a marked cell of ore is dug, hauled and sold" {
+  var game = Game.new(1)
+  face = cell_at(first_vein_column, first_vein_row)
+  game.mine.workings.mark(face, :normal)
+  game.run_days(3)
+  expect game.mine.workings.is_open(face) and game.ore.sold == 600
+  expect game.traffic[cell_at(shaft_column, 2)] > 0
+  expect game.crews.all(each => each.duty == :idle(:nothing_marked))
+}
+
+test "one shaft can't give enough air to work out the first vein" {
+  var game = Game.new(1)
+  for cell in 0..8 * grid.width {
+    if game.ore.unmined[cell] > 0 { game.mine.workings.mark(cell, :normal) }
+  }
+
+  game.run_days(20)
+  expect 2000 < game.ore.sold < 8000
+  expect game.crews.all(each => each.explain().contains("bad air"))
+}
+
+test "a mine that's left idle is foreclosed, with warning, and then nothing more happens" {
+  var game = Game.new(1)
+  game.run_days(40)
+  expect game.ending == :foreclosed and game.has_heard("will foreclose in 1 day.")
+  ended = game
+  game.step()
+  expect game == ended
+}
+
+test "the lease runs out after the last day" {
+  var game = Game { ..Game.new(1), tick: last_day * ticks_per_day - 2 }
+  game.step()
+  expect game.ending is none
+  game.step()
+  expect game.ending == :out_of_time
+}
+
+test "the goal can't be met without the lode" (seed: Int) {
+  game = Game.new(seed)
+  above_lode = game.ore.unmined[..50 * grid.width].sum()
+  expect above_lode < copper_goal < game.ore.surveyed - 50_000
+}
+
+test "a crew that's trapped raises the alarm, and is lost if nobody helps" {
+  var game = Game.new(1)
+  game.mine = Mine { geology: Geology.uniform(:granite), workings: sketch.dig("#\n.") }
+  game.mine.water.seep(cell_at(0, 2), 5000)
+  game.crews[0].at = cell_at(0, 2)
+  game.step()
+  expect game.news == [
+    News {
+      tick: 1,
+      text: "Pascoe's crew is TRAPPED, with no way out of deep water (50% full) at 40 m.",
+      is_alarm: true,
+    },
+  ]
+  game.run_days(3)
+  expect game.crews.size == 1 and game.crews_lost == 1 and game.accounts.cash < 0
+}
