@@ -16,6 +16,16 @@ pub table Kind | title: Str | price: Int {
 // Only a fan uses `facing`. A door that's on is shut.
 pub data Fitting { kind: Kind, facing: Direction = :down, is_on: Bool = true }
 
+pub fn Fitting.state(self) -> Str {
+  if @kind is :door {
+    if @is_on { "shut" } else { "open" }
+  } else if @is_on {
+    "on"
+  } else {
+    "off"
+  }
+}
+
 pub data Tile {
   ground: Ground = :solid,
   mark: Mark = :unmarked,

@@ -1,0 +1,178 @@
+// Everything that the player can do to a game.
+import ./accounts { dollars }
+import ./crew { Crew }
+import ./game { Game, crew_names, shaft_head }
+import ./grid { Cell, Direction, is_surface, neighbor }
+import ./mine
+import ./power
+import ./workings { Fitting, Kind, Mark }
+
+pub const hiring_fee = 3000
+pub const cart_price = 1500
+pub const generator_price = 14_000
+pub const generator_power = 60
+pub const max_generated_power = 540
+
+pub type Order =
+  | mark(Cell, Mark)
+  | mark_vein(Cell)
+  | build(Cell, Kind)  // On a fan, building a fan turns it.
+  | switch(Cell)
+  | clear(Cell)
+  | hire
+  | dismiss
+  | buy_cart
+  | buy_generator
+  | change_priority
+  | borrow
+  | repay
+
+pub data Refused { reason: Text }
+
+fn refused(reason: Str) -> Refused { Refused { reason } }
+
+// Returns what was done, in words for the player.
+pub fn carry_out(edit game: Game, order: Order) -> Text {
+  if game.ending is not none { fail refused("The campaign is over.") }
+  dispatch(edit game, order) catch accounts.Refusal(refusal) {
+    fail refused(match refusal {
+      :too_dear(price) => "That takes {dollars(price)}, and you have {dollars(game.accounts.cash)}."
+      :no_credit => "The bank won't lend you more than {dollars(accounts.credit_limit)}."
+      :no_debt => "The loan is already repaid."
+    })
+  }
+}
+
+fn dispatch(edit game: Game, order: Order) -> Text {
+  match order {
+    :mark(cell, mark) => {
+      game.mine.workings.mark(cell, mark)
+      ""
+    }
+    :mark_vein(cell) => mark_vein(edit game, cell)
+    :build(cell, kind) => build(edit game, cell, kind)
+    :switch(cell) => switch(edit game, cell)
+    :clear(cell) => clear(edit game, cell)
+    :hire => hire(edit game)
+    :dismiss => dismiss(edit game)
+    :buy_cart => {
+      game.accounts.buy(cart_price)
+      game.ore.add_cart(shaft_head)
+      "Bought a cart for {dollars(cart_price)}. You have {game.ore.carts.size}."
+    }
+    :buy_generator => buy_generator(edit game)
+    :change_priority => {
+      game.priority = power.Priority.all[(Int(game.priority) + 1) % power.Priority.all.size]
+      "When power is short: {game.priority.title}."
+    }
+    :borrow => "Borrowed {dollars(game.accounts.borrow())}."
+    :repay => "Repaid {dollars(game.accounts.repay())}."
+  }
+}
+
+// Marks all the ore that touches this cell's, even at a corner.
+fn mark_vein(edit game: Game, start: Cell) -> Text {
+  if game.ore.unmined[start] == 0 {
+    fail refused("Put the cursor on ore to mark its whole vein.")
+  }
+
+  var vein: List<Cell> = [start], done = 0
+  while done < vein.size {
+    for side in around(vein[done]) {
+      for cell in around(side) {
+        if game.ore.unmined[cell] > 0 { vein.push_unique(cell) }
+      }
+    }
+
+    done += 1
+  }
+
+  for cell in vein {
+    if not game.mine.workings.is_marked(cell) { game.mine.workings.mark(cell, :normal) }
+  }
+
+  "Marked {vein.size.with_noun("cell", "cells")} of ore."
+}
+
+// The cell and its neighbors.
+fn around(cell: Cell) -> List<Cell> {
+  Direction.all.filter_map(direction => neighbor(cell, direction)) + [cell]
+}
+
+fn build(edit game: Game, cell: Cell, kind: Kind) -> Text {
+  edit tunnels = game.mine.workings
+  if not tunnels.is_open(cell) { fail refused("A {kind.title} has to go in an open tunnel.") }
+  if is_surface(cell) and kind is not :hoist {
+    fail refused("A {kind.title} has to go underground.")
+  }
+
+  if tunnels.tiles[cell].fitting is some(fitting) {
+    if fitting.kind is not :fan or kind is not :fan {
+      fail refused("There's a {fitting.kind.title} here. Enter switches it, and x sells it.")
+    }
+
+    facing = next_opening(tunnels, cell, after: fitting.facing)
+    tunnels.fit(cell, Fitting { ..fitting, facing })
+    return "The fan now blows {facing.name}."
+  }
+
+  game.accounts.buy(kind.price)
+  facing = next_opening(tunnels, cell, after: :left)
+  tunnels.fit(cell, Fitting { kind, facing })
+  advice = match kind {
+    :fan => "It blows {facing.name}, and f turns it."
+    :door => "It holds back air, but not water."
+    :pump => "It lifts {mine.pump_rate} L a tick from this cell."
+    :hoist => "Its rope reaches {workings.rope_rows * grid.meters_per_row} m straight down."
+  }
+
+  "Fitted a {kind.title} for {dollars(kind.price)}. {advice}"
+}
+
+// The next direction in which there's a tunnel for a fan to blow into.
+fn next_opening(tunnels: workings.Workings, cell: Cell, after: Direction) -> Direction {
+  for turns in 1..4 {
+    direction = Direction.all[(Int(after) + turns) % 4]
+    if neighbor(cell, direction) is some(next) and tunnels.is_dug(next) { return direction }
+  }
+
+  after
+}
+
+fn switch(edit game: Game, cell: Cell) -> Text {
+  fitting =
+    game.mine.workings.tiles[cell].fitting else fail refused("There's nothing here to switch.")
+  switched = Fitting { ..fitting, is_on: not fitting.is_on }
+  game.mine.workings.fit(cell, switched)
+  "The {switched.kind.title} is {switched.state()}."
+}
+
+fn clear(edit game: Game, cell: Cell) -> Text {
+  game.mine.workings.mark(cell, :unmarked)
+  fitting = game.mine.workings.tiles[cell].fitting else return ""
+  game.mine.workings.fit(cell, none)
+  game.accounts.refund(fitting.kind.price / 2)
+  "Sold the {fitting.kind.title} for {dollars(fitting.kind.price / 2)}."
+}
+
+fn hire(edit game: Game) -> Text {
+  name = crew_names.first_where(name => not game.crews.any(crew => crew.name == name))
+    else fail refused("The bunkhouse is full.")
+  game.accounts.buy(hiring_fee)
+  game.crews.push(Crew { name, at: shaft_head })
+  "Hired {name}'s crew for {dollars(hiring_fee)}, and {dollars(accounts.daily_wage)} a day."
+}
+
+// A crew that's stuck underground can't be paid off and forgotten.
+fn dismiss(edit game: Game) -> Text {
+  at = game.crews.find_last_where(crew => crew.duty is :idle(_) | :resting(_, _))
+    else fail refused("Only a crew that's idle or resting can be paid off.")
+  "Paid off {game.crews.remove(at).name}'s crew."
+}
+
+fn buy_generator(edit game: Game) -> Text {
+  if game.generated_power >= max_generated_power { fail refused("The power house is full.") }
+  game.accounts.buy(generator_price)
+  game.generated_power += generator_power
+  "Bought a generator for {dollars(generator_price)}. You have {game.generated_power} kW."
+}

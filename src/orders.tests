@@ -1,0 +1,66 @@
+import ./geology { first_vein_column, first_vein_row, shaft_column }
+import ./grid { cell_at }
+
+const junction = cell_at(shaft_column, first_vein_row)
+
+fn answer(edit game: Game, order: Order) -> Text {
+  carry_out(edit game, order) catch e { e.reason }
+}
+
+test "a fan is bought once, and then turned toward each tunnel in turn" {
+  var game = Game.new(1)
+  expect answer(edit game, :build(junction, :fan)).contains("It blows down")
+  for facing in ["right", "up", "down"] {
+    expect answer(edit game, :build(junction, :fan)) == "The fan now blows {facing}."
+  }
+
+  expect game.accounts.cash == 31_000
+}
+
+test "a fitting can be switched, and sold for half its price" {
+  var game = Game.new(1)
+  _ = answer(edit game, :build(junction, :door))
+  expect answer(edit game, :switch(junction)) == "The door is open."
+  expect answer(edit game, :build(junction, :pump)).starts_with("There's a door here")
+  expect answer(edit game, :clear(junction)) == "Sold the door for $250."
+  expect game.mine == Game.new(1).mine and game.accounts.cash == 34_750
+}
+
+test "a fitting needs a tunnel" {
+  var game = Game.new(1)
+  expect answer(edit game, :build(cell_at(0, 9), :hoist)) == "A hoist has to go in an open tunnel."
+  expect answer(edit game, :build(cell_at(0, 0), :fan)) == "A fan has to go underground."
+  expect answer(edit game, :build(cell_at(0, 0), :hoist)).starts_with("Fitted a hoist")
+}
+
+test "a whole vein can be marked at once" {
+  var game = Game.new(1)
+  expect answer(edit game, :mark_vein(cell_at(first_vein_column, first_vein_row)))
+    == "Marked 16 cells of ore."
+}
+
+test "the bunkhouse holds nine crews, and one that's cut off can't be paid off" {
+  var game = Game.new(1)
+  for _ in 0..7 { _ = answer(edit game, :hire) }
+  expect answer(edit game, :hire) == "The bunkhouse is full."
+  game.crews[8].duty = :cut_off
+  expect answer(edit game, :dismiss) == "Paid off Tanaka's crew."
+}
+
+test "what you can't afford is refused" {
+  var game = Game.new(1)
+  for _ in 0..2 { _ = answer(edit game, :buy_generator) }
+  expect answer(edit game, :buy_generator) == "That takes $14,000, and you have $7,000."
+  expect game.power_supply() == 240
+}
+
+test "an order that's refused changes nothing" (orders: List<Order>) {
+  var game = Game.new(1)
+  for order in orders {
+    before = game
+    _ = carry_out(edit game, order) catch _ {
+      expect game == before
+      ""
+    }
+  }
+}
