@@ -10,6 +10,7 @@ import ./grid { cell_at, cell_count }
 import ./haulage
 import ./hazards
 import ./mine { Mine }
+import ./mishaps { Mishap }
 import ./ore { Ore }
 import ./power { Priority, Speeds }
 
@@ -51,6 +52,7 @@ pub data Game {
   priority: Priority = :pumps_first,
   // 100 for each cart that has entered, fading daily
   traffic: Traffic = List.filled(cell_count, 0),
+  mishaps: List<Mishap> = [],
   news: List<News> = [],
   ending: Ending? = none,
 }
@@ -66,7 +68,10 @@ pub fn Game.new(seed: Int) -> Game {
   game
 }
 
-pub fn Game.power_supply(self) -> Size { @generated_power }
+pub fn Game.power_supply(self) -> Size {
+  is_cut = mishaps.current(self).has(:power_cut)
+  if is_cut { @generated_power * mishaps.power_cut_percent / 100 } else { @generated_power }
+}
 
 pub fn Game.speeds(self) -> Speeds {
   power.speeds(@power_supply(), power.demand(@mine.workings), @priority)
@@ -76,6 +81,7 @@ pub fn Game.step(edit self) uses nothing {
   if @ending is not none { return }
   @tick += 1
   var rng = random.stream(@seed, @tick)
+  mishaps.step(edit self, edit rng)
   speeds = @speeds()
   @accounts.meter(min(@power_supply(), power.demand(@mine.workings).total()))
   @mine.step(speeds, @foulings())
@@ -92,7 +98,12 @@ pub fn Game.announce(edit self, text: Str, is_alarm: Bool = false) {
 }
 
 fn Game.foulings(self) -> List<Fouling> {
-  @crews.map(crew => Fouling { cell: crew.at, amount: breathing })
+  var foulings = @crews.map(crew => Fouling { cell: crew.at, amount: breathing })
+  for trouble in mishaps.current(self) {
+    if trouble is :gas(cell) { foulings.push(Fouling { cell, amount: mishaps.gas_fouling }) }
+  }
+
+  foulings
 }
 
 fn Game.move_crews(edit self) {

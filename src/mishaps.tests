@@ -1,0 +1,55 @@
+import ./geology { shaft_column }
+import ./grid { cell_at }
+
+const deep = cell_at(shaft_column, 9)
+
+fn with_deep_shaft() -> Game {
+  var game = Game.new(1)
+  for row in 1..=9 { game.mine.workings.open_up(cell_at(shaft_column, row)) }
+  game
+}
+
+fn Game.run_ticks(edit self, ticks: Int) {
+  for _ in 0..ticks { @step() }
+}
+
+test "a power cut comes with a day's warning, and ends" {
+  var game = Game.new(1)
+  cut_power(edit game)
+  game.run_ticks(ticks_per_day - 1)
+  expect game.power_supply() == 120
+  game.run_ticks(1)
+  expect game.power_supply() == 72
+  game.run_ticks(3 * ticks_per_day)
+  expect game.power_supply() == 120 and game.mishaps.is_empty()
+  expect game.news[1..].map(news => news.text)
+    == ["The power cut has begun.", "Full power is back."]
+}
+
+test "a spring floods the shaft, and its water is counted" {
+  var game = with_deep_shaft()
+  begin(edit game, :inrush(deep), in_days: 0, days: 2)
+  game.run_ticks(40)
+  expect game.mine.water.is_flooded(deep) and game.mine.water.seeped >= 10_000
+}
+
+test "gas fouls the air" {
+  var game = with_deep_shaft()
+  begin(edit game, :gas(deep), in_days: 0, days: 2)
+  game.run_ticks(10)
+  expect game.mine.climate.percent_fresh(deep) < 50
+}
+
+test "every kind of mishap happens, and no roof falls on a crew or a cart" {
+  var kinds = Set<Text>()
+  for seed in 0..60 {
+    var game = with_deep_shaft(), rng = random.new(seed)
+    game.crews[0].at = deep
+    game.ore.add_cart(cell_at(shaft_column, 8))
+    strike(edit game, edit rng)
+    kinds.add(game.news[0].text.first_bytes(5))
+    expect game.mine.workings.is_open(deep) and game.mine.workings.is_open(cell_at(shaft_column, 8))
+  }
+
+  expect kinds.size == 4
+}
