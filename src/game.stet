@@ -6,7 +6,7 @@ import ./calendar { day_of, ticks_per_day }
 import ./climate { Fouling }
 import ./crew { Crew }
 import ./geology { shaft_column }
-import ./grid { cell_at, cell_count }
+import ./grid { Cell, cell_at, cell_count }
 import ./haulage
 import ./hazards
 import ./mine { Mine }
@@ -36,7 +36,7 @@ pub table Ending | headline: Str {
 }
 
 // An alarm is news that should stop the clock.
-pub data News { tick: Size, text: Text, is_alarm: Bool }
+pub data News { tick: Size, text: Text, is_alarm: Bool, place: Cell? }
 
 type Traffic = List<Size> where it.size == cell_count
 
@@ -92,8 +92,8 @@ pub fn Game.step(edit self) uses nothing {
   @ending = @verdict()
 }
 
-pub fn Game.announce(edit self, text: Str, is_alarm: Bool = false) {
-  @news.push(News { tick: @tick, text, is_alarm })
+pub fn Game.announce(edit self, text: Str, is_alarm: Bool = false, place: Cell? = none) {
+  @news.push(News { tick: @tick, text, is_alarm, place })
   if @news.size > kept_news { _ = @news.remove(0) }
 }
 
@@ -125,7 +125,7 @@ fn Game.report_on(edit self, before: Crew, after: Crew) {
   is_newly_trapped = after.duty is :trapped(_, 0)
   sets_out = after.duty is :withdrawing(_) and before.duty is not :withdrawing(_)
   if sets_out or is_newly_trapped or (is_stuck and not was_stuck) {
-    @announce("{after.name}'s crew {after.explain()}.", is_alarm: is_stuck)
+    @announce("{after.name}'s crew {after.explain()}.", is_alarm: is_stuck, place: after.at)
   }
 }
 

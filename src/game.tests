@@ -62,6 +62,7 @@ test "a crew that's trapped raises the alarm, and is lost if nobody helps" {
       tick: 1,
       text: "Pascoe's crew is TRAPPED, with no way out of deep water (50% full) at 40 m.",
       is_alarm: true,
+      place: cell_at(0, 2),
     },
   ]
   game.run_days(3)

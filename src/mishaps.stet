@@ -58,18 +58,27 @@ fn strike(edit game: Game, edit rng: random.Rng) {
     (_, none) => {}
     (1, some(cell)) => {
       begin(edit game, :inrush(cell), in_days: 0, days: 2)
-      game.announce("A spring has burst in at {depth_in_meters(cell)} m.", is_alarm: true)
+      game.announce(
+        "A spring has burst in at {depth_in_meters(cell)} m.",
+        is_alarm: true,
+        place: cell,
+      )
     }
     (2, some(cell)) => {
       begin(edit game, :gas(cell), in_days: 0, days: 2)
       game.announce(
         "Blackdamp is pouring from the rock at {depth_in_meters(cell)} m.",
         is_alarm: true,
+        place: cell,
       )
     }
     (_, some(cell)) => {
       game.mine.workings.collapse(cell)
-      game.announce("The roof has fallen at {depth_in_meters(cell)} m.", is_alarm: true)
+      game.announce(
+        "The roof has fallen at {depth_in_meters(cell)} m.",
+        is_alarm: true,
+        place: cell,
+      )
     }
   }
 }

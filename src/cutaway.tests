@@ -1,0 +1,39 @@
+import ./geology { Geology }
+import ./mine { Mine }
+import ./sketch
+
+fn game_of(drawing: Str) -> Game {
+  var game = Game.new(1)
+  game.mine = Mine { geology: Geology.uniform(:slate), workings: sketch.dig(drawing) }
+  game
+}
+
+// The first three cells of the three rows under the surface.
+fn corner(game: Game, lens: Lens) -> List<Text> {
+  var frame = Frame.new((gutter + 6, 4))
+  draw(edit frame, game, lens, cell_at(0, 0))
+  frame.text().lines()[1..4].map(line => line[gutter..].trim_end())
+}
+
+test "each view shows its own side of the same mine" {
+  var game = game_of("v#H\n...\n*%!")
+  game.crews[1].at = cell_at(0, 2)
+  game.mine.water.seep(cell_at(1, 2), 4500)
+  game.traffic[cell_at(1, 2)] = 700
+  expect corner(game, :mine) == ["F↓░░H╗", "@2▄▄║", "++%%!!"]
+  expect corner(game, :air) == ["F↓░░H╗", "@2→→↑↑", "++%%!!"]
+  expect corner(game, :water) == ["F↓░░H╗", "@2▄▄", "++%%!!"]
+  expect corner(game, :heat) == ["F↓░░H╗", "@21212", "++%%!!"]
+  expect corner(game, :ore) == ["F↓░░H╗", "@2••║", "++%%!!"]
+}
+
+test "the cursor is in sight at any size that has room for a cell" (
+  cursor: Cell,
+  columns: u8,
+  rows: u8,
+) {
+  var frame = Frame.new((columns, rows))
+  draw(edit frame, Game.new(1), :mine, cursor)
+  has_cursor = frame.runs().any(row => row.any(run => run.style.reverse))
+  expect has_cursor == (columns >= gutter + 2 and rows >= 1)
+}
