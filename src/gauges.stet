@@ -1,0 +1,138 @@
+// The words and numbers around the cutaway.
+import extra/tui { Run, Style }
+import ./accounts { dollars }
+import ./app { App }
+import ./calendar { day_of, time_of }
+import ./cutaway { Lens }
+import ./game { Game }
+import ./geology
+import ./grid { Cell, depth_in_meters, is_surface }
+import ./haulage
+import ./power
+
+pub const sidebar_width = 30
+
+pub const heading = Style { color: :numbered(215), bold: true }
+pub const warning = Style { color: :numbered(210), bold: true }
+pub const quiet = Style { dim: true }
+
+pub fn run(text: Str, style: Style = Style {}) -> Run { Run { text, style } }
+
+pub fn tonnes(kilograms: Int) -> Text { "{kilograms / 1000}.{kilograms % 1000 / 100}" }
+
+pub fn status(app: App) -> List<Run> {
+  (tick, books) = (app.game.tick, app.game.accounts)
+  clock = if app.is_paused {
+    run("PAUSED", Style { reverse: true })
+  } else {
+    run(app.speed.symbol.pad_end(6), heading)
+  }
+
+  [
+    run(" Day {min(day_of(tick), game.last_day)}/{game.last_day} {time_of(tick)} "),
+    clock,
+    run("  Cash ", quiet),
+    run(dollars(books.cash), if books.cash < 0 { warning } else { Style { bold: true } }),
+    run("  Loan ", quiet),
+    run(dollars(books.debt)),
+    run("  Sold ", quiet),
+    run("{tonnes(app.game.ore.sold)}/{game.copper_goal / 1000} t", heading),
+  ]
+}
+
+pub fn lens_tabs(current: Lens) -> List<Run> {
+  Lens.all.map(lens => run(" {Int(lens) + 1} {lens.title} ", Style { reverse: lens == current }))
+    + [run(" {current.legend}", quiet)]
+}
+
+pub fn sidebar(game: Game) -> List<List<Run>> {
+  (wanted, speeds) = (power.demand(game.mine.workings), game.speeds())
+  supply = "{wanted.total()} of {game.power_supply()} kW"
+  is_cut = game.power_supply() < game.generated_power
+  var lines: List<List<Run>> = [
+    [run("Power ", heading), run(supply), run(if is_cut { " CUT" } else { "" }, warning)],
+    machine_line("Fans", wanted.fans, speeds.fans),
+    machine_line("Pumps", wanted.pumps, speeds.pumps),
+    machine_line("Hoists", wanted.hoists, speeds.hoists),
+    [run(" If short: {game.priority.title}", quiet)],
+    [run("Crews", heading)],
+  ]
+
+  for index, crew in game.crews {
+    style = Style { color: :numbered(cutaway.crew_color(crew)) }
+    lines.push([run("{index + 1} {crew.name.pad_end(7)}"), run(crew.brief(), style)])
+  }
+
+  busy = game.ore.carts.count(cart => cart.copper > 0 or cart.errand is not none)
+  price = game.accounts.price
+  lines + [
+    [
+      run("Carts ", heading),
+      run("{busy}/{game.ore.carts.size} busy, {game.ore.tubs.size.with_noun("tub", "tubs")}"),
+    ],
+    [run("Copper ", heading), run("${price / 100}.{(price % 100).zero_pad(2)}/kg")],
+    [run("Yesterday ", heading), run(dollars(game.accounts.yesterday.profit()))],
+  ]
+}
+
+fn machine_line(title: Str, kilowatts: Int, percent: Int) -> List<Run> {
+  [
+    run(" {title.pad_end(7)}{"{kilowatts}".pad_start(4)} kW"),
+    run(if percent < 100 { "  only {percent}%" } else { "" }, warning),
+  ]
+}
+
+// What's under the cursor.
+pub fn inspect(game: Game, cell: Cell, lens: Lens) -> Text {
+  tile = game.mine.workings.tiles[cell]
+  var facts: List<Text> = []
+  if tile.fitting is some(fitting) {
+    kilowatts = power.kilowatts(fitting.kind, cell)
+    facts.push(
+      "{fitting.kind.title} {fitting.state()}" + if kilowatts > 0 { ", {kilowatts} kW" } else { "" }
+    )
+  }
+
+  if is_surface(cell) { return (["Surface"] + facts).join(" · ") }
+  facts += match tile.ground {
+    :solid => rock_facts(game, cell)
+    :rubble => ["Roof fall"]
+    :open if lens is :ore => haulage_facts(game, cell)
+    :open => tunnel_facts(game, cell)
+  }
+
+  "{depth_in_meters(cell)} m · {facts.join(" · ")}"
+}
+
+fn rock_facts(game: Game, cell: Cell) -> List<Text> {
+  rocks = game.mine.geology
+  hours = rocks.effort(cell).ceil_div(100 * calendar.ticks_per_hour)
+  copper = game.ore.unmined[cell]
+  [
+    rocks.rock(cell).title,
+    if copper > 0 { "{copper} kg, {hours} h a tub" } else { "{hours} h to dig" },
+    "{geology.rock_temperature(cell) / 100}°C",
+    "seeps {rocks.seepage(cell)} L a tick",
+  ]
+}
+
+fn tunnel_facts(game: Game, cell: Cell) -> List<Text> {
+  flow = game.mine.airflow(game.speeds()).through(cell)
+  [
+    "air {game.mine.climate.percent_fresh(cell)}% fresh, {flow.to_fixed(0)} m³/s",
+    "{game.mine.climate.degrees(cell)}°C",
+    "water {game.mine.water.percent_full(cell)}%",
+  ]
+}
+
+fn haulage_facts(game: Game, cell: Cell) -> List<Text> {
+  ticks = haulage.ticks_to_surface(game.mine, game.speeds().hoists, cell)
+  [
+    if ticks is some(time) {
+      "{time / 6} h {time % 6}0 min by cart to the surface"
+    } else {
+      "no way out for carts"
+    },
+    game.ore.tubs_at(cell).with_noun("tub", "tubs"),
+  ]
+}
