@@ -13,6 +13,13 @@ pub table Speed | symbol: Str | period: Duration | ticks: Int {
   racing        | ">>>>"      | 60ms             | 9
 }
 
+pub table Page | title: Str {
+  story        | "Deep Copper Mine"
+  keys         | "Keys"
+  report       | "Report"
+  ending       | "The end"
+}
+
 pub data App {
   game: Game,
   cursor: Cell = shaft_head,
@@ -20,11 +27,24 @@ pub data App {
   lens: Lens = :mine,
   speed: Speed = :slow,
   is_paused: Bool = true,
+  page: Page? = none,
   notice: Text = "",
   is_warning: Bool = false,
 }
 
-pub fn App.new(take game: Game) -> App { App { game } }
+pub fn App.new(take game: Game) -> App {
+  page: Page? = if game.ending is not none {
+    :ending
+  } else if game.tick == 0 {
+    :story
+  } else {
+    none
+  }
+
+  App { game, page }
+}
+
+pub fn App.start_again(edit self) { self = App.new(Game.new(@game.seed +% 1)) }
 
 pub fn App.tell(edit self, notice: Str, is_warning: Bool = false) {
   (@notice, @is_warning) = (notice, is_warning)
@@ -65,7 +85,7 @@ pub fn App.visit_last_trouble(edit self) {
 // Runs one beat of the clock, which stops at an alarm or at the end of the campaign.
 pub fn App.beat(edit self) {
   for _ in 0..@speed.ticks {
-    if @game.ending is not none { @is_paused = true }
+    if @game.ending is not none { (@is_paused, @page) = (true, :ending) }
     if @is_paused { return }
     @game.step()
     now = @game.tick

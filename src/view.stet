@@ -5,6 +5,7 @@ import ./app { App }
 import ./calendar
 import ./cutaway { Lens }
 import ./gauges { heading, quiet, run, sidebar_width, warning }
+import ./pages
 import ./workings
 
 const min_columns = 60
@@ -20,6 +21,8 @@ const stride = 5
 // This runs again after every key or timer, so it changes the state only inside a handler.
 pub fn show(edit app: App) {
   ui.canvas((edit frame) => draw(edit frame, app))
+  if app.page is some(page) { return pages.show(edit app, page) }
+
   ui.intercept_keys(event => {
     :key(key, mods) = event else return false
     if mods.has_ctrl or mods.has_alt { return false }
@@ -64,6 +67,8 @@ fn press(edit app: App, key: Key, cells: Int) {
     :char(' ') => app.is_paused = not app.is_paused
     :char('+' | '=') => app.change_speed(1)
     :char('-') => app.change_speed(-1)
+    :char('r') => app.page = :report
+    :char('?') => app.page = :keys
     :char('q') => ui.quit()
     else => {}
   }

@@ -9,7 +9,7 @@ const shift_down = "\x1b[1;2B"
 type Player { app: App, session: ui.Session }
 
 fn Player.new() -> Player {
-  Player { app: App.new(Game.new(1)), session: ui.Session.new((80, 24)) }
+  Player { app: App { game: Game.new(1) }, session: ui.Session.new((80, 24)) }
 }
 
 // Returns the text on the screen after these keys are typed.
@@ -74,6 +74,35 @@ test "an alarm stops the clock on its own tick" {
   player.press("+++ ")
   player.wait_beats(20)
   expect player.app.game.tick == 144 and player.press("").contains("You're overdrawn")
+}
+
+test "a new campaign opens with the guide, and both it and the keys fit the screen" {
+  var player = Player { ..Player.new(), app: App.new(Game.new(1)) }
+  guide = player.press("")
+  expect guide.contains("Your aunt") and guide.contains("to the mine")
+  keys = player.press("?")
+  expect keys.contains("Arrows") and keys.contains("to the mine")
+  expect not player.press("\r").contains("Arrows")
+}
+
+test "the report accounts for the copper and the water, and the clock waits for it" {
+  var player = Player.new()
+  player.press(" ")
+  player.wait_beats(10)
+  screen = player.press("r")
+  expect screen.contains("40 L came in = 40 standing + 0 pumped out")
+    and screen.contains("0 in tubs")
+  player.wait_beats(10)
+  expect player.app.game.tick == 10
+}
+
+test "the ending is shown, and n starts another campaign only from there" {
+  var player = Player.new()
+  player.app.game.tick = game.last_day * 144 - 1
+  player.press("n ")
+  player.wait_beats(2)
+  expect player.press("").contains("The lease has run out.")
+  expect player.press("n").contains("Your aunt") and player.app.game == Game.new(2)
 }
 
 test "no keys at any size make the view panic" (keys: List<u8>, columns: u8, rows: u8) {
