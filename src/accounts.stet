@@ -1,4 +1,5 @@
 // The money, in dollars: the loan, the price of copper and each day's bills.
+import bytes { Bytes }
 import random
 
 pub const daily_wage = 450
@@ -34,6 +35,8 @@ pub type Accounts {
   today: Day = Day {},
   kilowatt_ticks: Size = 0,
 }
+
+pub Accounts is Bytes
 
 pub type Refusal = too_dear(price: Int) | no_credit | no_debt
 

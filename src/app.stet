@@ -30,6 +30,7 @@ pub data App {
   page: Page? = none,
   notice: Text = "",
   is_warning: Bool = false,
+  wants_save: Bool = false,
 }
 
 pub fn App.new(take game: Game) -> App {

@@ -1,6 +1,7 @@
 // How fresh and how hot the air is in each cell. Cool, fresh air comes from the surface, the rock
 // warms and fouls it, and the airflow carries it along. Where there's no flow it only spreads by
 // mixing, which keeps a short dead end breathable and no more.
+import bytes { Bytes }
 import ./air { Airflow }
 import ./geology { rock_temperature }
 import ./grid { Cell, Direction, cell_count, is_surface, neighbor, row_of, width }
@@ -28,6 +29,8 @@ const tight_mixing_weight = 2.0
 data Air { freshness: Freshness = fresh, temperature: Temperature = surface_temperature }
 
 pub type Climate { cells: List<Air> } where cells.size == cell_count
+
+pub Climate is Bytes
 
 // Something that uses up a cell's air. An `amount` of 100 takes 1% from a flow of one cubic meter a
 // second.

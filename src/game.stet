@@ -1,5 +1,6 @@
 // A campaign. This one value is all of its state, and `step` uses nothing else, not even a clock or
 // a random source. So a copy of a game always carries on just as the original would.
+import bytes { Bytes }
 import random
 import ./accounts { Accounts, dollars }
 import ./calendar { day_of, ticks_per_day }
@@ -56,6 +57,8 @@ pub data Game {
   news: List<News> = [],
   ending: Ending? = none,
 }
+
+pub Game is Bytes { is_saved = true }
 
 pub fn Game.new(seed: Int) -> Game {
   inherited = Mine.inherited(seed)

@@ -1,4 +1,5 @@
 // The rock under the claim. It's richer, harder, hotter and wetter the deeper it lies.
+import bytes { Bytes }
 import random
 import ./grid { Cell, Column, Row, cell_at, cell_count, height, row_of, width }
 
@@ -25,6 +26,8 @@ const aquifer_rows: [Row; 3] = [17, 36, 49]
 const lode_row: Row = 55
 
 pub type Geology { rocks: List<Rock> } where rocks.size == cell_count
+
+pub Geology is Bytes
 
 pub fn Geology.uniform(rock: Rock) -> Geology { Geology { rocks: List.filled(cell_count, rock) } }
 

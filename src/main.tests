@@ -1,38 +1,116 @@
-// These tests run the real main on a fake terminal. Time is simulated, so waiting takes no time.
-import sockets { FakeSignals }
-import system { FakeEnv, FakeLog, FakeStdin, FakeStdout }
-import unix { FakeTerminal }
+// These tests run the real main on a simulated machine, where waiting takes no time.
+import tasks
+import extra/tui
+import server/scenarios {
+  HostProcess, becomes_true, read_file_bytes, run_command, start_command, write_file,
+}
+import ./calendar
 
-with Env = FakeEnv.new(),
-  Log = FakeLog.new(),
-  Signals = FakeSignals.new(),
-  Stdin = FakeStdin { input: [], stays_open: true },
-  Stdout, Console = FakeStdout.new(),
-  Terminal = FakeTerminal.new()
+const save_file = "/saves/deep-copper/campaign.save"
 
-test "q quits, and the terminal is put back" {
-  // If the q were lost, the program would rightly keep running.
-  run_as_written()
-  Stdin.after(1s, "+")
-  Stdin.after(2s, "q")
-  expect main() == 0 and Terminal.mode is :normal
-  expect Stdout.out.contains("PAUSED")
+fn with_machine(scene: fn()) {
+  scenarios.run(main, autostart: false, settings: ["XDG_DATA_HOME=/saves"], scene)
 }
 
-test "Ctrl-C isn't a success" {
-  run_as_written()
-  Stdin.after(1s, "\x03")
-  expect main() == 130
+fn screen(sitting: HostProcess) -> Text {
+  var pane = tui.Pane.new(80, 24, 0)
+  _ = pane.push(sitting.terminal_output().bytes)
+  pane.frame(0).text()
 }
 
-test "the terminal is put back after SIGTERM" {
-  run_as_written()  // If the signal were lost, the program would rightly keep running.
-  Signals.after(1s, :term)
-  _ = main()
-  expect Terminal.mode is :normal and Signals.exit_signal == :term
+// Types the keys, and waits for the screen to show the text.
+fn press(sitting: HostProcess, keys: Str, expected: Str) {
+  sitting.type_text(keys)
+  expect becomes_true(2s, () => screen(sitting).contains(expected))
 }
 
-test "it says so if there's no terminal" {
-  Terminal.attached = false
-  expect main() == 1 and Log.lines.any(line => line.contains("can't use the terminal"))
+// Starts a new campaign and hires a third crew.
+fn start_and_hire(arguments: Str = "") -> HostProcess {
+  sitting = start_command(arguments, has_terminal: true)
+  press(sitting, "", "Your aunt")
+  press(sitting, "\rc", "3 Rojas")
+  sitting
+}
+
+fn saved_game() -> Game? { saves.decode(try read_file_bytes(save_file)) }
+
+test "q saves, and the next sitting carries on from there" with scenarios {
+  with_machine(() => {
+    first = start_and_hire("--seed 7")
+    first.type_text(" ")
+    _ = tasks.sleep(1s)
+    first.type_text(" q")
+    expect first.wait_for_exit(1s) == 0
+    saved = saved_game() else panic("it wasn't saved")
+    expect saved.seed == 7 and saved.tick > 0
+
+    second = start_command("", has_terminal: true)
+    press(second, "", "{calendar.time_of(saved.tick)} PAUSED  Cash $32,000")
+    second.type_text("q")
+    expect second.wait_for_exit(1s) == 0 and saved_game() == saved
+  })
+}
+
+test "Ctrl-C saves, but isn't a success" with scenarios {
+  with_machine(() => {
+    sitting = start_and_hire()
+    sitting.type_text("\x03")
+    expect sitting.wait_for_exit(1s) == 130 and saved_game()?.crews.size == 3
+  })
+}
+
+test "a signal saves the game, and the terminal is put back" with scenarios {
+  with_machine(() => {
+    sitting = start_and_hire()
+    sitting.signal(each(:term, :hup))
+    expect sitting.wait_for_exit(6s) is not none and saved_game()?.crews.size == 3
+    expect sitting.terminal_output().contains("\x1b[?1049l")
+  })
+}
+
+test "s saves at once, and the game saves itself every half minute" with scenarios {
+  with_machine(() => {
+    sitting = start_and_hire()
+    press(sitting, "s", "Saved.")
+    expect saved_game()?.crews.size == 3
+    press(sitting, "c", "4 Lahti")
+    _ = tasks.sleep(31s)
+    sitting.signal(:kill)
+    expect saved_game()?.crews.size == 4
+  })
+}
+
+test "a campaign opens in only one window, but another can run beside it" with scenarios {
+  with_machine(() => {
+    first = start_and_hire()
+    second = start_command("", has_terminal: true)
+    other = start_and_hire("other")
+    expect second.wait_for_exit(2s) == 1 and screen(second).contains("open in another window")
+    for sitting in [first, other] { sitting.type_text("q") }
+    expect first.wait_for_exit(1s) == 0 and other.wait_for_exit(1s) == 0
+  })
+}
+
+test "a damaged save is reported and left alone" with scenarios {
+  with_machine(() => {
+    write_file(save_file, "not a game")
+    sitting = start_command("", has_terminal: true)
+    expect sitting.wait_for_exit(1s) == 1 and screen(sitting).contains("is damaged")
+    expect read_file_bytes(save_file) == copy "not a game".bytes
+  })
+}
+
+test "another seed doesn't replace a saved campaign" with scenarios {
+  with_machine(() => {
+    write_file(save_file, saves.encode(Game.new(7)))
+    expect run_command("--seed 8").stderr.contains("has seed 7") and saved_game() == Game.new(7)
+  })
+}
+
+test "it says so if there's no terminal, or the name won't do" with scenarios {
+  with_machine(() => {
+    result = run_command("")
+    expect result.exit_code == 1 and result.stderr.contains("can't use the terminal")
+    expect run_command("../up").stderr.contains("can't open that campaign")
+  })
 }

@@ -1,5 +1,6 @@
 // Where all the copper is, in kilograms. It goes from the rock to a tub, from there to a cart, and
 // is sold when the cart reaches the surface.
+import bytes { Bytes }
 import ./geology { Geology, tubs_per_cell }
 import ./grid { Cell, are_adjacent, cell_count, is_surface }
 
@@ -24,6 +25,8 @@ pub type Ore {
   claim @unmined.sum() + @tubs.sum(tub => tub.copper) + @carts.sum(cart => cart.copper) + @sold
     == @surveyed
   claim every method { @surveyed == old @surveyed }
+
+pub Ore is Bytes
 
 pub fn Ore.survey(geology: Geology) -> Ore {
   unmined: List<Size> = List.filled_by(cell_count, cell => geology.grade(cell) * tubs_per_cell)

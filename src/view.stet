@@ -69,6 +69,7 @@ fn press(edit app: App, key: Key, cells: Int) {
     :char('-') => app.change_speed(-1)
     :char('r') => app.page = :report
     :char('?') => app.page = :keys
+    :char('s') => app.wants_save = true
     :char('q') => ui.quit()
     else => {}
   }

@@ -1,5 +1,6 @@
 // The water in the mine, in litres. It comes in by `seep` and leaves by `pump`, and by no other
 // way.
+import bytes { Bytes }
 import ./grid { Cell, Direction, cell_count, neighbor, row_of, width }
 import ./workings { Workings }
 
@@ -14,6 +15,8 @@ pub type Water {
 } where levels.size == cell_count
   // Every litre that came in is still in the mine or was pumped out.
   claim @levels.sum() + @pumped == @seeped
+
+pub Water is Bytes
 
 pub fn Water.new() -> Water { Water { levels: List.filled(cell_count, 0) } }
 

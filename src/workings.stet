@@ -1,4 +1,5 @@
 // What has been dug, what is marked for digging, and what has been fitted in the tunnels.
+import bytes { Bytes }
 import ./grid { Cell, Direction, cell_count, is_surface, neighbor, row_of }
 
 // Rubble stops crews and carts, but water and a little air get through it.
@@ -34,6 +35,8 @@ pub data Tile {
 }
 
 pub type Workings { pub readonly tiles: List<Tile> } where tiles.size == cell_count
+
+pub Workings is Bytes
 
 // How many rows a hoist's rope reaches down a straight shaft.
 pub const rope_rows = 15

@@ -1,11 +1,15 @@
 // Types into the built program, PROGRAM, on a terminal of its own, and checks what it draws.
-//
-// Keep this to starting, a key or two and quitting. Test whole screens with a ui.Session.
 import exec
+import io
 import net
 import settings
 import tasks
 import extra/tui
+import /src/crew { Crew }
+import /src/game { Game }
+import /src/grid { cell_at, cell_count, width }
+import /src/saves
+import /src/workings { Fitting }
 
 // Plays the program's output on `screen`, which is a terminal emulator, until that shows `text`.
 fn wait_for(terminal: net.Conn, edit screen: tui.Pane, text: Str) {
@@ -15,7 +19,8 @@ fn wait_for(terminal: net.Conn, edit screen: tui.Pane, text: Str) {
   }
 }
 
-fn main() {
+// Runs one sitting. Each step is some keys, and the text that has to appear after them.
+fn sit(steps: [(Str, Str)]) {
   program = settings.program("PROGRAM") else panic("PROGRAM isn't set")
   options = exec.Start {
     input: :terminal,
@@ -23,18 +28,41 @@ fn main() {
     rows: 24,
     columns: 80,
     input_permit: exec.any_input(),
+    settings: [exec.EnvVar { name: "XDG_DATA_HOME", value: "." }],
   }
 
-  // To pass arguments, write "{program} ARG" in place of `program`.
   :started(child) = exec.start(program, options) else panic("it didn't start")
   terminal = Exec.stream(child, :input) else panic("it has no terminal")
   var screen = tui.Pane.new(80, 24, 0)
-  wait_for(terminal, edit screen, "Your aunt")
-  terminal.add("\r ".bytes)
-  wait_for(terminal, edit screen, "06:30")
-  terminal.add("q".bytes)
+  for (keys, text) in steps {
+    terminal.add(keys.bytes)
+    wait_for(terminal, edit screen, text)
+  }
 
   // Read to the end, since it can't end while the terminal's buffer is full.
+  terminal.add("q".bytes)
   while tasks.limit_waits(10s, () => terminal.next()) is not none {}
   if not exec.wait_for_end(child) is :exited(0) { panic("it didn't end cleanly") }
+}
+
+// The most work that a tick can be: all the barren rock dug out, every crew, and many carts.
+fn largest_mine() -> Game {
+  var largest = Game { ..Game.new(1), generated_power: 540 }
+  for cell in width..cell_count {
+    if largest.ore.unmined[cell] == 0 { largest.mine.workings.open_up(cell) }
+    largest.mine.workings.mark(cell, :normal)
+  }
+
+  largest.mine.workings.fit(cell_at(0, 1), Fitting { kind: :fan })
+  largest.crews = game.crew_names.map(name => Crew { name, at: game.shaft_head })
+  for _ in 0..100 { largest.ore.add_cart(game.shaft_head) }
+  largest
+}
+
+fn main() {
+  sit([("", "Your aunt"), ("\rc", "3 Rojas"), ("+++ ", "Day 2/")])
+  sit([("", "PAUSED"), ("", "3 Rojas")])
+
+  io.save("deep-copper/campaign.save", saves.encode(largest_mine()))
+  sit([("", "Your aunt"), ("\r2+++ ", "Day 3/")])
 }

@@ -1,0 +1,30 @@
+// Saved campaigns. A file is a whole Game, followed by its CRC-32.
+import bytes
+import crc
+import io
+import ./game { Game }
+
+pub type Damaged {}
+
+pub fn encode(game: Game) -> List<u8> {
+  var contents = bytes.encode(game)
+  contents.put_le32(crc.crc32(0, contents))
+  contents
+}
+
+pub fn decode(contents: [u8]) -> Game? {
+  checksum = try contents.le32(contents.size - 4)
+  body = contents[..contents.size - 4]
+  if crc.crc32(0, body) == checksum { bytes.try_decode<Game>(body) } else { none }
+}
+
+// Returns none only if there's no such file.
+pub fn load(path: Path) -> Game? {
+  contents = io.read(path) catch io.Error { reason: :missing, .. } { return none }
+  decode(contents) else fail Damaged {}
+}
+
+// After a crash or a power cut, the file holds either the old game or the new one.
+pub fn save(path: Path, game: Game) { io.save(path, encode(game)) }
+
+pub proof fn loads_as_saved(game: Game) { claim decode(encode(game)) == game }

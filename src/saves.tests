@@ -1,0 +1,54 @@
+import ./geology { first_vein_column, first_vein_row, shaft_column }
+import ./grid { cell_at }
+import ./orders { Order }
+
+// A mine with crews at work, carts on the move, a fan, a pump and mishaps about to begin.
+fn busy_game(seed: Int) -> Game {
+  var game = Game { ..Game.new(seed), tick: 12 * 144 }
+  for row in 1..=18 {
+    for column in [shaft_column, shaft_column - 2] {
+      game.mine.workings.open_up(cell_at(column, row))
+    }
+  }
+
+  setup: List<Order> = [
+    :mark_vein(cell_at(first_vein_column, first_vein_row)),
+    :mark(cell_at(shaft_column - 1, 9), :urgent),
+    :build(cell_at(shaft_column, 1), :fan),
+    :build(cell_at(shaft_column, 18), :pump),
+    :hire,
+  ]
+
+  for order in setup {
+    _ = orders.carry_out(edit game, order) catch e { panic("{e.reason}") }
+  }
+
+  game
+}
+
+fn play(edit game: Game, order: Order) {
+  _ = orders.carry_out(edit game, order) catch _ { "" }
+  for _ in 0..60 { game.step() }
+}
+
+test "a game that's saved and loaded again and again carries on just like one that isn't" (
+  seed: u8,
+  moves: [Order; 6],
+) {
+  var unbroken = busy_game(seed), resumed = busy_game(seed)
+  for order in moves {
+    play(edit unbroken, order)
+    play(edit resumed, order)
+    resumed = decode(encode(resumed)) else panic("it didn't load")
+    expect resumed == unbroken
+  }
+}
+
+const sample = encode(Game.new(1))
+
+test "a save with a changed byte, or that's cut short, is refused" (position: u32, change: u8) {
+  var contents = sample
+  at = Int(position) % contents.size
+  if change == 0 { contents.truncate(at) } else { contents[at] ^= change }
+  expect decode(contents) is none
+}
