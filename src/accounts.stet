@@ -4,7 +4,7 @@ import random
 
 pub const daily_wage = 450
 pub const loan_step = 10_000
-pub const credit_limit = 200_000
+pub const credit_limit = 250_000
 
 // The bank forecloses on the morning that's this many in a row with the account overdrawn.
 pub const overdraft_days = 7

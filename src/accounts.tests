@@ -11,9 +11,9 @@ test "a day's sales and bills add up to the change in cash" {
 
 test "the bank lends up to its limit, and takes back no more than it's owed" {
   var accounts = Accounts.new()
-  for _ in 0..5 { _ = accounts.borrow() }
+  for _ in 0..10 { _ = accounts.borrow() }
   expect accounts.borrow() fails :no_credit
-  for _ in 0..8 { _ = accounts.repay() }
+  for _ in 0..13 { _ = accounts.repay() }
   expect accounts.repay() fails :too_dear(10_000)
   accounts.sell_copper(100_000)
   for _ in 0..12 { _ = accounts.repay() }

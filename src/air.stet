@@ -6,9 +6,9 @@ import ./water { Water }
 import ./workings { Workings }
 
 // At full power, against a resistance of 1 for each open cell.
-const fan_pressure = 3000.0
+const fan_pressure = 2400.0
 const fan_resistance = 10.0
-const door_resistance = 600.0
+const door_resistance = 3000.0
 const rubble_resistance = 60.0
 
 // Water this near the roof seals a cell.

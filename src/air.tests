@@ -60,7 +60,7 @@ test "the same holds when the whole claim is dug out" {
 test "a fan moves nothing in a dead end, and drives air round a loop" {
   expect airflow("v\n.\n.").through(cell_at(0, 2)) < 0.01
   flows = airflow("v#.\n.#.\n...")
-  expect is_close(flows.through(cell_at(1, 3)), 3000.0 / 17.0)
+  expect is_close(flows.through(cell_at(1, 3)), fan_pressure / 17.0)
   expect flows.heading(cell_at(1, 3)) == :right and flows.heading(cell_at(2, 2)) == :up
 }
 

@@ -20,7 +20,7 @@ type Temperature = Int where surface_temperature <= it <= max_temperature
 // each of them against an inflow of one cubic meter a second.
 const own_weight = 30.0
 const mixing_weight = 30.0
-const rock_weight = 0.6
+const rock_weight = 0.5
 
 // Air hardly mixes through a door, rubble or the gap above deep water.
 const tight_resistance = 50.0

@@ -16,7 +16,7 @@ import ./ore { Ore }
 import ./power { Priority, Speeds }
 
 // To win, sell this many kilograms and repay the loan, by the end of the last day.
-pub const copper_goal = 240_000
+pub const copper_goal = 200_000
 pub const last_day = 180
 
 pub const shaft_head = cell_at(shaft_column, 0)

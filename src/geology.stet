@@ -5,12 +5,12 @@ import ./grid { Cell, Column, Row, cell_at, cell_count, height, row_of, width }
 
 // `effort` is the work to dig through a cell at the surface, and `wetness` scales its seepage.
 pub table Rock | title: Str       | effort: Int | wetness: Int | richness: Int {
-  soil         | "Soil"           | 2400        | 1            | 0
-  slate        | "Slate"          | 4000        | 1            | 0
-  granite      | "Granite"        | 9000        | 0            | 0
-  aquifer      | "Wet sandstone"  | 3000        | 8            | 0
-  vein         | "Copper vein"    | 6000        | 1            | 1
-  lode         | "The Great Lode" | 6000        | 2            | 2
+  soil         | "Soil"           | 3600        | 1            | 0
+  slate        | "Slate"          | 6000        | 1            | 0
+  granite      | "Granite"        | 12_000      | 0            | 0
+  aquifer      | "Wet sandstone"  | 4800        | 20           | 0
+  vein         | "Copper vein"    | 6000        | 2            | 1
+  lode         | "The Great Lode" | 6000        | 3            | 2
 }
 
 pub const tubs_per_cell = 4
@@ -90,7 +90,7 @@ pub fn Geology.effort(self, cell: Cell) -> Int { @rock(cell).effort * (60 + row_
 pub fn Geology.grade(self, cell: Cell) -> Int { @rock(cell).richness * (110 + 10 * row_of(cell)) }
 
 // The litres that seep into this cell in a tick, once it's dug.
-pub fn Geology.seepage(self, cell: Cell) -> Int { @rock(cell).wetness * ((row_of(cell) + 8) / 12) }
+pub fn Geology.seepage(self, cell: Cell) -> Int { @rock(cell).wetness * (row_of(cell) + 10) / 24 }
 
 // In hundredths of a degree Celsius.
 pub fn rock_temperature(cell: Cell) -> Int { 1400 + 70 * row_of(cell) }

@@ -5,10 +5,10 @@ import ./geology { Geology, first_vein_column, first_vein_row, shaft_column }
 import ./grid { Cell, cell_at, cell_count, width }
 import ./power { Speeds }
 import ./water { Water }
-import ./workings { Fitting, Workings }
+import ./workings { Fitting, Workings, hose_rows }
 
 // Litres in a tick, at full power.
-pub const pump_rate = 300
+pub const pump_rate = 600
 
 // Water moves about this many cells in a tick.
 const flows_per_tick = 4
@@ -41,14 +41,29 @@ pub fn Mine.airflow(self, speeds: Speeds) -> Airflow {
 }
 
 pub fn Mine.step(edit self, speeds: Speeds, foulings: [Fouling]) {
+  var hoses = List<List<Cell>>()
   for cell in width..cell_count {
     if not @workings.is_dug(cell) { continue }
     @water.seep(cell, @geology.seepage(cell))
     if @workings.active(cell, :pump) is not none {
-      @water.pump(cell, pump_rate * speeds.pumps / 100)
+      hoses.push(@workings.shaft_from(cell, hose_rows))
     }
   }
 
-  for _ in 0..flows_per_tick { @water.flow(@workings) }
+  // Pumping between the flows lets a pump in a shaft catch the water that falls past it.
+  for _ in 0..flows_per_tick {
+    for hose in hoses {
+      @draw_water(hose, pump_rate / flows_per_tick * speeds.pumps / 100)
+    }
+
+    @water.flow(@workings)
+  }
+
   @climate.step(@workings, @water, @airflow(speeds), foulings)
+}
+
+// Pumps up to this many litres in all from the cells along a hose, highest first.
+fn Mine.draw_water(edit self, hose: [Cell], litres: Size) {
+  limit = @water.pumped + litres
+  for cell in hose { @water.pump(cell, limit - @water.pumped) }
 }

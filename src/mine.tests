@@ -1,11 +1,9 @@
+import ./geology { Rock }
 import ./sketch
 
 // A shaft through wet rock, 20 rows deep, with `sump` at the bottom.
-fn after_a_day(sump: Str, pump_percent: Int) -> Mine {
-  var mine = Mine {
-    geology: Geology.uniform(:aquifer),
-    workings: sketch.dig(".\n".repeat(19) + sump),
-  }
+fn after_a_day(sump: Str, pump_percent: Int, rock: Rock = :aquifer) -> Mine {
+  var mine = Mine { geology: Geology.uniform(rock), workings: sketch.dig(".\n".repeat(19) + sump) }
 
   for _ in 0..144 {
     mine.step(Speeds { fans: 100, pumps: pump_percent, hoists: 100 }, [])
@@ -19,9 +17,13 @@ test "a wet shaft floods from the bottom, unless a pump has power" {
   expect not after_a_day(".", 100).is_passable(sump)
   expect not after_a_day("P", 0).is_passable(sump)
   expect after_a_day("P", 100).water.percent_full(sump) < 5
+  expect after_a_day("P", 10).water.pumped == 144 * pump_rate / 10
+}
 
-  // In the first tick, the pump finds only what seeped into its own cell.
-  expect after_a_day("P", 10).water.pumped == 16 + 143 * pump_rate / 10
+test "a pump in a shaft catches the water from above, and from as far down as its hose reaches" {
+  expect after_a_day("P" + "\n.".repeat(hose_rows), 100, :vein).water.levels[cell_at(0, 28)] == 0
+  beyond = after_a_day("P" + "\n.".repeat(hose_rows + 1), 100, :vein)
+  expect beyond.water.levels[cell_at(0, 29)] == 144 * beyond.geology.seepage(cell_at(0, 29))
 }
 
 test "the inherited mine has one shaft, which leads to ore" (seed: Int) {

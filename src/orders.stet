@@ -3,7 +3,6 @@ import ./accounts { dollars }
 import ./crew { Crew }
 import ./game { Game, crew_names, shaft_head }
 import ./grid { Cell, Direction, is_surface, neighbor }
-import ./mine
 import ./power
 import ./workings { Fitting, Kind, Mark }
 
@@ -11,7 +10,7 @@ pub const hiring_fee = 3000
 pub const cart_price = 1500
 pub const generator_price = 14_000
 pub const generator_power = 60
-pub const max_generated_power = 540
+pub const max_generated_power = 600
 
 pub type Order =
   | mark(Cell, Mark)
@@ -122,7 +121,7 @@ fn build(edit game: Game, cell: Cell, kind: Kind) -> Text {
   advice = match kind {
     :fan => "It blows {facing.name}, and f turns it."
     :door => "It holds back air, but not water."
-    :pump => "It lifts {mine.pump_rate} L a tick from this cell."
+    :pump => "Its hose reaches {workings.hose_rows * grid.meters_per_row} m straight down."
     :hoist => "Its rope reaches {workings.rope_rows * grid.meters_per_row} m straight down."
   }
 

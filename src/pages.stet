@@ -45,11 +45,11 @@ fn story() {
   )
   topic(
     "Air",
-    "needs a way in, a way out and a fan to push it. It takes the easy route, so put a door in every crosscut but the deepest. Fans along one route add up, and a strong flow is all that cools the deep levels.",
+    "needs a way in, a way out and a fan to push it. It takes the easy route, so put a door in every crosscut but the deepest. Fans along one route add up, and only a strong flow cools the deep levels. Mine a vein from its far end, or air cuts through the hole.",
   )
   topic(
     "Water",
-    "runs to the lowest place it can reach. Dig a sump there and put a pump in it. A pump higher up uses less power.",
+    "runs to the lowest place it can reach. A pump drains its own cell and 160 m of shaft below it. One higher up uses less power.",
   )
   topic(
     "Ore",

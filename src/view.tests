@@ -87,6 +87,7 @@ test "a new campaign opens with the guide, and both it and the keys fit the scre
 
 test "the report accounts for the copper and the water, and the clock waits for it" {
   var player = Player.new()
+  player.app.game.mine.water.seep(cell_at(9, 5), 40)
   player.press(" ")
   player.wait_beats(10)
   screen = player.press("r")

@@ -1,6 +1,6 @@
 // What has been dug, what is marked for digging, and what has been fitted in the tunnels.
 import bytes { Bytes }
-import ./grid { Cell, Direction, cell_count, is_surface, neighbor, row_of }
+import ./grid { Cell, Direction, cell_count, is_surface, neighbor, width }
 
 // Rubble stops crews and carts, but water and a little air get through it.
 pub type Ground = solid | open | rubble
@@ -38,8 +38,9 @@ pub type Workings { pub readonly tiles: List<Tile> } where tiles.size == cell_co
 
 pub Workings is Bytes
 
-// How many rows a hoist's rope reaches down a straight shaft.
+// How many rows a hoist's rope and a pump's hose reach down a straight shaft.
 pub const rope_rows = 15
+pub const hose_rows = 8
 
 pub fn Workings.new() -> Workings {
   Workings {
@@ -90,20 +91,23 @@ pub fn Workings.fit(edit self, cell: Cell, fitting: Fitting?) {
   @tiles[cell].fitting = fitting
 }
 
+// The cell, and then the open cells straight below it, to at most `rows` rows down.
+pub fn Workings.shaft_from(self, top: Cell, rows: Int) -> List<Cell> {
+  var shaft: List<Cell> = [top], cell = top
+  while shaft.size <= rows and neighbor(cell, :down) is some(below) and @is_open(below) {
+    shaft.push(below)
+    cell = below
+  }
+
+  shaft
+}
+
 // Returns, for each cell, whether a hoist that's on lifts carts into it from the cell below.
 pub fn Workings.ropes(self) -> List<Bool> {
-  claim result.size == cell_count
-
   var has_rope = List.filled(cell_count, false)
   for top in 0..cell_count {
     if @active(top, :hoist) is none { continue }
-    var cell: Cell = top
-    while row_of(cell) < row_of(top) + rope_rows
-        and neighbor(cell, :down) is some(below)
-        and @is_open(below) {
-      has_rope[cell] = true
-      cell = below
-    }
+    for below in @shaft_from(top, rope_rows)[1..] { has_rope[below - width] = true }
   }
 
   has_rope

@@ -47,7 +47,7 @@ fn sit(steps: [(Str, Str)]) {
 
 // The most work that a tick can be: all the barren rock dug out, every crew, and many carts.
 fn largest_mine() -> Game {
-  var largest = Game { ..Game.new(1), generated_power: 540 }
+  var largest = Game { ..Game.new(1), generated_power: 600 }
   for cell in width..cell_count {
     if largest.ore.unmined[cell] == 0 { largest.mine.workings.open_up(cell) }
     largest.mine.workings.mark(cell, :normal)
