@@ -6,7 +6,7 @@ pub const daily_wage = 450
 pub const loan_step = 10_000
 pub const credit_limit = 250_000
 
-// The bank forecloses on the morning that's this many in a row with the account overdrawn.
+// The bank forecloses when this many days in a row end with the account overdrawn.
 pub const overdraft_days = 7
 
 // Interest is a thousandth of the debt each day, times this.

@@ -20,7 +20,7 @@ test "the bank lends up to its limit, and takes back no more than it's owed" {
   expect accounts.repay() fails :no_debt
 }
 
-test "only overdrawn mornings in a row are counted" {
+test "only overdrawn days in a row are counted" {
   var accounts = Accounts.new(), rng = random.new(1)
   accounts.charge(40_000)
   for _ in 0..3 { accounts.close_day(0, edit rng) }

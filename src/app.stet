@@ -86,9 +86,9 @@ pub fn App.visit_last_trouble(edit self) {
 // Runs one beat of the clock, which stops at an alarm or at the end of the campaign.
 pub fn App.beat(edit self) {
   for _ in 0..@speed.ticks {
-    if @game.ending is not none { (@is_paused, @page) = (true, :ending) }
     if @is_paused { return }
     @game.step()
+    if @game.ending is not none { (@is_paused, @page) = (true, :ending) }
     now = @game.tick
     for news in @game.news.filter(news => news.tick == now).sorted_by(news => news.is_alarm) {
       @tell(news.text, is_warning: news.is_alarm)

@@ -121,7 +121,7 @@ fn Scene.rock_look(self, cell: Cell) -> Look {
 }
 
 fn Scene.sky_look(self) -> Look {
-  is_day = @game.tick % calendar.ticks_per_day < 14 * calendar.ticks_per_hour
+  is_day = calendar.is_daylight(@game.tick)
   Look { glyph: "▁▁", fill: "▁", color: 70, background: if is_day { 25 } else { 17 } }
 }
 

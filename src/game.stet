@@ -3,7 +3,7 @@
 import bytes { Bytes }
 import random
 import ./accounts { Accounts, dollars }
-import ./calendar { day_of, ticks_per_day }
+import ./calendar { day_of, is_midnight }
 import ./climate { Fouling }
 import ./crew { Crew }
 import ./geology { shaft_column }
@@ -91,7 +91,7 @@ pub fn Game.step(edit self) uses nothing {
   @move_crews()
   @dig()
   @haul(speeds.hoists)
-  if @tick % ticks_per_day == 0 { @close_day(edit rng) }
+  if is_midnight(@tick) { @close_day(edit rng) }
   @ending = @verdict()
 }
 

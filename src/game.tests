@@ -1,3 +1,4 @@
+import ./calendar { ticks_per_day }
 import ./geology { Geology, first_vein_column, first_vein_row }
 import ./sketch
 
@@ -38,7 +39,7 @@ test "a mine that's left idle is foreclosed, with warning, and then nothing more
 }
 
 test "the lease runs out after the last day" {
-  var game = Game { ..Game.new(1), tick: last_day * ticks_per_day - 2 }
+  var game = Game { ..Game.new(1), tick: last_day * ticks_per_day - 38 }  // 23:40
   game.step()
   expect game.ending is none
   game.step()

@@ -127,7 +127,7 @@ fn ending(campaign: Game) {
   ui.label("{outcome.headline}.", style: heading)
   ui.label("")
   ui.text(
-    "In {campaign.tick.ceil_div(calendar.ticks_per_day)} days you sold {tonnes(campaign.ore.sold)} t of copper. You leave off with {dollars(campaign.accounts.cash)}, and owe {dollars(campaign.accounts.debt)}."
+    "By day {min(calendar.day_of(campaign.tick), game.last_day)} you had sold {tonnes(campaign.ore.sold)} t of copper. You leave off with {dollars(campaign.accounts.cash)}, and owe {dollars(campaign.accounts.debt)}."
   )
   ui.text(match campaign.crews_lost {
     0 => "Everyone who went down came up again."

@@ -73,7 +73,7 @@ test "an alarm stops the clock on its own tick" {
   player.app.game.accounts.charge(40_000)
   player.press("+++ ")
   player.wait_beats(20)
-  expect player.app.game.tick == 144 and player.press("").contains("You're overdrawn")
+  expect player.app.game.tick == 108 and player.press("").contains("You're overdrawn")
 }
 
 test "a new campaign opens with the guide, and both it and the keys fit the screen" {
@@ -99,9 +99,9 @@ test "the report accounts for the copper and the water, and the clock waits for 
 
 test "the ending is shown, and n starts another campaign only from there" {
   var player = Player.new()
-  player.app.game.tick = game.last_day * 144 - 1
+  player.app.game.tick = game.last_day * 144 - 37  // 23:50
   player.press("n ")
-  player.wait_beats(2)
+  player.wait_beats(1)
   expect player.press("").contains("The lease has run out.")
   expect player.press("n").contains("Your aunt") and player.app.game == Game.new(2)
 }
