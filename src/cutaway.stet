@@ -14,7 +14,7 @@ import ./workings { Fitting }
 pub table Lens | title: Str | legend: Str {
   mine         | "Mine"     | "◆ ore  + marked  @ crew  ▙▟ cart"
   air          | "Air"      | "→→ strong  → weak  · still  x foul"
-  water        | "Water"    | "▂ shallow  ▄ unsafe  █ impassable"
+  water        | "Water"    | "│ hose  ▄ unsafe  █ impassable"
   heat         | "Heat"     | "°C. Crews slow at 29, leave at 36"
   ore          | "Ore"      | "║ hoist rope  • busy  o tubs"
 }
@@ -29,7 +29,19 @@ const strong_flow = 25.0
 // A cell is drawn as `glyph`, which is two columns wide, and padded with `fill` on a wide terminal.
 data Look { glyph: Text, fill: Str = " ", color: u8 = 255, background: u8 = 16, bold: Bool = false }
 
-type Scene { game: read Game, lens: Lens, airflow: Airflow, ropes: List<Bool>, speeds: Speeds }
+type Scene {
+  game: read Game,
+  lens: Lens,
+  airflow: Airflow,
+  ropes: List<Bool>,
+  hoses: List<List<Cell>>,
+  speeds: Speeds,
+}
+
+fn cell_width_for(columns: Int) -> Int { ((columns - gutter) / width).clamp(2, 6) }
+
+// How many of these columns the cutaway fills.
+pub fn columns_used(columns: Int) -> Int { min(columns, gutter + width * cell_width_for(columns)) }
 
 pub fn draw(edit frame: Frame, game: Game, lens: Lens, cursor: Cell) {
   speeds = game.speeds()
@@ -38,10 +50,11 @@ pub fn draw(edit frame: Frame, game: Game, lens: Lens, cursor: Cell) {
     lens,
     airflow: game.mine.airflow(speeds),
     ropes: game.mine.workings.ropes(),
+    hoses: game.mine.workings.hoses(),
     speeds,
   }
 
-  cell_width = ((frame.columns - gutter) / width).clamp(2, 5)
+  cell_width = cell_width_for(frame.columns)
   columns = ((frame.columns - gutter) / cell_width).clamp(0, width)
   rows = min(frame.rows, height)
   left = (column_of(cursor) - columns / 2).clamp(0, width - columns)
@@ -85,7 +98,12 @@ fn Scene.look(self, cell: Cell) -> Look {
   backdrop = if is_surface(cell) { @sky_look() } else { @tunnel_look(cell) }
   (glyph, color) = @occupant(cell) else return backdrop
   is_wet = @lens is :mine | :water and @game.mine.water.percent_full(cell) > comfortable.water
-  Look { glyph, color, background: if is_wet { 18 } else { backdrop.background }, bold: true }
+  Look {
+    glyph,
+    color,
+    background: if is_wet { 18 } else if is_surface(cell) { backdrop.background } else { 16 },
+    bold: true,
+  }
 }
 
 table natural_look(rock: Rock) -> Look {
@@ -128,7 +146,7 @@ fn Scene.sky_look(self) -> Look {
 fn Scene.tunnel_look(self, cell: Cell) -> Look {
   match @lens {
     :mine => @water_look(cell) else @rope_look(cell)
-    :water => @water_look(cell) else Look { glyph: "  " }
+    :water => @water_look(cell) else @hose_look(cell)
     :air => @air_look(cell)
     :heat => heat_look(@game.mine.climate.degrees(cell))
     :ore => @traffic_look(cell)
@@ -154,6 +172,10 @@ fn Scene.water_look(self, cell: Cell) -> Look? {
 
 fn Scene.rope_look(self, cell: Cell) -> Look {
   Look { glyph: if @ropes[cell - width] { "║ " } else { "  " }, color: 245 }
+}
+
+fn Scene.hose_look(self, cell: Cell) -> Look {
+  Look { glyph: if @hoses.any(hose => hose.has(cell)) { "│ " } else { "  " }, color: 159 }
 }
 
 fn Scene.air_look(self, cell: Cell) -> Look {
@@ -205,7 +227,8 @@ fn Scene.traffic_look(self, cell: Cell) -> Look {
 // The glyph and color of whatever is most worth seeing in an open cell.
 fn Scene.occupant(self, cell: Cell) -> (Text, u8)? {
   if @game.crews.find_where(crew => crew.at == cell) is some(index) {
-    return ("@{index + 1}", crew_color(@game.crews[index]))
+    is_shared = @game.crews.count(crew => crew.at == cell) > 1
+    return (if is_shared { "@@" } else { "@{index + 1}" }, crew_color(@game.crews[index]))
   }
 
   if @game.mine.workings.tiles[cell].fitting is some(fitting) { return @fitting_look(fitting) }

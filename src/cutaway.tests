@@ -37,3 +37,9 @@ test "the cursor is in sight at any size that has room for a cell" (
   has_cursor = frame.runs().any(row => row.any(run => run.style.reverse))
   expect has_cursor == (columns >= gutter + 2 and rows >= 1)
 }
+
+test "the water view shows a pump's hose, and crews in one cell are drawn together" {
+  var game = game_of("P##\n.##\n.##")
+  for edit crew in game.crews { crew.at = cell_at(0, 3) }
+  expect corner(game, :water) == ["P↑░░░░", "│ ░░░░", "@@░░░░"]
+}

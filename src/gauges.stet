@@ -78,7 +78,14 @@ pub fn sidebar(game: Game) -> List<List<Run>> {
 fn machine_line(title: Str, kilowatts: Int, percent: Int) -> List<Run> {
   [
     run(" {title.pad_end(7)}{"{kilowatts}".pad_start(4)} kW"),
-    run(if percent < 100 { "  only {percent}%" } else { "" }, warning),
+    run(
+      match percent {
+        100 => ""
+        0 => "  stopped"
+        else => "  only {percent}%"
+      },
+      warning,
+    ),
   ]
 }
 
@@ -118,8 +125,9 @@ fn rock_facts(game: Game, cell: Cell) -> List<Text> {
 
 fn tunnel_facts(game: Game, cell: Cell) -> List<Text> {
   flow = game.mine.airflow(game.speeds()).through(cell)
+  is_stalled = flow < 1.0 and game.mine.workings.active(cell, :fan) is not none
   [
-    "air {game.mine.climate.percent_fresh(cell)}% fresh, {flow.to_fixed(0)} m³/s",
+    "air {game.mine.climate.percent_fresh(cell)}% fresh, {if is_stalled { "no way round" } else { "{flow.to_fixed(0)} m³/s" }}",
     "{game.mine.climate.degrees(cell)}°C",
     "water {game.mine.water.percent_full(cell)}%",
   ]

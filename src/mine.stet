@@ -5,7 +5,7 @@ import ./geology { Geology, first_vein_column, first_vein_row, shaft_column }
 import ./grid { Cell, cell_at, cell_count, width }
 import ./power { Speeds }
 import ./water { Water }
-import ./workings { Fitting, Workings, hose_rows }
+import ./workings { Fitting, Workings }
 
 // Litres in a tick, at full power.
 pub const pump_rate = 600
@@ -41,16 +41,12 @@ pub fn Mine.airflow(self, speeds: Speeds) -> Airflow {
 }
 
 pub fn Mine.step(edit self, speeds: Speeds, foulings: [Fouling]) {
-  var hoses = List<List<Cell>>()
   for cell in width..cell_count {
-    if not @workings.is_dug(cell) { continue }
-    @water.seep(cell, @geology.seepage(cell))
-    if @workings.active(cell, :pump) is not none {
-      hoses.push(@workings.shaft_from(cell, hose_rows))
-    }
+    if @workings.is_dug(cell) { @water.seep(cell, @geology.seepage(cell)) }
   }
 
   // Pumping between the flows lets a pump in a shaft catch the water that falls past it.
+  hoses = @workings.hoses()
   for _ in 0..flows_per_tick {
     for hose in hoses {
       @draw_water(hose, pump_rate / flows_per_tick * speeds.pumps / 100)

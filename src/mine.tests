@@ -1,5 +1,6 @@
 import ./geology { Rock }
 import ./sketch
+import ./workings { hose_rows }
 
 // A shaft through wet rock, 20 rows deep, with `sump` at the bottom.
 fn after_a_day(sump: Str, pump_percent: Int, rock: Rock = :aquifer) -> Mine {

@@ -84,10 +84,10 @@ fn draw(edit frame: Frame, app: App) {
   frame.put_row(0, 1, gauges.lens_tabs(app.lens))
 
   rows = frame.rows - header_rows - footer_rows
-  var map = Frame.new((frame.columns - sidebar_width, rows))
+  var map = Frame.new((cutaway.columns_used(frame.columns - sidebar_width), rows))
   cutaway.draw(edit map, app.game, app.lens, app.cursor)
   frame.put_frame(0, header_rows, map)
-  for row, line in sidebar(app).first_items(rows) {
+  for row, line in sidebar(app, frame.columns - map.columns - 1).first_items(rows) {
     frame.put_row(map.columns + 1, header_rows + row, line)
   }
 
@@ -95,14 +95,14 @@ fn draw(edit frame: Frame, app: App) {
 }
 
 // The gauges, and then as much news as fits.
-fn sidebar(app: App) -> List<List<Run>> {
+fn sidebar(app: App, columns: Size) -> List<List<Run>> {
   var lines = gauges.sidebar(app.game) + [[]]
   for news in app.game.news.last_items(12).reversed() {
     item = [
       run("Day {calendar.day_of(news.tick)} ", if news.is_alarm { warning } else { heading }),
       run(news.text, quiet),
     ]
-    lines += tui.wrap(item, sidebar_width - 1)
+    lines += tui.wrap(item, columns)
   }
 
   lines

@@ -57,6 +57,11 @@ test "one key fits each machine, and the gauges show a shortage and who bears it
   expect player.press("p").contains("There's a pump here")
 }
 
+test "a fan in a dead end says why it moves no air" {
+  var player = Player.new()
+  expect player.press(down + "f").contains("fan on, 30 kW · air 100% fresh, no way round")
+}
+
 test "the digits switch views" {
   var player = Player.new()
   lens = each(Lens.all)

@@ -92,7 +92,7 @@ pub fn Workings.fit(edit self, cell: Cell, fitting: Fitting?) {
 }
 
 // The cell, and then the open cells straight below it, to at most `rows` rows down.
-pub fn Workings.shaft_from(self, top: Cell, rows: Int) -> List<Cell> {
+fn Workings.shaft_from(self, top: Cell, rows: Int) -> List<Cell> {
   var shaft: List<Cell> = [top], cell = top
   while shaft.size <= rows and neighbor(cell, :down) is some(below) and @is_open(below) {
     shaft.push(below)
@@ -111,4 +111,14 @@ pub fn Workings.ropes(self) -> List<Bool> {
   }
 
   has_rope
+}
+
+// The cells that each pump that's on can draw from.
+pub fn Workings.hoses(self) -> List<List<Cell>> {
+  var hoses = List<List<Cell>>()
+  for top in 0..cell_count {
+    if @active(top, :pump) is not none { hoses.push(@shaft_from(top, hose_rows)) }
+  }
+
+  hoses
 }
