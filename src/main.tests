@@ -2,7 +2,7 @@
 import tasks
 import extra/tui
 import server/scenarios {
-  HostProcess, becomes_true, read_file_bytes, run_command, start_command, write_file,
+  HostProcess, becomes_true, main_host, read_file_bytes, run_command, start_command, write_file,
 }
 import ./calendar
 
@@ -88,6 +88,18 @@ test "a campaign opens in only one window, but another can run beside it" with s
     expect second.wait_for_exit(2s) == 1 and screen(second).contains("open in another window")
     for sitting in [first, other] { sitting.type_text("q") }
     expect first.wait_for_exit(1s) == 0 and other.wait_for_exit(1s) == 0
+  })
+}
+
+test "a full disk is reported, and leaves the last save as it was" with scenarios {
+  with_machine(() => {
+    sitting = start_and_hire()
+    press(sitting, "s", "Saved.")
+    main_host().edit_disk(disk => { disk.free_bytes = 0 })
+    press(sitting, "cs", "Not saved")
+    sitting.type_text("q")
+    expect sitting.wait_for_exit(1s) == 1 and screen(sitting).contains("the game wasn't saved")
+    expect saved_game()?.crews.size == 3
   })
 }
 
