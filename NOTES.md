@@ -21,3 +21,31 @@
    hoists go short.
 7. A loaded game carries on exactly as it would have, and a save that can't be read is never
    overwritten.
+
+## Other rules
+The guide and the list of keys in the game give the limits, reaches and prices.
+- The clock stops by itself for a mishap, a crew that's trapped or cut off, an overdraft and the
+  nearing end of the lease. It also waits while a page is open.
+- Crews take urgent marks first and then the nearest, one crew to a face. A roof fall marks itself
+  as urgent. A cell of ore yields four tubs, and a crew stops when three are waiting beside it.
+- Crews slow down below 80% air, above 28°C and from 15% water. They won't set out for a face below
+  60% air, above 34°C or from 30% water.
+- A cell that's 75% full can't be entered, and one that's 95% full stops air. A full cell takes in no
+  more water from the rock. Doors and rubble let water through.
+- A crew that withdraws goes all the way to the surface, even through bad air, and rests for three
+  hours. With no way out it makes for a safe cell. After three days trapped in danger it's lost, which
+  costs $40,000.
+- Only an idle or resting crew can be paid off, and it leaves the map at once. The bunkhouse holds nine.
+- Carts fetch the oldest tub first. Without a powered hoist, they're winched at an eighth of the
+  speed. A shut door or water of 25% slows them.
+- A machine that's on draws its power even when it has nothing to do. One that's short runs slower.
+- Fittings go in at once, even in a flooded cell. Only a hoist can stand on the surface.
+- Wages, power and 0.3% interest are paid at midnight. The bank lends up to $250,000. An overdraft
+  has to be cleared too before the campaign is won.
+- After 12 quiet days, something goes wrong about every six: a spring, gas, a roof fall or a power
+  cut. A power cut is announced a day ahead. A roof never falls on a crew, a cart or a fitting.
+- A loaded campaign opens paused. The cursor, the view and the speed aren't saved.
+- `--seed` with another seed than a saved campaign's is refused. Only `n` on the ending page replaces
+  a campaign.
+- If a save fails during play, the game says so and goes on. If it fails on the way out, the program
+  exits with 1.
