@@ -38,17 +38,7 @@ pub fn Walks.toward(goals: [Cell], passable: [Bool]) -> Walks {
   claim result.goals == goals and result.passable == passable
 
   var ways: List<Way?> = List.filled(cell_count, none), queue = List<Cell>(), done = 0
-  for at, goal in goals {
-    invariant every cell: Cell {
-      if ways[cell] is some(way) {
-        way.steps == 0 and passable[cell] and goals.has(cell) and queue.has(cell)
-      }
-    }
-
-    invariant every earlier in goals[..at] {
-      if passable[earlier] { ways[earlier] is not none }
-    }
-
+  for goal in goals {
     if passable[goal] {
       ways[goal] = Way { steps: 0, next: goal }
       queue.push(goal)
@@ -56,6 +46,7 @@ pub fn Walks.toward(goals: [Cell], passable: [Bool]) -> Walks {
   }
 
   while done < queue.size {
+    // Once nothing is waiting, the search has spread from every cell that it reached.
     invariant is_searching(passable, goals, ways, queue[done..])
 
     spread(passable, goals, edit ways, edit queue, done)

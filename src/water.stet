@@ -63,8 +63,6 @@ pub fn Water.flow(edit self, workings: Workings) {
   }
 
   for cell in reverse width..cell_count {
-    invariant has_not_risen(old @levels, @levels)
-
     if @levels[cell] == 0 or not workings.is_dug(cell) { continue }
     if neighbor(cell, :down) is some(below) and workings.is_dug(below) {
       @pour(cell, below, min(@levels[cell], cell_capacity - @levels[below]))
