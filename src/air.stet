@@ -28,6 +28,12 @@ type Duct { cell: Cell, next: Cell, conductance: F64, push: F64 }
 
 // `fan_percent` is how much of their power the fans are getting.
 pub fn Airflow.solve(workings: Workings, water: Water, fan_percent: Int) -> Airflow {
+  // No air enters or leaves a cell that's solid rock, or that water has sealed.
+  claim every cell: Cell {
+    (identical(result.down[cell], 0.0) or is_airway(workings, water, cell, cell + width))
+      and (identical(result.right[cell], 0.0) or is_airway(workings, water, cell, cell + 1))
+  }
+
   ducts = find_ducts(workings, water, fan_percent)
   pressures = solve_pressures(ducts)
   var down = List.filled(cell_count, 0.0), right = List.filled(cell_count, 0.0)
@@ -37,6 +43,14 @@ pub fn Airflow.solve(workings: Workings, water: Water, fan_percent: Int) -> Airf
   }
 
   Airflow { down, right }
+}
+
+spec fn is_airway(workings: Workings, water: Water, from: Int, to: Int) -> Bool {
+  has_air(workings, water, from) and has_air(workings, water, to)
+}
+
+spec fn has_air(workings: Workings, water: Water, cell: Int) -> Bool {
+  0 <= cell < cell_count and workings.tiles[cell].ground is not :solid and water.levels[cell] < 9500
 }
 
 // The flow from a cell to its neighbor, which is negative if the air comes the other way.
@@ -79,6 +93,11 @@ pub fn resistance(workings: Workings, water: Water, cell: Cell) -> F64? {
 
 // Each duct leads down or to the right, so `next` is always the later cell.
 fn find_ducts(workings: Workings, water: Water, fan_percent: Int) -> List<Duct> {
+  claim every duct in result {
+    is_airway(workings, water, duct.cell, duct.next)
+      and (duct.next == duct.cell + width or duct.next == duct.cell + 1)
+  }
+
   pressure = fan_pressure * F64(fan_percent) / 100.0
   var ducts = List<Duct>()
   for cell in 0..cell_count {

@@ -1,5 +1,5 @@
 // Draws small mines for tests.
-import ./grid { Direction, cell_at }
+import ./grid { Cell, Direction, cell_at }
 import ./workings { Fitting, Workings }
 
 fn fan(facing: Direction) -> Fitting { Fitting { kind: :fan, facing } }
@@ -42,4 +42,11 @@ pub fn tangle(bytes: [u8; 64]) -> Workings {
   }
 
   dig(drawing)
+}
+
+// Switches off the machine in this cell, or opens its door, if it has one.
+pub fn switch_off(edit mine: Workings, cell: Cell) {
+  if mine.tiles[cell].fitting is some(fitting) {
+    mine.fit(cell, Fitting { ..fitting, is_on: false })
+  }
 }
