@@ -1,5 +1,5 @@
 // Carts fetch the tubs, oldest first, and take the quickest way there and back.
-import ./grid { Cell, Direction, cell_count, column_of, is_surface, neighbor }
+import ./grid { Cell, Direction, are_adjacent, cell_count, column_of, is_surface, neighbor }
 import ./mine { Mine }
 import ./ore { Ore }
 
@@ -15,6 +15,8 @@ type Tracks { mine: read Mine, ropes: List<Bool>, hoist_percent: Int }
 
 // Returns none if a cart can't enter `to`.
 fn Tracks.step_time(self, from: Cell, to: Cell) -> Int? {
+  claim (result is not none) == @mine.is_passable(to)
+
   if not @mine.is_passable(to) { return none }
   var time = if column_of(from) != column_of(to) {
     tick
@@ -61,17 +63,43 @@ pub fn ticks_to_surface(mine: Mine, hoist_percent: Int, cell: Cell) -> Int? {
 
 // Runs every cart for one tick, and returns the cells that carts entered.
 pub fn step(edit ore: Ore, mine: Mine, hoist_percent: Int) -> List<Cell> {
+  // No cart jumps, or drives into rock, rubble or a flood.
+  claim ore.carts.size == (old ore.carts).size
+  claim every index in 0..ore.carts.size {
+    keeps_to_tracks(mine, (old ore.carts)[index].at, ore.carts[index].at)
+  }
+
   tracks = Tracks { mine, ropes: mine.workings.ropes(), hoist_percent }
   var entered = List<Cell>()
   for index in 0..ore.carts.size {
+    invariant ore.carts.size == (old ore.carts).size
+    invariant every other in 0..ore.carts.size {
+      if other < index {
+        keeps_to_tracks(mine, (old ore.carts)[other].at, ore.carts[other].at)
+      } else {
+        ore.carts[other] == (old ore.carts)[other]
+      }
+    }
+
     if drive(edit ore, index, tracks) is some(cell) { entered.push(cell) }
   }
 
   entered
 }
 
+spec fn keeps_to_tracks(mine: Mine, from: Cell, to: Cell) -> Bool {
+  to == from or (are_adjacent(from, to) and mine.is_passable(to))
+}
+
 // Returns the cell that the cart entered, if it moved.
 fn drive(edit ore: Ore, index: Size, tracks: Tracks) -> Cell? {
+  proved require index < ore.carts.size
+  claim ore.carts.size == (old ore.carts).size
+  claim keeps_to_tracks(tracks.mine, (old ore.carts)[index].at, ore.carts[index].at)
+  claim every other in 0..ore.carts.size {
+    if other != index { ore.carts[other] == (old ore.carts)[other] }
+  }
+
   cart = ore.carts[index]
   if cart.delay >= tick {
     ore.set_delay(index, cart.delay - tick)

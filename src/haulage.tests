@@ -47,6 +47,40 @@ test "a tub behind a fall stays there, and doesn't hold up the others" {
   expect ore.sold == 100 and ore.tubs_at(cell_at(3, 2)) == 1
 }
 
+test "water slows a cart from 25%, and stops it from 75%" {
+  (litres, ticks): (Int, Int?) = each((2499, 18), (2500, 19), (7499, 19), (7500, none))
+  var mine = mine_of(".\n...")
+  mine.water.seep(cell_at(1, 2), litres)
+  expect ticks_to_surface(mine, 100, cell_at(2, 2)) == ticks
+}
+
+test "a cart goes round a flood, however much longer that takes" {
+  var mine = mine_of(".\n...\n.#.\n...")
+  mine.water.seep(cell_at(1, 2), 7500)
+  var ore = with_tubs(mine, [cell_at(2, 2)], 1), entered = List<Cell>()
+  for _ in 0..120 { entered += step(edit ore, mine, 100) }
+  expect ore.sold == 100 and entered.has(cell_at(1, 4)) and not entered.has(cell_at(1, 2))
+}
+
+test "a loaded cart waits behind a flood, and comes up once it's pumped out" {
+  var mine = mine_of(".\n...")
+  var ore = with_tubs(mine, [cell_at(2, 2)], 1)
+  while ore.carts[0].copper == 0 { _ = step(edit ore, mine, 100) }
+  mine.water.seep(cell_at(1, 2), 7500)
+  for _ in 0..50 { _ = step(edit ore, mine, 100) }
+  expect ore.carts[0].at == cell_at(2, 2) and ore.carts[0].copper == 100
+  mine.water.pump(cell_at(1, 2), 1)
+  for _ in 0..50 { _ = step(edit ore, mine, 100) }
+  expect ore.sold == 100
+}
+
+test "the oldest tub is fetched first, even if another is nearer" {
+  mine = mine_of(".\n....")
+  var ore = with_tubs(mine, [cell_at(3, 2), cell_at(1, 2)], 1)
+  while ore.sold == 0 { _ = step(edit ore, mine, 100) }
+  expect ore.tubs.map(tub => tub.at) == [cell_at(1, 2)]
+}
+
 test "only one cart goes for each tub" {
   mine = mine_of(".\n..")
   var ore = with_tubs(mine, [cell_at(1, 2), cell_at(1, 2)], 3)
@@ -56,9 +90,14 @@ test "only one cart goes for each tub" {
 
 test "in any tunnels, carts sharing the work bring up just the tubs that have a way out" (
   bytes: [u8; 64],
+  floods: [u8; 8],
   places: [u8; 4],
 ) {
-  mine = Mine { geology: Geology.uniform(:vein), workings: sketch.tangle(bytes) }
+  var mine = Mine { geology: Geology.uniform(:vein), workings: sketch.tangle(bytes) }
+  for index, flood in floods {
+    mine.water.seep(cell_at(flood % 8, index + 1), Int(flood) * 50)
+  }
+
   cells: List<Cell> = places.map(place => cell_at(place % 8, place / 8 % 8 + 1))
   var ore = with_tubs(mine, cells, 3)
   for _ in 0..700 {
