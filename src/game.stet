@@ -14,6 +14,7 @@ import ./mine { Mine }
 import ./mishaps { Mishap }
 import ./ore { Ore }
 import ./power { Priority, Speeds }
+import ./water { Water }
 
 // To win, sell this many kilograms and repay the loan, by the end of the last day.
 pub const copper_goal = 200_000
@@ -71,16 +72,36 @@ pub fn Game.new(seed: Int) -> Game {
   game
 }
 
+// What the generators give, which is 60% during a power cut.
+spec fn Game.available_power(self) -> Int {
+  is_cut = @mishaps.any(mishap => mishap.trouble is :power_cut and mishap.start <= @tick)
+  if is_cut { @generated_power * 60 / 100 } else { @generated_power }
+}
+
 pub fn Game.power_supply(self) -> Size {
+  claim result == @available_power()
+
   is_cut = mishaps.current(self).has(:power_cut)
   if is_cut { @generated_power * mishaps.power_cut_percent / 100 } else { @generated_power }
 }
 
 pub fn Game.speeds(self) -> Speeds {
+  claim result.suit(@available_power(), power.demand(@mine.workings), @priority)
+
   power.speeds(@power_supply(), power.demand(@mine.workings), @priority)
 }
 
 pub fn Game.step(edit self) uses nothing {
+  // Every machine runs at the speed that its share of the power allows.
+  claim before Mine.step(_, given, _) { last Game.speeds returned allowed and given == allowed }
+  claim before haulage.step(_, _, percent) {
+    last Game.speeds returned allowed and percent == allowed.hoists
+  }
+
+  // The ledgers carry on from the last tick, and only the pumps take water out.
+  claim @ore.surveyed == old @ore.surveyed
+  claim never uses Water.pump except [Mine.step]
+
   if @ending is not none { return }
   @tick += 1
   var rng = random.stream(@seed, @tick)

@@ -41,15 +41,33 @@ pub fn Mine.airflow(self, speeds: Speeds) -> Airflow {
 }
 
 pub fn Mine.step(edit self, speeds: Speeds, foulings: [Fouling]) {
+  claim before Airflow.solve(_, _, percent) { percent == speeds.fans }
+
+  // Water leaves only by a pump that's on, and no faster than that pump's power allows.
+  claim before Water.pump(_, cell, _) { (old @workings).is_drained(cell) }
+  claim if speeds.pumps >= 0 {
+    @water.pumped <= old @water.pumped + @workings.running_pumps() * 6 * speeds.pumps
+  }
+
+  // None gets into solid rock.
+  claim stays_out_of_rock(@workings, old @water, @water)
+
   for cell in width..cell_count {
     if @workings.is_dug(cell) { @water.seep(cell, @geology.seepage(cell)) }
   }
 
   // Pumping between the flows lets a pump in a shaft catch the water that falls past it.
   hoses = @workings.hoses()
-  for _ in 0..flows_per_tick {
-    for hose in hoses {
-      @draw_water(hose, pump_rate / flows_per_tick * speeds.pumps / 100)
+  litres = pump_rate / flows_per_tick * speeds.pumps / 100
+  for round in 0..flows_per_tick {
+    invariant stays_out_of_rock(@workings, old @water, @water)
+    invariant @water.pumped <= old @water.pumped + round * hoses.size * litres
+
+    for at, hose in hoses {
+      invariant stays_out_of_rock(@workings, old @water, @water)
+      invariant @water.pumped <= old @water.pumped + (round * hoses.size + at) * litres
+
+      @draw_water(hose, litres)
     }
 
     @water.flow(@workings)
@@ -58,8 +76,17 @@ pub fn Mine.step(edit self, speeds: Speeds, foulings: [Fouling]) {
   @climate.step(@workings, @water, @airflow(speeds), foulings)
 }
 
+spec fn stays_out_of_rock(workings: Workings, before: Water, after: Water) -> Bool {
+  every cell: Cell {
+    if not workings.is_dug(cell) { after.levels[cell] <= before.levels[cell] }
+  }
+}
+
 // Pumps up to this many litres in all from the cells along a hose, highest first.
 fn Mine.draw_water(edit self, hose: [Cell], litres: Size) {
+  claim @water.pumped <= old @water.pumped + litres
+  claim every cell: Cell { @water.levels[cell] <= (old @water.levels)[cell] }
+
   limit = @water.pumped + litres
   for cell in hose { @water.pump(cell, limit - @water.pumped) }
 }

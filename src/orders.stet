@@ -32,6 +32,13 @@ fn refused(reason: Str) -> Refused { Refused { reason } }
 
 // Returns what was done, in words for the player.
 pub fn carry_out(edit game: Game, order: Order) -> Text {
+  // No order moves any water or copper.
+  claim game.mine.water == old game.mine.water
+  claim game.ore.unmined == old game.ore.unmined
+    and game.ore.tubs == old game.ore.tubs
+    and game.ore.sold == old game.ore.sold
+    and game.ore.surveyed == old game.ore.surveyed
+
   if game.ending is not none { fail refused("The campaign is over.") }
   dispatch(edit game, order) catch accounts.Refusal(refusal) {
     fail refused(match refusal {

@@ -1,5 +1,5 @@
 // Sharing the power supply. The fans come first, and the player decides who goes short after that.
-import ./grid { Cell, row_of }
+import ./grid { Cell, cell_count, row_of }
 import ./workings { Kind, Workings }
 
 pub table Priority | title: Str {
@@ -25,6 +25,10 @@ pub fn kilowatts(kind: Kind, cell: Cell) -> Int {
 
 // What the machines that are switched on would like.
 pub fn demand(workings: Workings) -> Load {
+  claim result.fans == full_load(workings, :fan)
+    and result.pumps == full_load(workings, :pump)
+    and result.hoists == full_load(workings, :hoist)
+
   var load = Load { fans: 0, pumps: 0, hoists: 0 }
   for cell, tile in workings.tiles {
     fitting = tile.fitting else continue
@@ -38,6 +42,12 @@ pub fn demand(workings: Workings) -> Load {
   }
 
   load
+}
+
+// The kilowatts that it takes to run every machine of this kind that's on, at full speed.
+pub spec fn full_load(workings: Workings, kind: Kind) -> Int {
+  range_list(0, cell_count)
+    .sum(cell => if workings.is_running(cell, kind) { kilowatts(kind, cell) } else { 0 })
 }
 
 pub fn allocate(supply: Size, wanted: Load, priority: Priority) -> Load {
@@ -68,7 +78,24 @@ pub fn allocate(supply: Size, wanted: Load, priority: Priority) -> Load {
 // How fast each kind of machine runs, in percent.
 pub data Speeds { fans: Int, pumps: Int, hoists: Int }
 
+// At these speeds the machines use no more than the supply, and the right ones go short.
+pub spec fn Speeds.suit(self, supply: Int, wanted: Load, priority: Priority) -> Bool {
+  (fans, pumps, hoists) = (@fans * wanted.fans, @pumps * wanted.pumps, @hoists * wanted.hoists)
+  total = wanted.fans + wanted.pumps + wanted.hoists
+  0 <= @fans <= 100
+    and 0 <= @pumps <= 100
+    and 0 <= @hoists <= 100
+    // Less than 1% of what they want is lost to rounding down.
+    and 100 * min(supply, total) - total <= fans + pumps + hoists <= 100 * supply
+    and if total <= supply { @fans == 100 and @pumps == 100 and @hoists == 100 }
+    and if @fans < 100 { pumps == 0 and hoists == 0 }
+    and if priority is :pumps_first and @pumps < 100 { hoists == 0 }
+    and if priority is :hoists_first and @hoists < 100 { pumps == 0 }
+}
+
 pub fn speeds(supply: Size, wanted: Load, priority: Priority) -> Speeds {
+  claim result.suit(supply, wanted, priority)
+
   given = allocate(supply, wanted, priority)
   Speeds {
     fans: percent(given.fans, wanted.fans),

@@ -1,6 +1,6 @@
 // What has been dug, what is marked for digging, and what has been fitted in the tunnels.
 import bytes { Bytes }
-import ./grid { Cell, Direction, cell_count, is_surface, neighbor, width }
+import ./grid { Cell, Direction, cell_count, column_of, is_surface, neighbor, width }
 
 // Rubble stops crews and carts, but water and a little air get through it.
 pub type Ground = solid | open | rubble
@@ -56,6 +56,14 @@ pub fn Workings.is_dug(self, cell: Cell) -> Bool { @tiles[cell].ground is not :s
 
 pub fn Workings.is_marked(self, cell: Cell) -> Bool { @tiles[cell].mark is not :unmarked }
 
+// For claims, which say this in their own words so that they don't share a slip in `active`.
+pub spec fn Workings.is_running(self, cell: Int, kind: Kind) -> Bool {
+  0 <= cell < cell_count
+    and @tiles[cell].fitting is some(fitting)
+    and fitting.kind == kind
+    and fitting.is_on
+}
+
 // Returns the cell's fitting if it's of this kind and is on.
 pub fn Workings.active(self, cell: Cell, kind: Kind) -> Fitting? {
   fitting = try @tiles[cell].fitting
@@ -92,9 +100,14 @@ pub fn Workings.fit(edit self, cell: Cell, fitting: Fitting?) {
 }
 
 // The cell, and then the open cells straight below it, to at most `rows` rows down.
-fn Workings.shaft_from(self, top: Cell, rows: Int) -> List<Cell> {
+fn Workings.shaft_from(self, top: Cell, rows: Size) -> List<Cell> {
+  claim every cell in result { @is_down_shaft(top, cell, rows) }
+
   var shaft: List<Cell> = [top], cell = top
   while shaft.size <= rows and neighbor(cell, :down) is some(below) and @is_open(below) {
+    invariant cell == top + (shaft.size - 1) * width and @is_down_shaft(top, cell, rows)
+    invariant every reached in shaft { @is_down_shaft(top, reached, rows) }
+
     shaft.push(below)
     cell = below
   }
@@ -113,8 +126,28 @@ pub fn Workings.ropes(self) -> List<Bool> {
   has_rope
 }
 
+pub spec fn Workings.running_pumps(self) -> Int {
+  range_list(0, cell_count).count(cell => @is_running(cell, :pump))
+}
+
+// A pump that's on stands in this cell, or at most 8 rows up a straight, open shaft from it.
+pub spec fn Workings.is_drained(self, cell: Cell) -> Bool {
+  any top: Cell { @is_running(top, :pump) and @is_down_shaft(top, cell, 8) }
+}
+
+spec fn Workings.is_down_shaft(self, top: Cell, cell: Cell, rows: Int) -> Bool {
+  column_of(cell) == column_of(top) and top <= cell <= top + rows * width and every between: Cell {
+    if top < between <= cell and column_of(between) == column_of(top) { @is_open(between) }
+  }
+}
+
 // The cells that each pump that's on can draw from.
 pub fn Workings.hoses(self) -> List<List<Cell>> {
+  claim result.size == @running_pumps()
+  claim every hose in result {
+    every cell in hose { @is_drained(cell) }
+  }
+
   var hoses = List<List<Cell>>()
   for top in 0..cell_count {
     if @active(top, :pump) is not none { hoses.push(@shaft_from(top, hose_rows)) }

@@ -26,3 +26,9 @@ test "a hoist that's switched off lifts nothing" {
   mine.fit(cell_at(0, 1), Fitting { kind: :hoist, is_on: false })
   expect roped_cells(mine) == 0
 }
+
+test "only a pump that's on has a hose, which hangs as a rope does" {
+  var mine = sketch.dig("PPPH\n..%.\n.#..")
+  sketch.switch_off(edit mine, cell_at(0, 1))
+  expect mine.hoses() == [[cell_at(1, 1), cell_at(1, 2)], [cell_at(2, 1)]]
+}

@@ -1,0 +1,100 @@
+// How a tick joins the parts. These tests run `Game.step`, and look only at what comes of it.
+import ./air { Airflow }
+import ./game { Game }
+import ./geology { Geology, Rock }
+import ./grid { cell_at }
+import ./mine { Mine }
+import ./mishaps { Mishap }
+import ./orders
+import ./ore { Ore }
+import ./power { Priority, Speeds }
+import ./sketch
+
+// A mine with no crews or carts. No water seeps from granite.
+fn game_of(drawing: Str, rock: Rock = :granite) -> Game {
+  mine = Mine { geology: Geology.uniform(rock), workings: sketch.dig(drawing) }
+  Game { seed: 1, ore: Ore.survey(mine.geology), mine }
+}
+
+// A supply of power, and the speeds that it gives to a 30 kW fan, a 20 kW pump and a 40 kW hoist.
+data Supply {
+  generated: Int,
+  is_cut: Bool = false,
+  priority: Priority = :pumps_first,
+  speeds: Speeds,
+}
+
+fn speeds(fans: Int, pumps: Int, hoists: Int) -> Speeds { Speeds { fans, pumps, hoists } }
+
+const supplies = [
+  Supply { generated: 90, speeds: speeds(100, 100, 100) },
+  Supply { generated: 70, speeds: speeds(100, 100, 50) },
+  Supply { generated: 80, priority: :hoists_first, speeds: speeds(100, 50, 100) },
+  Supply { generated: 60, priority: :shared, speeds: speeds(100, 50, 50) },
+  Supply { generated: 100, is_cut: true, speeds: speeds(100, 100, 25) },
+  Supply { generated: 25, is_cut: true, speeds: speeds(50, 0, 0) },
+]
+
+// A hoist over a shaft, a fan beside it, and a pump in a sump that's sealed off from both.
+fn powered_by(supply: Supply) -> Game {
+  var game = game_of("H#v\n...\n.\n.\n.\n.\n#\n#\n#\nP")
+  (game.generated_power, game.priority) = (supply.generated, supply.priority)
+  if supply.is_cut {
+    game.mishaps.push(Mishap { trouble: :power_cut, start: 0, end: 1000 })
+  }
+
+  game
+}
+
+test "a pump lifts only as much as its share of the power allows" {
+  supply = each(supplies)
+  var game = powered_by(supply)
+  game.mine.water.seep(cell_at(0, 10), 5000)
+  game.step()
+  expect game.mine.water.pumped == 6 * supply.speeds.pumps
+}
+
+test "a pump that's switched off lifts nothing and costs nothing, until it's switched on again" {
+  sump = cell_at(0, 2)
+  var game = game_of("#\nP")
+  game.mine.water.seep(sump, 5000)
+  _ = orders.carry_out(edit game, :switch(sump))
+  for _ in 0..108 { game.step() }  // until midnight
+  expect game.mine.water.levels[sump] == 5000 and game.accounts.yesterday.power == 0
+
+  _ = orders.carry_out(edit game, :switch(sump))
+  game.step()
+  expect game.mine.water.levels[sump] == 4400
+}
+
+test "a hoist lifts only as fast as its share of the power allows" {
+  supply = each(supplies)
+  var game = powered_by(supply)
+  game.ore = Ore.survey(Geology.uniform(:vein))
+  game.ore.fill_tub(cell_at(1, 6), 100, cell_at(0, 6))
+  game.ore.add_cart(cell_at(0, 0))
+  while game.ore.sold == 0 { game.step() }
+
+  // The cart is winched through the top cell, and hoisted through five, on each leg of its trip.
+  ticks_per_cell = if supply.speeds.hoists == 0 { 8 } else { 100 / supply.speeds.hoists }
+  expect game.tick == 2 * (8 + 5 * ticks_per_cell) + 2
+}
+
+test "a fan blows only as hard as its share of the power allows" {
+  supply = each(supplies)
+  var game = powered_by(supply), expected = copy game.mine.climate
+  (tunnels, water) = (game.mine.workings, game.mine.water)
+  for _ in 0..20 {
+    game.step()
+    expected.step(tunnels, water, Airflow.solve(tunnels, water, supply.speeds.fans), [])
+  }
+
+  expect game.mine.climate == expected
+}
+
+test "the bill is for the power that was used" {
+  (generated, is_cut, kilowatts) = each((200, false, 90), (70, false, 70), (100, true, 60))
+  var game = powered_by(Supply { ..supplies[0], generated, is_cut })
+  for _ in 0..108 { game.step() }  // until midnight
+  expect game.accounts.yesterday.power == 108 * kilowatts / 40
+}
