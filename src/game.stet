@@ -15,6 +15,7 @@ import ./mishaps { Mishap }
 import ./ore { Ore }
 import ./power { Priority, Speeds }
 import ./water { Water }
+import ./workings { Workings }
 
 // To win, sell this many kilograms and repay the loan, by the end of the last day.
 pub const copper_goal = 200_000
@@ -97,6 +98,9 @@ pub fn Game.step(edit self) uses nothing {
   claim before haulage.step(_, _, percent) {
     last Game.speeds returned allowed and percent == allowed.hoists
   }
+
+  // A crew does only as much work as its conditions allow.
+  claim before Workings.work(_, _, amount, _) { last hazards.pace returned pace and amount == pace }
 
   // The ledgers carry on from the last tick, and only the pumps take water out.
   claim @ore.surveyed == old @ore.surveyed

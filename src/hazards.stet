@@ -19,7 +19,18 @@ pub const inviting = Limits { water: 29, air: 60, degrees: 34 }
 // Within these a crew works at full pace.
 pub const comfortable = Limits { water: 14, air: 80, degrees: 28 }
 
+// The danger names the right gauge and gives its reading, which is past the limit.
+pub spec fn Danger.is_true(self, mine: Mine, limits: Limits) -> Bool {
+  not is_surface(@at) and match @hazard {
+    :water => @reading == mine.water.levels[@at] / 100 and @reading > limits.water
+    :bad_air => @reading == mine.climate.percent_fresh(@at) and @reading < limits.air
+    :heat => @reading == mine.climate.degrees(@at) and @reading > limits.degrees
+  }
+}
+
 pub fn danger_at(mine: Mine, cell: Cell, limits: Limits = safe) -> Danger? {
+  claim if result is some(danger) { danger.at == cell and danger.is_true(mine, limits) }
+
   if is_surface(cell) { return none }
   depth = mine.water.percent_full(cell)
   (air, degrees) = (mine.climate.percent_fresh(cell), mine.climate.degrees(cell))
@@ -37,6 +48,15 @@ pub fn danger_at(mine: Mine, cell: Cell, limits: Limits = safe) -> Danger? {
 // The work that a crew does in a tick, as a percentage of its best.
 pub fn pace(mine: Mine, cell: Cell) -> Int {
   require danger_at(mine, cell) is none
+
+  // A crew slows down just when it's uncomfortable, and never to a standstill.
+  claim if not is_surface(cell) {
+    0 < result <= 100
+      and (result == 100)
+        == (mine.water.levels[cell] < 1500
+          and mine.climate.percent_fresh(cell) >= 80
+          and mine.climate.degrees(cell) <= 28)
+  }
 
   wading = max(mine.water.percent_full(cell) - comfortable.water, 0)
   panting = max(comfortable.air - mine.climate.percent_fresh(cell), 0)

@@ -29,3 +29,17 @@ test "foul air and hot air are dangers" {
   expect danger_at(mine, cell_at(0, 10))?.hazard == :bad_air
   expect danger_at(mine, cell_at(0, 50))?.hazard == :heat
 }
+
+test "each danger has its own words, in full and in brief" {
+  (hazard, words, brief): (Hazard, Str, Str) = each(
+    (:water, "deep water (45% full) at 60 m", "water 45%"),
+    (:bad_air, "bad air (45% fresh) at 60 m", "air 45%"),
+    (:heat, "heat (45°C) at 60 m", "heat 45°C"),
+  )
+  danger = Danger { hazard, at: cell_at(7, 3), reading: 45 }
+  expect danger.describe() == words and danger.brief() == brief
+}
+
+test "a crew won't set out for a face below 60% air, above 34°C or from 30% water" {
+  expect inviting == Limits { water: 29, air: 60, degrees: 34 }
+}

@@ -1,8 +1,10 @@
 // How a tick joins the parts. These tests run `Game.step`, and look only at what comes of it.
 import ./air { Airflow }
+import ./crew { Crew }
 import ./game { Game }
 import ./geology { Geology, Rock }
-import ./grid { cell_at }
+import ./grid { Cell, cell_at }
+import ./hazards { Hazard }
 import ./mine { Mine }
 import ./mishaps { Mishap }
 import ./orders
@@ -97,4 +99,46 @@ test "the bill is for the power that was used" {
   var game = powered_by(Supply { ..supplies[0], generated, is_cut })
   for _ in 0..108 { game.step() }  // until midnight
   expect game.accounts.yesterday.power == 108 * kilowatts / 40
+}
+
+// A crew at a face, in conditions that get steadily worse in just one way.
+fn worsening(hazard: Hazard) -> Game {
+  var game = match hazard {
+    :water => game_of(".\n.*")
+    :bad_air => game_of(".\n".repeat(24) + ".*")
+    :heat => game_of(".\n".repeat(58) + ".*")
+  }
+
+  face = game.mine.workings.tiles.find_where(tile => tile.mark is :normal) else panic("it's drawn")
+  game.crews.push(Crew { name: "Pascoe", at: face - 1 })
+  if hazard is :water {
+    game.mishaps.push(Mishap { trouble: :inrush(face - 1), start: 0, end: 1000 })
+  }
+
+  game
+}
+
+test "a crew slows down as things get worse, stops on the tick that they're dangerous, and says why" {
+  (hazard, words): (Hazard, Str) =
+    each((:water, "deep water"), (:bad_air, "bad air"), (:heat, "heat"))
+  var game = worsening(hazard), slowest = 100
+  stand = game.crews[0].at
+  while game.crews[0].at == stand {
+    before = game.mine.workings.tiles[stand + 1].progress
+    game.step()
+    work = game.mine.workings.tiles[stand + 1].progress - before
+    expect work == expected_work(game.mine, stand)
+    if work > 0 { slowest = min(slowest, work) }
+  }
+
+  expect slowest < 80
+    and game.news[0].text.starts_with("Pascoe's crew is withdrawing from {words} (")
+}
+
+// What a crew gets done in a tick in this cell, out of 100.
+fn expected_work(mine: Mine, cell: Cell) -> Int {
+  water = mine.water.levels[cell] / 100
+  (air, degrees) = (mine.climate.percent_fresh(cell), mine.climate.degrees(cell))
+  if water >= 40 or air < 50 or degrees >= 36 { return 0 }
+  100 - max(water - 14, 0) - max(80 - air, 0) - 4 * max(degrees - 28, 0)
 }
