@@ -35,6 +35,8 @@ The guide and the list of keys in the game give the limits, reaches and prices.
 - A crew that withdraws goes all the way to the surface, even through bad air, and rests for three
   hours. With no way out it makes for a safe cell. After three days trapped in danger it's lost, which
   costs $40,000.
+- What a crew says is what it would do about the mine as it is now, so it changes with each order,
+  even while the clock is paused. One that's withdrawing or resting gives the reading that it fled.
 - Only an idle or resting crew can be paid off, and it leaves the map at once. The bunkhouse holds nine.
 - Carts fetch the oldest tub first. Without a powered hoist, they're winched at an eighth of the
   speed. A shut door or water of 25% slows them.

@@ -1,4 +1,4 @@
-// What a crew does next, and why. Its duty always holds the reason that it isn't digging.
+// What a crew does next, and why. Its duty holds the reason that it isn't digging.
 import ./calendar { ticks_per_day, ticks_per_hour }
 import ./grid { Cell, are_adjacent, cell_count, depth_in_meters, is_surface, width }
 import ./hazards { Danger, danger_at }
@@ -59,6 +59,13 @@ pub fn step(crews: [Crew], mine: Mine, ore: Ore) -> List<Crew> {
     at => retreats[at]
       else crews[at].follow(assignments[at] else panic("it was available"), ore, exits),
   )
+}
+
+// Returns the crews where they stand, each with the duty that it would choose right now. The duties
+// from `step` go out of date as soon as anyone digs, hauls or gives an order.
+pub fn reconsider(crews: [Crew], mine: Mine, ore: Ore) -> List<Crew> {
+  chosen = step(crews, mine, ore)
+  List.filled_by(crews.size, at => Crew { ..crews[at], duty: chosen[at].duty })
 }
 
 // What every crew does in every tick. It moves at most one step, into a passable cell. And if it's

@@ -31,6 +31,7 @@ data Look { glyph: Text, fill: Str = " ", color: u8 = 255, background: u8 = 16, 
 
 type Scene {
   game: read Game,
+  crews: [Crew],
   lens: Lens,
   airflow: Airflow,
   ropes: List<Bool>,
@@ -43,10 +44,11 @@ fn cell_width_for(columns: Int) -> Int { ((columns - gutter) / width).clamp(2, 6
 // How many of these columns the cutaway fills.
 pub fn columns_used(columns: Int) -> Int { min(columns, gutter + width * cell_width_for(columns)) }
 
-pub fn draw(edit frame: Frame, game: Game, lens: Lens, cursor: Cell) {
+pub fn draw(edit frame: Frame, game: Game, crews: [Crew], lens: Lens, cursor: Cell) {
   speeds = game.speeds()
   scene = Scene {
     game,
+    crews,
     lens,
     airflow: game.mine.airflow(speeds),
     ropes: game.mine.workings.ropes(),
@@ -226,9 +228,9 @@ fn Scene.traffic_look(self, cell: Cell) -> Look {
 
 // The glyph and color of whatever is most worth seeing in an open cell.
 fn Scene.occupant(self, cell: Cell) -> (Text, u8)? {
-  if @game.crews.find_where(crew => crew.at == cell) is some(index) {
-    is_shared = @game.crews.count(crew => crew.at == cell) > 1
-    return (if is_shared { "@@" } else { "@{index + 1}" }, crew_color(@game.crews[index]))
+  if @crews.find_where(crew => crew.at == cell) is some(index) {
+    is_shared = @crews.count(crew => crew.at == cell) > 1
+    return (if is_shared { "@@" } else { "@{index + 1}" }, crew_color(@crews[index]))
   }
 
   if @game.mine.workings.tiles[cell].fitting is some(fitting) { return @fitting_look(fitting) }

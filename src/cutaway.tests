@@ -11,7 +11,7 @@ fn game_of(drawing: Str) -> Game {
 // The first three cells of the three rows under the surface.
 fn corner(game: Game, lens: Lens) -> List<Text> {
   var frame = Frame.new((gutter + 6, 4))
-  draw(edit frame, game, lens, cell_at(0, 0))
+  draw(edit frame, game, game.crews, lens, cell_at(0, 0))
   frame.text().lines()[1..4].map(line => line[gutter..].trim_end())
 }
 
@@ -33,7 +33,7 @@ test "the cursor is in sight at any size that has room for a cell" (
   rows: u8,
 ) {
   var frame = Frame.new((columns, rows))
-  draw(edit frame, Game.new(1), :mine, cursor)
+  draw(edit frame, Game.new(1), [], :mine, cursor)
   has_cursor = frame.runs().any(row => row.any(run => run.style.reverse))
   expect has_cursor == (columns >= gutter + 2 and rows >= 1)
 }

@@ -48,7 +48,7 @@ pub data Game {
   tick: Size = 0,
   mine: Mine,
   ore: Ore,
-  crews: List<Crew> = [],
+  crews: List<Crew> = [],  // with the duties of the last tick, so show the player `crews_now`
   crews_lost: Size = 0,
   accounts: Accounts = Accounts.new(),
   generated_power: Size = 120,  // in kilowatts
@@ -91,6 +91,9 @@ pub fn Game.speeds(self) -> Speeds {
 
   power.speeds(@power_supply(), power.demand(@mine.workings), @priority)
 }
+
+// The crews as the player should see them, with reasons that are true of the mine as it is now.
+pub fn Game.crews_now(self) -> List<Crew> { crew.reconsider(@crews, @mine, @ore) }
 
 pub fn Game.step(edit self) uses nothing {
   // Every machine runs at the speed that its share of the power allows.

@@ -3,6 +3,7 @@ import extra/tui { Run, Style }
 import ./accounts { dollars }
 import ./app { App }
 import ./calendar { day_of, time_of }
+import ./crew { Crew }
 import ./cutaway { Lens }
 import ./game { Game }
 import ./geology
@@ -45,7 +46,7 @@ pub fn lens_tabs(current: Lens) -> List<Run> {
     + [run(" {current.legend}", quiet)]
 }
 
-pub fn sidebar(game: Game) -> List<List<Run>> {
+pub fn sidebar(game: Game, crews: [Crew]) -> List<List<Run>> {
   (wanted, speeds) = (power.demand(game.mine.workings), game.speeds())
   supply = "{wanted.total()} of {game.power_supply()} kW"
   is_cut = game.power_supply() < game.generated_power
@@ -58,7 +59,7 @@ pub fn sidebar(game: Game) -> List<List<Run>> {
     [run("Crews", heading)],
   ]
 
-  for index, crew in game.crews {
+  for index, crew in crews {
     style = Style { color: :numbered(cutaway.crew_color(crew)) }
     lines.push([run("{index + 1} {crew.name.pad_end(7)}"), run(crew.brief(), style)])
   }

@@ -171,7 +171,7 @@ fn hire(edit game: Game) -> Text {
 
 // A crew that's stuck underground can't be paid off and forgotten.
 fn dismiss(edit game: Game) -> Text {
-  at = game.crews.find_last_where(crew => crew.duty is :idle(_) | :resting(_, _))
+  at = game.crews_now().find_last_where(crew => crew.duty is :idle(_) | :resting(_, _))
     else fail refused("Only a crew that's idle or resting can be paid off.")
   "Paid off {game.crews.remove(at).name}'s crew."
 }

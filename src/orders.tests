@@ -43,8 +43,21 @@ test "the bunkhouse holds nine crews, and one that's cut off can't be paid off" 
   var game = Game.new(1)
   for _ in 0..7 { _ = answer(edit game, :hire) }
   expect answer(edit game, :hire) == "The bunkhouse is full."
-  game.crews[8].duty = :cut_off
+  game.crews[8].at = junction
+  game.mine.water.seep(junction - grid.width, 7500)
+  expect game.crews_now()[8].duty == :cut_off
   expect answer(edit game, :dismiss) == "Paid off Tanaka's crew."
+}
+
+test "whether a crew can be paid off goes by what it says now" {
+  face = cell_at(first_vein_column, first_vein_row)
+  var game = Game.new(1)
+  _ = answer(edit game, :dismiss)
+  _ = answer(edit game, :mark(face, :normal))
+  expect answer(edit game, :dismiss) == "Only a crew that's idle or resting can be paid off."
+  game.step()
+  _ = answer(edit game, :clear(face))
+  expect answer(edit game, :dismiss) == "Paid off Pascoe's crew."
 }
 
 test "what you can't afford is refused" {

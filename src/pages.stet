@@ -98,7 +98,7 @@ fn keys() {
 }
 
 fn report(campaign: Game) {
-  for index, crew in campaign.crews { topic("{index + 1} {crew.name}", "{crew.explain()}.") }
+  for index, crew in campaign.crews_now() { topic("{index + 1} {crew.name}", "{crew.explain()}.") }
   ui.separator()
 
   (ore, water, day) = (campaign.ore, campaign.mine.water, campaign.accounts.yesterday)

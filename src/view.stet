@@ -3,6 +3,7 @@ import extra/term_ui as ui
 import extra/tui { Frame, Key, Run, Style }
 import ./app { App }
 import ./calendar
+import ./crew { Crew }
 import ./cutaway { Lens }
 import ./gauges { heading, quiet, run, sidebar_width, warning }
 import ./pages
@@ -83,20 +84,21 @@ fn draw(edit frame: Frame, app: App) {
   frame.put_row(0, 0, gauges.status(app))
   frame.put_row(0, 1, gauges.lens_tabs(app.lens))
 
+  crews = app.game.crews_now()
   rows = frame.rows - header_rows - footer_rows
   var map = Frame.new((cutaway.columns_used(frame.columns - sidebar_width), rows))
-  cutaway.draw(edit map, app.game, app.lens, app.cursor)
+  cutaway.draw(edit map, app.game, crews, app.lens, app.cursor)
   frame.put_frame(0, header_rows, map)
-  for row, line in sidebar(app, frame.columns - map.columns - 1).first_items(rows) {
+  for row, line in sidebar(app, crews, frame.columns - map.columns - 1).first_items(rows) {
     frame.put_row(map.columns + 1, header_rows + row, line)
   }
 
-  for row, line in footer(app) { frame.put_row(1, header_rows + rows + row, line) }
+  for row, line in footer(app, crews) { frame.put_row(1, header_rows + rows + row, line) }
 }
 
 // The gauges, and then as much news as fits.
-fn sidebar(app: App, columns: Size) -> List<List<Run>> {
-  var lines = gauges.sidebar(app.game) + [[]]
+fn sidebar(app: App, crews: [Crew], columns: Size) -> List<List<Run>> {
+  var lines = gauges.sidebar(app.game, crews) + [[]]
   for news in app.game.news.last_items(12).reversed() {
     item = [
       run("Day {calendar.day_of(news.tick)} ", if news.is_alarm { warning } else { heading }),
@@ -108,10 +110,10 @@ fn sidebar(app: App, columns: Size) -> List<List<Run>> {
   lines
 }
 
-fn footer(app: App) -> List<List<Run>> {
+fn footer(app: App, crews: [Crew]) -> List<List<Run>> {
   message = if not app.notice.is_empty() {
     run(app.notice, if app.is_warning { warning } else { heading })
-  } else if app.game.crews.first_where(crew => crew.at == app.cursor) is some(crew) {
+  } else if crews.first_where(crew => crew.at == app.cursor) is some(crew) {
     run("{crew.name}'s crew {crew.explain()}.", Style {
       color: :numbered(cutaway.crew_color(crew)),
     })

@@ -73,6 +73,19 @@ test "Tab finds a crew, which says why it has stopped" {
   expect player.press(shift_down + "\t").contains("Pascoe's crew has stopped: nothing is marked")
 }
 
+test "while the clock is paused, what the crews say keeps up with each order" {
+  var player = Player.new()
+  var screen = player.press(down.repeat(4) + right.repeat(3) + "vc")
+  expect not screen.contains("nothing is marked")
+  expect screen.contains("1 Pascoe walking to 80 m") and screen.contains("3 Rojas  no free face")
+  expect player.press("\t").contains("Pascoe's crew is walking to a face at 80 m.")
+  expect player.press("r").contains("3 Rojas has stopped: other crews have every face")
+
+  // With its first cell unmarked, no tunnel touches the rest of the vein.
+  screen = player.press("\r" + down.repeat(4) + right.repeat(3) + "x")
+  expect screen.contains("1 Pascoe can't reach marks") and player.app.game.tick == 0
+}
+
 test "an alarm stops the clock on its own tick" {
   var player = Player.new()
   player.app.game.accounts.charge(40_000)
