@@ -139,3 +139,12 @@ pub proof fn finds_every_route(walks: Walks, route: [Cell]) {
 
   if route.size > 1 { finds_every_route(walks, route[1..]) }
 }
+
+// The cells of the walk from this one. So if a cell has a way, there's a route from it.
+pub spec fn Walks.route_from(self, cell: Cell) -> [Cell] {
+  claim if @ways[cell] is not none { @is_route(result) and result[0] == cell }
+  decreases max(@steps(cell) else 0, 0)
+
+  way = @ways[cell] else return []
+  if way.steps == 0 { [cell] } else { [cell] + @route_from(way.next) }
+}
