@@ -43,6 +43,8 @@ pub fn step(crews: [Crew], mine: Mine, ore: Ore) -> List<Crew> {
     }
   }
 
+  claim reasons_are_true(mine, ore, crews, result)
+
   exits = ways_out(mine)
   prove every route: [Cell] {
     if is_way_out(mine, route) { exits.ways[route[0]] is not none }
@@ -64,6 +66,11 @@ pub fn step(crews: [Crew], mine: Mine, ore: Ore) -> List<Crew> {
 // Returns the crews where they stand, each with the duty that it would choose right now. The duties
 // from `step` go out of date as soon as anyone digs, hauls or gives an order.
 pub fn reconsider(crews: [Crew], mine: Mine, ore: Ore) -> List<Crew> {
+  claim reasons_are_true(mine, ore, crews, result)
+  claim every at in 0..crews.size {
+    result[at].name == crews[at].name and result[at].at == crews[at].at
+  }
+
   chosen = step(crews, mine, ore)
   List.filled_by(crews.size, at => Crew { ..crews[at], duty: chosen[at].duty })
 }
@@ -74,6 +81,48 @@ spec fn behaves(mine: Mine, before: Crew, after: Crew) -> Bool {
   (after.at == before.at or (are_adjacent(before.at, after.at) and mine.is_passable(after.at)))
     and if is_in_danger(mine, before.at) { after.duty is :withdrawing(_) | :trapped(_, _) }
     and if after.duty is :digging(_) { after.at == before.at }
+}
+
+// Each crew's duty in `after` is true of the mine, where that crew stood in `before`.
+pub spec fn reasons_are_true(mine: Mine, ore: Ore, before: [Crew], after: [Crew]) -> Bool {
+  after.size == before.size
+    and (every at in 0..before.size { after[at].duty.is_true(mine, ore, before[at]) })
+    and every at in 0..before.size {
+      every face: Cell {
+        if after[at].duty is :idle(:faces_taken) and jobs.is_in_reach(mine, before[at].at, face) {
+          any other in 0..before.size { after[other].duty.has_face(before[other].at, face) }
+        }
+      }
+    }
+}
+
+spec fn Duty.is_true(self, mine: Mine, ore: Ore, crew: Crew) -> Bool {
+  match self {
+    :digging(face) => mine.workings.is_marked(face) and are_adjacent(face, crew.at)
+    :walking(face) => mine.workings.is_marked(face)
+    :waiting_for_carts => ore.tubs_at(crew.at) >= 3
+    :idle(holdup) => holdup.is_true(mine, crew.at)
+    :cut_off => every route: [Cell] { not (is_way_out(mine, route) and route[0] == crew.at) }
+    :trapped(danger, _) => is_felt(mine, danger, crew.at) and every route: [Cell] {
+      not (is_way_out(mine, route) and are_adjacent(crew.at, route[0]))
+    }
+
+    // These keep the danger that drove the crew out, as it was then.
+    :withdrawing(danger) =>
+      is_felt(mine, danger, crew.at) or (crew.duty is :withdrawing(first) and first == danger)
+    :resting(danger, _) => is_surface(crew.at)
+      and crew.duty is :withdrawing(first) | :resting(first, _)
+      and first == danger
+  }
+}
+
+spec fn Duty.has_face(self, stand: Cell, face: Cell) -> Bool {
+  (self is :digging(own) | :walking(own) and own == face)
+    or (self is :waiting_for_carts and are_adjacent(face, stand))
+}
+
+spec fn is_felt(mine: Mine, danger: Danger, cell: Cell) -> Bool {
+  danger.at == cell and danger.is_true(mine, hazards.Limits { water: 39, air: 50, degrees: 35 })
 }
 
 spec fn is_in_danger(mine: Mine, cell: Cell) -> Bool {

@@ -93,7 +93,11 @@ pub fn Game.speeds(self) -> Speeds {
 }
 
 // The crews as the player should see them, with reasons that are true of the mine as it is now.
-pub fn Game.crews_now(self) -> List<Crew> { crew.reconsider(@crews, @mine, @ore) }
+pub fn Game.crews_now(self) -> List<Crew> {
+  claim crew.reasons_are_true(@mine, @ore, @crews, result)
+
+  crew.reconsider(@crews, @mine, @ore)
+}
 
 pub fn Game.step(edit self) uses nothing {
   // Every machine runs at the speed that its share of the power allows.
