@@ -43,6 +43,13 @@ pub fn step(crews: [Crew], mine: Mine, ore: Ore) -> List<Crew> {
     }
   }
 
+  // Each of those steps leaves fewer to go, so it can't wander or pace back and forth.
+  claim every at in 0..crews.size {
+    if must_leave(mine, crews[at]) and ways_out(mine).steps(crews[at].at) is some(before) {
+      ways_out(mine).steps(result[at].at) is some(after) and 0 <= after < before
+    }
+  }
+
   claim reasons_are_true(mine, ore, crews, result)
 
   exits = ways_out(mine)

@@ -121,3 +121,23 @@ test "each duty has its own words, in full and in brief" {
   crew = Crew { ..crew_at(heat.at), duty }
   expect crew.explain() == words and crew.brief() == brief
 }
+
+test "a crew rests for three hours, and then goes back to work" {
+  (mine, start) = (mine_of(".\n.*"), cell_at(0, 0))
+  crew = Crew {
+    ..crew_at(start),
+    duty: :withdrawing(Danger { hazard: :heat, at: cell_at(0, 1), reading: 36 }),
+  }
+
+  expect after(1 + 18, crew, mine).duty is :resting(_, _)
+  expect after(1 + 19, crew, mine).duty is :walking(_)
+}
+
+test "a crew that withdraws goes out through water that it wouldn't work in" {
+  var mine = mine_of(".\n....*")
+  for column in [1, 3] { mine.water.seep(cell_at(column, 2), 7499) }
+  crew = after(5, crew_at(cell_at(3, 2)), mine)
+  expect crew.at == cell_at(0, 0)
+    and crew.duty is :withdrawing(Danger { at, .. })
+    and at == cell_at(3, 2)
+}
