@@ -1,0 +1,222 @@
+// Plays generated games in a tangle of tunnels, and checks the rules after every order and tick.
+// The referee reads the game's state, but has its own idea of danger, of floods and of routes.
+import ./calendar { is_midnight }
+import ./crew { Crew }
+import ./game { Game, crew_names }
+import ./geology { Geology, Rock }
+import ./grid { Cell, Direction, are_adjacent, cell_at, neighbor, width }
+import ./hazards { Danger }
+import ./mine { Mine }
+import ./mishaps { Mishap, Trouble }
+import ./orders { Order }
+import ./ore { Ore }
+import ./sketch
+import ./workings { Kind }
+
+// Each number picks a cell of the tangle.
+type Move =
+  | mark(u8)
+  | clear(u8)
+  | build(u8, Kind)
+  | switch(u8)
+  | hire
+  | dismiss
+  | spring(u8)
+  | gas(u8)
+  | roof_fall(u8)
+
+// The rows that play can reach.
+const played_cells = 10 * width
+
+fn place(number: u8) -> Cell { cell_at(number % 8, number / 8 % 8 + 1) }
+
+fn tangled_game(bytes: [u8; 64], floods: [u8; 8], starts: [u8; 3], rock: Rock) -> Game {
+  var mine = Mine { geology: Geology.uniform(rock), workings: sketch.tangle(bytes) }
+  for start in starts { mine.workings.open_up(place(start)) }
+  for index, flood in floods {
+    cell = cell_at(flood % 8, index + 1)
+    if mine.workings.is_dug(cell) { mine.water.seep(cell, Int(flood) * 50) }
+  }
+
+  var game = Game { seed: 1, ore: Ore.survey(mine.geology), mine }
+  for index, start in starts {
+    game.crews.push(Crew { name: crew_names[index], at: place(start) })
+  }
+
+  game.ore.add_cart(place(starts[0]))
+  game
+}
+
+fn make(edit game: Game, move: Move) {
+  order: Order = match move {
+    :mark(number) => :mark(place(number), :normal)
+    :clear(number) => :clear(place(number))
+    :build(number, kind) => :build(place(number), kind)
+    :switch(number) => :switch(place(number))
+    :hire => :hire
+    :dismiss => :dismiss
+    :spring(number) => return begin(edit game, :inrush(place(number)), place(number))
+    :gas(number) => return begin(edit game, :gas(place(number)), place(number))
+    :roof_fall(number) => {
+      if is_vacant(game, place(number)) { game.mine.workings.collapse(place(number)) }
+      return
+    }
+  }
+
+  _ = orders.carry_out(edit game, order) catch _ { "" }
+}
+
+fn begin(edit game: Game, trouble: Trouble, cell: Cell) {
+  if is_vacant(game, cell) {
+    game.mishaps.push(Mishap { trouble, start: 0, end: game.tick + 60 })
+  }
+}
+
+fn is_vacant(game: Game, cell: Cell) -> Bool {
+  is_open(game.mine, cell)
+    and game.mine.workings.tiles[cell].fitting is none
+    and game.crews.all(each => each.at != cell)
+    and game.ore.carts.all(cart => cart.at != cell)
+}
+
+fn is_open(mine: Mine, cell: Cell) -> Bool { mine.workings.tiles[cell].ground is :open }
+
+fn can_enter(mine: Mine, cell: Cell) -> Bool {
+  is_open(mine, cell) and mine.water.levels[cell] < 7500
+}
+
+fn is_safe(mine: Mine, cell: Cell) -> Bool {
+  mine.water.levels[cell] < 4000
+    and mine.climate.percent_fresh(cell) >= 50
+    and mine.climate.degrees(cell) < 36
+}
+
+fn is_inviting(mine: Mine, cell: Cell) -> Bool {
+  mine.water.levels[cell] < 3000
+    and mine.climate.percent_fresh(cell) >= 60
+    and mine.climate.degrees(cell) < 35
+}
+
+fn sides(cell: Cell) -> List<Cell> {
+  Direction.all.filter_map(direction => neighbor(cell, direction))
+}
+
+// The start, and every cell that can be reached from it through those that are allowed.
+fn reach(start: Cell, is_allowed: fn(Cell) -> Bool) -> Set<Cell> {
+  var reached = Set.of([start]), waiting: List<Cell> = [start]
+  while waiting.pop() is some(cell) {
+    for next in sides(cell) {
+      if reached.has(next) or not is_allowed(next) { continue }
+      reached.add(next)
+      waiting.push(next)
+    }
+  }
+
+  reached
+}
+
+fn expect_lawful_tick(before: Game, after: Game) {
+  // A tick moves the water first, and opens faces only after the crews have moved.
+  for crew in after.crews {
+    from = before.crews.first_where(each => each.name == crew.name)?.at else panic("it was there")
+    expect crew.at == from or are_adjacent(from, crew.at) and can_enter(after.mine, crew.at)
+    expect is_open(before.mine, crew.at)
+    if not is_safe(after.mine, from) { expect crew.duty is :withdrawing(_) | :trapped(_, _) }
+  }
+
+  for index, cart in after.ore.carts {
+    from = before.ore.carts[index].at
+    expect cart.at == from or are_adjacent(from, cart.at) and can_enter(after.mine, cart.at)
+  }
+
+  for cell in 0..played_cells {
+    tile = after.mine.workings.tiles[cell]
+    if tile.ground is :solid or cell < width { expect after.mine.water.levels[cell] == 0 }
+
+    // Rock changes only where one crew digs it, and no copper goes missing with it.
+    is_changed = tile != before.mine.workings.tiles[cell]
+      or after.ore.unmined[cell] != before.ore.unmined[cell]
+    expect after.crews.count(each => each.duty == :digging(cell)) == if is_changed { 1 } else { 0 }
+    if is_changed and tile.ground is :open { expect after.ore.unmined[cell] == 0 }
+  }
+
+  if not is_midnight(after.tick) and after.crews_lost == before.crews_lost {
+    expect after.accounts.cash - before.accounts.cash
+      == (after.ore.sold - before.ore.sold) * after.accounts.price / 100
+  }
+}
+
+fn expect_true_reading(mine: Mine, danger: Danger) {
+  expect danger.reading == match danger.hazard {
+    :water => mine.water.levels[danger.at] / 100
+    :bad_air => mine.climate.percent_fresh(danger.at)
+    :heat => mine.climate.degrees(danger.at)
+  }
+}
+
+// Each reason is true, and is enough: a crew never stands idle while there's a face that it could
+// have.
+fn expect_true_reasons(game: Game) {
+  (mine, crews) = (game.mine, game.crews_now())
+  cells: List<Cell> = List.filled_by(played_cells, cell => cell)
+  marks = cells.filter(cell => mine.workings.is_marked(cell))
+  for crew in crews {
+    has_way_out = reach(crew.at, cell => can_enter(mine, cell)).any(cell => cell < width)
+    tunnels = reach(crew.at, cell => is_open(mine, cell))
+    safe_cells = reach(crew.at, cell => can_enter(mine, cell) and is_safe(mine, cell))
+    in_reach = marks.filter(face => sides(face).any(stand => tunnels.has(stand)))
+    workable = in_reach.filter(face => sides(face).any(stand => {
+      stand == crew.at or safe_cells.has(stand) and is_inviting(mine, stand)
+    }))
+
+    if crew.duty is :idle(_) | :cut_off {
+      expect is_safe(mine, crew.at) and has_way_out == (crew.duty is :idle(_))
+      expect workable.all(face => crews.any(other => has_face(other, face)))
+    }
+
+    match crew.duty {
+      :digging(face) | :walking(face) => expect is_safe(mine, crew.at) and workable.has(face)
+      :waiting_for_carts => expect game.ore.tubs.count(tub => tub.at == crew.at) >= 3
+      :idle(:nothing_marked) => expect marks.is_empty()
+      :idle(:out_of_reach) => expect not marks.is_empty() and in_reach.is_empty()
+      :idle(:faces_taken) => expect not in_reach.is_empty() and workable == in_reach
+      :idle(:unsafe(danger)) => {
+        expect workable != in_reach and tunnels.has(danger.at) and not is_inviting(mine, danger.at)
+        expect_true_reading(mine, danger)
+      }
+      :cut_off => {}
+      :withdrawing(_) => expect has_way_out
+      :trapped(danger, _) => {
+        expect not has_way_out and danger.at == crew.at and not is_safe(mine, crew.at)
+        expect_true_reading(mine, danger)
+      }
+      :resting(_, _) => expect crew.at < width
+    }
+  }
+}
+
+fn has_face(crew: Crew, face: Cell) -> Bool {
+  crew.duty == :digging(face)
+    or crew.duty == :walking(face)
+    or crew.duty is :waiting_for_carts and are_adjacent(crew.at, face)
+}
+
+test "in any tunnels, whatever is ordered and whatever goes wrong, each tick keeps the rules" (
+  bytes: [u8; 64],
+  floods: [u8; 8],
+  starts: [u8; 3],
+  rock: Rock,
+  moves: [(Move, u8); 10],
+) {
+  var game = tangled_game(bytes, floods, starts, rock)
+  for (move, wait) in moves {
+    make(edit game, move)
+    expect_true_reasons(game)
+    for _ in 0..wait % 50 {
+      before = game
+      game.step()
+      expect_lawful_tick(before, game)
+      expect_true_reasons(game)
+    }
+  }
+}
