@@ -25,6 +25,10 @@ Options is cli.Cli { campaign as "CAMPAIGN", seed as "--seed N" }
 const time_to_stop = 5s
 const autosave_interval = 30s
 
+// A save that can't be read is never overwritten, and nor is one that another window has open.
+claim before saves.save(_, _) { saves.load returned _ and io.lock returned _ }
+claim never uses files except [io.make_folders, io.lock, saves.load, saves.save]
+
 type Failure { message: LogLine }
 
 fn save_folder() -> Path fails settings.Invalid | io.Error {

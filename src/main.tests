@@ -112,6 +112,17 @@ test "a damaged save is reported and left alone" with scenarios {
   })
 }
 
+test "a save that can't be opened is reported and left alone" with scenarios {
+  with_machine(() => {
+    write_file(save_file, saves.encode(Game.new(7)))
+    main_host().edit_disk(disk => { disk.denied = [save_file] })
+    sitting = start_command("", has_terminal: true)
+    expect sitting.wait_for_exit(1s) == 1 and screen(sitting).contains("can't read the saved game")
+    main_host().edit_disk(disk => { disk.denied = [] })
+    expect saved_game() == Game.new(7)
+  })
+}
+
 test "another seed doesn't replace a saved campaign" with scenarios {
   with_machine(() => {
     write_file(save_file, saves.encode(Game.new(7)))

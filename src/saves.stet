@@ -18,8 +18,16 @@ pub fn decode(contents: [u8]) -> Game? {
   if crc.crc32(0, body) == checksum { bytes.try_decode<Game>(body) } else { none }
 }
 
-// Returns none only if there's no such file.
 pub fn load(path: Path) -> Game? {
+  // It returns none only if there's no such file, and otherwise the game that the file holds.
+  claim if succeeds and result is none {
+    any io.read(_, _) failed e { e.reason is :missing }
+  }
+
+  claim if succeeds and result is not none {
+    any io.read(_, _) returned contents { decode(contents) == result }
+  }
+
   contents = io.read(path) catch io.Error { reason: :missing, .. } { return none }
   decode(contents) else fail Damaged {}
 }

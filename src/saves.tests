@@ -1,3 +1,4 @@
+import system { FakeDisk }
 import ./geology { first_vein_column, first_vein_row, shaft_column }
 import ./grid { cell_at }
 import ./orders { Order }
@@ -51,4 +52,16 @@ test "a save with a changed byte, or that's cut short, is refused" (position: u3
   at = Int(position) % contents.size
   if change == 0 { contents.truncate(at) } else { contents[at] ^= change }
   expect decode(contents) is none
+}
+
+test "a power failure during a save leaves the old game or the new one"
+    with Fs, Disk, FileInfo, FileControl = FakeDisk.new() {
+  (older, newer) = (Game.new(1), Game.new(2))
+  save("campaign.save", older)
+  Disk.power_loss_after = each(0..10)
+  var is_saved = true
+  save("campaign.save", newer) catch _ { is_saved = false }
+  Disk.restart(each(0..4))
+  loaded = load("campaign.save")
+  expect loaded == newer or loaded == older and not is_saved
 }
