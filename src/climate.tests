@@ -42,3 +42,18 @@ test "the surface stays fresh and cool" {
   expect climate.percent_fresh(cell_at(0, 1)) == 0
   expect climate.percent_fresh(cell_at(0, 0)) == 100 and climate.degrees(cell_at(0, 0)) == 12
 }
+
+test "fresh air hardly gets past a door or a fall, and not at all through a flood" {
+  gas = [Fouling { cell: cell_at(0, 3), amount: 20_000 }]
+  expect after_ticks(".\n.\n.", 200, gas).percent_fresh(cell_at(0, 3)) > 70
+  expect after_ticks(".\n{each("D", "%")}\n.", 200, gas).percent_fresh(cell_at(0, 3)) == 0
+
+  mine = sketch.dig(".\n.")
+  var water = Water.new(), climate = Climate.new()
+  water.seep(cell_at(0, 1), 9500)
+  for _ in 0..600 {
+    climate.step(mine, water, Airflow.solve(mine, water, 100), [])
+  }
+
+  expect climate.percent_fresh(cell_at(0, 1)) == 0 and climate.percent_fresh(cell_at(0, 2)) == 0
+}

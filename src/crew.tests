@@ -35,6 +35,10 @@ test "a crew with no room for another tub waits for the carts" {
   var ore = untouched
   for _ in 0..max_tubs { ore.fill_tub(cell_at(1, 1), 10, cell_at(0, 1)) }
   expect step([crew_at(cell_at(0, 1))], mine_of(".*"), ore)[0].duty == :waiting_for_carts
+
+  // Barren rock needs no tubs.
+  ore.fill_tub(cell_at(1, 1), ore.unmined[cell_at(1, 1)], cell_at(0, 1))
+  expect step([crew_at(cell_at(0, 1))], mine_of(".*"), ore)[0].duty == :digging(cell_at(1, 1))
 }
 
 test "a crew behind a fall makes for a safe cell, and digs itself out" {

@@ -5,6 +5,9 @@ import server/scenarios {
   HostProcess, becomes_true, main_host, read_file_bytes, run_command, start_command, write_file,
 }
 import ./calendar
+import ./grid { cell_at }
+import ./mishaps { Mishap, Trouble }
+import ./orders
 
 const save_file = "/saves/deep-copper/campaign.save"
 
@@ -48,6 +51,33 @@ test "q saves, and the next sitting carries on from there" with scenarios {
     press(second, "", "{calendar.time_of(saved.tick)} PAUSED  Cash $32,000")
     second.type_text("q")
     expect second.wait_for_exit(1s) == 0 and saved_game() == saved
+  })
+}
+
+test "a campaign that's reopened in the thick of things runs on just as it would have"
+    with scenarios {
+  var game = Game.new(7)
+  _ = orders.carry_out(edit game, :mark_vein(cell_at(12, 4)))
+  for trouble in [Trouble.power_cut, :inrush(cell_at(9, 5)), :gas(cell_at(9, 1))] {
+    game.mishaps.push(Mishap { trouble, start: 75, end: 400 })
+  }
+
+  for _ in 0..80 { game.step() }
+  expect not game.ore.tubs.is_empty() or game.ore.carts.any(cart => cart.copper > 0)
+  with_machine(() => {
+    write_file(save_file, saves.encode(game))
+    sitting = start_command("", has_terminal: true)
+    press(sitting, "", "PAUSED")
+    sitting.type_text(" ")
+    _ = tasks.sleep(3s)
+    sitting.type_text("q")
+    expect sitting.wait_for_exit(1s) == 0
+    resumed = saved_game() else panic("it wasn't saved")
+    expect resumed.tick > game.tick
+
+    var unbroken = copy game
+    while unbroken.tick < resumed.tick { unbroken.step() }
+    expect resumed == unbroken
   })
 }
 

@@ -34,3 +34,7 @@ test "the inherited mine has one shaft, which leads to ore" (seed: Int) {
   expect mine.is_passable(cell_at(first_vein_column - 1, first_vein_row))
   expect mine.geology.grade(cell_at(first_vein_column, first_vein_row)) > 0
 }
+
+test "water seeps into a roof fall as it does into a tunnel" {
+  expect after_a_day("%", 100).water == after_a_day(".", 100).water
+}

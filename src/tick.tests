@@ -56,6 +56,16 @@ test "a pump lifts only as much as its share of the power allows" {
   expect game.mine.water.pumped == 6 * supply.speeds.pumps
 }
 
+test "a power cut slows the machines from its first tick to its last" {
+  var game = powered_by(Supply { ..supplies[0], priority: :hoists_first })
+  game.mishaps.push(Mishap { trouble: :power_cut, start: 2, end: 4 })
+  game.mine.water.seep(cell_at(0, 10), 5000)
+  for pumped in [600, 600, 600, 1200] {
+    game.step()
+    expect game.mine.water.pumped == pumped
+  }
+}
+
 test "a pump that's switched off lifts nothing and costs nothing, until it's switched on again" {
   sump = cell_at(0, 2)
   var game = game_of("#\nP")
@@ -156,4 +166,13 @@ test "a crew isn't said to be cut off once another has dug through to it" {
 
   expect game.crews_now()
     .all(each => each.explain() == "has stopped: nothing is marked for digging")
+}
+
+test "a roof fall takes five hours to clear, and then has the air of the tunnel that it was dug from" {
+  var game = game_of(".\n".repeat(5) + ".%")
+  (stand, fall) = (cell_at(0, 6), cell_at(1, 6))
+  game.crews.push(Crew { name: "Pascoe", at: stand })
+  while not game.mine.workings.is_open(fall) { game.step() }
+  expect game.tick == 30
+  expect game.mine.climate.percent_fresh(fall) == game.mine.climate.percent_fresh(stand) < 100
 }

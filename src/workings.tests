@@ -18,7 +18,7 @@ test "only rock and rubble can be marked, and digging clears the mark" {
 test "a rope hangs straight down, until it runs out or meets rock or rubble" {
   expect roped_cells(sketch.dig("H.\n..\n..\n#.")) == 2
   expect roped_cells(sketch.dig("H\n.\n%\n.")) == 1
-  expect roped_cells(sketch.dig("H" + "\n.".repeat(30))) == rope_rows
+  expect roped_cells(sketch.dig("H" + "\n.".repeat(30))) == 15
 }
 
 test "a hoist that's switched off lifts nothing" {
