@@ -46,6 +46,63 @@ test "the lease runs out after the last day" {
   expect game.ending == :out_of_time
 }
 
+test "winning takes all the copper, no debt and no overdraft" {
+  (sold, debt, cash, is_won) = each(
+    (200_000, 0, 0, true),
+    (199_999, 0, 0, false),
+    (200_000, 10_000, 0, false),
+    (200_000, 0, -1, false),
+  )
+
+  var game = Game { ..Game.new(1), ore: Ore.survey(Geology.uniform(:lode)) }
+  game.ore.add_cart(shaft_head)
+  for face in 0..cell_count {
+    if game.ore.sold == sold { break }
+    game.ore.fill_tub(face, sold - game.ore.sold, shaft_head)
+    game.ore.load(0)
+    game.ore.sell(0)
+  }
+
+  game.accounts.refund(150_000)
+  while game.accounts.debt > debt { _ = game.accounts.repay() }
+  game.accounts.charge(game.accounts.cash - cash)
+  game.step()
+  expect game.ending == if is_won { :won } else { none }
+}
+
+test "the bank forecloses at the seventh midnight in overdraft" {
+  var game = Game.new(1)
+  game.accounts.charge(40_000)
+  game.run_days(8)
+  expect game.ending == :foreclosed and game.tick == 108 + 6 * ticks_per_day
+}
+
+test "each crew is paid at midnight, and the day's traffic fades" {
+  var game = Game.new(1)
+  game.crews.push(Crew { name: "Rojas", at: shaft_head })
+  game.traffic[shaft_head] = 800
+  game.run_days(1)
+  expect game.accounts.yesterday.wages == 3 * 450 and game.traffic[shaft_head] == 400
+}
+
+test "the end of the lease raises the alarm ahead of time" {
+  days = each(30, 10, 1)
+  var game = Game { ..Game.new(1), tick: (last_day - days) * ticks_per_day - 37 }  // 23:50
+  game.step()
+  expect game.news.any(
+    news => news.is_alarm and news.text.starts_with("The lease ends in {days} day")
+  )
+}
+
+test "a crew that's cut off raises the alarm, once" {
+  var game = Game.new(1)
+  game.mine = Mine { geology: Geology.uniform(:granite), workings: sketch.dig("#\n.") }
+  game.crews[0].at = cell_at(0, 2)
+  for _ in 0..3 { game.step() }
+  expect game.news.map(news => (news.text, news.is_alarm))
+    == [("Pascoe's crew is cut off: water or a fall blocks every way out.", true)]
+}
+
 test "the goal can't be met without the lode" (seed: Int) {
   game = Game.new(seed)
   above_lode = game.ore.unmined[..50 * grid.width].sum()
@@ -68,4 +125,6 @@ test "a crew that's trapped raises the alarm, and is lost if nobody helps" {
   ]
   game.run_days(3)
   expect game.crews.size == 1 and game.crews_lost == 1 and game.accounts.cash < 0
+  game.run_days(1)
+  expect game.accounts.yesterday.purchases == 40_000
 }
