@@ -1,5 +1,6 @@
 import ./geology { shaft_column }
 import ./grid { cell_at }
+import ./workings { Fitting }
 
 const deep = cell_at(shaft_column, 9)
 
@@ -52,4 +53,41 @@ test "every kind of mishap happens, and no roof falls on a crew or a cart" {
   }
 
   expect kinds.size == 4
+}
+
+test "each mishap is what its alarm says, and no roof falls on a fitting" {
+  var game = with_deep_shaft(), rng = random.new(each(0..20))
+  for row in 7..=8 {
+    game.mine.workings.fit(cell_at(shaft_column, row), Fitting { kind: :door })
+  }
+
+  strike(edit game, edit rng)
+
+  [news] = game.news else panic("it wasn't announced")
+  troubles = game.mishaps.map(mishap => mishap.trouble)
+  expect news.is_alarm and game.mine.workings.is_open(deep) != news.text.starts_with("The roof")
+  match news.text.first_bytes(5) {
+    "Fuel " => expect troubles == [:power_cut]
+    "A spr" => expect troubles == [:inrush(deep)] and news.place == deep
+    "Black" => expect troubles == [:gas(deep)] and news.place == deep
+    else => expect troubles.is_empty() and news.place == deep
+  }
+}
+
+// The ticks at which something goes wrong in the first 60 days.
+fn unlucky_ticks(seed: Int) -> List<Int> {
+  var game = Game { ..with_deep_shaft(), seed, crews: [] }, ticks = List<Int>()
+  game.accounts.refund(100_000)
+  for _ in 0..60 * ticks_per_day {
+    game.step()
+    if game.news.any(news => news.tick == game.tick and news.is_alarm) { ticks.push(game.tick) }
+  }
+
+  ticks
+}
+
+test "after 12 quiet days, something goes wrong about every six, as the seed has it" {
+  (first, second) = (unlucky_ticks(1), unlucky_ticks(2))
+  expect first != second and (first + second).all(tick => tick > 12 * ticks_per_day)
+  expect 10 <= first.size + second.size <= 24
 }
