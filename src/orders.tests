@@ -60,6 +60,27 @@ test "whether a crew can be paid off goes by what it says now" {
   expect answer(edit game, :dismiss) == "Paid off Pascoe's crew."
 }
 
+test "a crew in danger can't be paid off, whether or not it has a way out" {
+  var game = Game.new(1)
+  for edit crew in game.crews { crew.at = junction }
+  game.mine.water.seep(junction, 4000)
+  game.mine.water.seep(junction - grid.width, each(0, 7500))
+  expect answer(edit game, :dismiss) == "Only a crew that's idle or resting can be paid off."
+}
+
+test "a cart is paid for, and the power house holds 600 kW" {
+  var game = Game { ..Game.new(1), generated_power: 540 }
+  expect answer(edit game, :buy_cart) == "Bought a cart for $1,500. You have 3."
+  expect answer(edit game, :buy_generator).ends_with("You have 600 kW.")
+  expect answer(edit game, :buy_generator) == "The power house is full."
+  expect game.accounts.cash == 35_000 - 1500 - 14_000
+}
+
+test "no order is taken once the campaign is over" (order: Order) {
+  var game = Game { ..Game.new(1), ending: :won }
+  expect answer(edit game, order) == "The campaign is over."
+}
+
 test "what you can't afford is refused" {
   var game = Game.new(1)
   for _ in 0..2 { _ = answer(edit game, :buy_generator) }

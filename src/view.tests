@@ -1,6 +1,7 @@
 // A Session runs the view with no terminal.
 import ./game { Game }
 import ./grid { cell_at }
+import ./mishaps { Mishap }
 
 const down = "\x1b[B"
 const right = "\x1b[C"
@@ -55,6 +56,15 @@ test "one key fits each machine, and the gauges show a shortage and who bears it
   )
   expect player.press("o").contains("Pumps    29 kW  only 34%")
   expect player.press("p").contains("There's a pump here")
+}
+
+test "the gauges show what a power cut leaves" {
+  var player = Player.new()
+  player.app.game.mishaps.push(Mishap { trouble: :power_cut, start: 0, end: 100 })
+  screen = player.press((down + "f").repeat(3))
+  expect ["Power 130 of 72 kW CUT", "Fans     90 kW  only 80%", "Hoists   40 kW  stopped"].all(
+    text => screen.contains(text)
+  )
 }
 
 test "a fan in a dead end says why it moves no air" {
@@ -113,6 +123,28 @@ test "the report accounts for the copper and the water, and the clock waits for 
     and screen.contains("0 in tubs")
   player.wait_beats(10)
   expect player.app.game.tick == 10
+}
+
+test "the report puts each litre and kilogram in its own place" {
+  var player = Player.new()
+  edit campaign = player.app.game
+  campaign.mine.water.seep(cell_at(9, 5), 70)
+  campaign.mine.water.pump(cell_at(9, 5), 20)
+  for kilograms in [1, 2, 4] {
+    campaign.ore.fill_tub(cell_at(12, 4), kilograms, game.shaft_head)
+  }
+
+  for cart in 0..2 { campaign.ore.load(cart) }
+  campaign.ore.sell(0)
+  total = campaign.ore.surveyed
+
+  // The sums wrap inside the page's border.
+  report = player.press("r").replace("│", " ").words().list().join(" ")
+  expect report.contains("70 L came in = 50 standing + 20 pumped out")
+  expect report.contains(
+    "{total.with_commas()} kg surveyed = {(total - 7).with_commas()} in the rock + 4 in tubs + 2 on"
+  )
+  expect report.contains("carts + 1 sold")
 }
 
 test "the ending is shown, and n starts another campaign only from there" {
