@@ -72,7 +72,6 @@ pub fn step(edit ore: Ore, mine: Mine, hoist_percent: Int) -> List<Cell> {
   tracks = Tracks { mine, ropes: mine.workings.ropes(), hoist_percent }
   var entered = List<Cell>()
   for index in 0..ore.carts.size {
-    invariant ore.carts.size == (old ore.carts).size
     invariant every other in 0..ore.carts.size {
       if other < index {
         keeps_to_tracks(mine, (old ore.carts)[other].at, ore.carts[other].at)

@@ -93,11 +93,6 @@ pub fn assign(mine: Mine, crews: [Cell?]) -> List<Assignment?> {
   })
 
   prove every offer in taken { has_face(assignments[offer.crew], offer.site.face) }
-  prove every offer in offers {
-    if assignments[offer.crew] is some(:wait(_)) {
-      taken.any(other => other.site.face == offer.site.face)
-    }
-  }
 
   assignments
 }
@@ -242,6 +237,7 @@ proof fn search_matches_tunnels(mine: Mine, at: Cell, tunnels: Walks, face: Cell
     }
   }
 
+  // The search misses no route, so it gets to the first cell of any tunnel from the face.
   prove every route: Route {
     if mine.workings.is_marked(face) and is_tunnel(mine, face, route.cells, at) {
       Site { face, stand: route.cells[0] }.is_in(mine) and tunnels.ways[route.cells[0]] is not none

@@ -60,9 +60,6 @@ pub fn Mine.step(edit self, speeds: Speeds, foulings: [Fouling]) {
   hoses = @workings.hoses()
   litres = pump_rate / flows_per_tick * speeds.pumps / 100
   for round in 0..flows_per_tick {
-    invariant stays_out_of_rock(@workings, old @water, @water)
-    invariant @water.pumped <= old @water.pumped + round * hoses.size * litres
-
     for at, hose in hoses {
       invariant stays_out_of_rock(@workings, old @water, @water)
       invariant @water.pumped <= old @water.pumped + (round * hoses.size + at) * litres

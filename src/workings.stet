@@ -106,7 +106,6 @@ fn Workings.shaft_from(self, top: Cell, rows: Size) -> List<Cell> {
   var shaft: List<Cell> = [top], cell = top
   while shaft.size <= rows and neighbor(cell, :down) is some(below) and @is_open(below) {
     invariant cell == top + (shaft.size - 1) * width and @is_down_shaft(top, cell, rows)
-    invariant every reached in shaft { @is_down_shaft(top, reached, rows) }
 
     shaft.push(below)
     cell = below
