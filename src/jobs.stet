@@ -94,6 +94,13 @@ pub fn assign(mine: Mine, crews: [Cell?]) -> List<Assignment?> {
 
   prove every offer in taken { has_face(assignments[offer.crew], offer.site.face) }
 
+  // A crew waits only if each face that it was offered went to another.
+  prove every offer in offers {
+    if assignments[offer.crew] is some(:wait(_)) {
+      taken.any(other => other.site.face == offer.site.face)
+    }
+  }
+
   assignments
 }
 
