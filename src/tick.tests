@@ -176,3 +176,17 @@ test "a roof fall takes five hours to clear, and then has the air of the tunnel 
   expect game.tick == 30
   expect game.mine.climate.percent_fresh(fall) == game.mine.climate.percent_fresh(stand) < 100
 }
+
+test "a crew that's caught by a flood at the foot of a shaft goes up that shaft" {
+  var game = game_of("###.##########.\n".repeat(2) + ".".repeat(15))
+  foot = cell_at(3, 3)
+  game.crews.push(Crew { name: "Pascoe", at: foot })
+  for column in 0..15 {
+    game.mine.water.seep(cell_at(column, 3), if column < 3 { 10_000 } else { 6000 })
+  }
+
+  game.step()
+  expect game.mine.water.is_flooded(foot) and game.mine.is_passable(foot + 1)
+  for _ in 0..2 { game.step() }
+  expect game.crews[0].at == cell_at(3, 0)
+}
