@@ -50,6 +50,13 @@ pub fn step(crews: [Crew], mine: Mine, ore: Ore) -> List<Crew> {
     }
   }
 
+  // From a cell that has flooded around it, it steps to the side that has the fewest to go.
+  claim every at in 0..crews.size {
+    if must_leave(mine, crews[at]) and not mine.is_passable(crews[at].at) {
+      ways_out(mine).is_best_side(crews[at].at, result[at].at)
+    }
+  }
+
   claim reasons_are_true(mine, ore, crews, result)
 
   exits = ways_out(mine)

@@ -145,3 +145,46 @@ test "a crew that withdraws goes out through water that it wouldn't work in" {
     and crew.duty is :withdrawing(Danger { at, .. })
     and at == cell_at(3, 2)
 }
+
+// The fewest steps to a goal, found by spreading out from the start a ring at a time.
+fn fewest_steps(mine: Mine, start: Cell, is_goal: fn(Cell) -> Bool) -> Int? {
+  var reached: List<Cell> = [start], ring_start = 0, steps = 0
+  while ring_start < reached.size {
+    ring = copy reached[ring_start..]
+    if ring.any(cell => is_goal(cell)) { return steps }
+    (ring_start, steps) = (reached.size, steps + 1)
+    for cell in ring {
+      for next in Direction.all.filter_map(direction => neighbor(cell, direction)) {
+        if mine.workings.is_open(next) and mine.water.levels[next] < 7500 {
+          reached.push_unique(next)
+        }
+      }
+    }
+  }
+
+  none
+}
+
+test "in any tunnels, a crew in danger takes a shortest way to the surface, or else to safety" (
+  bytes: [u8; 64],
+  floods: [u8; 64],
+  place: u8,
+) {
+  var mine = Mine { geology: Geology.uniform(:vein), workings: sketch.tangle(bytes) }
+  start = cell_at(place % 8, place / 8 % 8 + 1)
+  mine.workings.open_up(start)
+  mine.water.seep(start, each(4000, 7500))
+  for index, flood in floods {
+    cell = cell_at(index % 8, index / 8 + 1)
+    if cell != start { mine.water.seep(cell, Int(flood) * 33) }
+  }
+
+  next = after(1, crew_at(start), mine).at
+  if fewest_steps(mine, start, is_surface) is some(steps) {
+    expect fewest_steps(mine, next, is_surface) == steps - 1
+  } else if fewest_steps(mine, start, cell => mine.water.levels[cell] < 4000) is some(steps) {
+    expect fewest_steps(mine, next, cell => mine.water.levels[cell] < 4000) == steps - 1
+  } else {
+    expect next == start
+  }
+}

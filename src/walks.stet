@@ -98,6 +98,15 @@ fn spread(
 
 pub fn Walks.steps(self, cell: Cell) -> Int? { @ways[cell]?.steps }
 
+// No cell beside `from` has fewer steps to go than `next` has.
+pub spec fn Walks.is_best_side(self, from: Cell, next: Cell) -> Bool {
+  every side: Cell {
+    if are_adjacent(from, side) and @steps(side) is some(other) {
+      @steps(next) is some(own) and own <= other
+    }
+  }
+}
+
 // The next cell on the walk from a cell that isn't a goal. Someone who's caught in a cell that
 // isn't passable can still step out of it.
 pub fn Walks.next_step(self, from: Cell) -> Cell? {
