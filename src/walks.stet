@@ -108,7 +108,7 @@ pub spec fn Walks.is_best_side(self, from: Cell, next: Cell) -> Bool {
 }
 
 // The next cell on the walk from a cell that isn't a goal. Someone who's caught in a cell that
-// isn't passable can still step out of it.
+// isn't passable can still step out of it, to the side that's nearest a goal.
 pub fn Walks.next_step(self, from: Cell) -> Cell? {
   require not @goals.has(from)
   claim if result is some(next) {
@@ -119,6 +119,8 @@ pub fn Walks.next_step(self, from: Cell) -> Cell? {
     @steps(next) is some(after) and 0 <= after < before
   }
 
+  claim if result is some(next) and not @passable[from] { @is_best_side(from, next) }
+
   claim if result is none {
     every next: Cell {
       if are_adjacent(from, next) { @ways[next] is none }
@@ -126,11 +128,14 @@ pub fn Walks.next_step(self, from: Cell) -> Cell? {
   }
 
   if @ways[from] is some(way) { return way.next }
+  var best: Way? = none
   for direction in Direction.all {
-    if neighbor(from, direction) is some(next) and @ways[next] is not none { return next }
+    next = neighbor(from, direction) else continue
+    steps = @steps(next) else continue
+    if best is not some(way) or steps < way.steps { best = Way { steps, next } }
   }
 
-  none
+  best?.next
 }
 
 // A route is a chain of passable cells that ends at a goal.
