@@ -190,3 +190,14 @@ test "a crew that's caught by a flood at the foot of a shaft goes up that shaft"
   for _ in 0..2 { game.step() }
   expect game.crews[0].at == cell_at(3, 0)
 }
+
+test "the alarm is raised when a flood closes behind a crew that's digging" {
+  var game = game_of(".\n.#..*\n...")
+  dip = cell_at(1, 3)
+  game.crews.push(Crew { name: "Pascoe", at: cell_at(3, 2) })
+  game.mishaps.push(Mishap { trouble: :inrush(dip), start: 0, end: 1000 })
+  while not game.mine.water.is_flooded(dip) { game.step() }
+  expect game.crews[0].duty is :digging(_)
+  expect game.news.map(news => (news.text, news.is_alarm))
+    == [("Pascoe's crew is cut off: water or a fall blocks every way out.", true)]
+}
