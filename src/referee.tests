@@ -146,6 +146,22 @@ fn expect_lawful_tick(before: Game, after: Game) {
   }
 }
 
+// Whatever a crew is doing, there's an alarm when it loses its last way out, and none while it has
+// one.
+fn expect_true_alarms(before: Game, after: Game) {
+  alarms = after.news.filter(news => news.tick == after.tick and news.is_alarm)
+  for crew in after.crews {
+    from = before.crews.first_where(each => each.name == crew.name)?.at else panic("it was there")
+    had_way_out = reach(from, cell => can_enter(before.mine, cell)).any(cell => cell < width)
+
+    // A face that opens in this tick does so after the alarms.
+    has_way_out = reach(crew.at, cell => can_enter(after.mine, cell) and is_open(before.mine, cell))
+      .any(cell => cell < width)
+    count = alarms.count(news => news.text.starts_with(crew.name) and news.place == crew.at)
+    if has_way_out { expect count == 0 } else if had_way_out { expect count == 1 }
+  }
+}
+
 fn expect_true_reading(mine: Mine, danger: Danger) {
   expect danger.reading == match danger.hazard {
     :water => mine.water.levels[danger.at] / 100
@@ -216,7 +232,31 @@ test "in any tunnels, whatever is ordered and whatever goes wrong, each tick kee
       before = game
       game.step()
       expect_lawful_tick(before, game)
+      expect_true_alarms(before, game)
       expect_true_reasons(game)
     }
   }
+}
+
+test "a crew that a flood or a fall shuts in raises the alarm, whatever it's doing" {
+  // Seed 4 brings the roof down on the one vacant cell that's deep enough, in tick 1921.
+  (drawing, stand, is_flood) =
+    each((".\n.#.....\n...", cell_at(2, 2), true), (".\n".repeat(7) + ".", cell_at(0, 8), false))
+  mine = Mine { geology: Geology.uniform(:vein), workings: sketch.dig(drawing) }
+  var game = Game { seed: 4, tick: 1920, ore: Ore.survey(mine.geology), mine }
+  game.crews.push(Crew { name: "Pascoe", at: stand })
+  if is_flood {
+    for column in 0..3 { game.mine.water.seep(cell_at(column, 3), 7499) }
+  }
+
+  // It has nothing to do, or a face beside it, or one further off, and perhaps no room for a tub.
+  if each(none, some(stand + 1), some(stand - width), some(stand + 5)) is some(face) {
+    game.mine.workings.mark(face, :urgent)
+  }
+
+  for _ in 0..each(0, 3) { game.ore.fill_tub(cell_at(30, 50), 10, stand) }
+  before = game
+  game.step()
+  expect reach(game.crews[0].at, cell => can_enter(game.mine, cell)).all(cell => cell >= width)
+  expect_true_alarms(before, game)
 }
