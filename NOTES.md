@@ -26,15 +26,17 @@
 The guide and the list of keys in the game give the limits, reaches and prices.
 - The clock stops by itself for a mishap, a crew that's trapped or cut off, an overdraft and the
   nearing end of the lease. It also waits while a page is open.
+- A crew raises the alarm as soon as it loses its last way out, even if it has a face and works on.
+  It raises it again if it then has no job, and each time that it's newly in danger.
 - Crews take urgent marks first and then the nearest, one crew to a face. A roof fall marks itself
   as urgent. A cell of ore yields four tubs, and a crew stops when three are waiting beside it.
 - Crews slow down below 80% air, above 28°C and from 15% water. They won't set out for a face below
   60% air, above 34°C or from 30% water.
 - A cell that's 75% full can't be entered, and one that's 95% full stops air. A full cell takes in no
   more water from the rock. Doors and rubble let water through.
-- A crew that withdraws goes all the way to the surface, even through bad air, and rests for three
-  hours. With no way out it makes for a safe cell. After three days trapped in danger it's lost, which
-  costs $40,000.
+- A crew that withdraws takes the shortest way to the surface, even through bad air, and rests for
+  three hours. With no way out it makes for the nearest safe cell. After three days trapped in danger
+  it's lost, which costs $40,000.
 - What a crew says is what it would do about the mine as it is now, so it changes with each order,
   even while the clock is paused. One that's withdrawing or resting gives the reading that it fled.
 - Only an idle or resting crew can be paid off, and it leaves the map at once. The bunkhouse holds nine.

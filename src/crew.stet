@@ -159,7 +159,7 @@ spec fn is_way_out(mine: Mine, route: [Cell]) -> Bool {
 }
 
 // The walks to the surface.
-fn ways_out(mine: Mine) -> Walks {
+pub fn ways_out(mine: Mine) -> Walks {
   claim every cell: Cell { result.passable[cell] == mine.is_passable(cell) }
   claim every cell: Cell { result.goals.has(cell) == is_surface(cell) }
 
@@ -169,6 +169,10 @@ fn ways_out(mine: Mine) -> Walks {
   }
 
   Walks.toward(surface, List.filled_by(cell_count, cell => mine.is_passable(cell)))
+}
+
+pub fn Crew.has_way_out(self, exits: Walks) -> Bool {
+  is_surface(@at) or exits.next_step(@at) is not none
 }
 
 // Returns none if the crew is free to work. Once it starts to withdraw, it goes all the way out.

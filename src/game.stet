@@ -14,6 +14,7 @@ import ./mine { Mine }
 import ./mishaps { Mishap }
 import ./ore { Ore }
 import ./power { Priority, Speeds }
+import ./walks { Walks }
 import ./water { Water }
 import ./workings { Workings }
 
@@ -115,12 +116,13 @@ pub fn Game.step(edit self) uses nothing {
 
   if @ending is not none { return }
   @tick += 1
+  earlier_exits = crew.ways_out(@mine)
   var rng = random.stream(@seed, @tick)
   mishaps.step(edit self, edit rng)
   speeds = @speeds()
   @accounts.meter(min(@power_supply(), power.demand(@mine.workings).total()))
   @mine.step(speeds, @foulings())
-  @move_crews()
+  @move_crews(earlier_exits)
   @dig()
   @haul(speeds.hoists)
   if is_midnight(@tick) { @close_day(edit rng) }
@@ -141,13 +143,18 @@ fn Game.foulings(self) -> List<Fouling> {
   foulings
 }
 
-fn Game.move_crews(edit self) {
+// `earlier_exits` are the ways out as they were before this tick's water and mishaps.
+fn Game.move_crews(edit self, earlier_exits: Walks) {
   moved = crew.step(@crews, @mine, @ore)
   before = replace(edit @crews, moved.filter(each => not each.is_lost()))
-  for at, after in moved { @report_on(before[at], after) }
+  exits = crew.ways_out(@mine)
+  for at, after in moved {
+    lost_way_out = before[at].has_way_out(earlier_exits) and not after.has_way_out(exits)
+    @report_on(before[at], after, lost_way_out)
+  }
 }
 
-fn Game.report_on(edit self, before: Crew, after: Crew) {
+fn Game.report_on(edit self, before: Crew, after: Crew, lost_way_out: Bool) {
   if after.is_lost() {
     @crews_lost += 1
     @accounts.charge(compensation)
@@ -159,8 +166,12 @@ fn Game.report_on(edit self, before: Crew, after: Crew) {
   is_stuck = after.duty is :trapped(_, _) | :cut_off
   is_newly_trapped = after.duty is :trapped(_, 0)
   sets_out = after.duty is :withdrawing(_) and before.duty is not :withdrawing(_)
-  if sets_out or is_newly_trapped or (is_stuck and not was_stuck) {
+  if sets_out or is_newly_trapped or (is_stuck and (lost_way_out or not was_stuck)) {
     @announce("{after.name}'s crew {after.explain()}.", is_alarm: is_stuck, place: after.at)
+  } else if lost_way_out {
+    // A crew that has a face works on, so its duty doesn't show that it's cut off.
+    plight = Crew { ..after, duty: :cut_off }
+    @announce("{after.name}'s crew {plight.explain()}.", is_alarm: true, place: after.at)
   }
 }
 
