@@ -166,3 +166,9 @@ test "no keys at any size make the view panic" (keys: List<u8>, columns: u8, row
     player.wait_beats(1)
   }
 }
+
+test "Tab asks the second of two crews that share a cell" {
+  var player = Player.new()
+  expect player.press(down + "\t").contains("Pascoe's crew has stopped")
+  expect player.press("\t").contains("Okafor's crew has stopped")
+}
