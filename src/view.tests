@@ -172,3 +172,20 @@ test "Tab asks the second of two crews that share a cell" {
   expect player.press(down + "\t").contains("Pascoe's crew has stopped")
   expect player.press("\t").contains("Okafor's crew has stopped")
 }
+
+test "wherever the crews stand or move, Tab asks each of them once before any twice" (
+  places: [[u8; 5]; 5],
+) {
+  var player = Player.new(), asked = Set<Text>()
+  player.press("ccc")
+  for columns in places {
+    for index, edit crew in player.app.game.crews { crew.at = cell_at(columns[index] % 3, 0) }
+    screen = player.press("\t")
+    crew = player.app.game.crews.first_where(crew => screen.contains("{crew.name}'s crew has"))
+      else panic("no crew answered")
+    expect crew.at == player.app.cursor
+    asked.add(crew.name)
+  }
+
+  expect asked.size == 5
+}
