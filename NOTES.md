@@ -39,6 +39,7 @@ The guide and the list of keys in the game give the limits, reaches and prices.
   it's lost, which costs $40,000.
 - What a crew says is what it would do about the mine as it is now, so it changes with each order,
   even while the clock is paused. One that's withdrawing or resting gives the reading that it fled.
+- Tab goes through the crews in the order of their numbers.
 - Only an idle or resting crew can be paid off, and it leaves the map at once. The bunkhouse holds nine.
 - Carts fetch the oldest tub first. Without a powered hoist, they're winched at an eighth of the
   speed. A shut door or water of 25% slows them.

@@ -23,7 +23,8 @@ pub table Page | title: Str {
 pub data App {
   game: Game,
   cursor: Cell = shaft_head,
-  pen: Mark? = none,  // the mark that the cursor leaves as it moves
+  pen: Mark? = none,         // the mark that the cursor leaves as it moves
+  asked_crew: Size? = none,  // the index of the crew that Tab last went to
   lens: Lens = :mine,
   speed: Speed = :slow,
   is_paused: Bool = true,
@@ -71,10 +72,17 @@ pub fn App.toggle_pen(edit self, mark: Mark) {
 
 pub fn App.change_speed(edit self, by: Int) { @speed = Speed.all.get(Int(@speed) + by) else @speed }
 
+// Goes through the crews by number, since several may share a cell.
 pub fn App.visit_next_crew(edit self) {
-  places = @game.crews.map(crew => crew.at).sorted()
-  cursor = @cursor
-  (@cursor, @pen) = (places.first_where(at => at > cursor) else places.first() else return, none)
+  if @game.crews.is_empty() { return }
+  next = if @asked_crew is some(last) { (last + 1) % @game.crews.size } else { 0 }
+  (@asked_crew, @cursor, @pen) = (next, @game.crews[next].at, none)
+}
+
+// The index of the crew that answers for the cursor's cell.
+pub fn App.crew_at_cursor(self) -> Size? {
+  if @asked_crew is some(asked) and @game.crews.get(asked)?.at == @cursor { return asked }
+  @game.crews.find_where(crew => crew.at == @cursor)
 }
 
 pub fn App.visit_last_trouble(edit self) {

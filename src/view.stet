@@ -113,7 +113,8 @@ fn sidebar(app: App, crews: [Crew], columns: Size) -> List<List<Run>> {
 fn footer(app: App, crews: [Crew]) -> List<List<Run>> {
   message = if not app.notice.is_empty() {
     run(app.notice, if app.is_warning { warning } else { heading })
-  } else if crews.first_where(crew => crew.at == app.cursor) is some(crew) {
+  } else if app.crew_at_cursor() is some(index) {
+    crew = crews[index]
     run("{crew.name}'s crew {crew.explain()}.", Style {
       color: :numbered(cutaway.crew_color(crew)),
     })
