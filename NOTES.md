@@ -44,6 +44,8 @@ The guide and the list of keys in the game give the limits, reaches and prices.
 - Carts fetch the oldest tub first. Without a powered hoist, they're winched at an eighth of the
   speed. A shut door or water of 25% slows them.
 - A machine that's on draws its power even when it has nothing to do. One that's short runs slower.
+- A fan that moves under 1 m³/s says "fans opposed" if it would move more with the others off, and
+  otherwise "no way round", which includes a way that a door shuts.
 - Fittings go in at once, even in a flooded cell. Only a hoist can stand on the surface.
 - Wages, power and 0.3% interest are paid at midnight. The bank lends up to $250,000. An overdraft
   has to be cleared too before the campaign is won.

@@ -1,6 +1,7 @@
 // The words and numbers around the cutaway.
 import extra/tui { Run, Style }
 import ./accounts { dollars }
+import ./air { Airflow }
 import ./app { App }
 import ./calendar { day_of, time_of }
 import ./crew { Crew }
@@ -10,8 +11,12 @@ import ./geology
 import ./grid { Cell, depth_in_meters, is_surface }
 import ./haulage
 import ./power
+import ./workings { Fitting }
 
 pub const sidebar_width = 30
+
+// A fan that moves less than this many cubic meters a second says why.
+const stalled_flow = 1.0
 
 pub const heading = Style { color: :numbered(215), bold: true }
 pub const warning = Style { color: :numbered(210), bold: true }
@@ -126,12 +131,25 @@ fn rock_facts(game: Game, cell: Cell) -> List<Text> {
 
 fn tunnel_facts(game: Game, cell: Cell) -> List<Text> {
   flow = game.mine.airflow(game.speeds()).through(cell)
-  is_stalled = flow < 1.0 and game.mine.workings.active(cell, :fan) is not none
+  is_stalled = flow < stalled_flow and game.mine.workings.active(cell, :fan) is not none
   [
-    "air {game.mine.climate.percent_fresh(cell)}% fresh, {if is_stalled { "no way round" } else { "{flow.to_fixed(0)} m³/s" }}",
+    "air {game.mine.climate.percent_fresh(cell)}% fresh, {if is_stalled { stall_reason(game, cell) } else { "{flow.to_fixed(0)} m³/s" }}",
     "{game.mine.climate.degrees(cell)}°C",
     "water {game.mine.water.percent_full(cell)}%",
   ]
+}
+
+// If a stalled fan would move air with the others switched off, then they're what stops it.
+fn stall_reason(game: Game, cell: Cell) -> Str {
+  var alone = copy game.mine.workings
+  for other in 0..grid.cell_count {
+    if other != cell and alone.active(other, :fan) is some(fan) {
+      alone.fit(other, Fitting { ..fan, is_on: false })
+    }
+  }
+
+  flow = Airflow.solve(alone, game.mine.water, game.speeds().fans).through(cell)
+  if flow < stalled_flow { "no way round" } else { "fans opposed" }
 }
 
 fn haulage_facts(game: Game, cell: Cell) -> List<Text> {

@@ -41,12 +41,12 @@ test "in any tunnels, the reason that a fan gives for moving no air is true" (
   tunnels.open_up(cell_at(11, bottom))
   for column in [10, 12] {
     for row in 1..=bottom { tunnels.open_up(cell_at(column, row)) }
-    tunnels.fit(cell_at(column, 1), workings.Fitting { kind: :fan, facing: each(:down, :up) })
+    tunnels.fit(cell_at(column, 1), Fitting { kind: :fan, facing: each(:down, :up) })
   }
 
   game = game_of(tunnels)
   for cell, tile in tunnels.tiles {
-    some(workings.Fitting { kind: :fan, facing, .. }) = tile.fitting else continue
+    some(Fitting { kind: :fan, facing, .. }) = tile.fitting else continue
     line = inspect(game, cell, :air)
     if has_way_round(cell, facing, at => tunnels.is_dug(at) and tunnels.active(at, :door) is none) {
       expect not line.contains("no way round")
