@@ -189,3 +189,16 @@ test "wherever the crews stand or move, Tab asks each of them once before any tw
 
   expect asked.size == 5
 }
+
+test "the ending doesn't say that everyone came up while a crew is trapped" {
+  var player = Player.new()
+  edit campaign = player.app.game
+  pocket = cell_at(0, 2)
+  campaign.mine.workings.open_up(pocket)
+  campaign.mine.water.seep(pocket, 5000)
+  (campaign.crews[0].at, campaign.tick) = (pocket, game.last_day * 144 - 37)  // 23:50
+  player.press(" ")
+  player.wait_beats(1)
+  screen = player.press("")
+  expect screen.contains("The lease has run out.") and not screen.contains("came up again")
+}
