@@ -202,3 +202,25 @@ test "the ending doesn't say that everyone came up while a crew is trapped" {
   screen = player.press("")
   expect screen.contains("The lease has run out.") and not screen.contains("came up again")
 }
+
+test "every ending accounts for the crews that were lost, and those that have no way out" {
+  var player = Player.new()
+  (lost, shut_in) = (each(0..3), each(0..3))
+  edit campaign = player.app.game
+  (campaign.ending, campaign.crews_lost) = (each(game.Ending.all), lost)
+
+  // The crews in the pocket are idle, digging or trapped. The others can walk up the shaft.
+  pocket = cell_at(0, 2)
+  campaign.mine.workings.open_up(pocket)
+  campaign.mine.workings.mark(pocket + 1, each(:unmarked, :normal))
+  campaign.mine.water.seep(pocket, each(0, 5000))
+  for index, edit crew in campaign.crews {
+    crew.at = if index < shut_in { pocket } else { cell_at(9, 4) }
+  }
+
+  player.app.page = :ending
+  screen = player.press("")
+  expect screen.contains("came up again") == (lost == 0 and shut_in == 0)
+  expect screen.contains("plaque to the {lost} crew") == (lost > 0)
+  expect screen.contains("no way out for {shut_in} crew") == (shut_in > 0)
+}
