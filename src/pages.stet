@@ -3,6 +3,7 @@ import extra/term_ui as ui
 import ./accounts { dollars }
 import ./app { App, Page }
 import ./calendar
+import ./crew
 import ./game { Ending, Game }
 import ./gauges { heading, run, tonnes }
 import ./orders
@@ -129,10 +130,17 @@ fn ending(campaign: Game) {
   ui.text(
     "By day {min(calendar.day_of(campaign.tick), game.last_day)} you had sold {tonnes(campaign.ore.sold)} t of copper. You leave off with {dollars(campaign.accounts.cash)}, and owe {dollars(campaign.accounts.debt)}."
   )
-  ui.text(match campaign.crews_lost {
-    0 => "Everyone who went down came up again."
-    lost => "The chapel has a plaque to the {lost.with_noun("crew", "crews")} that never came up."
-  })
+
+  exits = crew.ways_out(campaign.mine)
+  (lost, shut_in) = (campaign.crews_lost, campaign.crews.count(each => not each.has_way_out(exits)))
+  if lost == 0 and shut_in == 0 { ui.text("Everyone who went down came up again.") }
+  if shut_in > 0 {
+    ui.text("There's still no way out for {shut_in.with_noun("crew", "crews")}.")
+  }
+
+  if lost > 0 {
+    ui.text("The chapel has a plaque to the {lost.with_noun("crew", "crews")} that never came up.")
+  }
 
   ui.label("")
 }
