@@ -112,6 +112,7 @@ pub fn Game.step(edit self) uses nothing {
 
   // The ledgers carry on from the last tick, and only the pumps take water out.
   claim @ore.surveyed == old @ore.surveyed
+  claim @mine.water.seeped >= old @mine.water.seeped
   claim never uses Water.pump except [Mine.step]
 
   if @ending is not none { return }

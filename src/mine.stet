@@ -49,6 +49,9 @@ pub fn Mine.step(edit self, speeds: Speeds, foulings: [Fouling]) {
     @water.pumped <= old @water.pumped + @workings.running_pumps() * 6 * speeds.pumps
   }
 
+  // The count of what has come in is never wound back, which would let water vanish.
+  claim @water.seeped >= old @water.seeped
+
   // None gets into solid rock.
   claim stays_out_of_rock(@workings, old @water, @water)
 

@@ -26,6 +26,10 @@ pub fn current(game: Game) -> List<Trouble> {
 }
 
 pub fn step(edit game: Game, edit rng: random.Rng) {
+  // A mishap can only add water.
+  claim game.mine.water.seeped >= old game.mine.water.seeped
+  claim game.mine.water.pumped == old game.mine.water.pumped
+
   for mishap in copy game.mishaps {
     if mishap.start == game.tick { game.announce("The power cut has begun.") }
     if mishap.end == game.tick { game.announce(ending_news(mishap.trouble)) }
