@@ -2,10 +2,17 @@
 
 ## Open questions
 - The spec says that water runs downhill, and nothing of pressure. Here water falls and levels out,
-  but never rises by itself, even up the far side of a U-shaped tunnel.
+  but never rises by itself, even up the far side of a U-shaped tunnel. So a spring floods nothing
+  above its own depth, and one at the bottom of a shaft fills just that cell. Should it push higher?
 - The spec has crews decide "from the conditions where they stand". That alone decides whether they
   work or withdraw. When they pick their next job they also read the mine's gauges, so that they
   don't walk back into air that they've just fled.
+- Should one emergency stop the clock just once? A shut-in crew raises the alarm again each time that
+  the air fails in the cell that it has fled to, which in a long gallery can be 13 times in five hours.
+- Should a roof fall show its mark? `x` or the eraser calls off its clearing, and the tunnel pen makes
+  it no longer urgent, but it looks the same either way.
+- Should a fitting need a crew to reach its cell? One goes in at once, even under water, so a player
+  with the money can start pumping any flood.
 
 ## Rules that must always hold
 1. Air moves only through tunnels that I've dug. What enters a junction leaves it, and the easier
@@ -46,7 +53,7 @@ The guide and the list of keys in the game give the limits, reaches and prices.
 - A machine that's on draws its power even when it has nothing to do. One that's short runs slower.
 - A fan that moves under 1 m³/s says "fans opposed" if it would move more with the others off, and
   otherwise "no way round", which includes a way that a door shuts.
-- Fittings go in at once, even in a flooded cell. Only a hoist can stand on the surface.
+- Only a hoist can stand on the surface.
 - Wages, power and 0.3% interest are paid at midnight. The bank lends up to $250,000. An overdraft
   has to be cleared too before the campaign is won.
 - After 12 quiet days, something goes wrong about every six: a spring, gas, a roof fall or a power
