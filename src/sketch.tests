@@ -1,4 +1,6 @@
 // Draws small mines for tests.
+import ./game { Game }
+import ./geology { shaft_column }
 import ./grid { Cell, Direction, cell_at }
 import ./workings { Fitting, Workings }
 
@@ -49,4 +51,16 @@ pub fn switch_off(edit mine: Workings, cell: Cell) {
   if mine.tiles[cell].fitting is some(fitting) {
     mine.fit(cell, Fitting { ..fitting, is_on: false })
   }
+}
+
+// The first cell of the gallery in `gallery_game`, and the last.
+pub const gallery_mouth = cell_at(shaft_column + 1, 10)
+pub const gallery_end = gallery_mouth + 19
+
+// A new campaign with no crews, its shaft dug to 200 m and a gallery running right from its foot.
+pub fn gallery_game() -> Game {
+  var game = Game { ..Game.new(1), crews: [] }
+  for row in 1..=10 { game.mine.workings.open_up(cell_at(shaft_column, row)) }
+  for cell in gallery_mouth..=gallery_end { game.mine.workings.open_up(cell) }
+  game
 }
