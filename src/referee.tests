@@ -1,6 +1,6 @@
 // Plays generated games in a tangle of tunnels, and checks the rules after every order and tick.
 // The referee reads the game's state, but has its own idea of danger, of floods and of routes.
-import ./calendar { is_midnight }
+import ./calendar { is_midnight, ticks_per_day }
 import ./crew { Crew }
 import ./game { Game, crew_names }
 import ./geology { Geology, Rock }
@@ -146,20 +146,75 @@ fn expect_lawful_tick(before: Game, after: Game) {
   }
 }
 
-// Whatever a crew is doing, there's an alarm when it loses its last way out, and none while it has
-// one.
-fn expect_true_alarms(before: Game, after: Game) {
-  alarms = after.news.filter(news => news.tick == after.tick and news.is_alarm)
-  for crew in after.crews {
-    from = before.crews.first_where(each => each.name == crew.name)?.at else panic("it was there")
-    had_way_out = reach(from, cell => can_enter(before.mine, cell)).any(cell => cell < width)
+// What the referee has seen of the crews, by name.
+type Memory {
+  shut_in: Set<Text> = Set(),
+  endangered: Set<Text> = Set(),          // since they were last shut in
+  ticks_trapped: Map<Text, Int> = Map(),  // in a row
+}
+
+fn reaches_surface(start: Cell, is_allowed: fn(Cell) -> Bool) -> Bool {
+  reach(start, is_allowed).any(cell => cell < width)
+}
+
+// Whatever a crew is doing, there's an alarm when it loses its last way out, when it's first in
+// danger there, when it has a day left and when it's lost. There's no other alarm about it, and no
+// other news while it's shut in.
+fn Memory.expect_true_alarms(edit self, before: Game, after: Game) {
+  for Crew { name, at: from, .. } in before.crews {
+    news = after.news.filter(news => news.tick == after.tick and news.text.starts_with(name))
 
     // A face that opens in this tick does so after the alarms.
-    has_way_out = reach(crew.at, cell => can_enter(after.mine, cell) and is_open(before.mine, cell))
-      .any(cell => cell < width)
-    count = alarms.count(news => news.text.starts_with(crew.name) and news.place == crew.at)
-    if has_way_out { expect count == 0 } else if had_way_out { expect count == 1 }
+    is_shut_in =
+      not reaches_surface(from, cell => can_enter(after.mine, cell) and is_open(before.mine, cell))
+    is_trapped = is_shut_in and not is_safe(after.mine, from)
+    ticks = if is_trapped { (@ticks_trapped.get(name) else 0) + 1 } else { 0 }
+    @ticks_trapped[name] = ticks
+
+    survivor = after.crews.first_where(crew => crew.name == name)
+    expect (survivor is none) == (ticks > 3 * ticks_per_day)
+    crew = survivor else {
+      expect news.map(each => (each.is_alarm, each.text.contains("is lost"))) == [(true, true)]
+      @forget(name)
+      continue
+    }
+
+    var due = List<Text>()
+    if is_trapped and not @endangered.has(name) {
+      due.push("is TRAPPED")
+    } else if is_shut_in and not @shut_in.has(name) {
+      due.push("is cut off")
+    }
+
+    if ticks == 2 * ticks_per_day + 1 {
+      due.push("can last one more day at {crew.at / width * 20} m.")
+    }
+
+    alarms = news.filter(each => each.is_alarm)
+    expect alarms.size == due.size and (alarms == news or not is_shut_in)
+    for at, alarm in alarms {
+      expect alarm.text.contains(due[at]) and alarm.place == crew.at
+    }
+
+    if is_shut_in { @shut_in.add(name) }
+    if is_trapped { @endangered.add(name) }
+    if not is_shut_in or reaches_surface(crew.at, cell => can_enter(after.mine, cell)) {
+      @forget(name)
+    }
   }
+}
+
+fn Memory.watch(edit self, edit game: Game, ticks: Int) {
+  for _ in 0..ticks {
+    before = game
+    game.step()
+    @expect_true_alarms(before, game)
+  }
+}
+
+fn Memory.forget(edit self, name: Str) {
+  _ = @shut_in.swap_remove(name)
+  _ = @endangered.swap_remove(name)
 }
 
 fn expect_true_reading(mine: Mine, danger: Danger) {
@@ -224,7 +279,7 @@ test "in any tunnels, whatever is ordered and whatever goes wrong, each tick kee
   rock: Rock,
   moves: [(Move, u8); 10],
 ) {
-  var game = tangled_game(bytes, floods, starts, rock)
+  var game = tangled_game(bytes, floods, starts, rock), memory = Memory {}
   for (move, wait) in moves {
     make(edit game, move)
     expect_true_reasons(game)
@@ -232,7 +287,7 @@ test "in any tunnels, whatever is ordered and whatever goes wrong, each tick kee
       before = game
       game.step()
       expect_lawful_tick(before, game)
-      expect_true_alarms(before, game)
+      memory.expect_true_alarms(before, game)
       expect_true_reasons(game)
     }
   }
@@ -255,8 +310,35 @@ test "a crew that a flood or a fall shuts in raises the alarm, whatever it's doi
   }
 
   for _ in 0..each(0, 3) { game.ore.fill_tub(cell_at(30, 50), 10, stand) }
-  before = game
-  game.step()
+  var memory = Memory {}
+  memory.watch(edit game, 1)
   expect reach(game.crews[0].at, cell => can_enter(game.mine, cell)).all(cell => cell >= width)
-  expect_true_alarms(before, game)
+  memory.watch(edit game, 30)
+}
+
+// A way out opens or closes, or the water rises or falls around the crew.
+type Turn = dig_out | shut_in | flood | drain
+
+test "however long an emergency lasts, and however danger comes and goes, each alarm is due" (
+  turns: [(Turn, u8); 8],
+) {
+  (gate, pocket) = (cell_at(0, 1), cell_at(0, 2))
+  mine = Mine { geology: Geology.uniform(:granite), workings: sketch.dig(".\n.") }
+  var game = Game { seed: 1, ore: Ore.survey(mine.geology), mine }, memory = Memory {}
+  game.accounts.refund(100_000)
+  game.crews.push(Crew { name: "Pascoe", at: pocket })
+  for (turn, wait) in [(Turn.shut_in, u8(0)), (:flood, 3)] + turns[..] {
+    match turn {
+      :dig_out => game.mine.workings.mark(gate, :normal)
+      :shut_in => if is_vacant(game, gate) {
+        game.mine.workings.collapse(gate)
+        game.mine.workings.mark(gate, :unmarked)
+      }
+      :flood => game.mine.water.seep(pocket, 5000)
+      :drain => game.mine.water.pump(pocket, 10_000)
+    }
+
+    // The longer waits end just before the last day begins, or well into it.
+    memory.watch(edit game, [1, 31, 287, 300][wait % 4])
+  }
 }
