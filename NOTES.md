@@ -7,8 +7,6 @@
 - The spec has crews decide "from the conditions where they stand". That alone decides whether they
   work or withdraw. When they pick their next job they also read the mine's gauges, so that they
   don't walk back into air that they've just fled.
-- Should one emergency stop the clock just once? A shut-in crew raises the alarm again each time that
-  the air fails in the cell that it has fled to, which in a long gallery can be 13 times in five hours.
 - Should a roof fall show its mark? `x` or the eraser calls off its clearing, and the tunnel pen makes
   it no longer urgent, but it looks the same either way.
 - Should a fitting need a crew to reach its cell? One goes in at once, even under water, so a player
@@ -26,15 +24,20 @@
    fall or a flood.
 6. My machines never use more power than I have, and in a shortage I choose whether the pumps or the
    hoists go short.
-7. A loaded game carries on exactly as it would have, and a save that can't be read is never
-   overwritten.
+7. A loaded game carries on exactly as it would have, alarms included, and a save that can't be read
+   is never overwritten.
+8. I'm always told when a crew loses its last way out, when it's first in danger there, a day before
+   it's lost and when it's lost, and I'm not told the same thing again and again.
 
 ## Other rules
 The guide and the list of keys in the game give the limits, reaches and prices.
-- The clock stops by itself for a mishap, a crew that's trapped or cut off, an overdraft and the
+- The clock stops by itself for a mishap, an alarm about a crew, an overdraft and the
   nearing end of the lease. It also waits while a page is open.
-- A crew raises the alarm as soon as it loses its last way out, even if it has a face and works on.
-  It raises it again if it then has no job, and each time that it's newly in danger.
+- A crew's emergency begins when it loses its last way out, even if it has a face and works on, and
+  ends when it has one again. It raises an alarm when it begins, the first time that the crew is in
+  danger, whenever the crew has just one day left, and when the crew is lost. If the danger comes at
+  once, the first two are one alarm, which says TRAPPED. It adds no other news.
+- A save from before emergencies were recorded may repeat each of a crew's first two alarms once.
 - Crews take urgent marks first and then the nearest, one crew to a face. A roof fall marks itself
   as urgent. A cell of ore yields four tubs, and a crew stops when three are waiting beside it.
 - Crews slow down below 80% air, above 28°C and from 15% water. They won't set out for a face below
@@ -43,7 +46,7 @@ The guide and the list of keys in the game give the limits, reaches and prices.
   more water from the rock. Doors and rubble let water through.
 - A crew that withdraws takes the shortest way to the surface, even through bad air, and rests for
   three hours. With no way out it makes for the nearest safe cell. After three days trapped in danger
-  it's lost, which costs $40,000.
+  it's lost, which costs $40,000. The count starts again if it reaches a safe cell.
 - What a crew says is what it would do about the mine as it is now, so it changes with each order,
   even while the clock is paused. One that's withdrawing or resting gives the reading that it fled.
 - Tab goes through the crews in the order of their numbers.

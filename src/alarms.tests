@@ -1,5 +1,6 @@
 // What the player is told about a crew that has no way out.
-import ./calendar { ticks_per_day }
+import gzip
+import ./calendar { ticks_per_day, ticks_per_hour }
 import ./crew { Crew }
 import ./game { Game, News, crew_names }
 import ./grid { width }
@@ -35,7 +36,7 @@ test "a crew that flees along a gallery as the air fails raises one alarm" {
   expect moves == [1, 3, 5, 10, 16, 22, 29, 36, 44, 51, 57, 63, 68, 73, 77, 80, 83, 85]
   expect game.crews[0].at == gallery_mouth + 1
   expect crew_news(game).map(news => (news.tick, news.is_alarm, news.text))
-    == [(1, true, "Pascoe's crew is TRAPPED, with no way out of bad air (33% fresh) at 200 m.")]
+    == [(1, true, "Pascoe's crew is TRAPPED, with no way out of bad air (36% fresh) at 200 m.")]
 }
 
 test "each crew raises the alarm when it's trapped, with a day left and when it's lost" {
@@ -71,7 +72,7 @@ test "running out of work adds no alarm, but a second fall after a rescue does" 
   game.mine.workings.collapse(gallery_mouth)
   game.step()
   _ = orders.carry_out(edit game, :clear(gallery_mouth))
-  game.run_ticks(ticks_per_day)
+  game.run_ticks(14 * ticks_per_hour)
   expect game.mine.workings.is_open(stand - width) and game.crews[0].duty is :cut_off
 
   cut_off = "Pascoe's crew is cut off: water or a fall blocks every way out."
@@ -85,4 +86,20 @@ test "running out of work adds no alarm, but a second fall after a rescue does" 
   game.step()
   expect crew_news(game)[1..].map(news => (news.tick, news.is_alarm, news.text))
     == [(game.tick, true, cut_off)]
+}
+
+// This is `gassed(3)` after 29 ticks, as saved when a crew had no record of its emergency.
+const first_layout: [u8] = embed "golden/first_layout.save.gz"
+
+test "a campaign that was saved without its emergencies opens, and repeats no alarm twice" {
+  var resumed = saves.decode(gzip.decompress(first_layout)) else panic("it didn't load")
+  var unbroken = gassed(3)
+  unbroken.run_ticks(29)
+  expect resumed.mine == unbroken.mine
+  expect resumed.crews == unbroken.crews.map(crew => Crew { ..crew, emergency: none })
+
+  resumed.news.clear()
+  resumed.run_ticks(499 - 29)
+  expect crew_news(resumed).map(news => news.tick)
+    == [30, 34, 355, 499].flat_map(tick => [tick, tick, tick])
 }

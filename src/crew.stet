@@ -25,7 +25,15 @@ pub type Duty =
   | trapped(Danger, ticks: Size)
   | resting(Danger, ticks_left: Size)
 
-pub data Crew { name: Text, at: Cell, duty: Duty = :idle(:nothing_marked) }
+// The worst that a crew has met since it lost its last way out.
+pub type Emergency = shut_in | endangered
+
+pub data Crew {
+  name: Text,
+  at: Cell,
+  duty: Duty = :idle(:nothing_marked),
+  emergency: Emergency? = none,  // none while it has a way out
+}
 
 // Returns the crews as they are one tick later.
 pub fn step(crews: [Crew], mine: Mine, ore: Ore) -> List<Crew> {
@@ -175,6 +183,17 @@ pub fn Crew.has_way_out(self, exits: Walks) -> Bool {
   is_surface(@at) or exits.next_step(@at) is not none
 }
 
+// An emergency only gets worse, until there's a way out again.
+pub fn Crew.update_emergency(edit self, exits: Walks) {
+  @emergency = if @has_way_out(exits) {
+    none
+  } else if @duty is :trapped(_, _) {
+    :endangered
+  } else {
+    @emergency else :shut_in
+  }
+}
+
 // Returns none if the crew is free to work. Once it starts to withdraw, it goes all the way out.
 fn Crew.retreat(self, mine: Mine, exits: Walks) -> Crew? {
   if is_surface(@at) { return @rest() }
@@ -218,6 +237,10 @@ fn Crew.follow(self, assignment: Assignment, ore: Ore, exits: Walks) -> Crew {
 }
 
 pub fn Crew.is_lost(self) -> Bool { @duty is :trapped(_, ticks) and ticks >= endurance_ticks }
+
+pub fn Crew.has_one_day_left(self) -> Bool {
+  @duty is :trapped(_, ticks) and ticks == endurance_ticks - ticks_per_day
+}
 
 // What the crew is doing or why it has stopped, to follow its name.
 pub fn Crew.explain(self) -> Text {

@@ -7,14 +7,13 @@ import ./calendar { day_of, is_midnight }
 import ./climate { Fouling }
 import ./crew { Crew }
 import ./geology { shaft_column }
-import ./grid { Cell, cell_at, cell_count }
+import ./grid { Cell, cell_at, cell_count, depth_in_meters }
 import ./haulage
 import ./hazards
 import ./mine { Mine }
 import ./mishaps { Mishap }
 import ./ore { Ore }
 import ./power { Priority, Speeds }
-import ./walks { Walks }
 import ./water { Water }
 import ./workings { Workings }
 
@@ -117,14 +116,14 @@ pub fn Game.step(edit self) uses nothing {
 
   if @ending is not none { return }
   @tick += 1
-  earlier_exits = crew.ways_out(@mine)
   var rng = random.stream(@seed, @tick)
   mishaps.step(edit self, edit rng)
   speeds = @speeds()
   @accounts.meter(min(@power_supply(), power.demand(@mine.workings).total()))
   @mine.step(speeds, @foulings())
-  @move_crews(earlier_exits)
+  @move_crews()
   @dig()
+  @end_emergencies()
   @haul(speeds.hoists)
   if is_midnight(@tick) { @close_day(edit rng) }
   @ending = @verdict()
@@ -144,18 +143,15 @@ fn Game.foulings(self) -> List<Fouling> {
   foulings
 }
 
-// `earlier_exits` are the ways out as they were before this tick's water and mishaps.
-fn Game.move_crews(edit self, earlier_exits: Walks) {
-  moved = crew.step(@crews, @mine, @ore)
-  before = replace(edit @crews, moved.filter(each => not each.is_lost()))
+fn Game.move_crews(edit self) {
+  var moved = crew.step(@crews, @mine, @ore)
   exits = crew.ways_out(@mine)
-  for at, after in moved {
-    lost_way_out = before[at].has_way_out(earlier_exits) and not after.has_way_out(exits)
-    @report_on(before[at], after, lost_way_out)
-  }
+  for edit each in moved { each.update_emergency(exits) }
+  before = replace(edit @crews, moved.filter(each => not each.is_lost()))
+  for at, after in moved { @report_on(before[at], after) }
 }
 
-fn Game.report_on(edit self, before: Crew, after: Crew, lost_way_out: Bool) {
+fn Game.report_on(edit self, before: Crew, after: Crew) {
   if after.is_lost() {
     @crews_lost += 1
     @accounts.charge(compensation)
@@ -163,16 +159,23 @@ fn Game.report_on(edit self, before: Crew, after: Crew, lost_way_out: Bool) {
     return
   }
 
-  was_stuck = before.duty is :trapped(_, _) | :cut_off
-  is_stuck = after.duty is :trapped(_, _) | :cut_off
-  is_newly_trapped = after.duty is :trapped(_, 0)
-  sets_out = after.duty is :withdrawing(_) and before.duty is not :withdrawing(_)
-  if sets_out or is_newly_trapped or (is_stuck and (lost_way_out or not was_stuck)) {
-    @announce("{after.name}'s crew {after.explain()}.", is_alarm: is_stuck, place: after.at)
-  } else if lost_way_out {
+  if after.emergency is none {
+    sets_out = after.duty is :withdrawing(_) and before.duty is not :withdrawing(_)
+    if sets_out {
+      @announce("{after.name}'s crew {after.explain()}.", place: after.at)
+    }
+  } else if after.emergency != before.emergency {
     // A crew that has a face works on, so its duty doesn't show that it's cut off.
-    plight = Crew { ..after, duty: :cut_off }
+    plight = if after.emergency == :shut_in { Crew { ..after, duty: :cut_off } } else { after }
     @announce("{after.name}'s crew {plight.explain()}.", is_alarm: true, place: after.at)
+  }
+
+  if after.has_one_day_left() {
+    @announce(
+      "{after.name}'s crew can last one more day at {depth_in_meters(after.at)} m.",
+      is_alarm: true,
+      place: after.at,
+    )
   }
 }
 
@@ -187,6 +190,14 @@ fn Game.dig(edit self) {
       @mine.workings.open_up(face)
       @mine.climate.spread(digger.at, face)
     }
+  }
+}
+
+// A way out that has just been dug ends an emergency, even if the next tick closes it again.
+fn Game.end_emergencies(edit self) {
+  exits = crew.ways_out(@mine)
+  for edit each in @crews {
+    if each.has_way_out(exits) { each.emergency = none }
   }
 }
 

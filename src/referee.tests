@@ -340,5 +340,6 @@ test "however long an emergency lasts, and however danger comes and goes, each a
 
     // The longer waits end just before the last day begins, or well into it.
     memory.watch(edit game, [1, 31, 287, 300][wait % 4])
+    if game.crews.all(crew => crew.at < width) { break }  // It has come up, or is lost.
   }
 }
