@@ -1,5 +1,6 @@
 // What the player is told about a crew that has no way out.
 import gzip
+import ./app { App, Speed }
 import ./calendar { ticks_per_day, ticks_per_hour }
 import ./crew { Crew }
 import ./game { Game, News, crew_names }
@@ -49,6 +50,18 @@ test "each crew raises the alarm when it's trapped, with a day left and when it'
   expect alarms.map(news => news.tick) == told.map(((tick, _)) => tick)
   for at, (_, words) in told { expect alarms[at].text.starts_with(words) }
   expect crew_news(game) == alarms and game.crews_lost == 3
+}
+
+test "at any speed, the clock stops just when crews are trapped, have a day left and are lost" {
+  var app = App { game: gassed(3), speed: each(Speed.all) }, stops = List<Int>()
+  while app.game.tick < 510 {
+    app.is_paused = false
+    app.beat()
+    if app.is_paused { stops.push(app.game.tick) }
+  }
+
+  expect stops == [1, 355, 499]
+  expect app.is_warning and app.notice.starts_with("Rojas's crew is lost.")
 }
 
 test "a game that's saved and loaded after every tick of an emergency gives the same news" {

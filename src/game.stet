@@ -152,6 +152,18 @@ fn Game.move_crews(edit self) {
 }
 
 fn Game.report_on(edit self, before: Crew, after: Crew) {
+  // Nothing worse befalls a crew without an alarm.
+  claim if after.is_lost()
+      or after.has_one_day_left()
+      or (after.emergency is not none and after.emergency != before.emergency) {
+    @news.last() is some(latest) and latest.is_alarm and latest.tick == @tick
+  }
+
+  // An emergency that goes on as it was is no news.
+  claim if after.emergency is not none and after.emergency == before.emergency {
+    after.is_lost() or after.has_one_day_left() or @news == old @news
+  }
+
   if after.is_lost() {
     @crews_lost += 1
     @accounts.charge(compensation)
