@@ -2,6 +2,7 @@
 import ./game { Game }
 import ./grid { cell_at }
 import ./mishaps { Mishap }
+import ./sketch { gallery_game, gallery_mouth }
 
 const down = "\x1b[B"
 const right = "\x1b[C"
@@ -223,4 +224,21 @@ test "every ending accounts for the crews that were lost, and those that have no
   expect screen.contains("came up again") == (lost == 0 and shut_in == 0)
   expect screen.contains("plaque to the {lost} crew") == (lost > 0)
   expect screen.contains("no way out for {shut_in} crew") == (shut_in > 0)
+}
+
+test "a roof fall shows whether it will be cleared, on the map and in the line under it" {
+  var player = Player { ..Player.new(), app: App { game: gallery_game(), cursor: gallery_mouth } }
+  player.app.game.mine.workings.collapse(gallery_mouth)
+  player.app.lens = each(Lens.all)
+  for (keys, glyph, words) in [
+    ("", "%!", "clearing is urgent"),
+    ("x", "%%", "not marked, so nobody will clear it"),
+    ("t", "%+", "marked for clearing"),
+    ("u", "%!", "clearing is urgent"),
+    ("e", "%%", "not marked, so nobody will clear it"),
+  ] {
+    lines = player.press(keys).lines()
+    expect lines.any(line => line.starts_with(" 200 ") and line.contains(glyph))
+    expect lines[20].trim() == "200 m · Roof fall · {words}"
+  }
 }
