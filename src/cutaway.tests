@@ -1,6 +1,7 @@
 import ./geology { Geology }
 import ./mine { Mine }
 import ./sketch
+import ./workings { Mark }
 
 fn game_of(drawing: Str) -> Game {
   var game = Game.new(1)
@@ -42,4 +43,26 @@ test "the water view shows a pump's hose, and crews in one cell are drawn togeth
   var game = game_of("P##\n.##\n.##")
   for edit crew in game.crews { crew.at = cell_at(0, 3) }
   expect corner(game, :water) == ["P↑░░░░", "│ ░░░░", "@@░░░░"]
+}
+
+test "any cell that takes a mark shows which it has, in every view and without color" (
+  rock: Rock,
+  is_fall: Bool,
+  has_cursor: Bool,
+  cell_width: u8,
+) {
+  var game = game_of(if is_fall { "%" } else { "#" })
+  game.mine.geology = Geology.uniform(rock)
+  cell = cell_at(0, 1)
+  for lens in Lens.all {
+    var pictures = Set<Text>()
+    for mark in Mark.all {
+      game.mine.workings.mark(cell, mark)
+      var frame = Frame.new((gutter + width * (2 + cell_width % 5), 3))
+      draw(edit frame, game, [], lens, if has_cursor { cell } else { cell + 1 })
+      pictures.add(frame.text())
+    }
+
+    expect pictures.size == Mark.all.size
+  }
 }
