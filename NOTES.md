@@ -7,8 +7,6 @@
 - The spec has crews decide "from the conditions where they stand". That alone decides whether they
   work or withdraw. When they pick their next job they also read the mine's gauges, so that they
   don't walk back into air that they've just fled.
-- Should a roof fall show its mark? `x` or the eraser calls off its clearing, and the tunnel pen makes
-  it no longer urgent, but it looks the same either way.
 - Should a fitting need a crew to reach its cell? One goes in at once, even under water, so a player
   with the money can start pumping any flood.
 
@@ -40,6 +38,8 @@ The guide and the list of keys in the game give the limits, reaches and prices.
 - A save from before emergencies were recorded may repeat each of a crew's first two alarms once.
 - Crews take urgent marks first and then the nearest, one crew to a face. A roof fall marks itself
   as urgent. A cell of ore yields four tubs, and a crew stops when three are waiting beside it.
+- In every view, a roof fall shows `%!` if it's urgent, `%+` if it's marked and `%%` if it isn't, and
+  the line under the map says so. The pens and `x` change its mark, and nobody clears one with none.
 - Crews slow down below 80% air, above 28°C and from 15% water. They won't set out for a face below
   60% air, above 34°C or from 30% water.
 - A cell that's 75% full can't be entered, and one that's 95% full stops air. A full cell takes in no

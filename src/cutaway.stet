@@ -9,7 +9,7 @@ import ./grid { Cell, cell_at, column_of, height, is_surface, row_of, width }
 import ./hazards { comfortable, inviting, safe }
 import ./mishaps
 import ./power { Speeds }
-import ./workings { Fitting }
+import ./workings { Fitting, Mark }
 
 pub table Lens | title: Str | legend: Str {
   mine         | "Mine"     | "◆ ore  + marked  @ crew  ▙▟ cart"
@@ -117,11 +117,17 @@ table natural_look(rock: Rock) -> Look {
   :lode    => Look { glyph: "◈◈", fill: "░", color: 229, background: 166 }
 }
 
+table fall_glyph(mark: Mark) -> Str {
+  :urgent   => "%!"
+  :normal   => "%+"
+  :unmarked => "%%"
+}
+
 fn Scene.rock_look(self, cell: Cell) -> Look {
   rock = @game.mine.geology.rock(cell)
   tile = @game.mine.workings.tiles[cell]
   if tile.ground is :rubble {
-    return Look { glyph: "%%", fill: "%", color: 203, background: 52 }
+    return Look { glyph: fall_glyph(tile.mark), fill: "%", color: 203, background: 52 }
   }
 
   var look = natural_look(rock)

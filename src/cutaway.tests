@@ -1,7 +1,6 @@
 import ./geology { Geology }
 import ./mine { Mine }
 import ./sketch
-import ./workings { Mark }
 
 fn game_of(drawing: Str) -> Game {
   var game = Game.new(1)
@@ -21,11 +20,11 @@ test "each view shows its own side of the same mine" {
   game.crews[1].at = cell_at(0, 2)
   game.mine.water.seep(cell_at(1, 2), 4500)
   game.traffic[cell_at(1, 2)] = 700
-  expect corner(game, :mine) == ["F↓░░H╗", "@2▄▄║", "++%%!!"]
-  expect corner(game, :air) == ["F↓░░H╗", "@2→→↑↑", "++%%!!"]
-  expect corner(game, :water) == ["F↓░░H╗", "@2▄▄", "++%%!!"]
-  expect corner(game, :heat) == ["F↓░░H╗", "@21212", "++%%!!"]
-  expect corner(game, :ore) == ["F↓░░H╗", "@2••║", "++%%!!"]
+  expect corner(game, :mine) == ["F↓░░H╗", "@2▄▄║", "++%!!!"]
+  expect corner(game, :air) == ["F↓░░H╗", "@2→→↑↑", "++%!!!"]
+  expect corner(game, :water) == ["F↓░░H╗", "@2▄▄", "++%!!!"]
+  expect corner(game, :heat) == ["F↓░░H╗", "@21212", "++%!!!"]
+  expect corner(game, :ore) == ["F↓░░H╗", "@2••║", "++%!!!"]
 }
 
 test "the cursor is in sight at any size that has room for a cell" (

@@ -11,7 +11,7 @@ import ./geology
 import ./grid { Cell, depth_in_meters, is_surface }
 import ./haulage
 import ./power
-import ./workings { Fitting }
+import ./workings { Fitting, Mark }
 
 pub const sidebar_width = 30
 
@@ -109,12 +109,18 @@ pub fn inspect(game: Game, cell: Cell, lens: Lens) -> Text {
   if is_surface(cell) { return (["Surface"] + facts).join(" · ") }
   facts += match tile.ground {
     :solid => rock_facts(game, cell)
-    :rubble => ["Roof fall"]
+    :rubble => ["Roof fall", clearing(tile.mark)]
     :open if lens is :ore => haulage_facts(game, cell)
     :open => tunnel_facts(game, cell)
   }
 
   "{depth_in_meters(cell)} m · {facts.join(" · ")}"
+}
+
+table clearing(mark: Mark) -> Str {
+  :urgent   => "clearing is urgent"
+  :normal   => "marked for clearing"
+  :unmarked => "not marked, so nobody will clear it"
 }
 
 fn rock_facts(game: Game, cell: Cell) -> List<Text> {
