@@ -1,4 +1,5 @@
 // These tests run the real main on a simulated machine, where waiting takes no time.
+import file_details
 import tasks
 import extra/tui
 import server/scenarios {
@@ -165,5 +166,34 @@ test "it says so if there's no terminal, or the name won't do" with scenarios {
     result = run_command("")
     expect result.exit_code == 1 and result.stderr.contains("can't use the terminal")
     expect run_command("../up").stderr.contains("can't open that campaign")
+  })
+}
+
+const real_file = "/saves/deep-copper/real.save"
+
+fn make_link(target: Path, at: Path) {
+  main_host().run_function(() => file_details.make_symlink(target, at) catch e { panic("{e}") })
+}
+
+fn link_target(at: Path) -> Text? {
+  main_host().run_function(() => (file_details.link_target(at) catch _ { return none }).into_text())
+}
+
+test "a save that's a link is refused before the screen opens, but its target isn't"
+    with scenarios {
+  with_machine(() => {
+    write_file(real_file, saves.encode(Game.new(7)))
+    make_link("real.save", "/saves/deep-copper/linked.save")
+    refused = start_command("linked", has_terminal: true)
+    expect refused.wait_for_exit(1s) == 1
+    expect refused.terminal_output().contains("is a symbolic link")
+    expect not refused.terminal_output().contains("\x1b[?1049h")
+    expect link_target("/saves/deep-copper/linked.save") == "real.save"
+    expect read_file_bytes(real_file) == saves.encode(Game.new(7))
+
+    sitting = start_and_hire("real")
+    sitting.type_text("q")
+    expect sitting.wait_for_exit(1s) == 0
+    expect saves.decode(read_file_bytes(real_file) else [])?.crews.size == 3
   })
 }
