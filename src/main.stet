@@ -27,6 +27,7 @@ const autosave_interval = 30s
 
 // A save that can't be read is never overwritten, and nor is one that another window has open.
 claim before saves.save(_, _) { saves.load returned _ and io.lock returned _ }
+claim before run_on_screen(_, _) { saves.load returned _ }
 claim never uses files except [io.make_folders, io.lock, saves.load, saves.save]
 
 type Failure { message: LogLine }

@@ -197,3 +197,40 @@ test "a save that's a link is refused before the screen opens, but its target is
     expect saves.decode(read_file_bytes(real_file) else [])?.crews.size == 3
   })
 }
+
+test "a save that's a link is refused and left alone, wherever it leads" with scenarios {
+  with_machine(() => {
+    good = saves.encode(Game.new(7))
+    for file in [real_file, "/saves/deep-copper/old/real.save", "/elsewhere/real.save"] {
+      write_file(file, good)
+    }
+
+    write_file("/saves/deep-copper/damaged.save", "not a game")
+    make_link("real.save", "/saves/deep-copper/second.save")
+    targets: List<Path> = [
+      "real.save", "/saves/deep-copper/real.save", "old/real.save", "/elsewhere/real.save",
+      "second.save", "damaged.save", "missing.save", "old", "campaign.save",
+    ]
+
+    make_link(targets[each(0..targets.size)], "/saves/deep-copper/campaign.save")
+    target = link_target("/saves/deep-copper/campaign.save")
+    sitting = start_command("", has_terminal: true)
+    expect sitting.wait_for_exit(1s) == 1
+    expect sitting.terminal_output().contains("is a symbolic link")
+    expect target is not none and link_target("/saves/deep-copper/campaign.save") == target
+    expect read_file_bytes(real_file) == good
+    expect read_file_bytes("/saves/deep-copper/missing.save") is none
+  })
+}
+
+test "a campaign still opens and saves if only its folder is a link" with scenarios {
+  with_machine(() => {
+    write_file("/elsewhere/campaign.save", saves.encode(Game.new(7)))
+    write_file("/saves/other", "")
+    make_link("/elsewhere", "/saves/deep-copper")
+    sitting = start_and_hire()
+    sitting.type_text("q")
+    expect sitting.wait_for_exit(1s) == 0
+    expect saves.decode(read_file_bytes("/elsewhere/campaign.save") else [])?.crews.size == 3
+  })
+}

@@ -1,6 +1,7 @@
 // Saved campaigns. A file is a whole Game, followed by its CRC-32.
 import bytes
 import crc
+import file_details
 import io
 import ./game { Game }
 
@@ -26,6 +27,11 @@ pub fn load(path: Path) -> Game? {
 
   claim if succeeds and result is not none {
     any io.read(_, _) returned contents { decode(contents) == result }
+  }
+
+  // A link could be read but never saved to, so nothing is loaded or begun there.
+  claim if succeeds {
+    last file_details.metadata(path, follow: false) returned found and found?.kind != :link
   }
 
   contents = io.read(path) catch io.Error { reason: :missing, .. } { return none }
