@@ -27,8 +27,10 @@ const autosave_interval = 30s
 
 // A save that can't be read is never overwritten, and nor is one that another window has open.
 claim before saves.save(_, _) { saves.load returned _ and io.lock returned _ }
-claim before run_on_screen(_, _) { saves.load returned _ }
 claim never uses files except [io.make_folders, io.lock, saves.load, saves.save]
+
+// No sitting begins on a save that was refused.
+claim before run_on_screen(_, _) { saves.load returned _ }
 
 type Failure { message: LogLine }
 
@@ -81,6 +83,8 @@ fn play(options: Options) -> ui.Ending {
     fail Failure {
       message: match e {
         saves.Damaged(_) => "{path.display()} is damaged, and has been left as it is"
+        saves.Linked(_) =>
+          "{path.display()} is a symbolic link, so the game couldn't be saved there"
         io.Error(problem) => "can't read the saved game: {problem}"
       },
     }

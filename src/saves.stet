@@ -6,6 +6,7 @@ import io
 import ./game { Game }
 
 pub type Damaged {}
+pub type Linked {}
 
 pub fn encode(game: Game) -> List<u8> {
   var contents = bytes.encode(game)
@@ -34,6 +35,7 @@ pub fn load(path: Path) -> Game? {
     last file_details.metadata(path, follow: false) returned found and found?.kind != :link
   }
 
+  if file_details.metadata(path, follow: false)?.kind == :link { fail Linked {} }
   contents = io.read(path) catch io.Error { reason: :missing, .. } { return none }
   decode(contents) else fail Damaged {}
 }
