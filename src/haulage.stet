@@ -99,6 +99,10 @@ fn drive(edit ore: Ore, index: Size, tracks: Tracks) -> Cell? {
     if other != index { ore.carts[other] == (old ore.carts)[other] }
   }
 
+  // A cart searches at most once, and never in vain, which would take in every tunnel in its reach.
+  claim Tracks.quickest.calls.size <= 1
+  claim every Tracks.quickest(_, _, _) returned trip { trip is not none }
+
   cart = ore.carts[index]
   if cart.delay >= tick {
     ore.set_delay(index, cart.delay - tick)

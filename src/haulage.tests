@@ -109,3 +109,75 @@ test "in any tunnels, carts sharing the work bring up just the tubs that have a 
     Walks.toward([cell_at(0, 0)], List.filled_by(cell_count, cell => mine.is_passable(cell)))
   expect ore.sold == 100 * cells.count(cell => ways_out.steps(cell) is not none)
 }
+
+// A tick of the carts done the slow way, by searching for each tub in turn until one is found.
+fn plain_step(edit ore: Ore, mine: Mine) {
+  tracks = Tracks { mine, ropes: mine.workings.ropes(), hoist_percent: 100 }
+  for index in 0..ore.carts.size {
+    cart = ore.carts[index]
+    if cart.delay >= 100 {
+      ore.set_delay(index, cart.delay - 100)
+    } else if cart.copper > 0 and is_surface(cart.at) {
+      ore.sell(index)
+    } else if cart.errand == cart.at {
+      ore.load(index)
+      ore.set_errand(index, none)
+    } else {
+      wanted: List<Cell> = if cart.errand is some(cell) { [cell] } else { unclaimed(ore) }
+      errand: Cell? = wanted.first_where(
+        goal => cart.copper == 0 and tracks.quickest(cart.at, cell => cell == goal) is not none
+      )
+      ore.set_errand(index, errand)
+      trip = tracks.quickest(cart.at, cell => cell == errand or errand is none and is_surface(cell))
+        else continue
+      if trip.first == cart.at { continue }
+      ore.roll(index, trip.first)
+      time = tracks.step_time(cart.at, trip.first) else panic("it's passable")
+      ore.set_delay(index, cart.delay + time - 100)
+    }
+  }
+}
+
+// The cell of each tub that no cart is coming for. Those that are coming get the oldest ones there.
+fn unclaimed(ore: Ore) -> List<Cell> {
+  var cells = List<Cell>()
+  for index, tub in ore.tubs {
+    older = ore.tubs[..index].count(other => other.at == tub.at)
+    if older >= ore.carts.count(cart => cart.errand == tub.at) { cells.push(tub.at) }
+  }
+
+  cells
+}
+
+// Each number picks a cell of the tangle.
+type Event = tub(u8) | cart(u8) | flood(u8) | flood_cart(u8) | drain(u8) | dig(u8)
+
+fn place(number: u8) -> Cell { cell_at(number % 8, number / 8 % 8 + 1) }
+
+test "as tunnels open and close, every cart does just what a search for each tub would have it do" (
+  bytes: [u8; 64],
+  tubs: [u8; 6],
+  carts: [u8; 3],
+  events: [(Event, u8); 12],
+) {
+  var mine = Mine { geology: Geology.uniform(:vein), workings: sketch.tangle(bytes) }
+  var ore = with_tubs(mine, tubs.map(place), 2)
+  for number in carts { ore.add_cart(place(number)) }
+  for (event, wait) in events {
+    match event {
+      :tub(number) => ore.fill_tub(cell_at(31, 50), 10, place(number))
+      :cart(number) => ore.add_cart(place(number))
+      :flood(number) => mine.water.seep(place(number), 7500)
+      :flood_cart(number) => mine.water.seep(ore.carts[number % ore.carts.size].at, 7500)
+      :drain(number) => mine.water.pump(place(number), 10_000)
+      :dig(number) => mine.workings.open_up(place(number))
+    }
+
+    for _ in 0..=wait % 12 {
+      var expected = copy ore
+      plain_step(edit expected, mine)
+      _ = step(edit ore, mine, 100)
+      expect ore == expected
+    }
+  }
+}

@@ -23,6 +23,17 @@ fn add_tub(edit campaign: Game, at: Cell) {
   campaign.ore.fill_tub(face, 1, at)
 }
 
+fn with_tubs_below(take campaign: Game) -> Game {
+  for cell in (barrier_row + 1) * width..cell_count { add_tub(edit campaign, cell) }
+  campaign
+}
+
+// Adds 100 carts among the tubs. Some load one, and the rest find nothing to fetch.
+fn with_carts_below(take campaign: Game) -> Game {
+  for index in 0..100 { campaign.ore.add_cart(cell_at(index % width, tub_row)) }
+  campaign
+}
+
 // How long the first 16 ticks take.
 fn time_ticks(start: Game) -> Duration {
   var running = copy start
@@ -44,5 +55,12 @@ fn expect_as_fast(title: Str, stranded: Game, free: Game) {
 }
 
 fn main() {
-  expect_as_fast("tubs behind rock", dug_out(is_barred: true), dug_out(is_barred: false))
+  (barred, open) = (dug_out(is_barred: true), dug_out(is_barred: false))
+  expect_as_fast("tubs behind rock", barred, open)
+  expect_as_fast("tubs in every cell behind rock", with_tubs_below(barred), with_tubs_below(open))
+  expect_as_fast("carts behind rock", with_carts_below(barred), with_carts_below(open))
+
+  var unmoved = copy barred
+  for _ in 0..16 { unmoved.step() }
+  if unmoved.ore != barred.ore { panic("a cart moved, with no tub in reach") }
 }
