@@ -51,8 +51,8 @@ The guide and the list of keys in the game give the limits, reaches and prices.
   even while the clock is paused. One that's withdrawing or resting gives the reading that it fled.
 - Tab goes through the crews in the order of their numbers.
 - Only an idle or resting crew can be paid off, and it leaves the map at once. The bunkhouse holds nine.
-- Carts fetch the oldest tub first. Without a powered hoist, they're winched at an eighth of the
-  speed. A shut door or water of 25% slows them.
+- Carts fetch the oldest tub that they can reach. Without a powered hoist, they're winched at an
+  eighth of the speed. A shut door or water of 25% slows them.
 - A machine that's on draws its power even when it has nothing to do. One that's short runs slower.
 - A fan that moves under 1 m³/s says "fans opposed" if it would move more with the others off, and
   otherwise "no way round", which includes a way that a door shuts.

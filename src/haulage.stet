@@ -1,7 +1,8 @@
 // Carts fetch the tubs, oldest first, and take the quickest way there and back.
-import ./grid { Cell, Direction, are_adjacent, cell_count, column_of, is_surface, neighbor }
+import ./grid { Cell, Direction, are_adjacent, cell_count, column_of, is_surface, neighbor, width }
 import ./mine { Mine }
-import ./ore { Ore }
+import ./ore { Cart, Ore }
+import ./regions { Regions }
 
 // Times are in hundredths of a tick.
 const tick = 100
@@ -70,6 +71,7 @@ pub fn step(edit ore: Ore, mine: Mine, hoist_percent: Int) -> List<Cell> {
   }
 
   tracks = Tracks { mine, ropes: mine.workings.ropes(), hoist_percent }
+  regions = Regions.new(mine)
   var entered = List<Cell>()
   for index in 0..ore.carts.size {
     invariant every other in 0..ore.carts.size {
@@ -80,7 +82,7 @@ pub fn step(edit ore: Ore, mine: Mine, hoist_percent: Int) -> List<Cell> {
       }
     }
 
-    if drive(edit ore, index, tracks) is some(cell) { entered.push(cell) }
+    if drive(edit ore, index, tracks, regions) is some(cell) { entered.push(cell) }
   }
 
   entered
@@ -91,7 +93,7 @@ spec fn keeps_to_tracks(mine: Mine, from: Cell, to: Cell) -> Bool {
 }
 
 // Returns the cell that the cart entered, if it moved.
-fn drive(edit ore: Ore, index: Size, tracks: Tracks) -> Cell? {
+fn drive(edit ore: Ore, index: Size, tracks: Tracks, regions: Regions) -> Cell? {
   proved require index < ore.carts.size
   claim ore.carts.size == (old ore.carts).size
   claim keeps_to_tracks(tracks.mine, (old ore.carts)[index].at, ore.carts[index].at)
@@ -101,7 +103,9 @@ fn drive(edit ore: Ore, index: Size, tracks: Tracks) -> Cell? {
 
   // A cart searches at most once, and never in vain, which would take in every tunnel in its reach.
   claim Tracks.quickest.calls.size <= 1
-  claim every Tracks.quickest(_, _, _) returned trip { trip is not none }
+  claim if succeeds {
+    every Tracks.quickest(_, _, _) returned trip { trip is not none }
+  }
 
   cart = ore.carts[index]
   if cart.delay >= tick {
@@ -112,7 +116,7 @@ fn drive(edit ore: Ore, index: Size, tracks: Tracks) -> Cell? {
     ore.load(index)
     ore.set_errand(index, none)
   } else {
-    (errand, trip) = plan(ore, index, tracks)
+    (errand, trip) = plan(ore, index, tracks, regions)
     ore.set_errand(index, errand)
     next = try trip?.first
     if next == cart.at { return none }
@@ -127,28 +131,35 @@ fn drive(edit ore: Ore, index: Size, tracks: Tracks) -> Cell? {
 
 // Returns the cart's errand and its trip. A cart with a load, or with nothing to fetch, heads for
 // the surface.
-fn plan(ore: Ore, index: Size, tracks: Tracks) -> (Cell?, Trip?) {
+fn plan(ore: Ore, index: Size, tracks: Tracks, regions: Regions) -> (Cell?, Trip?) {
   cart = ore.carts[index]
-  if cart.copper == 0 {
-    goals: List<Cell> = if cart.errand is some(errand) { [errand] } else { unclaimed_cells(ore) }
-    for goal in goals {
-      if tracks.quickest(cart.at, cell => cell == goal) is some(trip) { return (goal, trip) }
+  if choose_errand(ore, cart, regions) is some(goal) {
+    return (goal, tracks.quickest(cart.at, cell => cell == goal) else panic("it has a route"))
+  }
+
+  for exit in 0..width {
+    if regions.has_route(cart.at, exit) {
+      return (none, tracks.quickest(cart.at, is_surface) else panic("it has a way out"))
     }
   }
 
-  (none, tracks.quickest(cart.at, is_surface))
+  (none, none)
 }
 
-// The cells with a tub that no cart is coming for, in order of how long that tub has waited.
-fn unclaimed_cells(ore: Ore) -> List<Cell> {
-  var errands = ore.carts.filter_map(cart => cart.errand), cells = List<Cell>()
-  for tub in ore.tubs {
-    if errands.find(tub.at) is some(at) {
-      _ = errands.swap_remove(at)
-    } else {
-      cells.push_unique(tub.at)
-    }
+// An empty cart keeps its errand for as long as it can get there. With none, it takes the oldest
+// tub in its reach that no cart is coming for.
+fn choose_errand(ore: Ore, cart: Cart, regions: Regions) -> Cell? {
+  if cart.copper > 0 { return none }
+  if cart.errand is some(goal) {
+    return if regions.has_route(cart.at, goal) { goal } else { none }
   }
 
-  cells
+  var errands = ore.carts.filter_map(other => other.errand)
+  for tub in ore.tubs {
+    if not regions.has_route(cart.at, tub.at) { continue }
+    claimed = errands.find(tub.at) else return tub.at
+    _ = errands.swap_remove(claimed)
+  }
+
+  none
 }
