@@ -1,14 +1,8 @@
 # Notes
 
 ## Open questions
-- The spec says that water runs downhill, and nothing of pressure. Here water falls and levels out,
-  but never rises by itself, even up the far side of a U-shaped tunnel. So a spring floods nothing
-  above its own depth, and one at the bottom of a shaft fills just that cell. Should it push higher?
-- The spec has crews decide "from the conditions where they stand". That alone decides whether they
-  work or withdraw. When they pick their next job they also read the mine's gauges, so that they
-  don't walk back into air that they've just fled.
-- Should a fitting need a crew to reach its cell? One goes in at once, even under water, so a player
-  with the money can start pumping any flood.
+- An emergency ends as soon as there's a way out. So a flood that keeps rising and falling past 75%
+  in a crew's only route begins a new one each time, with its alarm. Should a way out have to last?
 
 ## Rules that must always hold
 1. Air moves only through tunnels that I've dug. What enters a junction leaves it, and the easier
@@ -42,6 +36,10 @@ The guide and the list of keys in the game give the limits, reaches and prices.
   the line under the map says so. The pens and `x` change its mark, and nobody clears one with none.
 - Crews slow down below 80% air, above 28°C and from 15% water. They won't set out for a face below
   60% air, above 34°C or from 30% water.
+- What's around a crew alone decides whether it works or withdraws. To choose a job it may also read
+  the mine's gauges, so that it doesn't walk back into air that it has just fled.
+- Water has no pressure. It falls and levels out, but never rises by itself, even up the far side of
+  a U-shaped tunnel. So a spring floods nothing above its own depth.
 - A cell that's 75% full can't be entered, and one that's 95% full stops air. A full cell takes in no
   more water from the rock. Doors and rubble let water through.
 - A crew that withdraws takes the shortest way to the surface, even through bad air, and rests for
@@ -56,7 +54,8 @@ The guide and the list of keys in the game give the limits, reaches and prices.
 - A machine that's on draws its power even when it has nothing to do. One that's short runs slower.
 - A fan that moves under 1 m³/s says "fans opposed" if it would move more with the others off, and
   otherwise "no way round", which includes a way that a door shuts.
-- Only a hoist can stand on the surface.
+- A fitting goes in at once, even under water, and needs no crew. Only a hoist can stand on the
+  surface.
 - Wages, power and 0.3% interest are paid at midnight. The bank lends up to $250,000. An overdraft
   has to be cleared too before the campaign is won.
 - After 12 quiet days, something goes wrong about every six: a spring, gas, a roof fall or a power
