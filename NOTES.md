@@ -1,8 +1,10 @@
 # Notes
 
 ## Open questions
-- An emergency ends as soon as there's a way out. So a flood that keeps rising and falling past 75%
-  in a crew's only route begins a new one each time, with its alarm. Should a way out have to last?
+- A crew on the surface that's called up while the clock is paused at 00:00 gets half pay for the day
+  that's beginning. Should it have had to be called up before the clock struck?
+- A crew with no way out is still freed, with the usual news, when its post has nothing marked. Should
+  that wait until it has a way out?
 
 ## Rules that must always hold
 1. Air moves only through tunnels that I've dug. What enters a junction leaves it, and the easier
@@ -16,10 +18,16 @@
    fall or a flood.
 6. My machines never use more power than I have, and in a shortage I choose whether the pumps or the
    hoists go short.
-7. A loaded game carries on exactly as it would have, alarms included, and a save that can't be read
-   is never overwritten.
+7. A loaded game carries on exactly as it would have, alarms and orders included, and a save that
+   can't be read is never overwritten.
 8. I'm always told when a crew loses its last way out, when it's first in danger there, a day before
    it's lost and when it's lost, and I'm not told the same thing again and again.
+9. A crew that has a way out never digs outside its post, or at all when it's called up, and no face
+   ever has three crews.
+10. No order keeps a crew in danger or stops it from digging itself out, and what a crew says is
+    always true.
+11. Old saves open with every crew free, and a campaign without orders plays as it did before there
+    were any.
 
 ## Other rules
 The guide and the list of keys in the game give the limits, reaches and prices.
@@ -29,9 +37,26 @@ The guide and the list of keys in the game give the limits, reaches and prices.
   ends when it has one again. It raises an alarm when it begins, the first time that the crew is in
   danger, whenever the crew has just one day left, and when the crew is lost. If the danger comes at
   once, the first two are one alarm, which says TRAPPED. It adds no other news.
+- Each new loss of a way out is a new emergency, however briefly the way was open.
 - A save from before emergencies were recorded may repeat each of a crew's first two alarms once.
-- Crews take urgent marks first and then the nearest, one crew to a face. A roof fall marks itself
-  as urgent. A cell of ore yields four tubs, and a crew stops when three are waiting beside it.
+- Crews take urgent marks first and then the nearest, a face each. A roof fall marks itself as
+  urgent. A cell of ore yields four tubs, and a crew stops when three are waiting beside it.
+- Crews that are left without a face then join one that has just one crew, if either of the two is
+  posted, by the same urgency, nearness and limits. While both dig, the face gets the faster pace plus
+  half the slower, rounded down, and its tubs go to the lower-numbered crew's cell. Both use air, and
+  each stops for its own conditions.
+- A crew is free, posted or called up. A new order replaces its last, a refused one changes nothing,
+  and a new hire is free.
+- A post is every cell within five columns and five rows of its center, and needs a mark in it. Its
+  crew takes only faces there, though it may stand outside, and its reasons speak only of those.
+- If a tick begins with nothing marked at a post, its crew is free from that tick, with news that's no
+  alarm. Until then it's still posted, and says that nothing is marked there.
+- A crew that's called up walks to the surface as a withdrawing crew would, and stands by without
+  resting. It takes no face, even a roof fall.
+- A crew that's called up and on the surface at every tick from one midnight to the next gets half
+  pay for that day, even if it's resting. So nobody does on day 1, or on the day that it's hired.
+- A crew in danger withdraws and rests whatever its order, and keeps it. One with no way out acts as a
+  free crew, also in who may share its face, and its order stands again once it has a way out.
 - In every view, a roof fall shows `%!` if it's urgent, `%+` if it's marked and `%%` if it isn't, and
   the line under the map says so. The pens and `x` change its mark, and nobody clears one with none.
 - Crews slow down below 80% air, above 28°C and from 15% water. They won't set out for a face below
@@ -47,8 +72,11 @@ The guide and the list of keys in the game give the limits, reaches and prices.
   it's lost, which costs $40,000. The count starts again if it reaches a safe cell.
 - What a crew says is what it would do about the mine as it is now, so it changes with each order,
   even while the clock is paused. One that's withdrawing or resting gives the reading that it fled.
-- Tab goes through the crews in the order of their numbers.
-- Only an idle or resting crew can be paid off, and it leaves the map at once. The bunkhouse holds nine.
+- Tab goes through the crews in the order of their numbers, and chooses the one that it goes to. That
+  lasts until Tab, Esc with no pen down, or the crew is paid off or lost. After those last two, Tab
+  starts again from the first crew.
+- Only a crew that's idle, resting or standing by can be paid off: the chosen one, or with none chosen
+  the last such crew. It leaves the map at once. The bunkhouse holds nine.
 - Carts fetch the oldest tub that they can reach. Without a powered hoist, they're winched at an
   eighth of the speed. A shut door or water of 25% slows them.
 - A machine that's on draws its power even when it has nothing to do. One that's short runs slower.
@@ -60,7 +88,7 @@ The guide and the list of keys in the game give the limits, reaches and prices.
   has to be cleared too before the campaign is won.
 - After 12 quiet days, something goes wrong about every six: a spring, gas, a roof fall or a power
   cut. A power cut is announced a day ahead. A roof never falls on a crew, a cart or a fitting.
-- A loaded campaign opens paused. The cursor, the view and the speed aren't saved.
+- A loaded campaign opens paused. The cursor, the chosen crew, the view and the speed aren't saved.
 - `--seed` with another seed than a saved campaign's is refused. Only `n` on the ending page replaces
   a campaign.
 - If a save fails during play, the game says so and goes on. If it fails on the way out, the program
