@@ -1,3 +1,4 @@
+import gzip
 import system { FakeDisk }
 import ./geology { first_vein_column, first_vein_row, shaft_column }
 import ./grid { cell_at }
@@ -64,4 +65,15 @@ test "a power failure during a save leaves the old game or the new one"
   Disk.restart(each(0..4))
   loaded = load("campaign.save")
   expect loaded == newer or loaded == older and not is_saved
+}
+
+// The program wrote these before crews took orders: four crews at work on a vein and two shafts,
+// and the same campaign after 20 days, some gas and a spring.
+const before_orders: [u8] = embed "golden/before_orders.save.gz"
+const twenty_days_on: [u8] = embed "golden/before_orders_20_days_on.save.gz"
+
+test "a campaign from before there were orders opens, and plays exactly as it did then" {
+  var resumed = decode(gzip.decompress(before_orders)) else panic("it didn't load")
+  for _ in 0..20 * 144 { resumed.step() }
+  expect decode(gzip.decompress(twenty_days_on)) == resumed
 }
