@@ -23,8 +23,9 @@ pub table Page | title: Str {
 pub data App {
   game: Game,
   cursor: Cell = shaft_head,
-  pen: Mark? = none,         // the mark that the cursor leaves as it moves
-  asked_crew: Size? = none,  // the index of the crew that Tab last went to
+  pen: Mark? = none,          // the mark that the cursor leaves as it moves
+  asked_crew: Size? = none,   // the index of the crew that Tab last went to
+  chosen_name: Text? = none,  // of the crew that takes orders, since a crew's index can change
   lens: Lens = :mine,
   speed: Speed = :slow,
   is_paused: Bool = true,
@@ -55,6 +56,7 @@ pub fn App.tell(edit self, notice: Str, is_warning: Bool = false) {
 pub fn App.order(edit self, order: Order) {
   answer = orders.carry_out(edit @game, order) catch e { return @tell(e.reason, is_warning: true) }
   if not answer.is_empty() { @tell(answer) }
+  @follow_chosen_crew()
 }
 
 pub fn App.move(edit self, direction: Direction, cells: Int) {
@@ -77,6 +79,25 @@ pub fn App.visit_next_crew(edit self) {
   if @game.crews.is_empty() { return }
   next = if @asked_crew is some(last) { (last + 1) % @game.crews.size } else { 0 }
   (@asked_crew, @cursor, @pen) = (next, @game.crews[next].at, none)
+  @chosen_name = @game.crews[next].name
+}
+
+pub fn App.chosen_crew(self) -> Size? {
+  name = try @chosen_name
+  @game.crews.find_where(crew => crew.name == name)
+}
+
+// The choice ends with its crew, or it would pass to the next one that's hired under that name.
+fn App.follow_chosen_crew(edit self) {
+  if @chosen_name is none { return }
+  @asked_crew = @chosen_crew()
+  if @asked_crew is none { @chosen_name = none }
+}
+
+// Lifts the pen, or if none is down, leaves no crew chosen.
+pub fn App.let_go(edit self) {
+  if @pen is none { @chosen_name = none }
+  @pen = none
 }
 
 // The index of the crew that answers for the cursor's cell.
@@ -96,6 +117,7 @@ pub fn App.beat(edit self) {
   for _ in 0..@speed.ticks {
     if @is_paused { return }
     @game.step()
+    @follow_chosen_crew()
     if @game.ending is not none { (@is_paused, @page) = (true, :ending) }
     now = @game.tick
     for news in @game.news.filter(news => news.tick == now).sorted_by(news => news.is_alarm) {

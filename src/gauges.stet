@@ -51,11 +51,14 @@ pub fn lens_tabs(current: Lens) -> List<Run> {
     + [run(" {current.legend}", quiet)]
 }
 
-pub fn sidebar(game: Game, crews: [Crew]) -> List<List<Run>> {
+// A line of the sidebar, whose first column is kept for pointing to the chosen crew.
+pub fn indented(line: [Run]) -> List<Run> { [run(" ")] + line }
+
+pub fn sidebar(game: Game, crews: [Crew], chosen: Size?) -> List<List<Run>> {
   (wanted, speeds) = (power.demand(game.mine.workings), game.speeds())
   supply = "{wanted.total()} of {game.power_supply()} kW"
   is_cut = game.power_supply() < game.generated_power
-  var lines: List<List<Run>> = [
+  above: List<List<Run>> = [
     [run("Power ", heading), run(supply), run(if is_cut { " CUT" } else { "" }, warning)],
     machine_line("Fans", wanted.fans, speeds.fans),
     machine_line("Pumps", wanted.pumps, speeds.pumps),
@@ -64,20 +67,28 @@ pub fn sidebar(game: Game, crews: [Crew]) -> List<List<Run>> {
     [run("Crews", heading)],
   ]
 
-  for index, crew in crews {
-    style = Style { color: :numbered(cutaway.crew_color(crew)) }
-    lines.push([run("{index + 1} {crew.name.pad_end(7)}"), run(crew.brief(), style)])
-  }
-
   busy = game.ore.carts.count(cart => cart.copper > 0 or cart.errand is not none)
   price = game.accounts.price
-  lines + [
+  below: List<List<Run>> = [
     [
       run("Carts ", heading),
       run("{busy}/{game.ore.carts.size} busy, {game.ore.tubs.size.with_noun("tub", "tubs")}"),
     ],
     [run("Copper ", heading), run("${price / 100}.{(price % 100).zero_pad(2)}/kg")],
     [run("Yesterday ", heading), run(dollars(game.accounts.yesterday.profit()))],
+  ]
+
+  above.map(line => indented(line))
+    + List.filled_by(crews.size, index => crew_line(crews[index], index + 1, chosen == index))
+    + below.map(line => indented(line))
+}
+
+fn crew_line(crew: Crew, number: Int, is_chosen: Bool) -> List<Run> {
+  [
+    run("{if is_chosen { ">" } else { " " }}{number} {crew.name.pad_end(6)}", Style {
+      reverse: is_chosen,
+    }),
+    run(" {crew.brief()}", Style { color: :numbered(cutaway.crew_color(crew)) }),
   ]
 }
 

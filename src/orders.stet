@@ -19,7 +19,7 @@ pub type Order =
   | switch(Cell)
   | clear(Cell)
   | hire
-  | dismiss
+  | dismiss(crew: Size?)
   | buy_cart
   | buy_generator
   | change_priority
@@ -60,7 +60,7 @@ fn dispatch(edit game: Game, order: Order) -> Text {
     :switch(cell) => switch(edit game, cell)
     :clear(cell) => clear(edit game, cell)
     :hire => hire(edit game)
-    :dismiss => dismiss(edit game)
+    :dismiss(chosen) => dismiss(edit game, chosen)
     :buy_cart => {
       game.accounts.buy(cart_price)
       game.ore.add_cart(shaft_head)
@@ -169,11 +169,21 @@ fn hire(edit game: Game) -> Text {
   "Hired {name}'s crew for {dollars(hiring_fee)}, and {dollars(accounts.daily_wage)} a day."
 }
 
-// A crew that's stuck underground can't be paid off and forgotten.
-fn dismiss(edit game: Game) -> Text {
-  at = game.crews_now().find_last_where(crew => crew.duty is :idle(_) | :resting(_, _))
-    else fail refused("Only a crew that's idle or resting can be paid off.")
-  "Paid off {game.crews.remove(at).name}'s crew."
+fn check_crew(game: Game, index: Size) {
+  if index >= game.crews.size { fail refused("There's no such crew.") }
+}
+
+// Pays off the chosen crew, or with none chosen, the last that can go. A crew that's stuck
+// underground can't be paid off and forgotten.
+fn dismiss(edit game: Game, chosen: Size?) -> Text {
+  can_go = game.crews_now().map(crew => crew.duty is :idle(_) | :resting(_, _))
+  if chosen is some(index) { check_crew(game, index) }
+  at = chosen else can_go.find_last_where(can => can)
+  if at is some(index) and can_go[index] {
+    return "Paid off {game.crews.remove(index).name}'s crew."
+  }
+
+  fail refused("Only a crew that's idle or resting can be paid off.")
 }
 
 fn buy_generator(edit game: Game) -> Text {

@@ -46,18 +46,18 @@ test "the bunkhouse holds nine crews, and one that's cut off can't be paid off" 
   game.crews[8].at = junction
   game.mine.water.seep(junction - grid.width, 7500)
   expect game.crews_now()[8].duty == :cut_off
-  expect answer(edit game, :dismiss) == "Paid off Tanaka's crew."
+  expect answer(edit game, :dismiss(none)) == "Paid off Tanaka's crew."
 }
 
 test "whether a crew can be paid off goes by what it says now" {
   face = cell_at(first_vein_column, first_vein_row)
   var game = Game.new(1)
-  _ = answer(edit game, :dismiss)
+  _ = answer(edit game, :dismiss(none))
   _ = answer(edit game, :mark(face, :normal))
-  expect answer(edit game, :dismiss) == "Only a crew that's idle or resting can be paid off."
+  expect answer(edit game, :dismiss(none)) == "Only a crew that's idle or resting can be paid off."
   game.step()
   _ = answer(edit game, :clear(face))
-  expect answer(edit game, :dismiss) == "Paid off Pascoe's crew."
+  expect answer(edit game, :dismiss(none)) == "Paid off Pascoe's crew."
 }
 
 test "a crew in danger can't be paid off, whether or not it has a way out" {
@@ -65,7 +65,7 @@ test "a crew in danger can't be paid off, whether or not it has a way out" {
   for edit crew in game.crews { crew.at = junction }
   game.mine.water.seep(junction, 4000)
   game.mine.water.seep(junction - grid.width, each(0, 7500))
-  expect answer(edit game, :dismiss) == "Only a crew that's idle or resting can be paid off."
+  expect answer(edit game, :dismiss(none)) == "Only a crew that's idle or resting can be paid off."
 }
 
 test "a cart is paid for, and the power house holds 600 kW" {

@@ -54,7 +54,7 @@ fn make(edit game: Game, move: Move) {
     :build(number, kind) => :build(place(number), kind)
     :switch(number) => :switch(place(number))
     :hire => :hire
-    :dismiss => :dismiss
+    :dismiss => :dismiss(none)
     :spring(number) => return begin(edit game, :inrush(place(number)), place(number))
     :gas(number) => return begin(edit game, :gas(place(number)), place(number))
     :roof_fall(number) => {

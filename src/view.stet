@@ -49,7 +49,7 @@ fn press(edit app: App, key: Key, cells: Int) {
     :char('t') => app.toggle_pen(:normal)
     :char('u') => app.toggle_pen(:urgent)
     :char('e') => app.toggle_pen(:unmarked)
-    :escape => app.pen = none
+    :escape => app.let_go()
     :char('v') => app.order(:mark_vein(here))
     :char('f') => app.order(:build(here, :fan))
     :char('d') => app.order(:build(here, :door))
@@ -58,7 +58,7 @@ fn press(edit app: App, key: Key, cells: Int) {
     :enter => app.order(:switch(here))
     :char('x') => app.order(:clear(here))
     :char('c') => app.order(:hire)
-    :char('C') => app.order(:dismiss)
+    :char('C') => app.order(:dismiss(app.chosen_crew()))
     :char('k') => app.order(:buy_cart)
     :char('g') => app.order(:buy_generator)
     :char('o') => app.order(:change_priority)
@@ -90,7 +90,7 @@ fn draw(edit frame: Frame, app: App) {
   cutaway.draw(edit map, app.game, crews, app.lens, app.cursor)
   frame.put_frame(0, header_rows, map)
   for row, line in sidebar(app, crews, frame.columns - map.columns - 1).first_items(rows) {
-    frame.put_row(map.columns + 1, header_rows + row, line)
+    frame.put_row(map.columns, header_rows + row, line)
   }
 
   for row, line in footer(app, crews) { frame.put_row(1, header_rows + rows + row, line) }
@@ -98,13 +98,13 @@ fn draw(edit frame: Frame, app: App) {
 
 // The gauges, and then as much news as fits.
 fn sidebar(app: App, crews: [Crew], columns: Size) -> List<List<Run>> {
-  var lines = gauges.sidebar(app.game, crews) + [[]]
+  var lines = gauges.sidebar(app.game, crews, app.chosen_crew()) + [[]]
   for news in app.game.news.last_items(12).reversed() {
     item = [
       run("Day {calendar.day_of(news.tick)} ", if news.is_alarm { warning } else { heading }),
       run(news.text, quiet),
     ]
-    lines += tui.wrap(item, columns)
+    lines += tui.wrap(item, columns).map(line => gauges.indented(line))
   }
 
   lines
