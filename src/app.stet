@@ -1,4 +1,5 @@
 // A sitting: the game, and the cursor, pen and clock with which the player runs it.
+import ./crew { StandingOrder }
 import ./cutaway { Lens }
 import ./game { Game, shaft_head }
 import ./grid { Cell, Direction, neighbor }
@@ -57,6 +58,11 @@ pub fn App.order(edit self, order: Order) {
   answer = orders.carry_out(edit @game, order) catch e { return @tell(e.reason, is_warning: true) }
   if not answer.is_empty() { @tell(answer) }
   @follow_chosen_crew()
+}
+
+pub fn App.instruct_chosen_crew(edit self, standing: StandingOrder) {
+  index = @chosen_crew() else return @tell("Press Tab to choose a crew.", is_warning: true)
+  @order(:instruct(index, standing))
 }
 
 pub fn App.move(edit self, direction: Direction, cells: Int) {

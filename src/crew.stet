@@ -24,6 +24,11 @@ pub type Duty =
   | withdrawing(Danger)
   | trapped(Danger, ticks: Size)
   | resting(Danger, ticks_left: Size)
+  | coming_up
+  | standing_by
+
+// What the player last told a crew to do.
+pub type StandingOrder = free | called_up
 
 // The worst that a crew has met since it lost its last way out.
 pub type Emergency = shut_in | endangered
@@ -33,6 +38,7 @@ pub data Crew {
   at: Cell,
   duty: Duty = :idle(:nothing_marked),
   emergency: Emergency? = none,  // none while it has a way out
+  order: StandingOrder = :free,
 }
 
 // Returns the crews as they are one tick later.
@@ -74,7 +80,7 @@ pub fn step(crews: [Crew], mine: Mine, ore: Ore) -> List<Crew> {
     if is_way_out(mine, route) { walks.finds_every_route(exits, route) }
   }
 
-  retreats = crews.map(crew => crew.retreat(mine, exits))
+  retreats = crews.map(crew => crew.retreat(mine, exits) else crew.come_up(exits))
   available: List<Cell?> =
     List.filled_by(crews.size, at => if retreats[at] is none { crews[at].at } else { none })
   assignments = jobs.assign(mine, available)
@@ -135,6 +141,9 @@ spec fn Duty.is_true(self, mine: Mine, ore: Ore, crew: Crew) -> Bool {
     :resting(danger, _) => is_surface(crew.at)
       and crew.duty is :withdrawing(first) | :resting(first, _)
       and first == danger
+
+    :coming_up => crew.order is :called_up and not is_surface(crew.at)
+    :standing_by => crew.order is :called_up and is_surface(crew.at)
   }
 }
 
@@ -216,6 +225,13 @@ fn Crew.rest(self) -> Crew? {
   }
 }
 
+// Returns none unless the crew is called up. With no way out it's free to work, and so to dig one.
+fn Crew.come_up(self, exits: Walks) -> Crew? {
+  if @order is not :called_up { return none }
+  if is_surface(@at) { return Crew { ..self, duty: :standing_by } }
+  Crew { ..self, at: try exits.next_step(@at), duty: :coming_up }
+}
+
 // A step toward the nearest safe cell, for a crew that has no way out.
 fn step_to_refuge(mine: Mine, from: Cell) -> Cell? {
   passable = List.filled_by(cell_count, cell => mine.is_passable(cell))
@@ -242,6 +258,13 @@ pub fn Crew.has_one_day_left(self) -> Bool {
   @duty is :trapped(_, ticks) and ticks == endurance_ticks - ticks_per_day
 }
 
+pub fn StandingOrder.describe(self) -> Text {
+  match self {
+    :free => "free"
+    :called_up => "called up"
+  }
+}
+
 // What the crew is doing or why it has stopped, to follow its name.
 pub fn Crew.explain(self) -> Text {
   match @duty {
@@ -256,6 +279,8 @@ pub fn Crew.explain(self) -> Text {
     :withdrawing(danger) => "is withdrawing from {danger.describe()}"
     :trapped(danger, _) => "is TRAPPED, with no way out of {danger.describe()}"
     :resting(danger, _) => "is resting, after fleeing {danger.describe()}"
+    :coming_up => "is coming up, as you ordered"
+    :standing_by => "is standing by on the surface"
   }
 }
 
@@ -273,5 +298,7 @@ pub fn Crew.brief(self) -> Text {
     :withdrawing(danger) => "fleeing {danger.brief()}"
     :trapped(danger, _) => "TRAPPED, {danger.brief()}"
     :resting(danger, _) => "resting, {danger.brief()}"
+    :coming_up => "coming up"
+    :standing_by => "standing by"
   }
 }

@@ -121,6 +121,8 @@ test "each duty has its own words, in full and in brief" {
       "TRAPPED, heat 36°C",
     ),
     (:resting(heat, 1), "is resting, after fleeing heat (36°C) at 100 m", "resting, heat 36°C"),
+    (:coming_up, "is coming up, as you ordered", "coming up"),
+    (:standing_by, "is standing by on the surface", "standing by"),
   )
   crew = Crew { ..crew_at(heat.at), duty }
   expect crew.explain() == words and crew.brief() == brief

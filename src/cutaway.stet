@@ -261,7 +261,7 @@ fn Scene.occupant(self, cell: Cell) -> (Text, u8)? {
 pub fn crew_color(crew: Crew) -> u8 {
   match crew.duty {
     :digging(_) | :walking(_) => 120
-    :waiting_for_carts | :idle(_) | :resting(_, _) => 221
+    :waiting_for_carts | :idle(_) | :resting(_, _) | :coming_up | :standing_by => 221
     :cut_off | :withdrawing(_) | :trapped(_, _) => 210
   }
 }

@@ -1,6 +1,6 @@
 // Everything that the player can do to a game.
 import ./accounts { dollars }
-import ./crew { Crew }
+import ./crew { Crew, StandingOrder }
 import ./game { Game, crew_names, shaft_head }
 import ./grid { Cell, Direction, is_surface, neighbor }
 import ./power
@@ -20,6 +20,9 @@ pub type Order =
   | clear(Cell)
   | hire
   | dismiss(crew: Size?)
+  | instruct(crew: Size, StandingOrder)
+  | call_up_all
+  | free_all
   | buy_cart
   | buy_generator
   | change_priority
@@ -61,6 +64,9 @@ fn dispatch(edit game: Game, order: Order) -> Text {
     :clear(cell) => clear(edit game, cell)
     :hire => hire(edit game)
     :dismiss(chosen) => dismiss(edit game, chosen)
+    :instruct(index, standing) => instruct(edit game, index, standing)
+    :call_up_all => instruct_all(edit game, :called_up)
+    :free_all => instruct_all(edit game, :free)
     :buy_cart => {
       game.accounts.buy(cart_price)
       game.ore.add_cart(shaft_head)
@@ -176,14 +182,26 @@ fn check_crew(game: Game, index: Size) {
 // Pays off the chosen crew, or with none chosen, the last that can go. A crew that's stuck
 // underground can't be paid off and forgotten.
 fn dismiss(edit game: Game, chosen: Size?) -> Text {
-  can_go = game.crews_now().map(crew => crew.duty is :idle(_) | :resting(_, _))
+  can_go = game.crews_now().map(crew => crew.duty is :idle(_) | :resting(_, _) | :standing_by)
   if chosen is some(index) { check_crew(game, index) }
   at = chosen else can_go.find_last_where(can => can)
   if at is some(index) and can_go[index] {
     return "Paid off {game.crews.remove(index).name}'s crew."
   }
 
-  fail refused("Only a crew that's idle or resting can be paid off.")
+  fail refused("Only a crew that's idle, resting or standing by can be paid off.")
+}
+
+fn instruct(edit game: Game, index: Size, standing: StandingOrder) -> Text {
+  check_crew(game, index)
+  game.crews[index].order = standing
+  "{game.crews[index].name}'s crew is {standing.describe()}."
+}
+
+fn instruct_all(edit game: Game, standing: StandingOrder) -> Text {
+  if game.crews.is_empty() { fail refused("You have no crews.") }
+  for edit crew in game.crews { crew.order = standing }
+  "Every crew is {standing.describe()}."
 }
 
 fn buy_generator(edit game: Game) -> Text {

@@ -54,7 +54,8 @@ test "whether a crew can be paid off goes by what it says now" {
   var game = Game.new(1)
   _ = answer(edit game, :dismiss(none))
   _ = answer(edit game, :mark(face, :normal))
-  expect answer(edit game, :dismiss(none)) == "Only a crew that's idle or resting can be paid off."
+  expect answer(edit game, :dismiss(none))
+    == "Only a crew that's idle, resting or standing by can be paid off."
   game.step()
   _ = answer(edit game, :clear(face))
   expect answer(edit game, :dismiss(none)) == "Paid off Pascoe's crew."
@@ -65,7 +66,8 @@ test "a crew in danger can't be paid off, whether or not it has a way out" {
   for edit crew in game.crews { crew.at = junction }
   game.mine.water.seep(junction, 4000)
   game.mine.water.seep(junction - grid.width, each(0, 7500))
-  expect answer(edit game, :dismiss(none)) == "Only a crew that's idle or resting can be paid off."
+  expect answer(edit game, :dismiss(none))
+    == "Only a crew that's idle, resting or standing by can be paid off."
 }
 
 test "a cart is paid for, and the power house holds 600 kW" {
@@ -97,4 +99,10 @@ test "an order that's refused changes nothing" (orders: List<Order>) {
       ""
     }
   }
+}
+
+test "an order is refused if there's no crew to take it" {
+  var game = Game { ..Game.new(1), crews: [] }
+  expect answer(edit game, each(:instruct(0, :free), :dismiss(0))) == "There's no such crew."
+  expect answer(edit game, each(:call_up_all, :free_all)) == "You have no crews."
 }

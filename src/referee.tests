@@ -262,6 +262,8 @@ fn expect_true_reasons(game: Game) {
         expect_true_reading(mine, danger)
       }
       :resting(_, _) => expect crew.at < width
+      :coming_up => expect crew.order is :called_up and has_way_out and crew.at >= width
+      :standing_by => expect crew.order is :called_up and crew.at < width
     }
   }
 }

@@ -58,9 +58,9 @@ pub const gallery_mouth = cell_at(shaft_column + 1, 10)
 pub const gallery_end = gallery_mouth + 19
 
 // A new campaign with no crews, its shaft dug to 200 m and a gallery running right from its foot.
-pub fn gallery_game() -> Game {
+pub fn gallery_game(last: Cell = gallery_end) -> Game {
   var game = Game { ..Game.new(1), crews: [] }
   for row in 1..=10 { game.mine.workings.open_up(cell_at(shaft_column, row)) }
-  for cell in gallery_mouth..=gallery_end { game.mine.workings.open_up(cell) }
+  for cell in gallery_mouth..=last { game.mine.workings.open_up(cell) }
   game
 }

@@ -59,6 +59,10 @@ fn press(edit app: App, key: Key, cells: Int) {
     :char('x') => app.order(:clear(here))
     :char('c') => app.order(:hire)
     :char('C') => app.order(:dismiss(app.chosen_crew()))
+    :char('z') => app.instruct_chosen_crew(:called_up)
+    :char('Z') => app.order(:call_up_all)
+    :char('w') => app.instruct_chosen_crew(:free)
+    :char('W') => app.order(:free_all)
     :char('k') => app.order(:buy_cart)
     :char('g') => app.order(:buy_generator)
     :char('o') => app.order(:change_priority)

@@ -161,7 +161,7 @@ test "no keys at any size make the view panic" (keys: List<u8>, columns: u8, row
   var player = Player.new()
   player.session.resize((columns, rows))
   choices = [down, right, shift_down, "\t", "\r"]
-    + "atuevfdphxcCkgobl12345 +-?rsn".char_list().map(key => "{key}")
+    + "atuevfdphxcCzZwWkgobl12345 +-?rsn".char_list().map(key => "{key}")
   for key in keys.first_items(40) {
     player.press(choices[key % choices.size])
     player.wait_beats(1)
@@ -288,4 +288,22 @@ test "when a crew is lost, the choice ends if it was that one, and otherwise sta
   expect player.press("c").contains(" 3 Pascoe")
   expect player.app.chosen_crew() == if tabs == 1 { none } else { some(0) }
   expect player.press("\t").contains(if tabs == 1 { ">1 Okafor" } else { ">2 Rojas" })
+}
+
+test "an order for one crew needs a crew to be chosen" {
+  var player = Player.new()
+  expect player.press(each("z", "w")).contains("Press Tab to choose a crew.")
+  expect player.app.game == Game.new(1)
+}
+
+test "z and w call up and free the chosen crew, and Z and W every crew that there is" {
+  var player = Player.new()
+  var screen = player.press("\tz")
+  expect screen.contains("Pascoe's crew is called up.") and screen.contains("Pascoe standing by")
+  expect player.app.game.crews.map(crew => crew.order) == [:called_up, :free]
+  screen = player.press("Zcw")
+  expect screen.contains("Pascoe's crew is free.")
+  expect player.app.game.crews.map(crew => crew.order) == [:free, :called_up, :free]
+  expect player.press("W").contains("Every crew is free.")
+  expect player.app.game.crews.all(crew => crew.order is :free)
 }

@@ -1,0 +1,112 @@
+// What crews do when they're given orders, over whole ticks.
+import ./calendar { ticks_per_day }
+import ./crew { Crew }
+import ./game { Game, shaft_head }
+import ./mishaps { Mishap }
+import ./orders { Order }
+import ./saves
+import ./sketch { gallery_game, gallery_mouth }
+
+const far_end = gallery_mouth + 4
+
+// `twin` gets the same orders as `game`, but is saved and loaded after every tick.
+type Trial { game: Game, twin: Game }
+
+fn Trial.new(game: Game) -> Trial { Trial { game, twin: game } }
+
+fn Trial.give(edit self, order: Order) -> ignorable Text {
+  _ = orders.carry_out(edit @twin, order) catch _ { "" }
+  orders.carry_out(edit @game, order) catch e { e.reason }
+}
+
+fn Trial.step(edit self) {
+  @game.step()
+  @twin.step()
+  @twin = saves.decode(saves.encode(@twin)) else panic("it didn't load")
+  expect @twin == @game
+}
+
+fn Trial.run_to(edit self, tick: Int) {
+  while @game.tick < tick { @step() }
+}
+
+// Returns the tick on which it comes true.
+fn Trial.run_until(edit self, is_done: fn(Game) -> Bool) -> ignorable Int {
+  while not is_done(@game) {
+    expect @game.tick < 3 * ticks_per_day
+    @step()
+  }
+
+  @game.tick
+}
+
+fn Trial.says(self, index: Size) -> Text { @game.crews_now()[index].explain() }
+
+fn Trial.news(self) -> List<(Size, Bool, Text)> {
+  @game.news.map(news => (news.tick, news.is_alarm, news.text))
+}
+
+// Pascoe's crew is at the far end of a gallery of five cells, and Okafor's at the shaft head.
+fn short_gallery() -> Game {
+  Game {
+    ..gallery_game(far_end),
+    crews: [Crew { name: "Pascoe", at: far_end }, Crew { name: "Okafor", at: shaft_head }],
+  }
+}
+
+fn gassed(take game: Game) -> Game {
+  game.mishaps.push(Mishap { trouble: :gas(far_end), start: 0, end: 2 * ticks_per_day })
+  game
+}
+
+test "crews that are called up stop work, walk to the surface and stand by" {
+  var trial = Trial.new(short_gallery())
+  trial.give(:mark(far_end + 1, :normal))
+  trial.give(:call_up_all)
+  for _ in 0..15 {
+    expect trial.says(0) == "is coming up, as you ordered"
+    expect trial.give(:dismiss(0)).starts_with("Only a crew") and trial.game.crews.size == 2
+    trial.step()
+  }
+
+  expect trial.game.crews.all(crew => crew.at == shaft_head)
+  expect trial.says(0) == "is standing by on the surface"
+  trial.run_to(40)
+  expect trial.game.mine.workings.tiles[far_end + 1].progress == 0 and trial.news().is_empty()
+  expect trial.give(:dismiss(0)) == "Paid off Pascoe's crew."
+}
+
+test "a crew that's called up digs itself out and then comes up, and gets no help from another" {
+  var start = short_gallery()
+  start.mine.workings.collapse(gallery_mouth)
+  var trial = Trial.new(start)
+  trial.give(:call_up_all)
+  (opened, surfaced) = (33, 45)
+  for tick in 1..=surfaced {
+    trial.step()
+    expect trial.game.mine.workings.is_open(gallery_mouth) == (tick >= opened)
+    expect (trial.game.crews[0].at == shaft_head) == (tick == surfaced)
+    expect trial.game.crews[1].duty is :standing_by
+  }
+
+  expect trial.news()
+    == [(1, true, "Pascoe's crew is cut off: water or a fall blocks every way out.")]
+}
+
+test "a crew that's called up in danger withdraws and rests, and then stands by" {
+  var trial = Trial.new(gassed(short_gallery()))
+  trial.give(:instruct(0, :called_up))
+  trial.step()
+  expect trial.says(0).starts_with("is withdrawing from bad air")
+  expect trial.run_until(game => game.crews[0].duty is :resting(_, _)) == 16
+  expect trial.run_until(game => game.crews[0].duty is :standing_by) == 35
+}
+
+test "a crew that's freed on its way up goes back to its face" {
+  var trial = Trial.new(short_gallery())
+  trial.give(:mark(far_end + 1, :normal))
+  trial.give(:call_up_all)
+  trial.run_to(3)
+  trial.give(:instruct(0, :free))
+  expect trial.run_until(game => game.crews[0].duty == :digging(far_end + 1)) == 7
+}
