@@ -95,8 +95,8 @@ pub fn Accounts.repay(edit self) -> Int {
 }
 
 // Pays the day's bills, and moves the price, which wanders but is drawn back toward the usual one.
-pub fn Accounts.close_day(edit self, crews: Size, edit rng: random.Rng) {
-  @today.wages = crews * daily_wage
+pub fn Accounts.close_day(edit self, wages: Size, edit rng: random.Rng) {
+  @today.wages = wages
   @today.power = replace(edit @kilowatt_ticks, 0) / kilowatt_ticks_per_dollar
   @today.interest = @debt * interest_rate / 1000
   @cash -= @today.wages + @today.power + @today.interest

@@ -3,7 +3,7 @@ test "a day's sales and bills add up to the change in cash" {
   accounts.sell_copper(1000)
   accounts.buy(500)
   for _ in 0..144 { accounts.meter(100) }
-  accounts.close_day(2, edit rng)
+  accounts.close_day(900, edit rng)
   expect accounts.yesterday
     == Day { sales: 6000, purchases: 500, wages: 900, power: 360, interest: 450 }
   expect accounts.cash == 35_000 + accounts.yesterday.profit()

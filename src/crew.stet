@@ -1,4 +1,5 @@
 // What a crew does next, and why. Its duty holds the reason that it isn't digging.
+import ./accounts { daily_wage }
 import ./calendar { ticks_per_day, ticks_per_hour }
 import ./grid { Cell, are_adjacent, cell_count, depth_in_meters, is_surface, width }
 import ./hazards { Danger, danger_at }
@@ -39,6 +40,7 @@ pub data Crew {
   duty: Duty = :idle(:nothing_marked),
   emergency: Emergency? = none,  // none while it has a way out
   order: StandingOrder = :free,
+  standby_ticks: Size = 0,  // the whole ticks in a row that it has spent called up on the surface
 }
 
 // Returns the crews as they are one tick later.
@@ -250,6 +252,16 @@ fn Crew.follow(self, assignment: Assignment, ore: Ore, exits: Walks) -> Crew {
   }
 
   Crew { ..self, duty }
+}
+
+// Runs before the crew moves, so the tick in which it reaches the surface doesn't count.
+pub fn Crew.count_standby(edit self) {
+  @standby_ticks = if @order is :called_up and is_surface(@at) { @standby_ticks + 1 } else { 0 }
+}
+
+// For the day that has just ended.
+pub fn Crew.wage(self) -> Size {
+  if @standby_ticks >= ticks_per_day { daily_wage / 2 } else { daily_wage }
 }
 
 pub fn Crew.is_lost(self) -> Bool { @duty is :trapped(_, ticks) and ticks >= endurance_ticks }

@@ -116,6 +116,7 @@ pub fn Game.step(edit self) uses nothing {
 
   if @ending is not none { return }
   @tick += 1
+  for edit each in @crews { each.count_standby() }
   var rng = random.stream(@seed, @tick)
   mishaps.step(edit self, edit rng)
   speeds = @speeds()
@@ -220,7 +221,7 @@ fn Game.haul(edit self, hoist_percent: Int) {
 }
 
 fn Game.close_day(edit self, edit rng: random.Rng) {
-  @accounts.close_day(@crews.size, edit rng)
+  @accounts.close_day(@crews.sum(each => each.wage()), edit rng)
   for edit passes in @traffic { passes /= 2 }
 
   overdrawn = @accounts.days_overdrawn

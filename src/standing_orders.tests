@@ -110,3 +110,52 @@ test "a crew that's freed on its way up goes back to its face" {
   trial.give(:instruct(0, :free))
   expect trial.run_until(game => game.crews[0].duty == :digging(far_end + 1)) == 7
 }
+
+fn Trial.wages_for_day(edit self, day: Int) -> Int {
+  @run_to(midnight_after(day))
+  @game.accounts.yesterday.wages
+}
+
+// Day 1 begins at 06:00.
+fn midnight_after(day: Int) -> Int { day * ticks_per_day - 36 }
+
+test "a crew gets half pay for each whole day that it's called up on the surface" {
+  var trial = Trial.new(short_gallery())
+  trial.give(:mark(far_end + 1, :normal))
+  trial.give(:call_up_all)
+  expect trial.wages_for_day(1) == 900
+  expect trial.wages_for_day(2) == 450
+  trial.run_to(300)
+  trial.give(:instruct(0, :free))
+  trial.run_to(306)
+  trial.give(:instruct(0, :called_up))
+  expect trial.wages_for_day(3) == 675
+}
+
+test "half pay takes all of the day, from the stroke of midnight" {
+  // It takes Pascoe's crew 15 ticks to come up.
+  (crew, called_at, wages) = each((0, -15, 675), (0, -14, 900), (1, 0, 675), (1, 1, 900))
+  var trial = Trial.new(Game { ..short_gallery(), tick: midnight_after(1) + called_at })
+  trial.give(:instruct(crew, :called_up))
+  expect trial.wages_for_day(2) == wages
+}
+
+test "a tick of freedom costs a day's half pay, but an order that's taken back at once doesn't" {
+  (ticks_free, wages) = each((0, 450), (1, 900))
+  var trial = Trial.new(Game { ..Game.new(1), tick: midnight_after(1) })
+  trial.give(:call_up_all)
+  trial.run_to(midnight_after(2) - 1)
+  trial.give(:free_all)
+  for _ in 0..ticks_free { trial.step() }
+  trial.give(:call_up_all)
+  expect trial.wages_for_day(2) == wages
+}
+
+test "a crew that's called up but shut in gets full pay" {
+  var start = Game { ..short_gallery(), tick: midnight_after(1) }
+  start.mine.workings.collapse(gallery_mouth)
+  var trial = Trial.new(start)
+  trial.give(:mark(gallery_mouth, :unmarked))
+  trial.give(:call_up_all)
+  expect trial.wages_for_day(2) == 450 + 225
+}
