@@ -3,7 +3,7 @@ import ./accounts { daily_wage }
 import ./calendar { ticks_per_day, ticks_per_hour }
 import ./grid { Cell, are_adjacent, cell_count, depth_in_meters, is_surface, width }
 import ./hazards { Danger, danger_at }
-import ./jobs { Assignment, Holdup }
+import ./jobs { Assignment, Hand, Holdup }
 import ./mine { Mine }
 import ./ore { Ore }
 import ./walks { Walks }
@@ -29,7 +29,7 @@ pub type Duty =
   | standing_by
 
 // What the player last told a crew to do.
-pub type StandingOrder = free | called_up
+pub type StandingOrder = free | posted(Cell) | called_up
 
 // The worst that a crew has met since it lost its last way out.
 pub type Emergency = shut_in | endangered
@@ -83,8 +83,12 @@ pub fn step(crews: [Crew], mine: Mine, ore: Ore) -> List<Crew> {
   }
 
   retreats = crews.map(crew => crew.retreat(mine, exits) else crew.come_up(exits))
-  available: List<Cell?> =
-    List.filled_by(crews.size, at => if retreats[at] is none { crews[at].at } else { none })
+  available: List<Hand?> = List.filled_by(crews.size, at => if retreats[at] is none {
+    crews[at].hand(exits)
+  } else {
+    none
+  })
+
   assignments = jobs.assign(mine, available)
   List.filled_by(
     crews.size,
@@ -119,7 +123,7 @@ pub spec fn reasons_are_true(mine: Mine, ore: Ore, before: [Crew], after: [Crew]
     and (every at in 0..before.size { after[at].duty.is_true(mine, ore, before[at]) })
     and every at in 0..before.size {
       every face: Cell {
-        if after[at].duty is :idle(:faces_taken) and jobs.is_in_reach(mine, before[at].at, face) {
+        if after[at].duty is :idle(:faces_taken) and before[at].as_ordered().can_reach(mine, face) {
           any other in 0..before.size { after[other].duty.has_face(before[other].at, face) }
         }
       }
@@ -131,7 +135,7 @@ spec fn Duty.is_true(self, mine: Mine, ore: Ore, crew: Crew) -> Bool {
     :digging(face) => mine.workings.is_marked(face) and are_adjacent(face, crew.at)
     :walking(face) => mine.workings.is_marked(face)
     :waiting_for_carts => ore.tubs_at(crew.at) >= 3
-    :idle(holdup) => holdup.is_true(mine, crew.at)
+    :idle(holdup) => holdup.is_true(mine, crew.as_ordered())
     :cut_off => every route: [Cell] { not (is_way_out(mine, route) and route[0] == crew.at) }
     :trapped(danger, _) => is_felt(mine, danger, crew.at) and every route: [Cell] {
       not (is_way_out(mine, route) and are_adjacent(crew.at, route[0]))
@@ -147,6 +151,10 @@ spec fn Duty.is_true(self, mine: Mine, ore: Ore, crew: Crew) -> Bool {
     :coming_up => crew.order is :called_up and not is_surface(crew.at)
     :standing_by => crew.order is :called_up and is_surface(crew.at)
   }
+}
+
+spec fn Crew.as_ordered(self) -> Hand {
+  Hand { at: @at, post: if @order is :posted(post) { post } else { none } }
 }
 
 spec fn Duty.has_face(self, stand: Cell, face: Cell) -> Bool {
@@ -242,6 +250,15 @@ fn step_to_refuge(mine: Mine, from: Cell) -> Cell? {
   Walks.toward(refuges, passable).next_step(from)
 }
 
+pub fn Crew.post(self) -> Cell? {
+  if @order is :posted(post) { post } else { none }
+}
+
+// A crew with no way out sets its post aside, so that it can dig one.
+fn Crew.hand(self, exits: Walks) -> Hand {
+  Hand { at: @at, post: if @has_way_out(exits) { @post() } else { none } }
+}
+
 fn Crew.follow(self, assignment: Assignment, ore: Ore, exits: Walks) -> Crew {
   duty: Duty = match assignment {
     :dig(face) if ore.unmined[face] > 0 and ore.tubs_at(@at) >= max_tubs => :waiting_for_carts
@@ -273,16 +290,23 @@ pub fn Crew.has_one_day_left(self) -> Bool {
 pub fn StandingOrder.describe(self) -> Text {
   match self {
     :free => "free"
+    :posted(post) => "posted at {depth_in_meters(post)} m"
     :called_up => "called up"
   }
 }
 
 // What the crew is doing or why it has stopped, to follow its name.
 pub fn Crew.explain(self) -> Text {
+  is_posted = @order is :posted(_)
   match @duty {
     :digging(face) => "is digging at {depth_in_meters(face)} m"
     :walking(face) => "is walking to a face at {depth_in_meters(face)} m"
     :waiting_for_carts => "has stopped: its tubs are full, and no cart has come"
+    :idle(:nothing_marked) if is_posted => "has stopped: nothing is marked at its post"
+    :idle(:out_of_reach) if is_posted =>
+      "has stopped: no tunnel leads to the marked rock at its post"
+    :idle(:faces_taken) if is_posted =>
+      "has stopped: other crews have every face at its post in reach"
     :idle(:nothing_marked) => "has stopped: nothing is marked for digging"
     :idle(:out_of_reach) => "has stopped: no tunnel leads from here to the marked rock"
     :idle(:faces_taken) => "has stopped: other crews have every face it can reach"
@@ -298,10 +322,14 @@ pub fn Crew.explain(self) -> Text {
 
 // The same in at most 20 columns.
 pub fn Crew.brief(self) -> Text {
+  is_posted = @order is :posted(_)
   match @duty {
     :digging(face) => "digging, {depth_in_meters(face)} m"
     :walking(face) => "walking to {depth_in_meters(face)} m"
     :waiting_for_carts => "waiting for carts"
+    :idle(:nothing_marked) if is_posted => "no marks at its post"
+    :idle(:out_of_reach) if is_posted => "no way to its marks"
+    :idle(:faces_taken) if is_posted => "no free face at post"
     :idle(:nothing_marked) => "nothing is marked"
     :idle(:out_of_reach) => "can't reach marks"
     :idle(:faces_taken) => "no free face"

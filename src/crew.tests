@@ -190,3 +190,13 @@ test "in any tunnels, a crew in danger takes a shortest way to the surface, or e
     expect next == start
   }
 }
+
+test "a posted crew says that its reason is about its post" {
+  (holdup, words, brief): (Holdup, Str, Str) = each(
+    (:nothing_marked, "nothing is marked at its post", "no marks at its post"),
+    (:out_of_reach, "no tunnel leads to the marked rock at its post", "no way to its marks"),
+    (:faces_taken, "other crews have every face at its post in reach", "no free face at post"),
+  )
+  crew = Crew { ..crew_at(0), duty: :idle(holdup), order: :posted(0) }
+  expect crew.explain() == "has stopped: {words}" and crew.brief() == brief
+}

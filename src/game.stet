@@ -13,6 +13,7 @@ import ./hazards
 import ./mine { Mine }
 import ./mishaps { Mishap }
 import ./ore { Ore }
+import ./posts
 import ./power { Priority, Speeds }
 import ./water { Water }
 import ./workings { Workings }
@@ -116,6 +117,7 @@ pub fn Game.step(edit self) uses nothing {
 
   if @ending is not none { return }
   @tick += 1
+  @end_finished_posts()
   for edit each in @crews { each.count_standby() }
   var rng = random.stream(@seed, @tick)
   mishaps.step(edit self, edit rng)
@@ -133,6 +135,15 @@ pub fn Game.step(edit self) uses nothing {
 pub fn Game.announce(edit self, text: Str, is_alarm: Bool = false, place: Cell? = none) {
   @news.push(News { tick: @tick, text, is_alarm, place })
   if @news.size > kept_news { _ = @news.remove(0) }
+}
+
+fn Game.end_finished_posts(edit self) {
+  for at in 0..@crews.size {
+    post = @crews[at].post() else continue
+    if posts.has_marks(post, @mine.workings) { continue }
+    @crews[at].order = :free
+    @announce("{@crews[at].name}'s crew has finished at its post at {depth_in_meters(post)} m.")
+  }
 }
 
 fn Game.foulings(self) -> List<Fouling> {

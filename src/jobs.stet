@@ -2,6 +2,7 @@
 import ./grid { Cell, Direction, are_adjacent, cell_count, neighbor }
 import ./hazards { Danger, danger_at }
 import ./mine { Mine }
+import ./posts
 import ./walks { Walks }
 
 // Why a crew has no job.
@@ -10,23 +11,34 @@ pub type Holdup = nothing_marked | out_of_reach | faces_taken | unsafe(Danger)
 // A crew is either beside its face, or has a `step` to take toward it.
 pub type Assignment = dig(face: Cell) | walk(face: Cell, step: Cell) | wait(Holdup)
 
+// A crew that's to be had for work. If it has a post, it takes only the faces there.
+pub data Hand { at: Cell, post: Cell? = none }
+
 // A face, and a cell to dig it from.
 data Site { face: Cell, stand: Cell }
 
 data Offer { crew: Size, site: Site, is_urgent: Bool, steps: Int }
 
-// What an assignment says is so of the mine, for a crew that stands at `at`.
-pub spec fn Assignment.is_true(self, mine: Mine, at: Cell) -> Bool {
+// What an assignment says is so of the mine, for this crew.
+pub spec fn Assignment.is_true(self, mine: Mine, hand: Hand) -> Bool {
   match self {
-    :dig(face) => mine.workings.is_marked(face) and are_adjacent(face, at)
-    :walk(face, _) => mine.workings.is_marked(face)
-    :wait(holdup) => holdup.is_true(mine, at)
+    :dig(face) => hand.may_take(mine, face) and are_adjacent(face, hand.at)
+    :walk(face, _) => hand.may_take(mine, face)
+    :wait(holdup) => holdup.is_true(mine, hand)
   }
 }
 
-pub spec fn Holdup.is_true(self, mine: Mine, at: Cell) -> Bool {
-  has_marks = any face: Cell { mine.workings.is_marked(face) }
-  has_reach = any face: Cell { is_in_reach(mine, at, face) }
+spec fn Hand.may_take(self, mine: Mine, face: Cell) -> Bool {
+  mine.workings.is_marked(face) and posts.is_within(@post, face)
+}
+
+pub spec fn Hand.can_reach(self, mine: Mine, face: Cell) -> Bool {
+  is_in_reach(mine, @at, face) and posts.is_within(@post, face)
+}
+
+pub spec fn Holdup.is_true(self, mine: Mine, hand: Hand) -> Bool {
+  has_marks = any face: Cell { hand.may_take(mine, face) }
+  has_reach = any face: Cell { hand.can_reach(mine, face) }
   match self {
     :nothing_marked => not has_marks
     :out_of_reach => has_marks and not has_reach
@@ -39,7 +51,7 @@ pub spec fn Holdup.is_true(self, mine: Mine, at: Cell) -> Bool {
 spec data Route { cells: List<Cell> }
 
 // The face is marked, and some chain of open cells leads from beside it to `at`.
-pub spec fn is_in_reach(mine: Mine, at: Cell, face: Cell) -> Bool {
+spec fn is_in_reach(mine: Mine, at: Cell, face: Cell) -> Bool {
   mine.workings.is_marked(face) and any route: Route { is_tunnel(mine, face, route.cells, at) }
 }
 
@@ -55,25 +67,26 @@ pub spec fn has_face(assignment: Assignment?, face: Cell) -> Bool {
   assignment is some(:dig(own) | :walk(own, _)) and own == face
 }
 
-// Returns an assignment for the crew in each of these cells, or none where there's no crew to be
-// had. No two get the same face.
-pub fn assign(mine: Mine, crews: [Cell?]) -> List<Assignment?> {
+// Returns an assignment for each crew that's to be had. No two get the same face.
+pub fn assign(mine: Mine, crews: [Hand?]) -> List<Assignment?> {
   claim result.size == crews.size
   claim every crew in 0..crews.size {
-    if crews[crew] is some(at) and result[crew] is some(:walk(_, step)) {
-      are_adjacent(at, step) and mine.is_passable(step)
+    if crews[crew] is some(hand) and result[crew] is some(:walk(_, step)) {
+      are_adjacent(hand.at, step) and mine.is_passable(step)
     }
   }
 
   claim every crew in 0..crews.size {
-    if result[crew] is some(assignment) { crews[crew] is some(at) and assignment.is_true(mine, at) }
+    if result[crew] is some(assignment) {
+      crews[crew] is some(hand) and assignment.is_true(mine, hand)
+    }
   }
 
   claim every crew in 0..crews.size {
     every face: Cell {
-      if crews[crew] is some(at)
+      if crews[crew] is some(hand)
           and result[crew] is some(:wait(:faces_taken))
-          and is_in_reach(mine, at, face) {
+          and hand.can_reach(mine, face) {
         any other in 0..crews.size { has_face(result[other], face) }
       }
     }
@@ -85,10 +98,10 @@ pub fn assign(mine: Mine, crews: [Cell?]) -> List<Assignment?> {
   offers = make_offers(mine, crews, sites, is_safe)
   taken = take_best(offers)
   assignments: List<Assignment?> = List.filled_by(crews.size, crew => {
-    at = try crews[crew]
+    hand = try crews[crew]
     match taken.first_where(offer => offer.crew == crew) {
-      some(offer) => head_for(offer.site, at, is_safe)
-      none => :wait(holdup(mine, at, sites, offers.filter(offer => offer.crew == crew)))
+      some(offer) => head_for(offer.site, hand.at, is_safe)
+      none => :wait(holdup(mine, hand, sites, offers.filter(offer => offer.crew == crew)))
     }
   })
 
@@ -125,15 +138,20 @@ fn find_sites(mine: Mine) -> List<Site> {
 }
 
 // Each site that each crew could safely work from, best first.
-fn make_offers(mine: Mine, crews: [Cell?], sites: [Site], is_safe: [Bool]) -> List<Offer> {
+fn make_offers(mine: Mine, crews: [Hand?], sites: [Site], is_safe: [Bool]) -> List<Offer> {
   claim every offer in result {
-    offer.crew < crews.size and crews[offer.crew] is not none and sites.has(offer.site)
+    offer.crew < crews.size
+      and sites.has(offer.site)
+      and crews[offer.crew] is some(hand)
+      and posts.is_within(hand.post, offer.site.face)
   }
 
   var offers = List<Offer>()
-  for crew, at in crews {
-    walks = Walks.toward([at else continue], is_safe)
+  for crew, available in crews {
+    hand = available else continue
+    walks = Walks.toward([hand.at], is_safe)
     for site in sites {
+      if not posts.allows(hand.post, site.face) { continue }
       steps = walks.steps(site.stand) else continue
       if steps > 0 and danger_at(mine, site.stand, hazards.inviting) is not none { continue }
       is_urgent = mine.workings.tiles[site.face].mark is :urgent
@@ -178,25 +196,27 @@ fn head_for(site: Site, at: Cell, is_safe: [Bool]) -> Assignment {
 }
 
 // `offers` are the ones that this crew could have taken, if other crews hadn't.
-fn holdup(mine: Mine, at: Cell, sites: [Site], offers: [Offer]) -> Holdup {
+fn holdup(mine: Mine, hand: Hand, sites: [Site], offers: [Offer]) -> Holdup {
   proved require every site: Site { sites.has(site) == site.is_in(mine) }
-  claim result.is_true(mine, at)
+  claim result.is_true(mine, hand)
   claim every face: Cell {
-    if result is :faces_taken and is_in_reach(mine, at, face) {
+    if result is :faces_taken and hand.can_reach(mine, face) {
       offers.any(offer => offer.site.face == face)
     }
   }
 
-  tunnels = Walks.toward([at], List.filled_by(cell_count, cell => mine.workings.is_open(cell)))
-  in_reach = sites.filter(site => tunnels.steps(site.stand) is not none)
-  prove every site in in_reach { is_in_reach(mine, at, site.face) } by {
-    search_matches_tunnels(mine, at, tunnels, site.face)
+  tunnels = Walks.toward([hand.at], List.filled_by(cell_count, cell => mine.workings.is_open(cell)))
+  in_reach = sites.filter(
+    site => posts.allows(hand.post, site.face) and tunnels.steps(site.stand) is not none
+  )
+  prove every site in in_reach { hand.can_reach(mine, site.face) } by {
+    search_matches_tunnels(mine, hand.at, tunnels, site.face)
   }
 
   prove every face: Cell {
-    if is_in_reach(mine, at, face) { in_reach.any(site => site.face == face) }
+    if hand.can_reach(mine, face) { in_reach.any(site => site.face == face) }
   } by {
-    search_matches_tunnels(mine, at, tunnels, face)
+    search_matches_tunnels(mine, hand.at, tunnels, face)
   }
 
   for site in in_reach {
@@ -206,7 +226,7 @@ fn holdup(mine: Mine, at: Cell, sites: [Site], offers: [Offer]) -> Holdup {
 
   if not in_reach.is_empty() {
     :faces_taken
-  } else if mine.workings.tiles.any(tile => tile.mark is not :unmarked) {
+  } else if posts.has_marks(hand.post, mine.workings) {
     :out_of_reach
   } else {
     :nothing_marked

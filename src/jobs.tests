@@ -6,36 +6,55 @@ fn mine_of(drawing: Str) -> Mine {
   Mine { geology: Geology.uniform(:slate), workings: sketch.dig(drawing) }
 }
 
+fn free(column: Int, row: Int) -> Hand { Hand { at: cell_at(column, row) } }
+
 test "a face goes to the nearest crew, whichever was hired first" {
-  expect assign(mine_of(".\n.\n.\n*"), [cell_at(0, 1), cell_at(0, 3)])
+  expect assign(mine_of(".\n.\n.\n*"), [free(0, 1), free(0, 3)])
     == [:wait(:faces_taken), :dig(cell_at(0, 4))]
 }
 
 test "an urgent face comes before a nearer one" {
-  expect assign(mine_of(".\n.*\n.\n!"), [cell_at(0, 2)]) == [:walk(cell_at(0, 4), cell_at(0, 3))]
+  expect assign(mine_of(".\n.*\n.\n!"), [free(0, 2)]) == [:walk(cell_at(0, 4), cell_at(0, 3))]
 }
 
 test "a crew says whether nothing is marked, or it can't get there" {
-  expect assign(mine_of("."), [cell_at(0, 1)]) == [:wait(:nothing_marked)]
-  expect assign(mine_of(".\n#\n*"), [cell_at(0, 1)]) == [:wait(:out_of_reach)]
+  expect assign(mine_of("."), [free(0, 1)]) == [:wait(:nothing_marked)]
+  expect assign(mine_of(".\n#\n*"), [free(0, 1)]) == [:wait(:out_of_reach)]
 }
 
 test "a crew won't go through danger to a face, and says where the danger is" {
   var mine = mine_of(".\n....*")
   mine.water.seep(cell_at(1, 2), 9000)
-  expect assign(mine, [cell_at(0, 1)])
+  expect assign(mine, [free(0, 1)])
     == [:wait(:unsafe(Danger { hazard: :water, at: cell_at(1, 2), reading: 90 }))]
 }
 
 test "a crew takes a long way round that's safe" {
   var mine = mine_of(".#.\n...\n##*")
   mine.water.seep(cell_at(1, 2), 5000)
-  expect assign(mine, [cell_at(0, 2)]) == [:walk(cell_at(2, 3), cell_at(0, 1))]
+  expect assign(mine, [free(0, 2)]) == [:walk(cell_at(2, 3), cell_at(0, 1))]
 }
 
 test "a crew stays at a face that it wouldn't set out for" {
   var mine = mine_of(".\n..*")
   mine.water.seep(cell_at(1, 2), 3500)
-  expect assign(mine, [cell_at(1, 2)]) == [:dig(cell_at(2, 2))]
-  expect assign(mine, [cell_at(0, 2)])[0] is some(:wait(:unsafe(_)))
+  expect assign(mine, [free(1, 2)]) == [:dig(cell_at(2, 2))]
+  expect assign(mine, [free(0, 2)])[0] is some(:wait(:unsafe(_)))
+}
+
+test "a posted crew's reasons speak only of its post" {
+  // The face at the left is urgent, and is in reach and safe, but it's outside the post.
+  (hand, pool) = (Hand { ..free(1, 1), post: cell_at(7, 1) }, cell_at(3, 1))
+  expect assign(mine_of("!."), [hand]) == [:wait(:nothing_marked)]
+  expect assign(mine_of("!.\n####*"), [hand]) == [:wait(:out_of_reach)]
+
+  var mine = mine_of("!.#.\n###*")
+  expect assign(mine, [hand]) == [:walk(cell_at(3, 2), cell_at(1, 0))]
+  mine.water.seep(pool, 5000)
+  expect assign(mine, [hand]) == [:wait(:unsafe(Danger { hazard: :water, at: pool, reading: 50 }))]
+}
+
+test "a posted crew may stand outside its post, to dig a face inside it" {
+  expect assign(mine_of("!.*"), [Hand { ..free(1, 1), post: cell_at(7, 1) }])
+    == [:dig(cell_at(2, 1))]
 }

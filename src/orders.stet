@@ -3,6 +3,7 @@ import ./accounts { dollars }
 import ./crew { Crew, StandingOrder }
 import ./game { Game, crew_names, shaft_head }
 import ./grid { Cell, Direction, is_surface, neighbor }
+import ./posts
 import ./power
 import ./workings { Fitting, Kind, Mark }
 
@@ -194,6 +195,10 @@ fn dismiss(edit game: Game, chosen: Size?) -> Text {
 
 fn instruct(edit game: Game, index: Size, standing: StandingOrder) -> Text {
   check_crew(game, index)
+  if standing is :posted(post) and not posts.has_marks(post, game.mine.workings) {
+    fail refused("Nothing is marked within {posts.reach * grid.meters_per_row} m of here.")
+  }
+
   game.crews[index].order = standing
   "{game.crews[index].name}'s crew is {standing.describe()}."
 }

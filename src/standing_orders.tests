@@ -2,12 +2,16 @@
 import ./calendar { ticks_per_day }
 import ./crew { Crew }
 import ./game { Game, shaft_head }
+import ./grid { Cell, width }
 import ./mishaps { Mishap }
 import ./orders { Order }
 import ./saves
 import ./sketch { gallery_game, gallery_mouth }
 
 const far_end = gallery_mouth + 4
+
+// At 20 m, five columns right of the shaft.
+const soil = shaft_head + width + 5
 
 // `twin` gets the same orders as `game`, but is saved and loaded after every tick.
 type Trial { game: Game, twin: Game }
@@ -158,4 +162,67 @@ test "a crew that's called up but shut in gets full pay" {
   trial.give(:mark(gallery_mouth, :unmarked))
   trial.give(:call_up_all)
   expect trial.wages_for_day(2) == 450 + 225
+}
+
+fn Trial.run_until_open(edit self, cell: Cell) -> Int {
+  @run_until(game => game.mine.workings.is_open(cell))
+}
+
+test "a posted crew passes an urgent face outside its post, and is free when the post is done" {
+  var trial = Trial.new(Game.new(1))
+  for order in [Order.dismiss(1), :mark(soil, :urgent), :mark(soil + 1, :normal)] {
+    trial.give(order)
+  }
+
+  expect trial.give(:instruct(0, :posted(soil + 7))) == "Nothing is marked within 100 m of here."
+  expect trial.give(:instruct(0, :posted(soil + 6))) == "Pascoe's crew is posted at 20 m."
+  expect trial.run_until_open(soil + 1) == 43
+  expect trial.says(0) == "has stopped: nothing is marked at its post"
+  expect trial.run_until(game => game.crews[0].order is :free) == 44
+  expect trial.run_until_open(soil) == 81
+  expect trial.news() == [(44, false, "Pascoe's crew has finished at its post at 20 m.")]
+}
+
+test "a post lasts if it's marked again before the next tick, or if a new order is refused" {
+  var trial = Trial.new(Game.new(1))
+  trial.give(:mark(soil, :normal))
+  trial.give(:instruct(0, :posted(soil)))
+  trial.give(:clear(soil))
+  trial.give(:instruct(0, :posted(soil + 1)))
+  trial.give(:mark(soil + 1, :normal))
+  trial.step()
+  expect trial.game.crews[0].order == :posted(soil) and trial.news().is_empty()
+}
+
+test "a posted crew withdraws from danger and rests, and keeps to its post until it's freed" {
+  var trial = Trial.new(gassed(short_gallery()))
+  for order in [Order.dismiss(1), :mark(far_end + 1, :normal), :mark(soil, :urgent)] {
+    trial.give(order)
+  }
+
+  trial.give(:instruct(0, :posted(far_end + 1)))
+  trial.step()
+  expect trial.game.crews[0].duty is :withdrawing(_)
+  trial.run_until(game => game.crews[0].duty is :resting(_, _))
+  trial.run_to(100)
+  expect trial.says(0).starts_with("won't go to the face: bad air")
+  expect trial.game.crews[0].order == :posted(far_end + 1)
+  expect trial.game.mine.workings.tiles[soil].progress == 0
+
+  trial.give(:instruct(0, :free))
+  trial.run_until(game => game.crews[0].duty == :digging(soil))
+}
+
+test "a posted crew digs itself out outside its post, and then goes back to it" {
+  var start = short_gallery()
+  start.mine.workings.collapse(gallery_mouth)
+  var trial = Trial.new(start)
+  for order in [Order.dismiss(1), :mark(far_end + 1, :normal), :mark(soil, :urgent)] {
+    trial.give(order)
+  }
+
+  trial.give(:instruct(0, :posted(far_end + 6)))
+  expect trial.run_until_open(gallery_mouth) == 33
+  trial.step()
+  expect trial.game.crews[0].duty == :walking(far_end + 1)
 }

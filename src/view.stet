@@ -59,6 +59,7 @@ fn press(edit app: App, key: Key, cells: Int) {
     :char('x') => app.order(:clear(here))
     :char('c') => app.order(:hire)
     :char('C') => app.order(:dismiss(app.chosen_crew()))
+    :char('m') => app.instruct_chosen_crew(:posted(here))
     :char('z') => app.instruct_chosen_crew(:called_up)
     :char('Z') => app.order(:call_up_all)
     :char('w') => app.instruct_chosen_crew(:free)

@@ -161,7 +161,7 @@ test "no keys at any size make the view panic" (keys: List<u8>, columns: u8, row
   var player = Player.new()
   player.session.resize((columns, rows))
   choices = [down, right, shift_down, "\t", "\r"]
-    + "atuevfdphxcCzZwWkgobl12345 +-?rsn".char_list().map(key => "{key}")
+    + "atuevfdphxcCmzZwWkgobl12345 +-?rsn".char_list().map(key => "{key}")
   for key in keys.first_items(40) {
     player.press(choices[key % choices.size])
     player.wait_beats(1)
@@ -292,7 +292,7 @@ test "when a crew is lost, the choice ends if it was that one, and otherwise sta
 
 test "an order for one crew needs a crew to be chosen" {
   var player = Player.new()
-  expect player.press(each("z", "w")).contains("Press Tab to choose a crew.")
+  expect player.press(each("m", "z", "w")).contains("Press Tab to choose a crew.")
   expect player.app.game == Game.new(1)
 }
 
@@ -306,4 +306,12 @@ test "z and w call up and free the chosen crew, and Z and W every crew that ther
   expect player.app.game.crews.map(crew => crew.order) == [:free, :called_up, :free]
   expect player.press("W").contains("Every crew is free.")
   expect player.app.game.crews.all(crew => crew.order is :free)
+}
+
+test "m posts the chosen crew at the cursor, if anything is marked near it" {
+  var player = Player.new()
+  expect player.press("\t" + down + right + "m").contains("Nothing is marked within 100 m of here.")
+  expect player.app.game == Game.new(1)
+  expect player.press("tt" + down + "m").contains("Pascoe's crew is posted at 40 m.")
+  expect player.app.game.crews.map(crew => crew.order) == [:posted(cell_at(10, 2)), :free]
 }
