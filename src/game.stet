@@ -107,8 +107,10 @@ pub fn Game.step(edit self) uses nothing {
     last Game.speeds returned allowed and percent == allowed.hoists
   }
 
-  // A crew does only as much work as its conditions allow.
-  claim before Workings.work(_, _, amount, _) { last hazards.pace returned pace and amount == pace }
+  // Crews do only as much work as their conditions allow.
+  claim before Workings.work(_, _, amount, _) {
+    last hazards.joint_pace returned pace and amount == pace
+  }
 
   // The ledgers carry on from the last tick, and only the pumps take water out.
   claim @ore.surveyed == old @ore.surveyed
@@ -203,12 +205,16 @@ fn Game.report_on(edit self, before: Crew, after: Crew) {
   }
 }
 
+// Where two crews dig one face, the first does the work of both, and gets the tubs.
 fn Game.dig(edit self) {
-  for digger in @crews {
+  for at, digger in @crews {
     :digging(face) = digger.duty else continue
+    if @crews[..at].any(other => other.duty == digger.duty) { continue }
+    partner = @crews[at + 1..].first_where(other => other.duty == digger.duty)?.at
+    pace = hazards.joint_pace(@mine, digger.at, partner)
     is_rubble = @mine.workings.is_dug(face)
     effort = if is_rubble { geology.rubble_effort } else { @mine.geology.effort(face) }
-    if not @mine.workings.work(face, hazards.pace(@mine, digger.at), effort) { continue }
+    if not @mine.workings.work(face, pace, effort) { continue }
     if @ore.unmined[face] > 0 { @ore.fill_tub(face, @mine.geology.grade(face), digger.at) }
     if @ore.unmined[face] == 0 {
       @mine.workings.open_up(face)

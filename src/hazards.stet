@@ -64,6 +64,21 @@ pub fn pace(mine: Mine, cell: Cell) -> Int {
   100 - wading - panting - sweating
 }
 
+// The work that a face gets in a tick from the crew in `cell`, and any partner that digs with it.
+pub fn joint_pace(mine: Mine, cell: Cell, partner: Cell?) -> Int {
+  claim if partner is none { result == pace(mine, cell) }
+
+  // A second crew adds half of the slower one's work, so it's never a hindrance.
+  claim if partner is some(other) {
+    (first, second) = (pace(mine, cell), pace(mine, other))
+    result == if first >= second { first + second / 2 } else { second + first / 2 }
+  }
+
+  own = pace(mine, cell)
+  shared = pace(mine, partner else return own)
+  max(own, shared) + min(own, shared) / 2
+}
+
 pub fn Danger.brief(self) -> Text {
   match @hazard {
     :water => "water {@reading}%"

@@ -17,7 +17,7 @@ pub data Hand { at: Cell, post: Cell? = none }
 // A face, and a cell to dig it from.
 data Site { face: Cell, stand: Cell }
 
-data Offer { crew: Size, site: Site, is_urgent: Bool, steps: Int }
+data Offer { crew: Size, site: Site, is_urgent: Bool, steps: Int, is_posted: Bool }
 
 // What an assignment says is so of the mine, for this crew.
 pub spec fn Assignment.is_true(self, mine: Mine, hand: Hand) -> Bool {
@@ -67,7 +67,8 @@ pub spec fn has_face(assignment: Assignment?, face: Cell) -> Bool {
   assignment is some(:dig(own) | :walk(own, _)) and own == face
 }
 
-// Returns an assignment for each crew that's to be had. No two get the same face.
+// Returns an assignment for each crew that's to be had. Crews first take a face each, and
+// then those that are left may each join one of them.
 pub fn assign(mine: Mine, crews: [Hand?]) -> List<Assignment?> {
   claim result.size == crews.size
   claim every crew in 0..crews.size {
@@ -96,7 +97,9 @@ pub fn assign(mine: Mine, crews: [Hand?]) -> List<Assignment?> {
   is_safe =
     List.filled_by(cell_count, cell => mine.is_passable(cell) and danger_at(mine, cell) is none)
   offers = make_offers(mine, crews, sites, is_safe)
-  taken = take_best(offers)
+  leaders = take_best(offers)
+  helpers = take_best(offers.filter(offer => offer.can_join(leaders)))
+  taken = leaders + helpers
   assignments: List<Assignment?> = List.filled_by(crews.size, crew => {
     hand = try crews[crew]
     match taken.first_where(offer => offer.crew == crew) {
@@ -155,7 +158,7 @@ fn make_offers(mine: Mine, crews: [Hand?], sites: [Site], is_safe: [Bool]) -> Li
       steps = walks.steps(site.stand) else continue
       if steps > 0 and danger_at(mine, site.stand, hazards.inviting) is not none { continue }
       is_urgent = mine.workings.tiles[site.face].mark is :urgent
-      offers.push(Offer { crew, site, is_urgent, steps })
+      offers.push(Offer { crew, site, is_urgent, steps, is_posted: hand.post is not none })
     }
   }
 
@@ -164,6 +167,12 @@ fn make_offers(mine: Mine, crews: [Hand?], sites: [Site], is_safe: [Bool]) -> Li
 
 fn Offer.clashes_with(self, other: Offer) -> Bool {
   other.crew == @crew or other.site.face == @site.face
+}
+
+// Two crews share a face only if either of them is posted.
+fn Offer.can_join(self, leaders: [Offer]) -> Bool {
+  leaders.any(leader => leader.site.face == @site.face and (leader.is_posted or @is_posted))
+    and not leaders.any(leader => leader.crew == @crew)
 }
 
 fn take_best(offers: [Offer]) -> List<Offer> {

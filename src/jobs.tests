@@ -58,3 +58,35 @@ test "a posted crew may stand outside its post, to dig a face inside it" {
   expect assign(mine_of("!.*"), [Hand { ..free(1, 1), post: cell_at(7, 1) }])
     == [:dig(cell_at(2, 1))]
 }
+
+fn posted(column: Int, row: Int) -> Hand {
+  Hand { ..free(column, row), post: cell_at(column, row) }
+}
+
+test "a second crew joins a face just when either of the two is posted" {
+  (first, second) = (each(free(0, 1), posted(0, 1)), each(free(0, 1), posted(0, 1)))
+  dig: Assignment = :dig(cell_at(0, 2))
+  is_shared = first.post is not none or second.post is not none
+  expect assign(mine_of(".\n*"), [first, second])
+    == [dig, if is_shared { dig } else { :wait(:faces_taken) }]
+}
+
+test "crews take a face each before any two share, even an urgent one" {
+  expect assign(mine_of(".!\n.\n*"), [posted(0, 1), posted(0, 1)])
+    == [:dig(cell_at(1, 1)), :walk(cell_at(0, 3), cell_at(0, 2))]
+}
+
+test "a crew joins an urgent face before a nearer one, and the nearest crew gets the place" {
+  (upper, lower) = (cell_at(1, 1), cell_at(0, 4))
+  mine = mine_of(".*\n.\n.\n!")
+  expect assign(mine, [posted(0, 1), posted(0, 3), free(0, 1)])
+    == [:dig(upper), :dig(lower), :walk(lower, cell_at(0, 2))]
+  expect assign(mine, [posted(0, 1), posted(0, 3), free(0, 0), free(0, 1), free(0, 2)])
+    == [:dig(upper), :dig(lower), :wait(:faces_taken), :dig(upper), :walk(lower, cell_at(0, 3))]
+}
+
+test "a crew won't set out to join another in conditions that it wouldn't go to alone" {
+  var mine = mine_of(".\n..*")
+  mine.water.seep(cell_at(1, 2), 3500)
+  expect assign(mine, [posted(1, 2), posted(0, 2)])[1] is some(:wait(:unsafe(_)))
+}

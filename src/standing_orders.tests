@@ -2,9 +2,12 @@
 import ./calendar { ticks_per_day }
 import ./crew { Crew }
 import ./game { Game, shaft_head }
+import ./geology { Geology }
 import ./grid { Cell, width }
+import ./mine { Mine }
 import ./mishaps { Mishap }
 import ./orders { Order }
+import ./ore { Ore }
 import ./saves
 import ./sketch { gallery_game, gallery_mouth }
 
@@ -46,7 +49,7 @@ fn Trial.run_until(edit self, is_done: fn(Game) -> Bool) -> ignorable Int {
 
 fn Trial.says(self, index: Size) -> Text { @game.crews_now()[index].explain() }
 
-fn Trial.news(self) -> List<(Size, Bool, Text)> {
+fn Trial.news(self) -> List<(Int, Bool, Text)> {
   @game.news.map(news => (news.tick, news.is_alarm, news.text))
 }
 
@@ -225,4 +228,74 @@ test "a posted crew digs itself out outside its post, and then goes back to it" 
   expect trial.run_until_open(gallery_mouth) == 33
   trial.step()
   expect trial.game.crews[0].duty == :walking(far_end + 1)
+}
+
+test "two crews open a face sooner if either is posted, and a third stays away" {
+  (hires, posted, opened): (Int, List<Size>, Int) =
+    each((0, [], 42), (0, [1], 30), (0, [0], 30), (1, [0, 1, 2], 30))
+  var trial = Trial.new(Game.new(1))
+  trial.give(:mark(soil, :normal))
+  for _ in 0..hires { trial.give(:hire) }
+  for index in posted { trial.give(:instruct(index, :posted(soil))) }
+  trial.run_to(opened - 1)
+  expect trial.game.crews[0].duty == :digging(soil)
+  expect (trial.game.crews[1].duty == :digging(soil)) == not posted.is_empty()
+  if hires == 1 {
+    expect trial.game.crews[2].at == shaft_head
+    expect trial.says(2).contains("other crews have every face at its post")
+  }
+
+  expect trial.run_until_open(soil) == opened
+  trial.step()
+  expect trial.news() == posted.map(
+    index => (31, false, "{game.crew_names[index]}'s crew has finished at its post at 20 m.")
+  )
+}
+
+test "two crews fill a tub sooner, and get no more from the cell" {
+  (is_posted, filled) = each((false, 70), (true, 49))
+  ore = shaft_head + 4 * width + 3
+  var trial = Trial.new(Game.new(1)), tubs = List<Int>()
+  trial.give(:mark(ore, :normal))
+  if is_posted { trial.give(:instruct(1, :posted(ore))) }
+  while not trial.game.mine.workings.is_open(ore) {
+    before = trial.game.ore.unmined[ore]
+    tick = trial.run_until(game => game.ore.unmined[ore] != before)
+    if tubs.is_empty() { expect tick == filled }
+    tubs.push(before - trial.game.ore.unmined[ore])
+  }
+
+  trial.run_until(game => game.ore.sold == 600)
+  expect tubs == [150, 150, 150, 150]
+}
+
+// Two posted crews stand on either side of one face of ore, with no carts. Pascoe's is at the
+// right.
+fn pincer() -> Game {
+  mine = Mine { geology: Geology.uniform(:vein), workings: sketch.dig(".#.\n.*.") }
+  crews = [("Pascoe", pincer_face + 1), ("Okafor", pincer_face - 1)].map(((name, at)) => Crew {
+    name,
+    at,
+    order: :posted(pincer_face),
+  })
+
+  Game { seed: 1, ore: Ore.survey(mine.geology), mine, crews }
+}
+
+const pincer_face = 2 * width + 1
+
+test "a shared face gets the faster pace and half the slower, until one crew has to leave" {
+  // At 19% water a crew's pace is 95, and at 40% it withdraws.
+  (litres, work) = each((0, 150), (1900, 147), (4000, 100))
+  var game = pincer()
+  game.mine.water.seep(game.crews[each(0, 1)].at, litres)
+  game.step()
+  expect game.mine.workings.tiles[pincer_face].progress == work
+}
+
+test "a shared face's tubs go to the lower-numbered crew, or to the other while it has no room" {
+  var game = pincer()
+  while not game.mine.workings.is_open(pincer_face) { game.step() }
+  expect game.ore.tubs.map(tub => tub.at - pincer_face) == [1, 1, 1, -1]
+  expect game.crews.map(crew => crew.duty) == [:waiting_for_carts, :digging(pincer_face)]
 }

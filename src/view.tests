@@ -315,3 +315,11 @@ test "m posts the chosen crew at the cursor, if anything is marked near it" {
   expect player.press("tt" + down + "m").contains("Pascoe's crew is posted at 40 m.")
   expect player.app.game.crews.map(crew => crew.order) == [:posted(cell_at(10, 2)), :free]
 }
+
+test "the news that a post is finished doesn't stop the clock" {
+  var player = Player.new()
+  player.press("\t\t" + down + right.repeat(5) + "ttm ")
+  player.wait_beats(31)
+  expect player.app.notice == "Okafor's crew has finished at its post at 20 m."
+  expect player.app.game.tick == 31 and not player.app.is_paused
+}
