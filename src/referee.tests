@@ -2,7 +2,7 @@
 // The referee reads the game's state, but has its own idea of danger, of floods and of routes.
 import ./calendar { is_midnight, ticks_per_day }
 import ./crew { Crew }
-import ./game { Game, crew_names }
+import ./game { Game, News, crew_names }
 import ./geology { Geology, Rock }
 import ./grid { Cell, Direction, are_adjacent, cell_at, neighbor, width }
 import ./hazards { Danger }
@@ -24,6 +24,9 @@ type Move =
   | spring(u8)
   | gas(u8)
   | roof_fall(u8)
+
+// The first number picks a crew, and a post's second a cell in the tangle or near it.
+type Command = post(u8, u8) | call_up(u8) | free(u8) | call_up_all | free_all
 
 // The rows that play can reach.
 const played_cells = 10 * width
@@ -61,6 +64,19 @@ fn make(edit game: Game, move: Move) {
       if is_vacant(game, place(number)) { game.mine.workings.collapse(place(number)) }
       return
     }
+  }
+
+  _ = orders.carry_out(edit game, order) catch _ { "" }
+}
+
+fn give(edit game: Game, command: Command) {
+  crews = max(game.crews.size, 1)
+  order: Order = match command {
+    :post(crew, cell) => :instruct(crew % crews, :posted(cell_at(cell % 13, cell / 13 % 14)))
+    :call_up(crew) => :instruct(crew % crews, :called_up)
+    :free(crew) => :instruct(crew % crews, :free)
+    :call_up_all => :call_up_all
+    :free_all => :free_all
   }
 
   _ = orders.carry_out(edit game, order) catch _ { "" }
@@ -115,6 +131,43 @@ fn reach(start: Cell, is_allowed: fn(Cell) -> Bool) -> Set<Cell> {
   reached
 }
 
+fn is_near(post: Cell, cell: Cell) -> Bool {
+  (post % width - cell % width).abs() <= 5 and (post / width - cell / width).abs() <= 5
+}
+
+fn marked_cells(mine: Mine) -> List<Cell> {
+  cells: List<Cell> = List.filled_by(played_cells, cell => cell)
+  cells.filter(cell => mine.workings.is_marked(cell))
+}
+
+fn pace(mine: Mine, cell: Cell) -> Int {
+  100
+    - max(mine.water.levels[cell] / 100 - 14, 0)
+    - max(80 - mine.climate.percent_fresh(cell), 0)
+    - 4 * max(mine.climate.degrees(cell) - 28, 0)
+}
+
+// An order lasts until its post is done, and binds a crew just while it has a way out.
+fn expect_orders_kept(before: Game, after: Game) {
+  for crew in after.crews {
+    was = before.crews.first_where(each => each.name == crew.name) else panic("it was there")
+    is_done =
+      was.order is :posted(post) and not marked_cells(before.mine).any(cell => is_near(post, cell))
+    expect crew.order == if is_done { :free } else { was.order }
+    told = after.news.filter(news => news.tick == after.tick and is_finish(news, crew.name))
+    expect told.map(news => news.is_alarm) == if is_done { [false] } else { [] }
+
+    :digging(face) = crew.duty else continue
+    if reaches_surface(was.at, cell => can_enter(after.mine, cell) and is_open(before.mine, cell)) {
+      expect crew.order is :free or (crew.order is :posted(post) and is_near(post, face))
+    }
+  }
+}
+
+fn is_finish(news: News, name: Str) -> Bool {
+  news.text.starts_with("{name}'s crew has finished at its post")
+}
+
 fn expect_lawful_tick(before: Game, after: Game) {
   // A tick moves the water first, and opens faces only after the crews have moved.
   for crew in after.crews {
@@ -133,10 +186,14 @@ fn expect_lawful_tick(before: Game, after: Game) {
     tile = after.mine.workings.tiles[cell]
     if tile.ground is :solid or cell < width { expect after.mine.water.levels[cell] == 0 }
 
-    // Rock changes only where one crew digs it, and no copper goes missing with it.
+    // Rock changes only where one crew digs it, or two if either is posted, and no copper goes
+    // missing with it.
     is_changed = tile != before.mine.workings.tiles[cell]
       or after.ore.unmined[cell] != before.ore.unmined[cell]
-    expect after.crews.count(each => each.duty == :digging(cell)) == if is_changed { 1 } else { 0 }
+    diggers = after.crews.filter(each => each.duty == :digging(cell))
+    most = if diggers.any(each => each.order is :posted(_)) { 2 } else { 1 }
+    expect if is_changed { 1 <= diggers.size <= most } else { diggers.is_empty() }
+    if is_changed { expect_true_work(before, after, cell, diggers) }
     if is_changed and tile.ground is :open { expect after.ore.unmined[cell] == 0 }
   }
 
@@ -144,6 +201,15 @@ fn expect_lawful_tick(before: Game, after: Game) {
     expect after.accounts.cash - before.accounts.cash
       == (after.ore.sold - before.ore.sold) * after.accounts.price / 100
   }
+}
+
+fn expect_true_work(before: Game, after: Game, face: Cell, diggers: [Crew]) {
+  paces = diggers.map(crew => pace(after.mine, crew.at)).sorted()
+  work = if paces is [slower, faster] { faster + slower / 2 } else { paces[0] }
+  tile = before.mine.workings.tiles[face]
+  effort = if tile.ground is :rubble { 3000 } else { before.mine.geology.effort(face) }
+  total = tile.progress + work
+  expect after.mine.workings.tiles[face].progress == if total < effort { total } else { 0 }
 }
 
 // What the referee has seen of the crews, by name.
@@ -159,10 +225,12 @@ fn reaches_surface(start: Cell, is_allowed: fn(Cell) -> Bool) -> Bool {
 
 // Whatever a crew is doing, there's an alarm when it loses its last way out, when it's first in
 // danger there, when it has a day left and when it's lost. There's no other alarm about it, and no
-// other news while it's shut in.
+// other news while it's shut in, unless its post is done.
 fn Memory.expect_true_alarms(edit self, before: Game, after: Game) {
   for Crew { name, at: from, .. } in before.crews {
-    news = after.news.filter(news => news.tick == after.tick and news.text.starts_with(name))
+    news = after.news.filter(
+      news => news.tick == after.tick and news.text.starts_with(name) and not is_finish(news, name)
+    )
 
     // A face that opens in this tick does so after the alarms.
     is_shut_in =
@@ -229,10 +297,11 @@ fn expect_true_reading(mine: Mine, danger: Danger) {
 // have.
 fn expect_true_reasons(game: Game) {
   (mine, crews) = (game.mine, game.crews_now())
-  cells: List<Cell> = List.filled_by(played_cells, cell => cell)
-  marks = cells.filter(cell => mine.workings.is_marked(cell))
+  all_marks = marked_cells(mine)
   for crew in crews {
     has_way_out = reach(crew.at, cell => can_enter(mine, cell)).any(cell => cell < width)
+    post = binding_post(mine, crew)
+    marks = all_marks.filter(face => post is not some(center) or is_near(center, face))
     tunnels = reach(crew.at, cell => is_open(mine, cell))
     safe_cells = reach(crew.at, cell => can_enter(mine, cell) and is_safe(mine, cell))
     in_reach = marks.filter(face => sides(face).any(stand => tunnels.has(stand)))
@@ -242,7 +311,21 @@ fn expect_true_reasons(game: Game) {
 
     if crew.duty is :idle(_) | :cut_off {
       expect is_safe(mine, crew.at) and has_way_out == (crew.duty is :idle(_))
-      expect workable.all(face => crews.any(other => has_face(other, face)))
+      for face in workable {
+        can_share = post is not none
+          or crews.any(other => is_bound_for(other, face) and binding_post(mine, other) is not none)
+        expect crews.count(other => has_face(other, face)) >= if can_share { 2 } else { 1 }
+      }
+    }
+
+    if crew.duty is :digging(face) | :walking(face) {
+      team = crews.filter(other => is_bound_for(other, face))
+      expect team.size
+        <= if team.any(other => binding_post(mine, other) is not none) { 2 } else { 1 }
+    }
+
+    if crew.order is :called_up and has_way_out {
+      expect crew.duty is :coming_up | :standing_by | :withdrawing(_) | :resting(_, _)
     }
 
     match crew.duty {
@@ -268,10 +351,44 @@ fn expect_true_reasons(game: Game) {
   }
 }
 
+fn binding_post(mine: Mine, crew: Crew) -> Cell? {
+  :posted(post) = crew.order else return none
+  if reaches_surface(crew.at, cell => can_enter(mine, cell)) { post } else { none }
+}
+
+fn is_bound_for(crew: Crew, face: Cell) -> Bool {
+  crew.duty == :digging(face) or crew.duty == :walking(face)
+}
+
 fn has_face(crew: Crew, face: Cell) -> Bool {
-  crew.duty == :digging(face)
-    or crew.duty == :walking(face)
-    or crew.duty is :waiting_for_carts and are_adjacent(crew.at, face)
+  is_bound_for(crew, face) or crew.duty is :waiting_for_carts and are_adjacent(crew.at, face)
+}
+
+// Freeing the crews that are fleeing, resting or shut in changes nothing that any crew does.
+fn expect_safety_first(game: Game) {
+  var freed = copy game.crews
+  for edit each in freed { each.order = :free }
+  unordered = crew.step(freed, game.mine, game.ore)
+  for at, edit each in freed {
+    is_bound = reaches_surface(each.at, cell => can_enter(game.mine, cell))
+      and unordered[at].duty is not :withdrawing(_) | :resting(_, _)
+    if is_bound { each.order = game.crews[at].order }
+  }
+
+  expect crew.step(freed, game.mine, game.ore).map(each => (each.at, each.duty))
+    == crew.step(game.crews, game.mine, game.ore).map(each => (each.at, each.duty))
+}
+
+fn Memory.referee(edit self, edit game: Game, ticks: Int) {
+  expect_true_reasons(game)
+  for _ in 0..ticks {
+    before = game
+    game.step()
+    expect_lawful_tick(before, game)
+    expect_orders_kept(before, game)
+    @expect_true_alarms(before, game)
+    expect_true_reasons(game)
+  }
 }
 
 test "in any tunnels, whatever is ordered and whatever goes wrong, each tick keeps the rules" (
@@ -284,14 +401,27 @@ test "in any tunnels, whatever is ordered and whatever goes wrong, each tick kee
   var game = tangled_game(bytes, floods, starts, rock), memory = Memory {}
   for (move, wait) in moves {
     make(edit game, move)
-    expect_true_reasons(game)
-    for _ in 0..wait % 50 {
-      before = game
-      game.step()
-      expect_lawful_tick(before, game)
-      memory.expect_true_alarms(before, game)
-      expect_true_reasons(game)
-    }
+    memory.referee(edit game, wait % 50)
+  }
+}
+
+test "in any tunnels, crews that are posted and called up keep the rules, and safety comes first" (
+  bytes: [u8; 64],
+  floods: [u8; 8],
+  starts: [u8; 3],
+  rock: Rock,
+  marks: [u8; 6],
+  moves: [(Move, [Command; 2], u8); 10],
+) {
+  set_time_limit(120s)
+  var game = tangled_game(bytes, floods, starts, rock), memory = Memory {}
+  for mark in marks { make(edit game, :mark(mark)) }
+  for (move, commands, wait) in moves {
+    make(edit game, move)
+    for command in commands { give(edit game, command) }
+    expect_safety_first(game)
+    memory.referee(edit game, wait % 30)
+    expect_safety_first(game)
   }
 }
 
