@@ -8,6 +8,7 @@ import ./geology { Rock }
 import ./grid { Cell, cell_at, column_of, height, is_surface, row_of, width }
 import ./hazards { comfortable, inviting, safe }
 import ./mishaps
+import ./posts
 import ./power { Speeds }
 import ./workings { Fitting, Mark }
 
@@ -27,12 +28,20 @@ const weak_flow = 2.0
 const strong_flow = 25.0
 
 // A cell is drawn as `glyph`, which is two columns wide, and padded with `fill` on a wide terminal.
-data Look { glyph: Text, fill: Str = " ", color: u8 = 255, background: u8 = 16, bold: Bool = false }
+data Look {
+  glyph: Text,
+  fill: Str = " ",
+  color: u8 = 255,
+  background: u8 = 16,
+  bold: Bool = false,
+  underline: Bool = false,
+}
 
 type Scene {
   game: read Game,
   crews: [Crew],
   lens: Lens,
+  post: Cell?,
   airflow: Airflow,
   ropes: List<Bool>,
   hoses: List<List<Cell>>,
@@ -44,12 +53,21 @@ fn cell_width_for(columns: Int) -> Int { ((columns - gutter) / width).clamp(2, 6
 // How many of these columns the cutaway fills.
 pub fn columns_used(columns: Int) -> Int { min(columns, gutter + width * cell_width_for(columns)) }
 
-pub fn draw(edit frame: Frame, game: Game, crews: [Crew], lens: Lens, cursor: Cell) {
+// `post` is the chosen crew's, if it has one.
+pub fn draw(
+  edit frame: Frame,
+  game: Game,
+  crews: [Crew],
+  lens: Lens,
+  cursor: Cell,
+  post: Cell? = none,
+) {
   speeds = game.speeds()
   scene = Scene {
     game,
     crews,
     lens,
+    post,
     airflow: game.mine.airflow(speeds),
     ropes: game.mine.workings.ropes(),
     hoses: game.mine.workings.hoses(),
@@ -84,18 +102,38 @@ fn paint(edit frame: Frame, x: Int, y: Int, cell_width: Int, look: Look, has_cur
     y,
     text,
     if has_cursor {
-      Style { color: :numbered(231), background: :numbered(16), reverse: true, bold: true }
+      Style {
+        color: :numbered(231),
+        background: :numbered(16),
+        reverse: true,
+        bold: true,
+        underline: look.underline,
+      }
     } else {
       Style {
         color: :numbered(look.color),
         background: :numbered(look.background),
         bold: look.bold,
+        underline: look.underline,
       }
     },
   )
 }
 
+// A post is underlined, and dotted wherever that hides nothing: on bare rock and on the sky.
 fn Scene.look(self, cell: Cell) -> Look {
+  var look = @usual_look(cell)
+  if @post is none or not posts.allows(@post, cell) { return look }
+  tile = @game.mine.workings.tiles[cell]
+  is_bare = tile.ground is :solid and tile.mark is :unmarked
+  if is_bare or (is_surface(cell) and @occupant(cell) is none) {
+    look.glyph = ":{look.glyph.char_list()[1]}"
+  }
+
+  Look { ..look, underline: true }
+}
+
+fn Scene.usual_look(self, cell: Cell) -> Look {
   if not @game.mine.workings.is_open(cell) { return @rock_look(cell) }
   backdrop = if is_surface(cell) { @sky_look() } else { @tunnel_look(cell) }
   (glyph, color) = @occupant(cell) else return backdrop

@@ -65,3 +65,29 @@ test "any cell that takes a mark shows which it has, in every view and without c
     expect pictures.size == Mark.all.size
   }
 }
+
+test "in every view, a post shows without color on just its own cells, and hides nothing" (
+  column: u8,
+  row: u8,
+) {
+  var game = game_of("v#H\n...\n*%!")
+  game.crews[1].at = cell_at(0, 2)
+  post = cell_at(column % width, row % 12)
+  for lens in Lens.all {
+    var plain = Frame.new((gutter + 2 * width, 20)), posted = Frame.new((gutter + 2 * width, 20))
+    draw(edit plain, game, game.crews, lens, 0)
+    draw(edit posted, game, game.crews, lens, 0, post)
+    (before, after) = (plain.text().lines(), posted.text().lines())
+    for y, runs in posted.runs() {
+      underlines = runs.flat_map(run => run.text.char_list().map(_ => run.style.underline))
+      (was, now) = (before[y].char_list(), after[y].char_list())
+      for x in 0..width {
+        at = gutter + 2 * x
+        is_in = (x - column_of(post)).abs() <= 5 and (y - row_of(post)).abs() <= 5
+        is_bare = was[at] is '░' | '▁'
+        expect underlines[at] == is_in and now[at + 1] == was[at + 1]
+        expect now[at] == if is_in and is_bare { ':' } else { was[at] }
+      }
+    }
+  }
+}

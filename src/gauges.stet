@@ -4,7 +4,7 @@ import ./accounts { dollars }
 import ./air { Airflow }
 import ./app { App }
 import ./calendar { day_of, time_of }
-import ./crew { Crew }
+import ./crew { Crew, StandingOrder }
 import ./cutaway { Lens }
 import ./game { Game }
 import ./geology
@@ -64,7 +64,7 @@ pub fn sidebar(game: Game, crews: [Crew], chosen: Size?) -> List<List<Run>> {
     machine_line("Pumps", wanted.pumps, speeds.pumps),
     machine_line("Hoists", wanted.hoists, speeds.hoists),
     [run(" If short: {game.priority.title}", quiet)],
-    [run("Crews", heading)],
+    [run("Crews", heading), run("  * posted  ↑ called up", quiet)],
   ]
 
   busy = game.ore.carts.count(cart => cart.copper > 0 or cart.errand is not none)
@@ -85,11 +85,18 @@ pub fn sidebar(game: Game, crews: [Crew], chosen: Size?) -> List<List<Run>> {
 
 fn crew_line(crew: Crew, number: Int, is_chosen: Bool) -> List<Run> {
   [
-    run("{if is_chosen { ">" } else { " " }}{number} {crew.name.pad_end(6)}", Style {
-      reverse: is_chosen,
-    }),
+    run(
+      "{if is_chosen { ">" } else { " " }}{number}{badge(crew.order)}{crew.name.pad_end(6)}",
+      Style { reverse: is_chosen },
+    ),
     run(" {crew.brief()}", Style { color: :numbered(cutaway.crew_color(crew)) }),
   ]
+}
+
+table badge(order: StandingOrder) -> Str {
+  :free      => " "
+  :posted(_) => "*"
+  :called_up => "↑"
 }
 
 fn machine_line(title: Str, kilowatts: Int, percent: Int) -> List<Run> {

@@ -99,7 +99,13 @@ fn keys() {
 }
 
 fn report(campaign: Game) {
-  for index, crew in campaign.crews_now() { topic("{index + 1} {crew.name}", "{crew.explain()}.") }
+  exits = crew.ways_out(campaign.mine)
+  for index, each in campaign.crews_now() {
+    aside = if each.has_way_out(exits) { "" } else { ", but that's set aside" }
+    order = if each.order is :free { "" } else { "({each.order.describe()}{aside}) " }
+    topic("{index + 1} {each.name}", "{order}{each.explain()}.")
+  }
+
   ui.separator()
 
   (ore, water, day) = (campaign.ore, campaign.mine.water, campaign.accounts.yesterday)

@@ -92,7 +92,8 @@ fn draw(edit frame: Frame, app: App) {
   crews = app.game.crews_now()
   rows = frame.rows - header_rows - footer_rows
   var map = Frame.new((cutaway.columns_used(frame.columns - sidebar_width), rows))
-  cutaway.draw(edit map, app.game, crews, app.lens, app.cursor)
+  post = if app.chosen_crew() is some(index) { crews[index].post() } else { none }
+  cutaway.draw(edit map, app.game, crews, app.lens, app.cursor, post)
   frame.put_frame(0, header_rows, map)
   for row, line in sidebar(app, crews, frame.columns - map.columns - 1).first_items(rows) {
     frame.put_row(map.columns, header_rows + row, line)

@@ -323,3 +323,35 @@ test "the news that a post is finished doesn't stop the clock" {
   expect player.app.notice == "Okafor's crew has finished at its post at 20 m."
   expect player.app.game.tick == 31 and not player.app.is_paused
 }
+
+test "the list shows who's chosen and each order, and the map the chosen crew's post" {
+  var player = Player.new()
+  player.press("c".repeat(7) + "\t" + down + right + "ttm\tz")
+  var screen = player.press("{each(1..=5)}")
+  expect [
+    " 1*Pascoe walking to 20 m",
+    ">2↑Okafor standing by",
+    " 3 Rojas ",
+    " 9 Bevan  no free face",
+  ].all(text => screen.contains(text))
+  expect screen.contains("Crews  * posted  ↑ called up") and not screen.contains(":░")
+
+  screen = player.press("\t".repeat(8))
+  expect screen.contains(">1*Pascoe") and screen.contains("░░" + ":░".repeat(11) + "░░")
+  expect not player.press(escape).contains(":░")
+}
+
+test "the report gives each order, and says if it's set aside" {
+  var player = Player.new()
+  player.press("cc\t" + down + right + "tt" + down + "m\tz\tz")
+  edit campaign = player.app.game
+  campaign.mine.workings.open_up(cell_at(0, 2))
+  campaign.crews[2].at = cell_at(0, 2)
+  screen = player.press("r")
+  expect [
+    "1 Pascoe (posted at 40 m) is walking",
+    "2 Okafor (called up) is standing by",
+    "3 Rojas (called up, but that's set aside) is cut off",
+    "4 Lahti is walking",
+  ].all(text => screen.contains(text))
+}
