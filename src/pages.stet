@@ -6,7 +6,9 @@ import ./calendar
 import ./crew
 import ./game { Ending, Game }
 import ./gauges { heading, run, tonnes }
+import ./grid
 import ./orders
+import ./posts
 import ./workings { Kind }
 
 pub fn show(edit app: App, page: Page) {
@@ -61,13 +63,23 @@ fn story() {
     "Crews",
     "leave when air is under 50%, heat is 36°C or water is 40%. Seven days overdrawn, and the bank takes everything.",
   )
+  topic(
+    "Orders.",
+    "Tab chooses a crew. m posts it to the marks near the cursor, where two crews can share a face. z calls it up to the surface, where a whole day is on half pay, and w frees it. Safety comes before any order.",
+  )
   ui.label("")
 }
 
 fn keys() {
   lines = [
     ("Arrows", "move, or with Shift or PgUp and PgDn move further"),
-    ("Tab  a", "go to the next crew, or to the latest trouble"),
+    ("Tab  Esc  a", "choose the next crew, choose none, or go to the latest trouble"),
+    (
+      "m",
+      "post the chosen crew to the marks within {posts.reach * grid.meters_per_row} m of the cursor",
+    ),
+    ("z  Z", "call it up, or all crews. A whole day on top is on half pay"),
+    ("w  W", "free it from its order, or all crews"),
     ("t  u  e", "put down or lift a pen: tunnel, urgent tunnel, erase marks"),
     ("v", "mark the whole vein under the cursor"),
     ("f", "fit a fan for {dollars(Kind.fan.price)}, or turn one"),

@@ -109,7 +109,9 @@ test "a new campaign opens with the guide, and both it and the keys fit the scre
   var player = Player { ..Player.new(), app: App.new(Game.new(1)) }
   guide = player.press("")
   expect guide.contains("Your aunt") and guide.contains("to the mine")
+  expect guide.contains("Tab chooses a crew") and guide.contains("w frees it.")
   keys = player.press("?")
+  expect ["post the chosen crew", "call it up", "free it"].all(text => keys.contains(text))
   expect keys.contains("Arrows") and keys.contains("to the mine")
   expect not player.press("\r").contains("Arrows")
 }
