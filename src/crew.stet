@@ -6,6 +6,7 @@ import ./hazards { Danger, danger_at }
 import ./jobs { Assignment, Hand, Holdup }
 import ./mine { Mine }
 import ./ore { Ore }
+import ./posts
 import ./walks { Walks }
 
 const rest_ticks = 3 * ticks_per_hour
@@ -59,9 +60,12 @@ pub fn step(crews: [Crew], mine: Mine, ore: Ore) -> List<Crew> {
     }
   }
 
-  // Each of those steps leaves fewer to go, so it can't wander or pace back and forth.
+  // Each of those steps leaves fewer to go, so it can't wander or pace back and forth. The same
+  // goes for a crew that's called up.
   claim every at in 0..crews.size {
-    if must_leave(mine, crews[at]) and ways_out(mine).steps(crews[at].at) is some(before) {
+    if (must_leave(mine, crews[at])
+          or (crews[at].order is :called_up and not is_surface(crews[at].at)))
+        and ways_out(mine).steps(crews[at].at) is some(before) {
       ways_out(mine).steps(result[at].at) is some(after) and 0 <= after < before
     }
   }
@@ -74,6 +78,28 @@ pub fn step(crews: [Crew], mine: Mine, ore: Ore) -> List<Crew> {
   }
 
   claim reasons_are_true(mine, ore, crews, result)
+
+  // A crew keeps its order, and obeys it whenever there's a way out from its cell or one beside it.
+  claim every at in 0..crews.size { result[at].order == crews[at].order }
+  claim every at in 0..crews.size {
+    every route: [Cell] {
+      if is_way_out(mine, route)
+          and (route[0] == crews[at].at or are_adjacent(crews[at].at, route[0])) {
+        result[at].duty.obeys(crews[at].order)
+      }
+    }
+  }
+
+  // No three crews are digging one face, or on their way to it.
+  claim every a in 0..crews.size {
+    every b in 0..a {
+      every c in 0..b {
+        if result[a].duty is :digging(face) | :walking(face) {
+          not (result[b].duty.is_bound_for(face) and result[c].duty.is_bound_for(face))
+        }
+      }
+    }
+  }
 
   exits = ways_out(mine)
   prove every route: [Cell] {
@@ -157,9 +183,20 @@ spec fn Crew.as_ordered(self) -> Hand {
   Hand { at: @at, post: if @order is :posted(post) { post } else { none } }
 }
 
+spec fn Duty.obeys(self, order: StandingOrder) -> Bool {
+  match order {
+    :free => true
+    :posted(post) => if self is :digging(face) | :walking(face) { posts.is_within(post, face) }
+    :called_up => self is :coming_up | :standing_by | :withdrawing(_) | :resting(_, _)
+  }
+}
+
+spec fn Duty.is_bound_for(self, face: Cell) -> Bool {
+  self is :digging(own) | :walking(own) and own == face
+}
+
 spec fn Duty.has_face(self, stand: Cell, face: Cell) -> Bool {
-  (self is :digging(own) | :walking(own) and own == face)
-    or (self is :waiting_for_carts and are_adjacent(face, stand))
+  @is_bound_for(face) or (self is :waiting_for_carts and are_adjacent(face, stand))
 }
 
 spec fn is_felt(mine: Mine, danger: Danger, cell: Cell) -> Bool {

@@ -93,6 +93,19 @@ pub fn assign(mine: Mine, crews: [Hand?]) -> List<Assignment?> {
     }
   }
 
+  // No face ever has three crews.
+  claim every a in 0..crews.size {
+    every b in 0..a {
+      every c in 0..b {
+        every face: Cell {
+          not (has_face(result[a], face)
+            and has_face(result[b], face)
+            and has_face(result[c], face))
+        }
+      }
+    }
+  }
+
   sites = find_sites(mine)
   is_safe =
     List.filled_by(cell_count, cell => mine.is_passable(cell) and danger_at(mine, cell) is none)
