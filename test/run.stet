@@ -65,4 +65,9 @@ fn main() {
 
   io.save("deep-copper/campaign.save", saves.encode(largest_mine()))
   sit([("", "Your aunt"), ("\r2+++ ", "Day 3/")])
+
+  // The same mine, with every crew posted at the first vein and then called up.
+  io.save("deep-copper/campaign.save", saves.encode(largest_mine()))
+  sit([("", "Your aunt"), ("\r" + "\tm".repeat(9), ">9*Bevan"), ("+++ ", "Day 2/")])
+  sit([("", " 9*Bevan"), ("Z", " 9↑Bevan"), ("+++ ", "Day 3/")])
 }
