@@ -111,7 +111,8 @@ pub fn assign(mine: Mine, crews: [Hand?]) -> List<Assignment?> {
     List.filled_by(cell_count, cell => mine.is_passable(cell) and danger_at(mine, cell) is none)
   offers = make_offers(mine, crews, sites, is_safe)
   leaders = take_best(offers)
-  helpers = take_best(offers.filter(offer => offer.can_join(leaders)))
+  is_any_posted = crews.any(hand => hand is some(Hand { post: some(_), .. }))
+  helpers = take_best(offers.filter(offer => is_any_posted and offer.can_join(leaders)))
   taken = leaders + helpers
   assignments: List<Assignment?> = List.filled_by(crews.size, crew => {
     hand = try crews[crew]
