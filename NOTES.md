@@ -1,10 +1,10 @@
 # Notes
 
 ## Open questions
-- A crew on the surface that's called up while the clock is paused at 00:00 gets half pay for the day
-  that's beginning. Should it have had to be called up before the clock struck?
-- A crew with no way out is still freed, with the usual news, when its post has nothing marked. Should
-  that wait until it has a way out?
+- `F` is refused at a crew, a cart or a tub, and where the cell's water could only go up, since rules
+  2, 3 and 5 outrank it. Should it rather move them aside, or bury the tub and the water?
+- `F` may fill a crew's last way out, which raises the usual alarm on the next tick. I took rule 10 to
+  be about posting and calling up. Should that `F` be refused?
 
 ## Rules that must always hold
 1. Air moves only through tunnels that I've dug. What enters a junction leaves it, and the easier
@@ -28,6 +28,9 @@
     always true.
 11. Old saves open with every crew free, and a campaign without orders plays as it did before there
     were any.
+12. Until it's dug again, nothing passes through a filled cell or leaks in at it.
+13. A refused `F` says why, changes nothing and costs nothing.
+14. A campaign in which I never press `F` plays as it did before tunnels could be filled.
 
 ## Other rules
 The guide and the list of keys in the game give the limits, reaches and prices.
@@ -50,11 +53,12 @@ The guide and the list of keys in the game give the limits, reaches and prices.
 - A post is every cell within five columns and five rows of its center, and needs a mark in it. Its
   crew takes only faces there, though it may stand outside, and its reasons speak only of those.
 - If a tick begins with nothing marked at a post, its crew is free from that tick, with news that's no
-  alarm. Until then it's still posted, and says that nothing is marked there.
+  alarm, even if it has no way out. Until then it's still posted, and says that nothing is marked there.
 - A crew that's called up walks to the surface as a withdrawing crew would, and stands by without
   resting. It takes no face, even a roof fall.
 - A crew that's called up and on the surface at every tick from one midnight to the next gets half
-  pay for that day, even if it's resting. So nobody does on day 1, or on the day that it's hired.
+  pay for that day, even if it's resting. So nobody does on day 1, or on the day that it's hired. One
+  that's called up on the surface at exactly 00:00 gets it for the day that's beginning.
 - A crew in danger withdraws and rests whatever its order, and keeps it. One with no way out acts as a
   free crew, also in who may share its face, and its order stands again once it has a way out.
 - In every view, a roof fall shows `%!` if it's urgent, `%+` if it's marked and `%%` if it isn't, and
@@ -84,6 +88,19 @@ The guide and the list of keys in the game give the limits, reaches and prices.
   otherwise "no way round", which includes a way that a door shuts.
 - A fitting goes in at once, even under water, and needs no crew. Only a hoist can stand on the
   surface.
+- `F` fills a tunnel or a roof fall at once, with no crew, and its price counts with the day's other
+  costs. The cell is then solid, unmarked rock of the kind that it was, with that rock's effort and,
+  once it's dug again, its seepage. A rope or a hose stops above it.
+- A filled cell whose ore was worked out is drawn like slate, is called "Worked-out rock" and gives no
+  tub.
+- `F` gives the first of these reasons that applies: no tunnel, a fitting, a crew, a cart, a tub (even
+  under a roof fall), water with nowhere to go, too little cash.
+- Filling a cell pushes its water into the nearest room that it can run to, down or sideways but never
+  up. If that can't hold it all, `F` is refused.
+- A spring or gas in a filled cell lets nothing in, but its two days run on, so it comes back if the
+  cell is dug in that time.
+- A crew that's cut off says that every way out has been filled in if no tunnel at all joins it to the
+  surface. Otherwise it blames water or a fall.
 - Wages, power and 0.3% interest are paid at midnight. The bank lends up to $250,000. An overdraft
   has to be cleared too before the campaign is won.
 - After 12 quiet days, something goes wrong about every six: a spring, gas, a roof fall or a power
