@@ -2,13 +2,14 @@
 import ./accounts { dollars }
 import ./crew { Crew, StandingOrder }
 import ./game { Game, crew_names, shaft_head }
-import ./grid { Cell, Direction, is_surface, neighbor }
+import ./grid { Cell, Direction, depth_in_meters, is_surface, neighbor }
 import ./posts
 import ./power
 import ./workings { Fitting, Kind, Mark }
 
 pub const hiring_fee = 3000
 pub const cart_price = 1500
+pub const fill_price = 2000
 pub const generator_price = 14_000
 pub const generator_power = 60
 pub const max_generated_power = 600
@@ -19,6 +20,7 @@ pub type Order =
   | build(Cell, Kind)  // On a fan, building a fan turns it.
   | switch(Cell)
   | clear(Cell)
+  | fill(Cell)
   | hire
   | dismiss(crew: Size?)
   | instruct(crew: Size, StandingOrder)
@@ -63,6 +65,7 @@ fn dispatch(edit game: Game, order: Order) -> Text {
     :build(cell, kind) => build(edit game, cell, kind)
     :switch(cell) => switch(edit game, cell)
     :clear(cell) => clear(edit game, cell)
+    :fill(cell) => fill(edit game, cell)
     :hire => hire(edit game)
     :dismiss(chosen) => dismiss(edit game, chosen)
     :instruct(index, standing) => instruct(edit game, index, standing)
@@ -166,6 +169,37 @@ fn clear(edit game: Game, cell: Cell) -> Text {
   game.mine.workings.fit(cell, none)
   game.accounts.refund(fitting.kind.price / 2)
   "Sold the {fitting.kind.title} for {dollars(fitting.kind.price / 2)}."
+}
+
+fn fill(edit game: Game, cell: Cell) -> Text {
+  check_fillable(game, cell)
+  if game.mine.water.levels[cell] > 0 { fail refused("There's water here. Pump it out first.") }
+  game.accounts.buy(fill_price)
+  game.mine.workings.fill(cell)
+  "Filled in the tunnel at {depth_in_meters(cell)} m for {dollars(fill_price)}."
+}
+
+// Nothing may be left inside the rock.
+fn check_fillable(game: Game, cell: Cell) {
+  if is_surface(cell) or not game.mine.workings.is_dug(cell) {
+    fail refused("There's no tunnel here to fill.")
+  }
+
+  if game.mine.workings.tiles[cell].fitting is some(fitting) {
+    fail refused("There's a {fitting.kind.title} here. Sell it first with x.")
+  }
+
+  if game.crews.first_where(crew => crew.at == cell) is some(crew) {
+    fail refused("{crew.name}'s crew is here. It has to leave first.")
+  }
+
+  if game.ore.carts.any(cart => cart.at == cell) {
+    fail refused("There's a cart here. It has to leave first.")
+  }
+
+  if game.ore.tubs_at(cell) > 0 {
+    fail refused("There's a tub of ore here. A cart has to fetch it first.")
+  }
 }
 
 fn hire(edit game: Game) -> Text {

@@ -57,6 +57,7 @@ fn press(edit app: App, key: Key, cells: Int) {
     :char('h') => app.order(:build(here, :hoist))
     :enter => app.order(:switch(here))
     :char('x') => app.order(:clear(here))
+    :char('F') => app.order(:fill(here))
     :char('c') => app.order(:hire)
     :char('C') => app.order(:dismiss(app.chosen_crew()))
     :char('m') => app.instruct_chosen_crew(:posted(here))

@@ -163,7 +163,7 @@ test "no keys at any size make the view panic" (keys: List<u8>, columns: u8, row
   var player = Player.new()
   player.session.resize((columns, rows))
   choices = [down, right, shift_down, "\t", "\r"]
-    + "atuevfdphxcCmzZwWkgobl12345 +-?rsn".char_list().map(key => "{key}")
+    + "atuevfFdphxcCmzZwWkgobl12345 +-?rsn".char_list().map(key => "{key}")
   for key in keys.first_items(40) {
     player.press(choices[key % choices.size])
     player.wait_beats(1)
@@ -356,4 +356,14 @@ test "the report gives each order, and says if it's set aside" {
     "3 Rojas (called up, but that's set aside) is cut off",
     "4 Lahti is walking",
   ].all(text => screen.contains(text))
+}
+
+test "F fills the tunnel under the cursor while the clock is paused, and f still fits a fan" {
+  var player = Player.new()
+  screen = player.press(shift_down + "F")
+  expect ["Filled in the tunnel at 100 m for $2,000.", "Cash $33,000", "100 m · Slate"].all(
+    text => screen.contains(text)
+  )
+  expect player.press("F").contains("There's no tunnel here to fill.")
+  expect player.press("\x1b[Af").contains("Fitted a fan")
 }

@@ -93,6 +93,12 @@ pub fn Workings.collapse(edit self, cell: Cell) {
   @tiles[cell] = Tile { ground: :rubble, mark: :urgent }
 }
 
+pub fn Workings.fill(edit self, cell: Cell) {
+  require @is_dug(cell) and not is_surface(cell) and @tiles[cell].fitting is none
+
+  @tiles[cell] = Tile { ground: :solid }
+}
+
 pub fn Workings.fit(edit self, cell: Cell, fitting: Fitting?) {
   require @is_open(cell)
 

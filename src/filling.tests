@@ -1,0 +1,170 @@
+// Filling in tunnels, and what the mine does afterwards.
+import ./crew { Crew }
+import ./game { Game, shaft_head }
+import ./gauges
+import ./geology { shaft_column }
+import ./grid { Cell, cell_at, width }
+import ./orders { Order }
+import ./saves
+import ./workings { Kind, Tile }
+
+const junction = cell_at(shaft_column, 4)
+const foot = cell_at(shaft_column, 5)
+
+fn Game.give(edit self, order: Order) -> ignorable Text {
+  orders.carry_out(edit self, order) catch e { e.reason }
+}
+
+// Why this cell can't be filled. Trying has to change nothing.
+fn Game.refusal(self, cell: Cell) -> Text {
+  var tried = copy self
+  reason = tried.give(:fill(cell))
+  expect tried == self
+  reason
+}
+
+fn Game.run_to(edit self, tick: Int) {
+  while @tick < tick { @step() }
+}
+
+// Returns the tick on which the cell opens.
+fn Game.run_until_open(edit self, cell: Cell) -> Int {
+  while not @mine.workings.is_open(cell) {
+    expect @tick < 1000
+    @step()
+  }
+
+  @tick
+}
+
+fn reloaded(game: Game) -> Game {
+  saves.decode(saves.encode(game)) else panic("it didn't load")
+}
+
+fn with_shaft_to(last_row: Int) -> Game {
+  var game = Game.new(1)
+  for row in 1..=last_row { game.mine.workings.open_up(cell_at(shaft_column, row)) }
+  game
+}
+
+test "a tunnel is filled for $2,000, but not the surface or solid rock" {
+  var game = Game.new(1)
+  expect game.give(:fill(foot)) == "Filled in the tunnel at 100 m for $2,000."
+  expect game.mine.workings.tiles[foot] == Tile { ground: :solid, mark: :unmarked }
+
+  soil = shaft_head + width + 1
+  game.give(:mark(soil, :normal))
+  expect game.refusal(each(foot, shaft_head, shaft_head + 1, soil))
+    == "There's no tunnel here to fill."
+  expect game.mine.workings.is_marked(soil) and game.accounts.cash == 33_000
+}
+
+test "filling counts with the day's other costs" {
+  var game = Game.new(1)
+  game.give(:fill(foot))
+  game.run_to(108)
+  expect game.accounts.yesterday.purchases == 2000
+}
+
+test "a filled cell is dug again with its rock's effort, whether or not the game is reloaded" {
+  is_reloaded = each(false, true)
+  var game = Game.new(1)
+  game.give(:fill(foot))
+  if is_reloaded { game = reloaded(game) }
+  game.give(:mark(foot, :normal))
+  game.run_to(4)
+  expect game.crews[0].duty == :walking(foot)
+  game.run_to(5)
+  expect game.crews[0] == Crew { name: "Pascoe", at: junction, duty: :digging(foot) }
+  game.run_to(30)
+  if is_reloaded { game = reloaded(game) }
+  expect game.run_until_open(foot) == 69
+}
+
+test "a fitting has to be sold first, and is named" {
+  var game = Game.new(1)
+  kind = each(Kind.all)
+  game.give(:build(junction + 1, kind))
+  if each(false, true) { game.give(:switch(junction + 1)) }
+  expect game.refusal(junction + 1) == "There's a {kind.name} here. Sell it first with x."
+}
+
+test "once its door is sold, a cell can be filled if there's the cash" {
+  var game = Game.new(1)
+  game.give(:build(junction + 1, :door))
+  game.give(:clear(junction + 1))
+
+  var poor = copy game
+  poor.accounts.charge(poor.accounts.cash - 1999)
+  expect poor.refusal(junction + 1) == "That takes $2,000, and you have $1,999."
+  poor.accounts.refund(1)
+  expect poor.give(:fill(junction + 1)).starts_with("Filled") and poor.accounts.cash == 0
+
+  expect game.give(:fill(junction + 1)) == "Filled in the tunnel at 80 m for $2,000."
+  expect game.accounts.cash == 32_750
+}
+
+test "no crew, cart or tub is buried, and cash is the last reason that's given" {
+  var game = Game.new(1)
+  if each(false, true) { game.accounts.charge(35_000) }
+  game.ore.fill_tub(junction + 3, 150, foot)
+  expect game.refusal(foot) == "There's a tub of ore here. A cart has to fetch it first."
+
+  var fallen = copy game
+  fallen.mine.workings.collapse(foot)
+  expect fallen.refusal(foot) == game.refusal(foot)
+
+  game.ore.add_cart(foot)
+  expect game.refusal(foot) == "There's a cart here. It has to leave first."
+  game.crews[1].at = foot
+  expect game.refusal(foot) == "Okafor's crew is here. It has to leave first."
+}
+
+test "no air passes a filled cell" {
+  var game = Game.new(1)
+  for row in 1..=4 { game.mine.workings.open_up(cell_at(shaft_column + 2, row)) }
+  fan = cell_at(shaft_column + 2, 1)
+  expect game.give(:build(fan, :fan)).contains("It blows down")
+  expect gauges.inspect(game, fan, :air).contains("126 m³/s")
+
+  game.give(:fill(junction + 1))
+  game.step()
+  airflow = game.mine.airflow(game.speeds())
+  for row in 1..=4 {
+    for column in [shaft_column, shaft_column + 2] {
+      expect airflow.through(cell_at(column, row)) < 0.001
+    }
+  }
+
+  expect gauges.inspect(game, fan, :air).contains("no way round")
+}
+
+test "no water passes a filled cell, or seeps in at it" {
+  var open = with_shaft_to(20), filled = with_shaft_to(20)
+  filled.give(:fill(cell_at(shaft_column, 16)))
+  open.run_to(144)
+  filled.run_to(144)
+  expect open.mine.water.seeped == 6912 and filled.mine.water.seeped == 3888
+  expect filled.mine.water.levels[cell_at(shaft_column, 15)] == 288
+}
+
+test "a rope and a hose stop above a filled cell" {
+  var game = Game.new(1)
+  (first, second) = (shaft_head + width, shaft_head + 2 * width)
+  game.give(:build(first, :pump))
+  game.give(:fill(second + width))
+  expect game.mine.workings.hoses() == [[first, second]]
+  ropes = game.mine.workings.ropes()
+  expect ropes[shaft_head] and ropes[first] and ropes.count(has_rope => has_rope) == 2
+}
+
+test "a filled roof fall is unmarked rock, with none of the work that was done on it" {
+  var game = Game.new(1)
+  game.mine.workings.collapse(foot)
+  game.run_to(each(0, 20))
+  expect game.give(:fill(foot)) == "Filled in the tunnel at 100 m for $2,000."
+  expect game.mine.workings.tiles[foot] == Tile { ground: :solid, mark: :unmarked, progress: 0 }
+  expect gauges.inspect(game, foot, :mine).starts_with("100 m · Slate")
+  expect game.crews_now().map(crew => crew.explain())
+    == List.filled(2, "has stopped: nothing is marked for digging")
+}
