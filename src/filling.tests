@@ -4,6 +4,7 @@ import ./game { Game, shaft_head }
 import ./gauges
 import ./geology { shaft_column }
 import ./grid { Cell, cell_at, width }
+import ./mishaps { Mishap }
 import ./orders { Order }
 import ./saves
 import ./workings { Kind, Tile }
@@ -167,4 +168,18 @@ test "a filled roof fall is unmarked rock, with none of the work that was done o
   expect gauges.inspect(game, foot, :mine).starts_with("100 m · Slate")
   expect game.crews_now().map(crew => crew.explain())
     == List.filled(2, "has stopped: nothing is marked for digging")
+}
+
+test "a spring or gas lets nothing in at a filled cell, until it's dug again" {
+  var calm = Game.new(1)
+  calm.give(:fill(foot))
+  calm.give(:mark(foot, :normal))
+  var troubled = copy calm
+  troubled.mishaps.push(Mishap { trouble: each(:inrush(foot), :gas(foot)), start: 0, end: 288 })
+
+  calm.run_to(69)
+  expect troubled.run_until_open(foot) == 69 and troubled.mine == calm.mine
+  calm.step()
+  troubled.step()
+  expect troubled.mine != calm.mine
 }

@@ -42,7 +42,10 @@ pub fn step(edit game: Game, edit rng: random.Rng) {
   }
 
   for trouble in current(game) {
-    if trouble is :inrush(cell) { game.mine.water.seep(cell, inrush_litres) }
+    // A spring's cell may have been filled in since it burst.
+    if trouble is :inrush(cell) and game.mine.workings.is_dug(cell) {
+      game.mine.water.seep(cell, inrush_litres)
+    }
   }
 }
 
