@@ -183,3 +183,38 @@ test "a spring or gas lets nothing in at a filled cell, until it's dug again" {
   troubled.step()
   expect troubled.mine != calm.mine
 }
+
+test "filling an abandoned cell of wet sandstone stops its leak, and loses none of its water" {
+  var game = with_shaft_to(20)
+  abandoned = cell_at(shaft_column + 1, 17)
+  game.mine.workings.open_up(abandoned)
+  game.run_to(10)
+  before = game.mine.water
+  expect game.mine.geology.rock(abandoned) is :aquifer and before.levels[abandoned] > 0
+
+  expect game.give(:fill(abandoned)) == "Filled in the tunnel at 340 m for $2,000."
+  expect game.mine.water.levels[abandoned] == 0
+  expect game.mine.water.levels.sum() == before.levels.sum()
+  game.run_to(10 + 144)
+  expect game.mine.water.seeped == before.seeped + 6912
+}
+
+test "a sump can't be filled until it's pumped out, since its water could only go up" {
+  var game = Game.new(1)
+  game.mine.water.seep(foot, each(1, 10_000))
+  var poor = copy game
+  poor.accounts.charge(35_000)
+  expect game.refusal(foot) == "The water here has nowhere to go. Pump it out first."
+  expect poor.refusal(foot) == game.refusal(foot)
+
+  game.give(:build(junction, :pump))
+  game.run_to(17)
+  expect game.give(:fill(foot)).starts_with("Filled")
+}
+
+test "no water moves if there's too little cash" {
+  var game = Game.new(1)
+  game.mine.water.seep(junction, 500)
+  game.accounts.charge(35_000)
+  expect game.refusal(junction) == "That takes $2,000, and you have $0."
+}

@@ -5,6 +5,7 @@ import ./game { Game, crew_names, shaft_head }
 import ./grid { Cell, Direction, depth_in_meters, is_surface, neighbor }
 import ./posts
 import ./power
+import ./water
 import ./workings { Fitting, Kind, Mark }
 
 pub const hiring_fee = 3000
@@ -38,8 +39,13 @@ fn refused(reason: Str) -> Refused { Refused { reason } }
 
 // Returns what was done, in words for the player.
 pub fn carry_out(edit game: Game, order: Order) -> Text {
-  // No order moves any water or copper.
-  claim game.mine.water == old game.mine.water
+  // Only filling moves any water. It lifts none, and none comes in or goes out.
+  claim order is :fill(_) or game.mine.water == old game.mine.water
+  claim water.has_not_risen((old game.mine.water).levels, game.mine.water.levels)
+  claim game.mine.water.seeped == old game.mine.water.seeped
+    and game.mine.water.pumped == old game.mine.water.pumped
+
+  // No order moves any copper.
   claim game.ore.unmined == old game.ore.unmined
     and game.ore.tubs == old game.ore.tubs
     and game.ore.sold == old game.ore.sold
@@ -173,8 +179,10 @@ fn clear(edit game: Game, cell: Cell) -> Text {
 
 fn fill(edit game: Game, cell: Cell) -> Text {
   check_fillable(game, cell)
-  if game.mine.water.levels[cell] > 0 { fail refused("There's water here. Pump it out first.") }
+  displaced = game.mine.water.displaced(game.mine.workings, cell)
+    else fail refused("The water here has nowhere to go. Pump it out first.")
   game.accounts.buy(fill_price)
+  game.mine.water = displaced
   game.mine.workings.fill(cell)
   "Filled in the tunnel at {depth_in_meters(cell)} m for {dollars(fill_price)}."
 }

@@ -45,7 +45,7 @@ pub fn Water.pump(edit self, cell: Cell, litres: Size) {
 }
 
 // There's no more water above any depth than there was before.
-spec fn has_not_risen(before: [Level], after: [Level]) -> Bool {
+pub spec fn has_not_risen(before: [Level], after: [Level]) -> Bool {
   before.size == cell_count and after.size == cell_count and every rows in 0..=grid.height {
     after[..rows * width].sum() <= before[..rows * width].sum()
   }
@@ -81,6 +81,32 @@ fn Water.level_out(edit self, workings: Workings, cell: Cell, side: Direction) {
   if workings.is_dug(beside) and @levels[cell] > @levels[beside] {
     @pour(cell, beside, (@levels[cell] - @levels[beside]) / 2)
   }
+}
+
+// The water as it would be with all of this cell's pushed out, into the nearest room that it can
+// run to. Returns none if there's too little.
+pub fn Water.displaced(self, workings: Workings, cell: Cell) -> Water? {
+  var water = copy self
+  for outlet in downstream(workings, cell) {
+    water.pour(cell, outlet, min(water.levels[cell], cell_capacity - water.levels[outlet]))
+  }
+
+  if water.levels[cell] == 0 { water } else { none }
+}
+
+// The other cells that water can get to from this one without rising, nearest first.
+fn downstream(workings: Workings, start: Cell) -> List<Cell> {
+  var reached: List<Cell> = [start], done = 0
+  while done < reached.size {
+    for direction in [Direction.down, Direction.right, Direction.left] {
+      next = neighbor(reached[done], direction) else continue
+      if workings.is_dug(next) { reached.push_unique(next) }
+    }
+
+    done += 1
+  }
+
+  reached[1..]
 }
 
 fn Water.pour(edit self, from: Cell, to: Cell, litres: Size) {

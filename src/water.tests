@@ -60,3 +60,51 @@ test "in any tunnels, water comes to rest with no room beneath it" (bytes: [u8; 
     }
   }
 }
+
+test "water that's displaced takes the nearest room, through doors and rubble but never upward" {
+  mine = sketch.dig(".#.#.\n.D%#.\n##.#.")
+  (start, door, fall, sump) = (cell_at(0, 2), cell_at(1, 2), cell_at(2, 2), cell_at(2, 3))
+  var water = Water.new()
+  for (cell, litres) in [(start, 3000), (door, 9000), (fall, 9500), (sump, 8000)] {
+    water.seep(cell, litres)
+  }
+
+  after = water.displaced(mine, start) else panic("there's room")
+  expect [start, door, fall, sump].map(cell => after.levels[cell]) == [0, 10_000, 10_000, 9500]
+
+  water.seep(start, 500)
+  expect water.displaced(mine, start) is not none
+  water.seep(start, 1)
+  expect water.displaced(mine, start) is none
+}
+
+// The litres that fit in the cells that this one's water could run to, found a row at a time.
+fn room_below(mine: Workings, water: Water, start: Cell) -> Int {
+  var is_wet = List.filled(cell_count, false), room = 0
+  is_wet[start] = true
+  for row in row_of(start)..=8 {
+    for column in [0, 1, 2, 3, 4, 5, 6, 7, 6, 5, 4, 3, 2, 1, 0] {
+      cell = cell_at(column, row)
+      is_fed = is_wet[cell - width] or is_wet[cell - 1] or is_wet[cell + 1]
+      if is_fed and mine.is_dug(cell) and not replace(edit is_wet[cell], true) {
+        room += 10_000 - water.levels[cell]
+      }
+    }
+  }
+
+  room
+}
+
+test "in any tunnels, a cell's water can be displaced just when there's room for it" (
+  bytes: [u8; 64],
+  gaps: [u8; 64],
+) {
+  mine = sketch.tangle(bytes)
+  cells = List.filled_by(64, at => cell_at(at % 8, at / 8 + 1)).filter(cell => mine.is_dug(cell))
+  var water = Water.new()
+  for at, cell in cells { water.seep(cell, 10_000 - Int(gaps[at]) * 10) }
+  for cell in cells {
+    expect (water.displaced(mine, cell) is not none)
+      == (water.levels[cell] <= room_below(mine, water, cell))
+  }
+}
