@@ -162,7 +162,7 @@ table fall_glyph(mark: Mark) -> Str {
 }
 
 fn Scene.rock_look(self, cell: Cell) -> Look {
-  rock = @game.mine.geology.rock(cell)
+  rock: Rock = if @game.is_worked_out(cell) { :slate } else { @game.mine.geology.rock(cell) }
   tile = @game.mine.workings.tiles[cell]
   if tile.ground is :rubble {
     return Look { glyph: fall_glyph(tile.mark), fill: "%", color: 203, background: 52 }

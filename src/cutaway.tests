@@ -1,5 +1,6 @@
 import ./geology { Geology }
 import ./mine { Mine }
+import ./ore { Ore }
 import ./sketch
 
 fn game_of(drawing: Str) -> Game {
@@ -90,4 +91,25 @@ test "in every view, a post shows without color on just its own cells, and hides
       }
     }
   }
+}
+
+test "in every view, rock whose ore was worked out looks just like slate" {
+  var barren = game_of("#"), worked = game_of("#")
+  worked.mine.geology = Geology.uniform(each(:vein, :lode))
+  worked.ore = Ore.survey(worked.mine.geology)
+  cell = cell_at(0, 1)
+  expect corner(worked, :mine) != corner(barren, :mine)
+
+  for _ in 0..4 {
+    worked.ore.fill_tub(cell, worked.mine.geology.grade(cell), cell_at(30, 0))
+  }
+
+  lens = each(Lens.all)
+  looks = [barren, worked].map(game => {
+    var frame = Frame.new((gutter + 2, 2))
+    draw(edit frame, game, [], lens, 0)
+    frame.runs()
+  })
+
+  expect looks[0] == looks[1]
 }

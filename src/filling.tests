@@ -218,3 +218,26 @@ test "no water moves if there's too little cash" {
   game.accounts.charge(35_000)
   expect game.refusal(junction) == "That takes $2,000, and you have $0."
 }
+
+test "ore that was worked out doesn't come back" {
+  vein = junction + 3
+  var worked = Game.new(1)
+  worked.give(:mark(vein, :normal))
+  worked.run_to(3 * 144)
+  expect worked.mine.workings.is_open(vein) and worked.ore.sold == 600
+
+  var game = Game { ..Game.new(1), ore: worked.ore }
+  game.mine.workings.open_up(vein)
+  game.give(:fill(vein))
+  expect gauges.inspect(game, vein, :mine)
+    == "80 m · Worked-out rock · 11 h to dig · 16°C · seeps 1 L a tick"
+  expect gauges.inspect(game, vein + 1, :mine).starts_with("80 m · Copper vein · 600 kg")
+  expect game.give(:mark_vein(vein)) == "Put the cursor on ore to mark its whole vein."
+
+  var beside = copy game
+  beside.give(:mark_vein(vein + 1))
+  expect not beside.mine.workings.is_marked(vein)
+
+  game.give(:mark(vein, :normal))
+  expect game.run_until_open(vein) == 70 and game.ore == worked.ore
+}

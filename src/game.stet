@@ -100,6 +100,11 @@ pub fn Game.crews_now(self) -> List<Crew> {
   crew.reconsider(@crews, @mine, @ore)
 }
 
+// Whether the cell's rock held ore, and all of that has been dug out.
+pub fn Game.is_worked_out(self, cell: Cell) -> Bool {
+  @mine.geology.grade(cell) > 0 and @ore.unmined[cell] == 0
+}
+
 pub fn Game.step(edit self) uses nothing {
   // Every machine runs at the speed that its share of the power allows.
   claim before Mine.step(_, given, _) { last Game.speeds returned allowed and given == allowed }

@@ -146,7 +146,7 @@ fn rock_facts(game: Game, cell: Cell) -> List<Text> {
   hours = rocks.effort(cell).ceil_div(100 * calendar.ticks_per_hour)
   copper = game.ore.unmined[cell]
   [
-    rocks.rock(cell).title,
+    if game.is_worked_out(cell) { "Worked-out rock" } else { rocks.rock(cell).title },
     if copper > 0 { "{copper} kg, {hours} h a tub" } else { "{hours} h to dig" },
     "{geology.rock_temperature(cell) / 100}°C",
     "seeps {rocks.seepage(cell)} L a tick",
