@@ -332,8 +332,14 @@ pub fn StandingOrder.describe(self) -> Text {
   }
 }
 
+// No tunnel joins it to the surface, not even one that's flooded or has fallen in.
+fn Crew.is_walled_in(self, mine: Mine) -> Bool {
+  tunnels = Walks.toward([@at], List.filled_by(cell_count, cell => mine.workings.is_dug(cell)))
+  tunnels.ways[..width].all(way => way is none)
+}
+
 // What the crew is doing or why it has stopped, to follow its name.
-pub fn Crew.explain(self) -> Text {
+pub fn Crew.explain(self, mine: Mine) -> Text {
   is_posted = @order is :posted(_)
   match @duty {
     :digging(face) => "is digging at {depth_in_meters(face)} m"
@@ -348,6 +354,7 @@ pub fn Crew.explain(self) -> Text {
     :idle(:out_of_reach) => "has stopped: no tunnel leads from here to the marked rock"
     :idle(:faces_taken) => "has stopped: other crews have every face it can reach"
     :idle(:unsafe(danger)) => "won't go to the face: {danger.describe()}"
+    :cut_off if @is_walled_in(mine) => "is cut off: every way out has been filled in"
     :cut_off => "is cut off: water or a fall blocks every way out"
     :withdrawing(danger) => "is withdrawing from {danger.describe()}"
     :trapped(danger, _) => "is TRAPPED, with no way out of {danger.describe()}"

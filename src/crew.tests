@@ -17,17 +17,19 @@ fn crew_at(cell: Cell) -> Crew { Crew { name: "Pascoe", at: cell } }
 
 test "a crew walks to a face and digs" {
   mine = mine_of(".\n..*")
-  expect after(1, crew_at(cell_at(0, 0)), mine).explain() == "is walking to a face at 40 m"
-  expect after(4, crew_at(cell_at(0, 0)), mine).explain() == "is digging at 40 m"
+  expect after(1, crew_at(cell_at(0, 0)), mine).explain(mine) == "is walking to a face at 40 m"
+  expect after(4, crew_at(cell_at(0, 0)), mine).explain(mine) == "is digging at 40 m"
 }
 
 test "a crew withdraws from water, rests, and won't go back while it's there" {
   var mine = mine_of(".\n..*")
   mine.water.seep(cell_at(1, 2), 8000)
   crew = crew_at(cell_at(1, 2))
-  expect after(2, crew, mine).explain() == "is withdrawing from deep water (80% full) at 40 m"
-  expect after(4, crew, mine).explain() == "is resting, after fleeing deep water (80% full) at 40 m"
-  expect after(40, crew, mine).explain() == "won't go to the face: deep water (80% full) at 40 m"
+  expect after(2, crew, mine).explain(mine) == "is withdrawing from deep water (80% full) at 40 m"
+  expect after(4, crew, mine).explain(mine)
+    == "is resting, after fleeing deep water (80% full) at 40 m"
+  expect after(40, crew, mine).explain(mine)
+    == "won't go to the face: deep water (80% full) at 40 m"
   expect after(40, crew, mine).at == cell_at(0, 0)
 }
 
@@ -125,7 +127,8 @@ test "each duty has its own words, in full and in brief" {
     (:standing_by, "is standing by on the surface", "standing by"),
   )
   crew = Crew { ..crew_at(heat.at), duty }
-  expect crew.explain() == words and crew.brief() == brief
+  under_fall = mine_of("%\n" + ".\n".repeat(3) + ".".repeat(width))
+  expect crew.explain(under_fall) == words and crew.brief() == brief
 }
 
 test "a crew rests for three hours, and then goes back to work" {
@@ -198,5 +201,5 @@ test "a posted crew says that its reason is about its post" {
     (:faces_taken, "other crews have every face at its post in reach", "no free face at post"),
   )
   crew = Crew { ..crew_at(0), duty: :idle(holdup), order: :posted(0) }
-  expect crew.explain() == "has stopped: {words}" and crew.brief() == brief
+  expect crew.explain(mine_of("")) == "has stopped: {words}" and crew.brief() == brief
 }

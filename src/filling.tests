@@ -166,7 +166,7 @@ test "a filled roof fall is unmarked rock, with none of the work that was done o
   expect game.give(:fill(foot)) == "Filled in the tunnel at 100 m for $2,000."
   expect game.mine.workings.tiles[foot] == Tile { ground: :solid, mark: :unmarked, progress: 0 }
   expect gauges.inspect(game, foot, :mine).starts_with("100 m · Slate")
-  expect game.crews_now().map(crew => crew.explain())
+  expect game.crews_now().map(crew => crew.explain(game.mine))
     == List.filled(2, "has stopped: nothing is marked for digging")
 }
 
@@ -240,4 +240,34 @@ test "ore that was worked out doesn't come back" {
 
   game.give(:mark(vein, :normal))
   expect game.run_until_open(vein) == 70 and game.ore == worked.ore
+}
+
+test "a crew whose last way out is filled says so at once, raises one alarm and can dig itself out" {
+  gate = shaft_head + 2 * width
+  var game = Game.new(1)
+  game.crews = [Crew { name: "Pascoe", at: junction, order: each(:free, :called_up) }]
+  game.give(:fill(gate))
+  expect game.crews_now()[0].explain(game.mine) == "is cut off: every way out has been filled in"
+  game.run_to(5)
+  game.give(:mark(gate, :normal))
+  _ = game.run_until_open(gate)
+  expect game.news.map(news => (news.tick, news.is_alarm, news.text))
+    == [(1, true, "Pascoe's crew is cut off: every way out has been filled in.")]
+  expect game.crews[0].emergency is none
+}
+
+test "a crew that still has a tunnel to the surface blames what blocks that" {
+  var game = Game.new(1)
+  game.crews[0].at = junction
+  for row in 1..=4 { game.mine.workings.open_up(cell_at(shaft_column + 2, row)) }
+  if each(false, true) {
+    game.mine.workings.collapse(junction + 1)
+    game.give(:clear(junction + 1))
+  } else {
+    game.mine.water.seep(junction + 1, 7500)
+  }
+
+  game.give(:fill(junction - width))
+  expect game.crews_now()[0].explain(game.mine)
+    == "is cut off: water or a fall blocks every way out"
 }

@@ -193,12 +193,12 @@ fn Game.report_on(edit self, before: Crew, after: Crew) {
   if after.emergency is none {
     sets_out = after.duty is :withdrawing(_) and before.duty is not :withdrawing(_)
     if sets_out {
-      @announce("{after.name}'s crew {after.explain()}.", place: after.at)
+      @announce("{after.name}'s crew {after.explain(@mine)}.", place: after.at)
     }
   } else if after.emergency != before.emergency {
     // A crew that has a face works on, so its duty doesn't show that it's cut off.
     plight = if after.emergency == :shut_in { Crew { ..after, duty: :cut_off } } else { after }
-    @announce("{after.name}'s crew {plight.explain()}.", is_alarm: true, place: after.at)
+    @announce("{after.name}'s crew {plight.explain(@mine)}.", is_alarm: true, place: after.at)
   }
 
   if after.has_one_day_left() {

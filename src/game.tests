@@ -26,7 +26,7 @@ test "one shaft can't give enough air to work out the first vein" {
 
   game.run_days(20)
   expect 2000 < game.ore.sold < 8000
-  expect game.crews.all(each => each.explain().contains("bad air"))
+  expect game.crews.all(each => each.explain(game.mine).contains("bad air"))
 }
 
 test "a mine that's left idle is foreclosed, with warning, and then nothing more happens" {
@@ -100,7 +100,7 @@ test "a crew that's cut off raises the alarm, once" {
   game.crews[0].at = cell_at(0, 2)
   for _ in 0..3 { game.step() }
   expect game.news.map(news => (news.text, news.is_alarm))
-    == [("Pascoe's crew is cut off: water or a fall blocks every way out.", true)]
+    == [("Pascoe's crew is cut off: every way out has been filled in.", true)]
 }
 
 test "the goal can't be met without the lode" (seed: Int) {

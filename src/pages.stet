@@ -115,7 +115,7 @@ fn report(campaign: Game) {
   for index, each in campaign.crews_now() {
     aside = if each.has_way_out(exits) { "" } else { ", but that's set aside" }
     order = if each.order is :free { "" } else { "({each.order.describe()}{aside}) " }
-    topic("{index + 1} {each.name}", "{order}{each.explain()}.")
+    topic("{index + 1} {each.name}", "{order}{each.explain(campaign.mine)}.")
   }
 
   ui.separator()

@@ -47,7 +47,7 @@ fn Trial.run_until(edit self, is_done: fn(Game) -> Bool) -> ignorable Int {
   @game.tick
 }
 
-fn Trial.says(self, index: Size) -> Text { @game.crews_now()[index].explain() }
+fn Trial.says(self, index: Size) -> Text { @game.crews_now()[index].explain(@game.mine) }
 
 fn Trial.news(self) -> List<(Int, Bool, Text)> {
   @game.news.map(news => (news.tick, news.is_alarm, news.text))

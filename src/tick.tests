@@ -160,12 +160,13 @@ test "a crew isn't said to be cut off once another has dug through to it" {
     Crew { name: "Okafor", at: cell_at(0, 3) },
   ]
   while not game.mine.workings.is_open(cell_at(0, 2)) {
-    expect game.crews_now()[1].explain() == "is cut off: water or a fall blocks every way out"
+    expect game.crews_now()[1].explain(game.mine)
+      == "is cut off: water or a fall blocks every way out"
     game.step()
   }
 
   expect game.crews_now()
-    .all(each => each.explain() == "has stopped: nothing is marked for digging")
+    .all(each => each.explain(game.mine) == "has stopped: nothing is marked for digging")
 }
 
 test "a roof fall takes five hours to clear, and then has the air of the tunnel that it was dug from" {

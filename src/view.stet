@@ -122,7 +122,7 @@ fn footer(app: App, crews: [Crew]) -> List<List<Run>> {
     run(app.notice, if app.is_warning { warning } else { heading })
   } else if app.crew_at_cursor() is some(index) {
     crew = crews[index]
-    run("{crew.name}'s crew {crew.explain()}.", Style {
+    run("{crew.name}'s crew {crew.explain(app.game.mine)}.", Style {
       color: :numbered(cutaway.crew_color(crew)),
     })
   } else {
