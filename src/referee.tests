@@ -338,7 +338,8 @@ fn expect_true_reasons(game: Game) {
         expect workable != in_reach and tunnels.has(danger.at) and not is_inviting(mine, danger.at)
         expect_true_reading(mine, danger)
       }
-      :cut_off => {}
+      :cut_off => expect crew.explain(mine).contains("water or a fall")
+        == reaches_surface(crew.at, cell => mine.workings.tiles[cell].ground is not :solid)
       :withdrawing(_) => expect has_way_out
       :trapped(danger, _) => {
         expect not has_way_out and danger.at == crew.at and not is_safe(mine, crew.at)
@@ -422,6 +423,56 @@ test "in any tunnels, crews that are posted and called up keep the rules, and sa
     expect_safety_first(game)
     memory.referee(edit game, wait % 30)
     expect_safety_first(game)
+  }
+}
+
+// A refusal changes nothing. Otherwise the cell is rock, and nothing is left inside any rock.
+fn try_filling(edit game: Game, cell: Cell) {
+  before = game
+  _ = orders.carry_out(edit game, :fill(cell)) catch _ {
+    expect game == before
+    expect not is_vacant(game, cell)
+      or game.ore.tubs_at(cell) > 0
+      or game.mine.water.levels[cell] > 0
+    return
+  }
+
+  tiles = game.mine.workings.tiles
+  expect tiles[cell].ground is :solid and game.accounts.cash == before.accounts.cash - 2000
+  expect game.mine.water.levels[cell] == 0
+  expect game.mine.water.levels.sum() == before.mine.water.levels.sum()
+  places = game.crews.map(crew => crew.at)
+    + game.ore.carts.map(cart => cart.at)
+    + game.ore.tubs.map(tub => tub.at)
+  expect places.all(at => tiles[at].ground is not :solid)
+}
+
+test "in any tunnels, filling cells and digging them again keeps the rules" (
+  bytes: [u8; 64],
+  floods: [u8; 8],
+  starts: [u8; 3],
+  rock: Rock,
+  moves: [(Move, Command, u8, u8); 10],
+) {
+  set_time_limit(120s)
+  var game = tangled_game(bytes, floods, starts, rock), memory = Memory {}
+  game.accounts.refund(200_000)
+  for (move, command, number, wait) in moves {
+    make(edit game, move)
+    give(edit game, command)
+
+    // Besides any cell, it tries those where there's most to go wrong.
+    var targets = sides(game.crews.first()?.at else place(number)).filter(cell => cell >= width)
+    for mishap in game.mishaps {
+      if mishap.trouble is :inrush(cell) | :gas(cell) { targets.push(cell) }
+    }
+
+    targets += game.ore.tubs.map(tub => tub.at).filter(cell => cell >= width)
+    target = targets[number % targets.size]
+    try_filling(edit game, place(number))
+    try_filling(edit game, target)
+    if wait % 2 == 0 and target < played_cells - width { game.mine.workings.mark(target, :normal) }
+    memory.referee(edit game, wait % 40)
   }
 }
 
