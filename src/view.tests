@@ -112,6 +112,8 @@ test "a new campaign opens with the guide, and both it and the keys fit the scre
   expect guide.contains("Tab chooses a crew") and guide.contains("w frees it.")
   keys = player.press("?")
   expect ["post the chosen crew", "call it up", "free it"].all(text => keys.contains(text))
+  expect keys.contains("F           fill in a tunnel or a roof fall for $2,000")
+  expect keys.contains("k  g        buy a cart for $1,500, or 60 kW for $14,000, up to 600 kW")
   expect keys.contains("Arrows") and keys.contains("to the mine")
   expect not player.press("\r").contains("Arrows")
 }
