@@ -76,7 +76,7 @@ pub fn Mine.step(edit self, speeds: Speeds, foulings: [Fouling]) {
   @climate.step(@workings, @water, @airflow(speeds), foulings)
 }
 
-spec fn stays_out_of_rock(workings: Workings, before: Water, after: Water) -> Bool {
+pub spec fn stays_out_of_rock(workings: Workings, before: Water, after: Water) -> Bool {
   every cell: Cell {
     if not workings.is_dug(cell) { after.levels[cell] <= before.levels[cell] }
   }

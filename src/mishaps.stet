@@ -3,6 +3,7 @@ import random
 import ./calendar { ticks_per_day }
 import ./game { Game }
 import ./grid { Cell, cell_count, depth_in_meters, row_of }
+import ./mine { stays_out_of_rock }
 
 // A new owner is left in peace at first.
 const quiet_days = 12
@@ -29,6 +30,9 @@ pub fn step(edit game: Game, edit rng: random.Rng) {
   // A mishap can only add water.
   claim game.mine.water.seeped >= old game.mine.water.seeped
   claim game.mine.water.pumped == old game.mine.water.pumped
+
+  // It adds none to solid rock.
+  claim stays_out_of_rock(game.mine.workings, old game.mine.water, game.mine.water)
 
   for mishap in copy game.mishaps {
     if mishap.start == game.tick { game.announce("The power cut has begun.") }

@@ -3,10 +3,11 @@ import ./accounts { dollars }
 import ./crew { Crew, StandingOrder }
 import ./game { Game, crew_names, shaft_head }
 import ./grid { Cell, Direction, depth_in_meters, is_surface, neighbor }
+import ./mine { stays_out_of_rock }
 import ./posts
 import ./power
 import ./water
-import ./workings { Fitting, Kind, Mark }
+import ./workings { Fitting, Kind, Mark, Tile }
 
 pub const hiring_fee = 3000
 pub const cart_price = 1500
@@ -178,6 +179,32 @@ fn clear(edit game: Game, cell: Cell) -> Text {
 }
 
 fn fill(edit game: Game, cell: Cell) -> Text {
+  claim if fails { identical(game, old game) }
+  claim if succeeds {
+    game.accounts.cash == old game.accounts.cash - 2000
+      and game.mine.workings.tiles[cell] == Tile { ground: :solid, mark: :unmarked, progress: 0 }
+  }
+
+  claim every other: Cell {
+    if other != cell {
+      game.mine.workings.tiles[other] == (old game.mine.workings).tiles[other]
+    }
+  }
+
+  // Nothing is buried, and no water is pushed into rock.
+  claim if succeeds {
+    is_clear(old game, cell) and game.mine.water.levels[cell] == 0
+  }
+
+  claim stays_out_of_rock(game.mine.workings, old game.mine.water, game.mine.water)
+
+  // A tunnel that's clear and dry can be filled by anyone who has the money.
+  claim if is_clear(old game, cell)
+      and (old game.mine.water).levels[cell] == 0
+      and old game.accounts.cash >= 2000 {
+    succeeds
+  }
+
   check_fillable(game, cell)
   displaced = game.mine.water.displaced(game.mine.workings, cell)
     else fail refused("The water here has nowhere to go. Pump it out first.")
@@ -185,6 +212,15 @@ fn fill(edit game: Game, cell: Cell) -> Text {
   game.mine.water = displaced
   game.mine.workings.fill(cell)
   "Filled in the tunnel at {depth_in_meters(cell)} m for {dollars(fill_price)}."
+}
+
+// A tunnel or a roof fall, with no fitting, crew, cart or tub in it.
+spec fn is_clear(game: Game, cell: Cell) -> Bool {
+  cell >= grid.width
+    and game.mine.workings.tiles[cell] is Tile { ground: :open | :rubble, fitting: none, .. }
+    and game.crews.all(crew => crew.at != cell)
+    and game.ore.carts.all(cart => cart.at != cell)
+    and game.ore.tubs.all(tub => tub.at != cell)
 }
 
 // Nothing may be left inside the rock.

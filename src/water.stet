@@ -86,6 +86,18 @@ fn Water.level_out(edit self, workings: Workings, cell: Cell, side: Direction) {
 // The water as it would be with all of this cell's pushed out, into the nearest room that it can
 // run to. Returns none if there's too little.
 pub fn Water.displaced(self, workings: Workings, cell: Cell) -> Water? {
+  claim if result is some(after) {
+    after.levels[cell] == 0
+      and after.seeped == @seeped
+      and after.pumped == @pumped
+      and has_not_risen(@levels, after.levels)
+      and every other: Cell {
+        if not workings.is_dug(other) { after.levels[other] <= @levels[other] }
+      }
+  }
+
+  claim if @levels[cell] == 0 { result is not none }
+
   var water = copy self
   for outlet in downstream(workings, cell) {
     water.pour(cell, outlet, min(water.levels[cell], cell_capacity - water.levels[outlet]))
@@ -96,6 +108,8 @@ pub fn Water.displaced(self, workings: Workings, cell: Cell) -> Water? {
 
 // The other cells that water can get to from this one without rising, nearest first.
 fn downstream(workings: Workings, start: Cell) -> List<Cell> {
+  claim every cell in result { workings.is_dug(cell) and row_of(cell) >= row_of(start) }
+
   var reached: List<Cell> = [start], done = 0
   while done < reached.size {
     for direction in [Direction.down, Direction.right, Direction.left] {
