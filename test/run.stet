@@ -70,4 +70,11 @@ fn main() {
   io.save("deep-copper/campaign.save", saves.encode(largest_mine()))
   sit([("", "Your aunt"), ("\r" + "\tm".repeat(9), ">9*Bevan"), ("+++ ", "Day 2/")])
   sit([("", " 9*Bevan"), ("Z", " 9↑Bevan"), ("+++ ", "Day 3/")])
+
+  // The same mine, filling a wet cell at the top, whose water could run to any other.
+  var wet = largest_mine()
+  wet.mine.water.seep(game.shaft_head + width, 10_000)
+  io.save("deep-copper/campaign.save", saves.encode(wet))
+  sit([("", "Your aunt"), ("\r\x1b[BF", "Filled in the tunnel at 20 m"), ("+++ ", "Day 2/")])
+  sit([("", "PAUSED"), ("\x1b[BF", "There's no tunnel here to fill.")])
 }
