@@ -1,10 +1,12 @@
 // A Session runs the view with no terminal.
 import ./game { Game }
-import ./grid { cell_at }
+import ./grid { Cell, cell_at }
 import ./mishaps { Mishap }
 import ./sketch { gallery_game, gallery_mouth }
 
 const down = "\x1b[B"
+const up = "\x1b[A"
+const left = "\x1b[D"
 const right = "\x1b[C"
 const shift_down = "\x1b[1;2B"
 
@@ -26,6 +28,14 @@ fn Player.wait_beats(edit self, beats: Int) {
     @session.advance(@app.speed.period)
     @press("")
   }
+}
+
+// Starts the clock, and leaves it paused on this tick. Nothing may stop it sooner.
+fn Player.run_to(edit self, tick: Int) -> ignorable Text {
+  @press(" ")
+  for _ in @app.game.tick..tick { @app.beat() }
+  expect @app.game.tick == tick
+  @press(if @app.is_paused { "" } else { " " })
 }
 
 test "the clock runs only while it isn't paused, at the chosen speed" {
@@ -368,4 +378,42 @@ test "F fills the tunnel under the cursor while the clock is paused, and f still
   )
   expect player.press("F").contains("There's no tunnel here to fill.")
   expect player.press("\x1b[Af").contains("Fitted a fan")
+}
+
+fn shaft_at(meters: Int) -> Cell { cell_at(9, meters / 20) }
+
+fn Player.fill(edit self, cell: Cell) -> Text {
+  @app.cursor = cell
+  @press("F")
+}
+
+// It's 08:00, and Pascoe's crew is the only one.
+fn digging_the_vein() -> Player {
+  var player = Player.new()
+  player.press("C" + down.repeat(4) + right.repeat(3) + "v")
+  expect player.run_to(12).contains("1 Pascoe digging, 80 m")
+  player
+}
+
+test "F won't take a crew's last way out, with or without the cash" {
+  var player = digging_the_vein()
+  player.app.game.accounts.charge(each(0, 35_000))
+  before = player.app.game
+  expect player.fill(shaft_at(20)).contains("That would shut in Pascoe's crew.")
+  expect player.app.game == before
+}
+
+test "F fills the shaft below a crew, or above it if there's a second one" {
+  var player = digging_the_vein()
+  expect player.fill(shaft_at(100)).contains("Filled in the tunnel at 100 m")
+  for meters in [20, 40, 60] { player.app.game.mine.workings.open_up(shaft_at(meters) + 2) }
+  expect player.fill(shaft_at(20)).contains("Filled in the tunnel at 20 m")
+}
+
+test "F won't take the last tunnel to a crew that's behind a fall" {
+  var player = digging_the_vein()
+  player.app.game.mine.workings.collapse(shaft_at(20))
+  before = player.app.game
+  expect player.fill(shaft_at(each(20, 40))).contains("That would shut in Pascoe's crew.")
+  expect player.app.game == before and before.mine.workings.tiles[shaft_at(20)].mark is :urgent
 }
