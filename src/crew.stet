@@ -7,7 +7,7 @@ import ./jobs { Assignment, Hand, Holdup }
 import ./mine { Mine }
 import ./ore { Ore }
 import ./posts
-import ./walks { Walks }
+import ./walks { Route, Walks }
 
 const rest_ticks = 3 * ticks_per_hour
 
@@ -219,6 +219,26 @@ spec fn is_way_out(mine: Mine, route: [Cell]) -> Bool {
   route.size > 0
     and is_surface(route[route.size - 1])
     and (every at in 0..route.size { mine.is_passable(route[at]) })
+    and every at in 1..route.size { are_adjacent(route[at - 1], route[at]) }
+}
+
+// It's on the surface, or a way out begins beside it.
+pub spec fn Crew.can_walk_out(self, mine: Mine) -> Bool {
+  is_surface(@at) or any route: Route {
+    is_way_out(mine, route.cells) and are_adjacent(@at, route.cells[0])
+  }
+}
+
+pub spec fn Crew.is_joined_to_surface(self, mine: Mine) -> Bool {
+  any route: Route { is_tunnel_down(mine, route.cells, @at) }
+}
+
+// A chain of dug cells from the surface to `end`. They may be flooded, or have fallen in.
+spec fn is_tunnel_down(mine: Mine, route: [Cell], end: Cell) -> Bool {
+  route.size > 0
+    and is_surface(route[0])
+    and route[route.size - 1] == end
+    and (every at in 0..route.size { mine.workings.is_dug(route[at]) })
     and every at in 1..route.size { are_adjacent(route[at - 1], route[at]) }
 }
 

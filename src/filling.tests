@@ -271,3 +271,25 @@ test "a crew that still has a tunnel to the surface blames what blocks that" {
   expect game.crews_now()[0].explain(game.mine)
     == "is cut off: water or a fall blocks every way out"
 }
+
+test "F is refused if the water that it pushes aside would flood a crew's last way out" {
+  // The pocket is off the shaft, and its water goes into the shaft at 40 m.
+  (litres, answer) = each(
+    (7499, "Filled in the tunnel at 40 m for $2,000."),
+    (7500, "That would shut in Okafor's crew."),
+  )
+  pocket = shaft_head + 2 * width - 1
+  var game = Game.new(1)
+  game.mine.workings.open_up(pocket)
+  game.mine.water.seep(pocket, litres)
+  game.give(:hire)
+  for at in [1, 2] { game.crews[at].at = junction }
+  expect game.give(:fill(pocket)) == answer
+}
+
+test "water with nowhere to go is given as the reason before a crew that would be shut in" {
+  var game = Game.new(1)
+  for cell in [junction, junction + 1, junction + 2, foot] { game.mine.water.seep(cell, 10_000) }
+  game.crews[0].at = junction + 2
+  expect game.refusal(junction) == "The water here has nowhere to go. Pump it out first."
+}

@@ -3,7 +3,7 @@ import ./grid { Cell, Direction, are_adjacent, cell_count, neighbor }
 import ./hazards { Danger, danger_at }
 import ./mine { Mine }
 import ./posts
-import ./walks { Walks }
+import ./walks { Route, Walks }
 
 // Why a crew has no job.
 pub type Holdup = nothing_marked | out_of_reach | faces_taken | unsafe(Danger)
@@ -46,9 +46,6 @@ pub spec fn Holdup.is_true(self, mine: Mine, hand: Hand) -> Bool {
     :unsafe(danger) => has_reach and danger.is_true(mine, hazards.inviting)
   }
 }
-
-// Unlike a list in code, this has no limit on its length.
-spec data Route { cells: List<Cell> }
 
 // The face is marked, and some chain of open cells leads from beside it to `at`.
 spec fn is_in_reach(mine: Mine, at: Cell, face: Cell) -> Bool {

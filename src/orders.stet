@@ -198,6 +198,15 @@ fn fill(edit game: Game, cell: Cell) -> Text {
 
   claim stays_out_of_rock(game.mine.workings, old game.mine.water, game.mine.water)
 
+  // No crew loses its last way out, or the last tunnel by which it could be rescued.
+  claim every crew in game.crews {
+    if crew.can_walk_out(old game.mine) { crew.can_walk_out(game.mine) }
+  }
+
+  claim every crew in game.crews {
+    if crew.is_joined_to_surface(old game.mine) { crew.is_joined_to_surface(game.mine) }
+  }
+
   // A tunnel that's clear and dry can be filled by anyone who has the money.
   claim if is_clear(old game, cell)
       and (old game.mine.water).levels[cell] == 0

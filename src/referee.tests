@@ -447,6 +447,46 @@ fn try_filling(edit game: Game, cell: Cell) {
   expect places.all(at => tiles[at].ground is not :solid)
 }
 
+// 2 if the crew can walk out, 1 if it only has a tunnel that's flooded or fallen, and 0 if it's
+// walled in.
+fn prospects(mine: Mine, crew: Crew) -> Int {
+  if reaches_surface(crew.at, cell => can_enter(mine, cell)) { return 2 }
+  if reaches_surface(crew.at, cell => mine.workings.tiles[cell].ground is not :solid) {
+    1
+  } else {
+    0
+  }
+}
+
+// The first crew that would be worse off if the cell were filled regardless of crews and cash.
+fn first_victim(game: Game, cell: Cell) -> Text? {
+  var heedless = Game { ..game, crews: [] }
+  heedless.accounts.refund(2000)
+  _ = orders.carry_out(edit heedless, :fill(cell)) catch _ { return none }
+  game.crews.first_where(crew => prospects(heedless.mine, crew) < prospects(game.mine, crew))?.name
+}
+
+test "in any tunnels, F is refused for a crew's sake just when it would shut that crew in" (
+  bytes: [u8; 64],
+  floods: [u8; 8],
+  starts: [u8; 3],
+  is_poor: Bool,
+) {
+  var game = tangled_game(bytes, floods, starts, :slate)
+  if is_poor { game.accounts.charge(game.accounts.cash) }
+  for number in 0..64 {
+    cell = place(u8(number))
+    if game.crews.any(crew => crew.at == cell) { continue }
+    var tried = copy game, deserted = Game { ..game, crews: [] }
+    answer = orders.carry_out(edit tried, :fill(cell)) catch e { e.reason }
+    if first_victim(game, cell) is some(name) {
+      expect answer == "That would shut in {name}'s crew." and tried == game
+    } else {
+      expect answer == (orders.carry_out(edit deserted, :fill(cell)) catch e { e.reason })
+    }
+  }
+}
+
 test "in any tunnels, filling cells and digging them again keeps the rules" (
   bytes: [u8; 64],
   floods: [u8; 8],

@@ -138,6 +138,9 @@ pub fn Walks.next_step(self, from: Cell) -> Cell? {
   best?.next
 }
 
+// Unlike a list in code, this has no limit on its length.
+pub spec data Route { cells: List<Cell> }
+
 // A route is a chain of passable cells that ends at a goal.
 pub spec fn Walks.is_route(self, route: [Cell]) -> Bool {
   route.size > 0
