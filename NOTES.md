@@ -3,8 +3,6 @@
 ## Open questions
 - `F` is refused at a crew, a cart or a tub, and where the cell's water could only go up, since rules
   2, 3 and 5 outrank it. Should it rather move them aside, or bury the tub and the water?
-- `F` may fill a crew's last way out, which raises the usual alarm on the next tick. I took rule 10 to
-  be about posting and calling up. Should that `F` be refused?
 
 ## Rules that must always hold
 1. Air moves only through tunnels that I've dug. What enters a junction leaves it, and the easier
@@ -29,7 +27,7 @@
 11. Old saves open with every crew free, and a campaign without orders plays as it did before there
     were any.
 12. Until it's dug again, nothing passes through a filled cell or leaks in at it.
-13. A refused `F` says why, changes nothing and costs nothing.
+13. No `F` ever shuts a crew in. A refused one says why, changes nothing and costs nothing.
 14. A campaign in which I never press `F` plays as it did before tunnels could be filled.
 
 ## Other rules
@@ -94,7 +92,11 @@ The guide and the list of keys in the game give the limits, reaches and prices.
 - A filled cell whose ore was worked out is drawn like slate, is called "Worked-out rock" and gives no
   tub.
 - `F` gives the first of these reasons that applies: no tunnel, a fitting, a crew, a cart, a tub (even
-  under a roof fall), water with nowhere to go, too little cash.
+  under a roof fall), water with nowhere to go, a crew that it would shut in, too little cash.
+- `F` would shut a crew in if it, or the water that it pushes aside, would take the crew's last way out.
+  For a crew that's already behind a fall or a flood, that's its last tunnel to the surface, even a
+  fallen or flooded one. It's judged on the mine as `F` would leave it, before any more water runs, and
+  the lowest-numbered crew is named. A crew that an old save left walled in stops no `F`.
 - Filling a cell pushes its water into the nearest room that it can run to, down or sideways but never
   up. If that can't hold it all, `F` is refused.
 - A spring or gas in a filled cell lets nothing in, but its two days run on, so it comes back if the

@@ -229,6 +229,24 @@ pub spec fn Crew.can_walk_out(self, mine: Mine) -> Bool {
   }
 }
 
+// It can walk out without entering this cell.
+pub spec fn Crew.has_way_round(self, mine: Mine, cell: Cell) -> Bool {
+  is_surface(@at) or any route: Route {
+    is_way_out(mine, route.cells)
+      and are_adjacent(@at, route.cells[0])
+      and not route.cells.has(cell)
+  }
+}
+
+pub proof fn way_round_is_kept(crew: Crew, before: Mine, after: Mine, cell: Cell) {
+  require crew.has_way_round(before, cell)
+  require every other: Cell {
+    if other != cell { after.is_passable(other) == before.is_passable(other) }
+  }
+
+  claim crew.can_walk_out(after)
+}
+
 pub spec fn Crew.is_joined_to_surface(self, mine: Mine) -> Bool {
   any route: Route { is_tunnel_down(mine, route.cells, @at) }
 }
@@ -257,6 +275,31 @@ pub fn ways_out(mine: Mine) -> Walks {
 
 pub fn Crew.has_way_out(self, exits: Walks) -> Bool {
   is_surface(@at) or exits.next_step(@at) is not none
+}
+
+// The search finds a way out just when there is one.
+proof fn search_matches_ways_out(mine: Mine, exits: Walks, crew: Crew) {
+  require every cell: Cell { exits.passable[cell] == mine.is_passable(cell) }
+  require every cell: Cell { exits.goals.has(cell) == is_surface(cell) }
+  claim crew.has_way_out(exits) == crew.can_walk_out(mine)
+
+  prove every route: Route {
+    if is_way_out(mine, route.cells) { exits.ways[route.cells[0]] is not none }
+  } by {
+    if is_way_out(mine, route.cells) { walks.finds_every_route(exits, route.cells) }
+  }
+
+  if not is_surface(crew.at) and exits.next_step(crew.at) is some(next) {
+    route_is_enough(mine, crew, Route { cells: exits.route_from(next) })
+  }
+}
+
+proof fn route_is_enough(mine: Mine, crew: Crew, route: Route) {
+  claim if is_way_out(mine, route.cells) and are_adjacent(crew.at, route.cells[0]) {
+    crew.can_walk_out(mine)
+  }
+
+  claim if is_tunnel_down(mine, route.cells, crew.at) { crew.is_joined_to_surface(mine) }
 }
 
 // An emergency only gets worse, until there's a way out again.
@@ -354,8 +397,39 @@ pub fn StandingOrder.describe(self) -> Text {
 
 // No tunnel joins it to the surface, not even one that's flooded or has fallen in.
 fn Crew.is_walled_in(self, mine: Mine) -> Bool {
+  claim result == not @is_joined_to_surface(mine)
+
   tunnels = Walks.toward([@at], List.filled_by(cell_count, cell => mine.workings.is_dug(cell)))
+  prove every route: Route {
+    if is_tunnel_down(mine, route.cells, @at) { tunnels.ways[route.cells[0]] is not none }
+  } by {
+    if is_tunnel_down(mine, route.cells, @at) { walks.finds_every_route(tunnels, route.cells) }
+  }
+
+  prove every mouth in 0..width {
+    if tunnels.ways[mouth] is not none { @is_joined_to_surface(mine) }
+  } by {
+    route_is_enough(mine, self, Route { cells: tunnels.route_from(mouth) })
+  }
+
   tunnels.ways[..width].all(way => way is none)
+}
+
+// Whether a change to the mine takes the crew's last way out, or if it's already behind a fall or a
+// flood, its last tunnel to the surface.
+pub fn Crew.is_shut_in_by(self, before: Mine, after: Mine) -> Bool {
+  claim result
+    == if @can_walk_out(before) {
+      not @can_walk_out(after)
+    } else {
+      @is_joined_to_surface(before) and not @is_joined_to_surface(after)
+    }
+
+  (exits, exits_left) = (ways_out(before), ways_out(after))
+  proof search_matches_ways_out(before, exits, self)
+  proof search_matches_ways_out(after, exits_left, self)
+  if @has_way_out(exits) { return not @has_way_out(exits_left) }
+  @is_walled_in(after) and not @is_walled_in(before)
 }
 
 // What the crew is doing or why it has stopped, to follow its name.

@@ -242,11 +242,13 @@ test "ore that was worked out doesn't come back" {
   expect game.run_until_open(vein) == 70 and game.ore == worked.ore
 }
 
-test "a crew whose last way out is filled says so at once, raises one alarm and can dig itself out" {
+test "a crew that an old save left walled in says so, raises one alarm and can dig itself out" {
   gate = shaft_head + 2 * width
   var game = Game.new(1)
   game.crews = [Crew { name: "Pascoe", at: junction, order: each(:free, :called_up) }]
-  game.give(:fill(gate))
+  game.mine.workings.fill(gate)
+  game = reloaded(game)
+  expect game.give(:fill(foot)).starts_with("Filled")
   expect game.crews_now()[0].explain(game.mine) == "is cut off: every way out has been filled in"
   game.run_to(5)
   game.give(:mark(gate, :normal))
@@ -267,7 +269,9 @@ test "a crew that still has a tunnel to the surface blames what blocks that" {
     game.mine.water.seep(junction + 1, 7500)
   }
 
-  game.give(:fill(junction - width))
+  expect game.refusal(junction - width) == "That would shut in Pascoe's crew."
+  game.mine.workings.collapse(junction - width)
+  expect game.give(:fill(junction - width)).starts_with("Filled")
   expect game.crews_now()[0].explain(game.mine)
     == "is cut off: water or a fall blocks every way out"
 }

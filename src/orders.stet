@@ -1,6 +1,6 @@
 // Everything that the player can do to a game.
 import ./accounts { dollars }
-import ./crew { Crew, StandingOrder }
+import ./crew { Crew, StandingOrder, way_round_is_kept }
 import ./game { Game, crew_names, shaft_head }
 import ./grid { Cell, Direction, depth_in_meters, is_surface, neighbor }
 import ./mine { stays_out_of_rock }
@@ -204,22 +204,38 @@ fn fill(edit game: Game, cell: Cell) -> Text {
   }
 
   claim every crew in game.crews {
-    if crew.is_joined_to_surface(old game.mine) { crew.is_joined_to_surface(game.mine) }
+    if crew.is_joined_to_surface(old game.mine) {
+      crew.can_walk_out(game.mine) or crew.is_joined_to_surface(game.mine)
+    }
   }
 
-  // A tunnel that's clear and dry can be filled by anyone who has the money.
+  // A tunnel that's clear and dry, and that no crew needs, can be filled by anyone with the money.
   claim if is_clear(old game, cell)
+      and (every crew in old game.crews { crew.has_way_round(old game.mine, cell) })
       and (old game.mine.water).levels[cell] == 0
       and old game.accounts.cash >= 2000 {
     succeeds
   }
 
   check_fillable(game, cell)
-  displaced = game.mine.water.displaced(game.mine.workings, cell)
+  var filled = copy game.mine
+  filled.water = game.mine.water.displaced(game.mine.workings, cell)
     else fail refused("The water here has nowhere to go. Pump it out first.")
+  filled.workings.fill(cell)
+  prove every crew in game.crews {
+    if game.mine.water.levels[cell] == 0 and crew.has_way_round(game.mine, cell) {
+      crew.can_walk_out(filled)
+    }
+  } by {
+    way_round_is_kept(crew, game.mine, filled, cell)
+  }
+
+  if game.crews.first_where(crew => crew.is_shut_in_by(game.mine, filled)) is some(crew) {
+    fail refused("That would shut in {crew.name}'s crew.")
+  }
+
   game.accounts.buy(fill_price)
-  game.mine.water = displaced
-  game.mine.workings.fill(cell)
+  game.mine = filled
   "Filled in the tunnel at {depth_in_meters(cell)} m for {dollars(fill_price)}."
 }
 

@@ -434,6 +434,7 @@ fn try_filling(edit game: Game, cell: Cell) {
     expect not is_vacant(game, cell)
       or game.ore.tubs_at(cell) > 0
       or game.mine.water.levels[cell] > 0
+      or first_victim(game, cell) is not none
     return
   }
 

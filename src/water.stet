@@ -96,7 +96,7 @@ pub fn Water.displaced(self, workings: Workings, cell: Cell) -> Water? {
       }
   }
 
-  claim if @levels[cell] == 0 { result is not none }
+  claim if @levels[cell] == 0 { result == self }
 
   var water = copy self
   for outlet in downstream(workings, cell) {
