@@ -417,3 +417,32 @@ test "F won't take the last tunnel to a crew that's behind a fall" {
   expect player.fill(shaft_at(each(20, 40))).contains("That would shut in Pascoe's crew.")
   expect player.app.game == before and before.mine.workings.tiles[shaft_at(20)].mark is :urgent
 }
+
+test "nine crews that are cut off at once are each named, and are shown so until they're out" {
+  var player = Player.new()
+  player.press("c".repeat(7) + left + down.repeat(2) + "t" + down.repeat(3) + right.repeat(3))
+  player.press(up.repeat(2) + left + up + "t")
+  player.run_to(12)
+  player.app.game.mine.workings.collapse(shaft_at(20))
+  page = player.run_to(13)
+  for name in game.crew_names {
+    expect page.contains("{name}'s crew is cut off: water or a fall blocks every way out.")
+  }
+
+  expect page.contains("Alarms")
+  screen = player.press(each("\r", escape))
+  expect screen.contains("08:10 PAUSED") and screen.count("CUT OFF") == 9
+  expect player.press("\t").contains("Pascoe's crew is digging at 20 m. It has no way out.")
+  expect player.press("r").contains("1 Pascoe is digging at 20 m. It has no way out.")
+  player.press("\r")
+  while not player.app.game.mine.workings.is_open(shaft_at(20)) { player.app.game.step() }
+  expect not player.press("").contains("CUT OFF") and not player.press("r").contains("no way out")
+}
+
+test "a single alarm opens no page" {
+  var player = digging_the_vein()
+  player.app.game.mine.workings.collapse(shaft_at(20))
+  expect player.run_to(13)
+    .contains("Pascoe's crew is cut off: water or a fall blocks every way out.")
+  expect player.app.page is none
+}
