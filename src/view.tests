@@ -1,6 +1,7 @@
 // A Session runs the view with no terminal.
 import ./game { Game }
 import ./grid { Cell, cell_at }
+import ./hazards { Danger }
 import ./mishaps { Mishap }
 import ./sketch { gallery_game, gallery_mouth }
 
@@ -37,6 +38,9 @@ fn Player.run_to(edit self, tick: Int) -> ignorable Text {
   expect @app.game.tick == tick
   @press(if @app.is_paused { "" } else { " " })
 }
+
+// Joins up the text that wraps inside a page's border.
+fn unwrapped(screen: Str) -> Text { screen.replace("│", " ").words().list().join(" ") }
 
 test "the clock runs only while it isn't paused, at the chosen speed" {
   var player = Player.new()
@@ -153,8 +157,7 @@ test "the report puts each litre and kilogram in its own place" {
   campaign.ore.sell(0)
   total = campaign.ore.surveyed
 
-  // The sums wrap inside the page's border.
-  report = player.press("r").replace("│", " ").words().list().join(" ")
+  report = unwrapped(player.press("r"))
   expect report.contains("70 L came in = 50 standing + 20 pumped out")
   expect report.contains(
     "{total.with_commas()} kg surveyed = {(total - 7).with_commas()} in the rock + 4 in tubs + 2 on"
@@ -445,4 +448,96 @@ test "a single alarm opens no page" {
   expect player.run_to(13)
     .contains("Pascoe's crew is cut off: water or a fall blocks every way out.")
   expect player.app.page is none
+}
+
+// What the next tick has in store for a crew. One on its last day raises two alarms, as it does
+// after a save that has no emergencies.
+type Fate = safe | cut_off | trapped | last_day | lost
+
+// It's 23:50 on this day. The crews that aren't safe are in pockets at the bottom of the map, where
+// their alarms are longest.
+fn on_the_brink(fates: [Fate], day: Int, is_overdrawn: Bool) -> Player {
+  var campaign = Game { ..Game.new(1), crews: [], tick: day * 144 - 37 }
+  campaign.accounts.refund(if is_overdrawn { 0 } else { 1_000_000 })
+  campaign.accounts.charge(35_000)
+  for index, fate in fates {
+    var each = Crew {
+      name: game.crew_names[index],
+      at: cell_at(2 * index, if fate is :safe { 0 } else { 59 }),
+    }
+
+    campaign.mine.workings.open_up(each.at)
+    if fate is :trapped | :last_day | :lost { campaign.mine.water.seep(each.at, 10_000) }
+    flood = Danger { hazard: :water, at: each.at, reading: 100 }
+    if fate is :last_day { each.duty = :trapped(flood, 2 * 144 - 1) }
+    if fate is :lost { each.duty = :trapped(flood, 3 * 144 - 1) }
+    campaign.crews.push(each)
+  }
+
+  Player { ..Player.new(), app: App { game: campaign } }
+}
+
+// Runs one beat, and returns how many alarms it raised.
+fn Player.expect_every_alarm_shown(edit self) -> ignorable Int {
+  @press(" ")
+  @wait_beats(1)
+  alarms = @app.game.news.filter(news => news.is_alarm)
+  screen = @press("")
+  for alarm in alarms { expect screen.contains(alarm.text) }
+  expect screen.contains("Alarms") == (alarms.size >= 2)
+  expect @app.is_paused == (alarms.size >= 1)
+  alarms.size
+}
+
+test "whatever alarms a tick raises, at any speed, each can be read in full" (
+  fates: [Fate; 9],
+  crews: u8,
+  is_lease_ending: Bool,
+  is_overdrawn: Bool,
+  speed: app.Speed,
+) {
+  var player =
+    on_the_brink(fates[..crews % 10], if is_lease_ending { 170 } else { 1 }, is_overdrawn)
+  player.app.speed = speed
+  player.expect_every_alarm_shown()
+}
+
+test "the most alarms that a tick can raise fit the screen" {
+  var player = on_the_brink([Fate.last_day; 9], 170, is_overdrawn: true)
+  player.app.game.seed = 201  // which announces a power cut at this midnight
+  expect player.expect_every_alarm_shown() == 21
+}
+
+test "an ending's page takes the place of the alarms" {
+  var player = on_the_brink([Fate.trapped; 9], 180, is_overdrawn: false)
+  screen = player.run_to(180 * 144 - 36)
+  expect screen.contains("The lease has run out.") and not screen.contains("Alarms")
+}
+
+test "whatever work a crew has, the list, Tab and the report say just when it has no way out" {
+  (distance, tubs, words) = each(
+    (0, 0, "is digging at 80 m."),
+    (2, 0, "is walking to a face at 80 m."),
+    (0, 3, "has stopped: its tubs are full, and no cart has come."),
+  )
+  var player = digging_the_vein()
+  player.press(each("", "\tm"))
+  edit campaign = player.app.game
+  for _ in 0..tubs {
+    campaign.ore.fill_tub(shaft_at(80) + 4, 10, campaign.crews[0].at)
+  }
+
+  campaign.crews[0].at -= distance
+  (has_fallen, is_flooded) = (each(false, true), each(false, true))
+  if has_fallen { campaign.mine.workings.collapse(shaft_at(20)) }
+  campaign.mine.workings.mark(shaft_at(20), :unmarked)
+  if is_flooded { campaign.mine.water.seep(shaft_at(40), 7500) }
+
+  is_cut_off = has_fallen or is_flooded
+  screen = player.press("\t")
+  expect screen.contains("Pascoe CUT OFF") == is_cut_off
+  expect screen.contains("Pascoe's crew {words}")
+  expect screen.contains("It has no way out.") == is_cut_off
+  player.press(up)
+  expect unwrapped(player.press("r")).contains("{words} It has no way out.") == is_cut_off
 }
