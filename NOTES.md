@@ -19,7 +19,8 @@
 7. A loaded game carries on exactly as it would have, alarms and orders included, and a save that
    can't be read is never overwritten.
 8. I'm always told when a crew loses its last way out, when it's first in danger there, a day before
-   it's lost and when it's lost, and I'm not told the same thing again and again.
+   it's lost and when it's lost, and I'm not told the same thing again and again. While the
+   campaign goes on, I'm shown every alarm.
 9. A crew that has a way out never digs outside its post, or at all when it's called up, and no face
    ever has three crews.
 10. No order keeps a crew in danger or stops it from digging itself out, and what a crew says is
@@ -34,6 +35,12 @@
 The guide and the list of keys in the game give the limits, reaches and prices.
 - The clock stops by itself for a mishap, an alarm about a crew, an overdraft and the
   nearing end of the lease. It also waits while a page is open.
+- A tick that raises two or more alarms, of any kind, opens the page "Alarms", which gives them in the
+  order that they were raised. They all fit at 80x24, and the arrows scroll them on a smaller screen.
+  Enter or Esc closes it, and the clock stays paused. An ending's page takes its place.
+- A crew that digs, walks or waits for carts with no way out shows "CUT OFF" in the crew list, and Tab
+  and the report add "It has no way out." If that doesn't fit under the map, it takes a second line in
+  place of the last row of keys.
 - A crew's emergency begins when it loses its last way out, even if it has a face and works on, and
   ends when it has one again. It raises an alarm when it begins, the first time that the crew is in
   danger, whenever the crew has just one day left, and when the crew is lost. If the danger comes at

@@ -18,6 +18,7 @@ pub table Page | title: Str {
   story        | "Deep Copper Mine"
   keys         | "Keys"
   report       | "Report"
+  alarms       | "Alarms"
   ending       | "The end"
 }
 
@@ -124,9 +125,10 @@ pub fn App.beat(edit self) {
     if @is_paused { return }
     @game.step()
     @follow_chosen_crew()
+    latest = @game.latest_news()
+    if latest.count(news => news.is_alarm) >= 2 { @page = :alarms }
     if @game.ending is not none { (@is_paused, @page) = (true, :ending) }
-    now = @game.tick
-    for news in @game.news.filter(news => news.tick == now).sorted_by(news => news.is_alarm) {
+    for news in latest.sorted_by(news => news.is_alarm) {
       @tell(news.text, is_warning: news.is_alarm)
       if news.is_alarm { @is_paused = true }
     }

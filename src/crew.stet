@@ -17,6 +17,9 @@ pub const endurance_ticks = 3 * ticks_per_day
 // A crew has no room to fill more tubs than this.
 const max_tubs = 3
 
+// Follows the explanation of a crew that works on while it's shut in.
+pub const no_way_out = "It has no way out."
+
 pub type Duty =
   | digging(face: Cell)
   | walking(face: Cell)
@@ -275,6 +278,11 @@ pub fn ways_out(mine: Mine) -> Walks {
 
 pub fn Crew.has_way_out(self, exits: Walks) -> Bool {
   is_surface(@at) or exits.next_step(@at) is not none
+}
+
+// It has no way out, and its duty doesn't say so.
+pub fn Crew.is_working_shut_in(self, exits: Walks) -> Bool {
+  @duty is :digging(_) | :walking(_) | :waiting_for_carts and not @has_way_out(exits)
 }
 
 // The search finds a way out just when there is one.

@@ -144,6 +144,9 @@ pub fn Game.announce(edit self, text: Str, is_alarm: Bool = false, place: Cell? 
   if @news.size > kept_news { _ = @news.remove(0) }
 }
 
+// The news of the tick that has just run.
+pub fn Game.latest_news(self) -> List<News> { @news.filter(news => news.tick == @tick) }
+
 fn Game.end_finished_posts(edit self) {
   for at in 0..@crews.size {
     post = @crews[at].post() else continue

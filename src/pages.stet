@@ -1,22 +1,24 @@
 // The pages that open over the cutaway. The clock waits while one is open.
 import extra/term_ui as ui
+import extra/tui { Style }
 import ./accounts { dollars }
 import ./app { App, Page }
 import ./calendar
 import ./crew
 import ./game { Ending, Game }
-import ./gauges { heading, run, tonnes }
+import ./gauges { heading, run, tonnes, warning }
 import ./grid
 import ./orders
 import ./posts
 import ./workings { Kind }
 
 pub fn show(edit app: App, page: Page) {
-  ui.dialog(page.name, page.title, width: :at_most(78), () => {
+  framed(page, () => {
     match page {
       :story => story()
       :keys => keys()
       :report => report(app.game)
+      :alarms => alarms(app.game)
       :ending => ending(app.game)
     }
 
@@ -33,6 +35,20 @@ pub fn show(edit app: App, page: Page) {
     if ui.is_pressed(:char('q'), help: "quit") { ui.quit() }
     ui.key_help()
   })
+}
+
+// The longest alarm takes 78 columns, and a tick can raise 21. So that they all fit at 80x24, their
+// page does without a dialog's sides.
+fn framed(page: Page, contents: fn()) {
+  if page is :alarms {
+    ui.overlay(:center, width: :fixed(80), () => {
+      ui.label(" {page.title}".pad_end(80), style: Style { ..warning, reverse: true })
+      contents()
+      ui.separator()
+    })
+  } else {
+    ui.dialog(page.name, page.title, width: :at_most(78), contents)
+  }
 }
 
 fn topic(title: Str, text: Str) { ui.styled_text([run("{title} ", heading), run(text)]) }
@@ -115,7 +131,8 @@ fn report(campaign: Game) {
   for index, each in campaign.crews_now() {
     aside = if each.has_way_out(exits) { "" } else { ", but that's set aside" }
     order = if each.order is :free { "" } else { "({each.order.describe()}{aside}) " }
-    topic("{index + 1} {each.name}", "{order}{each.explain(campaign.mine)}.")
+    plight = if each.is_working_shut_in(exits) { " {crew.no_way_out}" } else { "" }
+    topic("{index + 1} {each.name}", "{order}{each.explain(campaign.mine)}.{plight}")
   }
 
   ui.separator()
@@ -139,6 +156,14 @@ fn report(campaign: Game) {
   for news in campaign.news.last_items(5).reversed() {
     topic("Day {calendar.day_of(news.tick)}", news.text)
   }
+}
+
+fn alarms(campaign: Game) {
+  ui.scroll("alarms", height: :fit, () => {
+    for news in campaign.latest_news() {
+      if news.is_alarm { ui.text(news.text, style: warning) }
+    }
+  })
 }
 
 fn ending(campaign: Game) {

@@ -6,7 +6,9 @@ import ./calendar
 import ./crew { Crew }
 import ./cutaway { Lens }
 import ./gauges { heading, quiet, run, sidebar_width, warning }
+import ./mine { Mine }
 import ./pages
+import ./walks { Walks }
 import ./workings
 
 const min_columns = 60
@@ -96,16 +98,25 @@ fn draw(edit frame: Frame, app: App) {
   post = if app.chosen_crew() is some(index) { crews[index].post() } else { none }
   cutaway.draw(edit map, app.game, crews, app.lens, app.cursor, post)
   frame.put_frame(0, header_rows, map)
-  for row, line in sidebar(app, crews, frame.columns - map.columns - 1).first_items(rows) {
+  exits = crew.ways_out(app.game.mine)
+  for row, line in sidebar(app, crews, exits, frame.columns - map.columns - 1).first_items(rows) {
     frame.put_row(map.columns, header_rows + row, line)
   }
 
-  for row, line in footer(app, crews) { frame.put_row(1, header_rows + rows + row, line) }
+  for row, line in footer(app, crews, exits, frame.columns - 1).first_items(footer_rows) {
+    frame.put_row(1, header_rows + rows + row, line)
+  }
 }
 
 // The gauges, and then as much news as fits.
-fn sidebar(app: App, crews: [Crew], columns: Size) -> List<List<Run>> {
-  var lines = gauges.sidebar(app.game, crews, app.chosen_crew()) + [[]]
+fn sidebar(app: App, crews: [Crew], exits: Walks, columns: Size) -> List<List<Run>> {
+  listed = crews.map(each => if each.is_working_shut_in(exits) {
+    Crew { ..each, duty: :cut_off }
+  } else {
+    each
+  })
+
+  var lines = gauges.sidebar(app.game, listed, app.chosen_crew()) + [[]]
   for news in app.game.news.last_items(12).reversed() {
     item = [
       run("Day {calendar.day_of(news.tick)} ", if news.is_alarm { warning } else { heading }),
@@ -117,16 +128,28 @@ fn sidebar(app: App, crews: [Crew], columns: Size) -> List<List<Run>> {
   lines
 }
 
-fn footer(app: App, crews: [Crew]) -> List<List<Run>> {
-  message = if not app.notice.is_empty() {
-    run(app.notice, if app.is_warning { warning } else { heading })
-  } else if app.crew_at_cursor() is some(index) {
-    crew = crews[index]
-    run("{crew.name}'s crew {crew.explain(app.game.mine)}.", Style {
-      color: :numbered(cutaway.crew_color(crew)),
-    })
+// What a crew says. If it's shut in and there's no room to add that, it takes a second line.
+fn answer(asked: Crew, mine: Mine, exits: Walks, columns: Size) -> List<List<Run>> {
+  said = run("{asked.name}'s crew {asked.explain(mine)}.", Style {
+    color: :numbered(cutaway.crew_color(asked)),
+  })
+
+  if not asked.is_working_shut_in(exits) { return [[said]] }
+  plight = run(crew.no_way_out, warning)
+  if said.text.size + 1 + plight.text.size <= columns {
+    [[said, run(" "), plight]]
   } else {
-    run("")
+    [[said], [plight]]
+  }
+}
+
+fn footer(app: App, crews: [Crew], exits: Walks, columns: Size) -> List<List<Run>> {
+  message: List<List<Run>> = if not app.notice.is_empty() {
+    [[run(app.notice, if app.is_warning { warning } else { heading })]]
+  } else if app.crew_at_cursor() is some(index) {
+    answer(crews[index], app.game.mine, exits, columns)
+  } else {
+    [[]]
   }
 
   tools = match app.pen {
@@ -137,14 +160,11 @@ fn footer(app: App, crews: [Crew]) -> List<List<Run>> {
       + key_hints(["Arrows draw", "Esc lifts the pen"])
   }
 
-  [
-    [run(gauges.inspect(app.game, app.cursor, app.lens))],
-    [message],
-    tools,
-    key_hints([
-      "Space pause", "+- speed", "c crew", "k cart", "g generator", "r report", "? help", "q quit",
-    ]),
-  ]
+  hints = key_hints([
+    "Space pause", "+- speed", "c crew", "k cart", "g generator", "r report", "? help", "q quit",
+  ])
+
+  [[run(gauges.inspect(app.game, app.cursor, app.lens))]] + message + [tools, hints]
 }
 
 table pen_title(mark: workings.Mark) -> Str {

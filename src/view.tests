@@ -438,7 +438,9 @@ test "nine crews that are cut off at once are each named, and are shown so until
   expect player.press("\t").contains("Pascoe's crew is digging at 20 m. It has no way out.")
   expect player.press("r").contains("1 Pascoe is digging at 20 m. It has no way out.")
   player.press("\r")
-  while not player.app.game.mine.workings.is_open(shaft_at(20)) { player.app.game.step() }
+
+  // Left to themselves, nine crews would use up the air before they had cleared the fall.
+  player.app.game.mine.workings.open_up(shaft_at(20))
   expect not player.press("").contains("CUT OFF") and not player.press("r").contains("no way out")
 }
 
@@ -506,6 +508,14 @@ test "the most alarms that a tick can raise fit the screen" {
   var player = on_the_brink([Fate.last_day; 9], 170, is_overdrawn: true)
   player.app.game.seed = 201  // which announces a power cut at this midnight
   expect player.expect_every_alarm_shown() == 21
+}
+
+test "on the smallest screen, the alarms scroll" {
+  var player = on_the_brink([Fate.trapped; 9], 170, is_overdrawn: true)
+  player.session.resize((60, 16))
+  first = player.run_to(170 * 144 - 36)
+  expect first.contains("Pascoe's crew is TRAPPED") and not first.contains("The lease ends")
+  expect player.press(down.repeat(20)).contains("The lease ends in 10 days.")
 }
 
 test "an ending's page takes the place of the alarms" {
