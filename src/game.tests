@@ -54,18 +54,7 @@ test "winning takes all the copper, no debt and no overdraft" {
     (200_000, 0, -1, false),
   )
 
-  var game = Game { ..Game.new(1), ore: Ore.survey(Geology.uniform(:lode)) }
-  game.ore.add_cart(shaft_head)
-  for face in 0..cell_count {
-    if game.ore.sold == sold { break }
-    game.ore.fill_tub(face, sold - game.ore.sold, shaft_head)
-    game.ore.load(0)
-    game.ore.sell(0)
-  }
-
-  game.accounts.refund(150_000)
-  while game.accounts.debt > debt { _ = game.accounts.repay() }
-  game.accounts.charge(game.accounts.cash - cash)
+  var game = sketch.game_with_books(sold, debt, cash)
   game.step()
   expect game.ending == if is_won { :won } else { none }
 }

@@ -1,7 +1,7 @@
 // Draws small mines for tests.
-import ./game { Game }
+import ./game { Game, shaft_head }
 import ./geology { shaft_column }
-import ./grid { Cell, Direction, cell_at }
+import ./grid { Cell, Direction, cell_at, cell_count }
 import ./workings { Fitting, Workings }
 
 fn fan(facing: Direction) -> Fitting { Fitting { kind: :fan, facing } }
@@ -62,5 +62,22 @@ pub fn gallery_game(last: Cell = gallery_end) -> Game {
   var game = Game { ..Game.new(1), crews: [] }
   for row in 1..=10 { game.mine.workings.open_up(cell_at(shaft_column, row)) }
   for cell in gallery_mouth..=last { game.mine.workings.open_up(cell) }
+  game
+}
+
+// A new campaign that has sold this many kilograms, owes this much and has this much cash.
+pub fn game_with_books(sold: Int, debt: Int, cash: Int) -> Game {
+  var game = Game.new(1)
+  for face in reverse 0..cell_count {
+    if game.ore.sold == sold or game.ore.unmined[face] == 0 { continue }
+    game.ore.fill_tub(face, sold - game.ore.sold, shaft_head)
+    game.ore.load(0)
+    game.ore.sell(0)
+  }
+
+  game.accounts.refund(150_000)
+  while game.accounts.debt > debt { _ = game.accounts.repay() }
+  game.accounts.charge(game.accounts.cash)
+  if cash < 0 { game.accounts.charge(-cash) } else { game.accounts.refund(cash) }
   game
 }

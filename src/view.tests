@@ -3,7 +3,7 @@ import ./game { Game }
 import ./grid { Cell, cell_at }
 import ./hazards { Danger }
 import ./mishaps { Mishap }
-import ./sketch { gallery_game, gallery_mouth }
+import ./sketch { gallery_game, gallery_mouth, game_with_books }
 
 const down = "\x1b[B"
 const up = "\x1b[A"
@@ -550,4 +550,16 @@ test "whatever work a crew has, the list, Tab and the report say just when it ha
   expect screen.contains("It has no way out.") == is_cut_off
   player.press(up)
   expect unwrapped(player.press("r")).contains("{words} It has no way out.") == is_cut_off
+}
+
+test "repaying the loan in the lease's last ten minutes wins, if the copper has been sold" {
+  (sold, headline, cash) = each(
+    (200_400, "The mine is yours, free and clear.", "$500"),
+    (199_900, "The lease has run out.", "-$401"),
+  )
+  var player = Player.new()
+  player.app.game = Game { ..game_with_books(sold, 150_000, 150_500), tick: 180 * 144 - 37 }
+  expect player.press("l".repeat(15)).contains("Day 180/180 23:50 PAUSED  Cash $500  Loan $0")
+  screen = unwrapped(player.run_to(180 * 144 - 36))
+  expect screen.contains(headline) and screen.contains("You leave off with {cash}, and owe $0.")
 }
