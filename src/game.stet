@@ -105,6 +105,10 @@ pub fn Game.is_worked_out(self, cell: Cell) -> Bool {
   @mine.geology.grade(cell) > 0 and @ore.unmined[cell] == 0
 }
 
+spec fn Game.meets_terms(self) -> Bool {
+  @ore.sold >= 200_000 and @accounts.debt == 0 and @accounts.cash >= 0
+}
+
 pub fn Game.step(edit self) uses nothing {
   // Every machine runs at the speed that its share of the power allows.
   claim before Mine.step(_, given, _) { last Game.speeds returned allowed and given == allowed }
@@ -121,6 +125,14 @@ pub fn Game.step(edit self) uses nothing {
   claim @ore.surveyed == old @ore.surveyed
   claim @mine.water.seeped >= old @mine.water.seeped
   claim never uses Water.pump except [Mine.step]
+
+  // Whatever the day and the hour, no bill takes away a win, unless it's for a crew that's lost.
+  claim if old @ending is none and (old self).meets_terms() and @crews_lost == old @crews_lost {
+    @ending == :won
+  }
+
+  // Nothing less wins.
+  claim if old @ending is none and @ending == :won { @meets_terms() }
 
   if @ending is not none { return }
   @tick += 1

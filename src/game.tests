@@ -59,6 +59,28 @@ test "winning takes all the copper, no debt and no overdraft" {
   expect game.ending == if is_won { :won } else { none }
 }
 
+test "on any day, the books as they stand decide a win, and only a winner is spared the bills" (
+  day: u8,
+  cash: i16,
+) {
+  (sold, debt, is_last_tick) = (each(199_999, 200_000), each(0, 10_000), each(false, true))
+  midnight = (day % last_day + 1) * ticks_per_day - 36
+  var game = sketch.game_with_books(sold, debt, cash / 16)
+  game.tick = midnight - if is_last_tick { 1 } else { 2 }
+  game.step()
+  is_won = sold == 200_000 and debt == 0 and cash / 16 >= 0
+  bills = if is_last_tick and not is_won { 901 + debt * 3 / 1000 } else { 0 }
+  expect (game.ending == :won) == is_won and game.accounts.cash == cash / 16 - bills
+}
+
+test "the copper that's sold on the stroke of midnight counts toward a win" {
+  var game = Game { ..sketch.game_with_books(199_999, 0, 0), tick: last_day * ticks_per_day - 37 }
+  game.ore.fill_tub(cell_at(first_vein_column, first_vein_row), 1, shaft_head)
+  game.ore.load(0)
+  game.step()
+  expect game.ending == :won and game.accounts.cash == 6
+}
+
 test "the bank forecloses at the seventh midnight in overdraft" {
   var game = Game.new(1)
   game.accounts.charge(40_000)
