@@ -112,6 +112,8 @@ The guide and the list of keys in the game give the limits, reaches and prices.
   surface. Otherwise it blames water or a fall.
 - Wages, power and 0.3% interest are paid at midnight. The bank lends up to $250,000. An overdraft
   has to be cleared too before the campaign is won.
+- On any day, a win is judged before midnight's bills, and after that tick's sales. A winner isn't
+  charged them.
 - After 12 quiet days, something goes wrong about every six: a spring, gas, a roof fall or a power
   cut. A power cut is announced a day ahead. A roof never falls on a crew, a cart or a fitting.
 - A loaded campaign opens paused. The cursor, the chosen crew, the view and the speed aren't saved.

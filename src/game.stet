@@ -147,7 +147,7 @@ pub fn Game.step(edit self) uses nothing {
   @dig()
   @end_emergencies()
   @haul(speeds.hoists)
-  if is_midnight(@tick) { @close_day(edit rng) }
+  if is_midnight(@tick) and not @has_won() { @close_day(edit rng) }
   @ending = @verdict()
 }
 
@@ -178,6 +178,8 @@ fn Game.foulings(self) -> List<Fouling> {
 }
 
 fn Game.move_crews(edit self) {
+  claim @crews_lost > old @crews_lost or @accounts == old @accounts
+
   var moved = crew.step(@crews, @mine, @ore)
   exits = crew.ways_out(@mine)
   for edit each in moved { each.update_emergency(exits) }
@@ -197,6 +199,10 @@ fn Game.report_on(edit self, before: Crew, after: Crew) {
   claim if after.emergency is not none and after.emergency == before.emergency {
     after.is_lost() or after.has_one_day_left() or @news == old @news
   }
+
+  // Only a loss costs anything.
+  claim @crews_lost > old @crews_lost
+    or (@crews_lost == old @crews_lost and @accounts == old @accounts)
 
   if after.is_lost() {
     @crews_lost += 1
@@ -252,6 +258,8 @@ fn Game.end_emergencies(edit self) {
 }
 
 fn Game.haul(edit self, hoist_percent: Int) {
+  claim if (old self).meets_terms() { @meets_terms() }
+
   sold_before = @ore.sold
   for cell in haulage.step(edit @ore, @mine, hoist_percent) { @traffic[cell] += 100 }
   @accounts.sell_copper(@ore.sold - sold_before)
@@ -273,8 +281,12 @@ fn Game.close_day(edit self, edit rng: random.Rng) {
   }
 }
 
+fn Game.has_won(self) -> Bool {
+  @ore.sold >= copper_goal and @accounts.debt == 0 and @accounts.cash >= 0
+}
+
 fn Game.verdict(self) -> Ending? {
-  if @ore.sold >= copper_goal and @accounts.debt == 0 and @accounts.cash >= 0 {
+  if @has_won() {
     :won
   } else if @accounts.days_overdrawn >= accounts.overdraft_days {
     :foreclosed

@@ -64,7 +64,7 @@ test "on any day, the books as they stand decide a win, and only a winner is spa
   cash: i16,
 ) {
   (sold, debt, is_last_tick) = (each(199_999, 200_000), each(0, 10_000), each(false, true))
-  midnight = (day % last_day + 1) * ticks_per_day - 36
+  midnight = (Int(day) % last_day + 1) * ticks_per_day - 36
   var game = sketch.game_with_books(sold, debt, cash / 16)
   game.tick = midnight - if is_last_tick { 1 } else { 2 }
   game.step()
