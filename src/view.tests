@@ -563,3 +563,49 @@ test "repaying the loan in the lease's last ten minutes wins, if the copper has 
   screen = unwrapped(player.run_to(180 * 144 - 36))
   expect screen.contains(headline) and screen.contains("You leave off with {cash}, and owe $0.")
 }
+
+test "F fills a sump that a pump can't quite empty" {
+  var player = Player.new()
+  player.press(down.repeat(3) + "p" + down + right.repeat(3) + "t" + right.repeat(3) + "t")
+  player.run_to(9 * 144)
+  expect player.press("r").contains("2,586 L came in = 22 standing + 2,564 pumped out")
+  player.press("\r")
+  expect player.fill(shaft_at(100)).contains("Filled in the tunnel at 100 m for $2,000.")
+  expect player.press("r").contains("2,586 L came in = 21 standing + 2,565 pumped out")
+}
+
+// The cursor is on the foot of the shaft, which has no pump.
+fn at_the_sump(litres: Size, has_fallen: Bool) -> Player {
+  var player = Player.new()
+  player.app.game.mine.water.seep(shaft_at(100), litres)
+  if has_fallen { player.app.game.mine.workings.collapse(shaft_at(100)) }
+  player.press(shift_down + "x")
+  player
+}
+
+test "F bails out 999 L at no extra cost, from a tunnel or a roof fall" {
+  var player = at_the_sump(999, has_fallen: each(false, true))
+  screen = player.press("F")
+  expect screen.contains("Filled in the tunnel at 100 m for $2,000.")
+  expect screen.contains("Cash $33,000")
+  expect player.press("r").contains("999 L came in = 0 standing + 999 pumped out")
+}
+
+test "a refused F bails nothing out, and asks for a pump only where a hose can reach" {
+  (litres, has_fallen, cash, reason) = each(
+    (1000, false, 35_000, "The water here has nowhere to go. Pump it out first."),
+    (6000, true, 35_000, "The water here has nowhere to go, and no hose reaches into a roof fall."),
+    (999, false, 1999, "That takes $2,000, and you have $1,999."),
+  )
+  var player = at_the_sump(litres, has_fallen)
+  player.app.game.accounts.charge(35_000 - cash)
+  before = player.app.game
+  expect player.press("F").contains(reason) and player.app.game == before
+}
+
+test "from 1%, the line under the map gives a roof fall's water, in every view" {
+  (litres, water) = each((99, ""), (100, " · water 1%"), (6000, " · water 60%"))
+  var player = at_the_sump(litres, has_fallen: true)
+  expect player.press("{each(1..=5)}").lines()[20].trim()
+    == "100 m · Roof fall · not marked, so nobody will clear it{water}"
+}
