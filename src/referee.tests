@@ -567,3 +567,23 @@ test "however long an emergency lasts, and however danger comes and goes, each a
     if game.crews.all(crew => crew.at < width) { break }  // It has come up, or is lost.
   }
 }
+
+test "in any tunnels, F minds only 1,000 L or more, and asks for a pump only where one fits" (
+  bytes: [u8; 64],
+  depths: [u8; 64],
+) {
+  var game = Game { ..tangled_game(bytes, [0; 8], [0; 3], :slate), crews: [] }
+  cells = List.filled_by(64, at => place(u8(at))).filter(cell => game.mine.workings.is_dug(cell))
+  for at, cell in cells { game.mine.water.seep(cell, Int(depths[at]) * 50) }
+  for cell in cells {
+    var tried = copy game
+    answer = orders.carry_out(edit tried, :fill(cell)) catch e { e.reason }
+    if not answer.starts_with("The water here") { continue }
+    expect game.mine.water.levels[cell] >= 1000 and tried == game
+    has_room_for_pump = (orders.carry_out(edit tried, :build(cell, :pump)).size > 0) catch _ {
+      false
+    }
+
+    expect answer.ends_with("Pump it out first.") == has_room_for_pump
+  }
+}

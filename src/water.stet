@@ -98,6 +98,9 @@ pub fn Water.displaced(self, workings: Workings, cell: Cell) -> Water? {
 
   claim if @levels[cell] == 0 { result == self }
 
+  // What a pump leaves behind is never in the way.
+  claim if @levels[cell] < 1000 { result is not none }
+
   var water = copy self
   for outlet in downstream(workings, cell) {
     water.pour(cell, outlet, min(water.levels[cell], cell_capacity - water.levels[outlet]))
