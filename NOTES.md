@@ -7,8 +7,8 @@
 ## Rules that must always hold
 1. Air moves only through tunnels that I've dug. What enters a junction leaves it, and the easier
    route gets more.
-2. Water never runs uphill, and every litre that came in is either still in the mine or was pumped
-   out.
+2. Water never runs uphill, and every litre that came in is either still in the mine or is counted
+   as pumped out.
 3. Every kilogram of copper is in the rock, in a tub, on a cart or sold.
 4. No crew works where the air, the heat or the water is dangerous, and a crew that has stopped can
    tell me why.
@@ -67,7 +67,8 @@ The guide and the list of keys in the game give the limits, reaches and prices.
 - A crew in danger withdraws and rests whatever its order, and keeps it. One with no way out acts as a
   free crew, also in who may share its face, and its order stands again once it has a way out.
 - In every view, a roof fall shows `%!` if it's urgent, `%+` if it's marked and `%%` if it isn't, and
-  the line under the map says so. The pens and `x` change its mark, and nobody clears one with none.
+  the line under the map says so. From 1%, it also gives the fall's water. The pens and `x` change its
+  mark, and nobody clears one with none.
 - Crews slow down below 80% air, above 28°C and from 15% water. They won't set out for a face below
   60% air, above 34°C or from 30% water.
 - What's around a crew alone decides whether it works or withdraws. To choose a job it may also read
@@ -105,7 +106,8 @@ The guide and the list of keys in the game give the limits, reaches and prices.
   fallen or flooded one. It's judged on the mine as `F` would leave it, before any more water runs, and
   the lowest-numbered crew is named. A crew that an old save left walled in stops no `F`.
 - Filling a cell pushes its water into the nearest room that it can run to, down or sideways but never
-  up. If that can't hold it all, `F` is refused.
+  up. Less than 1,000 L that's left over is bailed out at no extra cost, and counts as pumped out. With
+  1,000 L or more left, `F` is refused. It asks for a pump, or at a roof fall says that no hose reaches.
 - A spring or gas in a filled cell lets nothing in, but its two days run on, so it comes back if the
   cell is dug in that time.
 - A crew that's cut off says that every way out has been filled in if no tunnel at all joins it to the

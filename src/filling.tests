@@ -199,9 +199,9 @@ test "filling an abandoned cell of wet sandstone stops its leak, and loses none 
   expect game.mine.water.seeped == before.seeped + 6912
 }
 
-test "a sump can't be filled until it's pumped out, since its water could only go up" {
+test "a sump of 1,000 L can't be filled until it's pumped out, since its water could only go up" {
   var game = Game.new(1)
-  game.mine.water.seep(foot, each(1, 10_000))
+  game.mine.water.seep(foot, each(1000, 10_000))
   var poor = copy game
   poor.accounts.charge(35_000)
   expect game.refusal(foot) == "The water here has nowhere to go. Pump it out first."

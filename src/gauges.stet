@@ -127,12 +127,19 @@ pub fn inspect(game: Game, cell: Cell, lens: Lens) -> Text {
   if is_surface(cell) { return (["Surface"] + facts).join(" · ") }
   facts += match tile.ground {
     :solid => rock_facts(game, cell)
-    :rubble => ["Roof fall", clearing(tile.mark)]
+    :rubble => fall_facts(game, cell)
     :open if lens is :ore => haulage_facts(game, cell)
     :open => tunnel_facts(game, cell)
   }
 
   "{depth_in_meters(cell)} m · {facts.join(" · ")}"
+}
+
+fn fall_facts(game: Game, cell: Cell) -> List<Text> {
+  var facts: List<Text> = ["Roof fall", clearing(game.mine.workings.tiles[cell].mark)]
+  depth = game.mine.water.percent_full(cell)
+  if depth > 0 { facts.push("water {depth}%") }
+  facts
 }
 
 table clearing(mark: Mark) -> Str {

@@ -40,11 +40,11 @@ fn refused(reason: Str) -> Refused { Refused { reason } }
 
 // Returns what was done, in words for the player.
 pub fn carry_out(edit game: Game, order: Order) -> Text {
-  // Only filling moves any water. It lifts none, and none comes in or goes out.
+  // Only filling moves any water. It lifts none, lets none in and bails out less than 1,000 L.
   claim order is :fill(_) or game.mine.water == old game.mine.water
   claim water.has_not_risen((old game.mine.water).levels, game.mine.water.levels)
   claim game.mine.water.seeped == old game.mine.water.seeped
-    and game.mine.water.pumped == old game.mine.water.pumped
+    and 0 <= game.mine.water.pumped - old game.mine.water.pumped < 1000
 
   // No order moves any copper.
   claim game.ore.unmined == old game.ore.unmined
@@ -217,10 +217,18 @@ fn fill(edit game: Game, cell: Cell) -> Text {
     succeeds
   }
 
+  // So can one that holds less than 1,000 L, at least while no crew is underground.
+  claim if is_clear(old game, cell)
+      and (every crew in old game.crews { is_surface(crew.at) })
+      and (old game.mine.water).levels[cell] < 1000
+      and old game.accounts.cash >= 2000 {
+    succeeds
+  }
+
   check_fillable(game, cell)
   var filled = copy game.mine
   filled.water = game.mine.water.displaced(game.mine.workings, cell)
-    else fail refused("The water here has nowhere to go. Pump it out first.")
+    else fail refused(too_wet(game.mine.workings.tiles[cell].ground))
   filled.workings.fill(cell)
   prove every crew in game.crews {
     if game.mine.water.levels[cell] == 0 and crew.has_way_round(game.mine, cell) {
@@ -237,6 +245,11 @@ fn fill(edit game: Game, cell: Cell) -> Text {
   game.accounts.buy(fill_price)
   game.mine = filled
   "Filled in the tunnel at {depth_in_meters(cell)} m for {dollars(fill_price)}."
+}
+
+table too_wet(ground: workings.Ground) -> Str {
+  :rubble => "The water here has nowhere to go, and no hose reaches into a roof fall."
+  else    => "The water here has nowhere to go. Pump it out first."
 }
 
 // A tunnel or a roof fall, with no fitting, crew, cart or tub in it.

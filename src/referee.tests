@@ -433,7 +433,7 @@ fn try_filling(edit game: Game, cell: Cell) {
     expect game == before
     expect not is_vacant(game, cell)
       or game.ore.tubs_at(cell) > 0
-      or game.mine.water.levels[cell] > 0
+      or game.mine.water.levels[cell] >= 1000
       or first_victim(game, cell) is not none
     return
   }
@@ -441,7 +441,9 @@ fn try_filling(edit game: Game, cell: Cell) {
   tiles = game.mine.workings.tiles
   expect tiles[cell].ground is :solid and game.accounts.cash == before.accounts.cash - 2000
   expect game.mine.water.levels[cell] == 0
-  expect game.mine.water.levels.sum() == before.mine.water.levels.sum()
+  bailed = game.mine.water.pumped - before.mine.water.pumped
+  expect 0 <= bailed <= min(before.mine.water.levels[cell], 999)
+  expect game.mine.water.levels.sum() + bailed == before.mine.water.levels.sum()
   places = game.crews.map(crew => crew.at)
     + game.ore.carts.map(cart => cart.at)
     + game.ore.tubs.map(tub => tub.at)

@@ -6,6 +6,9 @@ import ./workings { Workings }
 
 pub const cell_capacity = 10_000
 
+// Filling a cell bails out less than this, since a pump can't keep a sump quite dry.
+const bailing_limit = 1000
+
 pub type Level = Int where 0 <= it <= cell_capacity
 
 pub type Water {
@@ -84,12 +87,12 @@ fn Water.level_out(edit self, workings: Workings, cell: Cell, side: Direction) {
 }
 
 // The water as it would be with all of this cell's pushed out, into the nearest room that it can
-// run to. Returns none if there's too little.
+// run to. What's left over is bailed out, and counts as pumped. Returns none if that's too much.
 pub fn Water.displaced(self, workings: Workings, cell: Cell) -> Water? {
   claim if result is some(after) {
     after.levels[cell] == 0
       and after.seeped == @seeped
-      and after.pumped == @pumped
+      and @pumped <= after.pumped < @pumped + 1000
       and has_not_risen(@levels, after.levels)
       and every other: Cell {
         if not workings.is_dug(other) { after.levels[other] <= @levels[other] }
@@ -106,7 +109,9 @@ pub fn Water.displaced(self, workings: Workings, cell: Cell) -> Water? {
     water.pour(cell, outlet, min(water.levels[cell], cell_capacity - water.levels[outlet]))
   }
 
-  if water.levels[cell] == 0 { water } else { none }
+  if water.levels[cell] >= bailing_limit { return none }
+  water.pump(cell, water.levels[cell])
+  water
 }
 
 // The other cells that water can get to from this one without rising, nearest first.

@@ -73,7 +73,9 @@ test "water that's displaced takes the nearest room, through doors and rubble bu
   expect [start, door, fall, sump].map(cell => after.levels[cell]) == [0, 10_000, 10_000, 9500]
 
   water.seep(start, 500)
-  expect water.displaced(mine, start) is not none
+  expect water.displaced(mine, start)?.pumped == 0
+  water.seep(start, 999)
+  expect water.displaced(mine, start)?.pumped == 999
   water.seep(start, 1)
   expect water.displaced(mine, start) is none
 }
@@ -95,7 +97,7 @@ fn room_below(mine: Workings, water: Water, start: Cell) -> Int {
   room
 }
 
-test "in any tunnels, a cell's water can be displaced just when there's room for it" (
+test "in any tunnels, just the water that there's no room for is bailed out, if it's under 1,000 L" (
   bytes: [u8; 64],
   gaps: [u8; 64],
 ) {
@@ -104,7 +106,8 @@ test "in any tunnels, a cell's water can be displaced just when there's room for
   var water = Water.new()
   for at, cell in cells { water.seep(cell, 10_000 - Int(gaps[at]) * 10) }
   for cell in cells {
-    expect (water.displaced(mine, cell) is not none)
-      == (water.levels[cell] <= room_below(mine, water, cell))
+    left_over = max(water.levels[cell] - room_below(mine, water, cell), 0)
+    expect water.displaced(mine, cell)?.pumped
+      == if left_over < 1000 { some(left_over) } else { none }
   }
 }
