@@ -609,3 +609,24 @@ test "from 1%, the line under the map gives a roof fall's water, in every view" 
   expect player.press("{each(1..=5)}").lines()[20].trim()
     == "100 m · Roof fall · not marked, so nobody will clear it{water}"
 }
+
+test "a crew that has set out for a face doesn't turn back when the air there drops below 60%" {
+  var player = Player.new()
+  player.press(down.repeat(2) + "u" + left.repeat(9) + "u" + down.repeat(3) + "t" + right.repeat(9))
+  player.press("tu" + down.repeat(10) + "u" + up.repeat(11) + right.repeat(3) + "v")
+  face = shaft_at(260)
+  expect player.run_to(531).contains("Day 4/180 22:30")
+  for tick in [531, 532] {
+    player.run_to(tick)
+    expect player.app.game.crews[1].duty == :walking(face)
+  }
+
+  player.run_to(533)
+  okafor = player.app.game.crews[1]
+  expect okafor.duty == :digging(face)
+  expect player.app.game.mine.climate.percent_fresh(okafor.at) == 58
+  player.run_to(628)
+  expect not player.app.game.mine.workings.is_open(face)
+  player.run_to(629)
+  expect player.app.game.mine.workings.is_open(face)
+}
