@@ -298,7 +298,8 @@ fn expect_true_reading(mine: Mine, danger: Danger) {
 fn expect_true_reasons(game: Game) {
   (mine, crews) = (game.mine, game.crews_now())
   all_marks = marked_cells(mine)
-  for crew in crews {
+  for index, crew in crews {
+    was = game.crews[index]
     has_way_out = reach(crew.at, cell => can_enter(mine, cell)).any(cell => cell < width)
     post = binding_post(mine, crew)
     marks = all_marks.filter(face => post is not some(center) or is_near(center, face))
@@ -306,8 +307,16 @@ fn expect_true_reasons(game: Game) {
     safe_cells = reach(crew.at, cell => can_enter(mine, cell) and is_safe(mine, cell))
     in_reach = marks.filter(face => sides(face).any(stand => tunnels.has(stand)))
     workable = in_reach.filter(face => sides(face).any(stand => {
-      stand == crew.at or safe_cells.has(stand) and is_inviting(mine, stand)
+      stand == crew.at or safe_cells.has(stand) and would_go(mine, was, face, stand)
     }))
+
+    // A crew turns back from a face that it could still have only for one that's as good.
+    if was.duty is :walking(first)
+        and crew.duty is :digging(face) | :walking(face)
+        and workable.has(first)
+        and not crews.any(other => has_face(other, first)) {
+      expect rank(mine, was, face) <= rank(mine, was, first)
+    }
 
     if crew.duty is :idle(_) | :cut_off {
       expect is_safe(mine, crew.at) and has_way_out == (crew.duty is :idle(_))
@@ -337,6 +346,7 @@ fn expect_true_reasons(game: Game) {
       :idle(:unsafe(danger)) => {
         expect workable != in_reach and tunnels.has(danger.at) and not is_inviting(mine, danger.at)
         expect_true_reading(mine, danger)
+        if was.duty is :walking(face) and in_reach == [face] { expect not is_safe(mine, danger.at) }
       }
       :cut_off => expect crew.explain(mine).contains("water or a fall")
         == reaches_surface(crew.at, cell => mine.workings.tiles[cell].ground is not :solid)
@@ -350,6 +360,26 @@ fn expect_true_reasons(game: Game) {
       :standing_by => expect crew.order is :called_up and crew.at < width
     }
   }
+}
+
+// Whether a crew that can get to `stand` safely would go there, to dig this face.
+fn would_go(mine: Mine, crew: Crew, face: Cell, stand: Cell) -> Bool {
+  crew.duty == :walking(face) or is_inviting(mine, stand)
+}
+
+// Lower is better: an urgent face first, and then the shortest safe walk.
+fn rank(mine: Mine, crew: Crew, face: Cell) -> (Bool, Int) {
+  var within = Set.of([crew.at]), steps = 0
+  while not sides(face).any(stand => {
+    stand == crew.at or within.has(stand) and would_go(mine, crew, face, stand)
+  }) {
+    expect steps < played_cells
+    further = within.keys().flat_map(cell => sides(cell))
+    within.extend(further.filter(cell => can_enter(mine, cell) and is_safe(mine, cell)))
+    steps += 1
+  }
+
+  (mine.workings.tiles[face].mark is not :urgent, steps)
 }
 
 fn binding_post(mine: Mine, crew: Crew) -> Cell? {
@@ -423,6 +453,33 @@ test "in any tunnels, crews that are posted and called up keep the rules, and sa
     expect_safety_first(game)
     memory.referee(edit game, wait % 30)
     expect_safety_first(game)
+  }
+}
+
+test "in any tunnels, however the water rises and falls, no crew turns back without cause" (
+  bytes: [u8; 64],
+  starts: [u8; 3],
+  marks: [(u8, Bool); 4],
+  command: Command,
+  tides: [[u8; 64]; 8],
+) {
+  var game = tangled_game(bytes, [0; 8], starts, :slate)
+  for (number, is_urgent) in marks {
+    game.mine.workings.mark(place(number), if is_urgent { :urgent } else { :normal })
+  }
+
+  give(edit game, command)
+  for tide in tides {
+    // The depths are from 20% to 41%, which takes in the limits for setting out and for
+    // withdrawing.
+    for number, depth in tide {
+      cell = place(u8(number))
+      game.mine.water.pump(cell, 10_000)
+      if is_open(game.mine, cell) { game.mine.water.seep(cell, 2000 + Int(depth) % 22 * 100) }
+    }
+
+    expect_true_reasons(game)
+    game.crews = crew.step(game.crews, game.mine, game.ore)
   }
 }
 
