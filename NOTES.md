@@ -25,11 +25,13 @@
    ever has three crews.
 10. No order keeps a crew in danger or stops it from digging itself out, and what a crew says is
     always true.
-11. Old saves open with every crew free, and a campaign without orders plays as it did before there
-    were any.
+11. Old saves open, even with a crew walled in, and those from before there were orders have every crew
+    free. A campaign without orders plays as it did before there were any, apart from the rules below
+    on a win at midnight and on the face that a crew is already walking to.
 12. Until it's dug again, nothing passes through a filled cell or leaks in at it.
 13. No `F` ever shuts a crew in. A refused one says why, changes nothing and costs nothing.
-14. A campaign in which I never press `F` plays as it did before tunnels could be filled.
+14. A campaign in which I never press `F` plays as it did before tunnels could be filled, apart from
+    the same two rules.
 
 ## Other rules
 The guide and the list of keys in the game give the limits, reaches and prices.
@@ -71,6 +73,9 @@ The guide and the list of keys in the game give the limits, reaches and prices.
   mark, and nobody clears one with none.
 - Crews slow down below 80% air, above 28°C and from 15% water. They won't set out for a face below
   60% air, above 34°C or from 30% water.
+- Those limits for setting out don't apply to the face that a crew is already walking to. Only those for
+  withdrawing do. It still chooses afresh at each tick, so it may turn to a more urgent or nearer face,
+  or lose its own to a nearer crew.
 - What's around a crew alone decides whether it works or withdraws. To choose a job it may also read
   the mine's gauges, so that it doesn't walk back into air that it has just fled.
 - Water has no pressure. It falls and levels out, but never rises by itself, even up the far side of

@@ -364,7 +364,11 @@ pub fn Crew.post(self) -> Cell? {
 
 // A crew with no way out sets its post aside, so that it can dig one.
 fn Crew.hand(self, exits: Walks) -> Hand {
-  Hand { at: @at, post: if @has_way_out(exits) { @post() } else { none } }
+  Hand {
+    at: @at,
+    post: if @has_way_out(exits) { @post() } else { none },
+    heading_for: if @duty is :walking(face) { face } else { none },
+  }
 }
 
 fn Crew.follow(self, assignment: Assignment, ore: Ore, exits: Walks) -> Crew {

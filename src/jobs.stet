@@ -1,6 +1,6 @@
 // Which crew digs which marked cell. Urgent marks come first, and then the nearest.
 import ./grid { Cell, Direction, are_adjacent, cell_count, neighbor }
-import ./hazards { Danger, danger_at }
+import ./hazards { Danger, Limits, danger_at }
 import ./mine { Mine }
 import ./posts
 import ./walks { Route, Walks }
@@ -12,7 +12,16 @@ pub type Holdup = nothing_marked | out_of_reach | faces_taken | unsafe(Danger)
 pub type Assignment = dig(face: Cell) | walk(face: Cell, step: Cell) | wait(Holdup)
 
 // A crew that's to be had for work. If it has a post, it takes only the faces there.
-pub data Hand { at: Cell, post: Cell? = none }
+pub data Hand {
+  at: Cell,
+  post: Cell? = none,
+  heading_for: Cell? = none,  // the face that it's already walking to
+}
+
+// What it will put up with at a face. Once it has set out for one, it needs no margin there.
+fn Hand.limits_at(self, face: Cell) -> Limits {
+  if @heading_for == face { hazards.safe } else { hazards.inviting }
+}
 
 // A face, and a cell to dig it from.
 data Site { face: Cell, stand: Cell }
@@ -167,7 +176,10 @@ fn make_offers(mine: Mine, crews: [Hand?], sites: [Site], is_safe: [Bool]) -> Li
     for site in sites {
       if not posts.allows(hand.post, site.face) { continue }
       steps = walks.steps(site.stand) else continue
-      if steps > 0 and danger_at(mine, site.stand, hazards.inviting) is not none { continue }
+      if steps > 0 and danger_at(mine, site.stand, hand.limits_at(site.face)) is not none {
+        continue
+      }
+
       is_urgent = mine.workings.tiles[site.face].mark is :urgent
       offers.push(Offer { crew, site, is_urgent, steps, is_posted: hand.post is not none })
     }
@@ -241,7 +253,7 @@ fn holdup(mine: Mine, hand: Hand, sites: [Site], offers: [Offer]) -> Holdup {
 
   for site in in_reach {
     if offers.any(offer => offer.site.face == site.face) { continue }
-    return :unsafe(obstacle(mine, tunnels, site.stand) else panic("a safe site is always offered"))
+    return :unsafe(obstacle(mine, hand, tunnels, site) else panic("a safe site is always offered"))
   }
 
   if not in_reach.is_empty() {
@@ -254,10 +266,10 @@ fn holdup(mine: Mine, hand: Hand, sites: [Site], offers: [Offer]) -> Holdup {
 }
 
 // What's wrong where a crew would stand, or else on the way there.
-fn obstacle(mine: Mine, tunnels: Walks, stand: Cell) -> Danger? {
+fn obstacle(mine: Mine, hand: Hand, tunnels: Walks, site: Site) -> Danger? {
   claim if result is some(danger) { danger.is_true(mine, hazards.inviting) }
 
-  var cell = stand, danger = danger_at(mine, stand, hazards.inviting)
+  var cell = site.stand, danger = danger_at(mine, site.stand, hand.limits_at(site.face))
   while danger is none and tunnels.steps(cell) != 0 {
     cell = tunnels.next_step(cell) else panic("the stand can be reached")
     danger = danger_at(mine, cell)

@@ -42,6 +42,27 @@ test "a crew stays at a face that it wouldn't set out for" {
   expect assign(mine, [free(0, 2)])[0] is some(:wait(:unsafe(_)))
 }
 
+test "a crew that's walking to a face gives it up only for what it would withdraw from" {
+  (face, stand, way) = (cell_at(3, 2), cell_at(2, 2), cell_at(1, 2))
+  hand = Hand { ..free(0, 2), heading_for: face }
+  var mine = mine_of(".\n...*")
+  mine.water.seep(stand, 3999)
+  expect assign(mine, [hand]) == [:walk(face, way)]
+
+  pool = each(stand, way)
+  mine.water.seep(pool, 4000 - mine.water.levels[pool])
+  expect assign(mine, [hand]) == [:wait(:unsafe(Danger { hazard: :water, at: pool, reading: 40 }))]
+}
+
+test "a crew that's walking to a face still takes a better one, if it would set out for that" {
+  (far, near, stand) = (cell_at(3, 2), cell_at(1, 3), cell_at(1, 2))
+  hand = Hand { ..free(0, 2), heading_for: far }
+  var mine = mine_of(".\n...*\n#*")
+  expect assign(mine, [hand]) == [:walk(near, stand)]
+  mine.water.seep(stand, 3000)
+  expect assign(mine, [hand]) == [:walk(far, stand)]
+}
+
 test "a posted crew's reasons speak only of its post" {
   // The face at the left is urgent, and is in reach and safe, but it's outside the post.
   (hand, pool) = (Hand { ..free(1, 1), post: cell_at(7, 1) }, cell_at(3, 1))

@@ -72,8 +72,16 @@ test "a power failure during a save leaves the old game or the new one"
 const before_orders: [u8] = embed "golden/before_orders.save.gz"
 const twenty_days_on: [u8] = embed "golden/before_orders_20_days_on.save.gz"
 
-test "a campaign from before there were orders opens, and plays exactly as it did then" {
+test "a campaign from before there were orders opens, and plays as then, but for turning back" {
   var resumed = decode(gzip.decompress(before_orders)) else panic("it didn't load")
-  for _ in 0..20 * 144 { resumed.step() }
+  for _ in 0..20 * 144 {
+    // Crews then chose at every tick as if they hadn't yet set out.
+    for edit crew in resumed.crews {
+      if crew.duty is :walking(_) { crew.duty = :idle(:nothing_marked) }
+    }
+
+    resumed.step()
+  }
+
   expect decode(gzip.decompress(twenty_days_on)) == resumed
 }
