@@ -1,8 +1,7 @@
 # Notes
 
 ## Open questions
-- `F` is refused at a crew, a cart or a tub, and where the cell's water could only go up, since rules
-  2, 3 and 5 outrank it. Should it rather move them aside, or bury the tub and the water?
+None.
 
 ## Rules that must always hold
 1. Air moves only through tunnels that I've dug. What enters a junction leaves it, and the easier
@@ -28,7 +27,8 @@
 11. Old saves open, even with a crew walled in, and those from before there were orders have every crew
     free. A campaign without orders plays as it did before there were any, apart from the rules below
     on a win at midnight and on the face that a crew is already walking to.
-12. Until it's dug again, nothing passes through a filled cell or leaks in at it.
+12. Until it's dug again, no air, water, crew or cart passes through a filled cell, and nothing leaks in
+    at it. But a pump that's walled in still lifts its water to the surface.
 13. No `F` ever shuts a crew in. A refused one says why, changes nothing and costs nothing.
 14. A campaign in which I never press `F` plays as it did before tunnels could be filled, apart from
     the same two rules.
@@ -64,8 +64,8 @@ The guide and the list of keys in the game give the limits, reaches and prices.
 - A crew that's called up walks to the surface as a withdrawing crew would, and stands by without
   resting. It takes no face, even a roof fall.
 - A crew that's called up and on the surface at every tick from one midnight to the next gets half
-  pay for that day, even if it's resting. So nobody does on day 1, or on the day that it's hired. One
-  that's called up on the surface at exactly 00:00 gets it for the day that's beginning.
+  pay for that day, even if it's resting. So nobody does on day 1. One that's called up on the surface
+  at exactly 00:00 gets it for the day that's beginning, even if it has only just been hired.
 - A crew in danger withdraws and rests whatever its order, and keeps it. One with no way out acts as a
   free crew, also in who may share its face, and its order stands again once it has a way out.
 - In every view, a roof fall shows `%!` if it's urgent, `%+` if it's marked and `%%` if it isn't, and
@@ -76,6 +76,7 @@ The guide and the list of keys in the game give the limits, reaches and prices.
 - Those limits for setting out don't apply to the face that a crew is already walking to. Only those for
   withdrawing do. It still chooses afresh at each tick, so it may turn to a more urgent or nearer face,
   or lose its own to a nearer crew.
+- A crew that won't go to a face waits where it is, and uses air there. A fan is the cure.
 - What's around a crew alone decides whether it works or withdraws. To choose a job it may also read
   the mine's gauges, so that it doesn't walk back into air that it has just fled.
 - Water has no pressure. It falls and levels out, but never rises by itself, even up the far side of
@@ -91,7 +92,7 @@ The guide and the list of keys in the game give the limits, reaches and prices.
   lasts until Tab, Esc with no pen down, or the crew is paid off or lost. After those last two, Tab
   starts again from the first crew.
 - Only a crew that's idle, resting or standing by can be paid off: the chosen one, or with none chosen
-  the last such crew. It leaves the map at once. The bunkhouse holds nine.
+  the last such crew. It leaves the map at once, and gets no wage for that day. The bunkhouse holds nine.
 - Carts fetch the oldest tub that they can reach. Without a powered hoist, they're winched at an
   eighth of the speed. A shut door or water of 25% slows them.
 - A machine that's on draws its power even when it has nothing to do. One that's short runs slower.
@@ -104,6 +105,7 @@ The guide and the list of keys in the game give the limits, reaches and prices.
   once it's dug again, its seepage. A rope or a hose stops above it.
 - A filled cell whose ore was worked out is drawn like slate, is called "Worked-out rock" and gives no
   tub.
+- `F` is refused at a crew, a cart or a tub, and never moves one aside.
 - `F` gives the first of these reasons that applies: no tunnel, a fitting, a crew, a cart, a tub (even
   under a roof fall), water with nowhere to go, a crew that it would shut in, too little cash.
 - `F` would shut a crew in if it, or the water that it pushes aside, would take the crew's last way out.

@@ -159,6 +159,15 @@ test "a rope and a hose stop above a filled cell" {
   expect ropes[shaft_head] and ropes[first] and ropes.count(has_rope => has_rope) == 2
 }
 
+test "a pump that's walled in still lifts its water to the surface" {
+  var game = Game.new(1)
+  game.mine.water.seep(foot, 600)
+  game.give(:build(junction, :pump))
+  expect game.give(:fill(junction - width)).starts_with("Filled")
+  game.step()
+  expect game.mine.water.pumped == 600
+}
+
 test "a filled roof fall is unmarked rock, with none of the work that was done on it" {
   var game = Game.new(1)
   game.mine.workings.collapse(foot)

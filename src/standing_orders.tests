@@ -147,6 +147,19 @@ test "half pay takes all of the day, from the stroke of midnight" {
   expect trial.wages_for_day(2) == wages
 }
 
+test "a crew that's hired and called up gets half pay that day only if it's exactly 00:00" {
+  (ticks_late, wages) = each((0, 225), (1, 450))
+  var trial = Trial.new(Game { ..Game.new(1), crews: [], tick: midnight_after(1) + ticks_late })
+  for order in [Order.hire, :call_up_all] { trial.give(order) }
+  expect trial.wages_for_day(2) == wages
+}
+
+test "a crew that's paid off gets no wage for that day" {
+  var trial = Trial.new(Game { ..Game.new(1), tick: midnight_after(1) - 1 })
+  trial.give(:dismiss(none))
+  expect trial.wages_for_day(1) == 450
+}
+
 test "a tick of freedom costs a day's half pay, but an order that's taken back at once doesn't" {
   (ticks_free, wages) = each((0, 450), (1, 900))
   var trial = Trial.new(Game { ..Game.new(1), tick: midnight_after(1) })
