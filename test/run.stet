@@ -77,4 +77,18 @@ fn main() {
   io.save("deep-copper/campaign.save", saves.encode(wet))
   sit([("", "Your aunt"), ("\r\x1b[BF", "Filled in the tunnel at 20 m"), ("+++ ", "Day 2/")])
   sit([("", "PAUSED"), ("\x1b[BF", "There's no tunnel here to fill.")])
+
+  // The same mine, with every crew under a fall that leaves only the shaft, and then not even that.
+  var fallen = largest_mine()
+  gate = game.shaft_head + 2 * width
+  for edit crew in fallen.crews { crew.at = gate + width }
+  for cell in 2 * width..3 * width {
+    if cell != gate { fallen.mine.workings.collapse(cell) }
+  }
+
+  io.save("deep-copper/campaign.save", saves.encode(fallen))
+  sit([("", "Your aunt"), ("\r\x1b[B\x1b[BF", "That would shut in Pascoe's crew.")])
+  fallen.mine.workings.collapse(gate)
+  io.save("deep-copper/campaign.save", saves.encode(fallen))
+  sit([("", "Your aunt"), ("\r+++ ", "Alarms"), ("\r", "9 Bevan  CUT OFF"), ("\t", "no way out.")])
 }
