@@ -241,15 +241,6 @@ pub spec fn Crew.has_way_round(self, mine: Mine, cell: Cell) -> Bool {
   }
 }
 
-pub proof fn way_round_is_kept(crew: Crew, before: Mine, after: Mine, cell: Cell) {
-  require crew.has_way_round(before, cell)
-  require every other: Cell {
-    if other != cell { after.is_passable(other) == before.is_passable(other) }
-  }
-
-  claim crew.can_walk_out(after)
-}
-
 pub spec fn Crew.is_joined_to_surface(self, mine: Mine) -> Bool {
   any route: Route { is_tunnel_down(mine, route.cells, @at) }
 }
@@ -439,6 +430,8 @@ pub fn Crew.is_shut_in_by(self, before: Mine, after: Mine) -> Bool {
 
   (exits, exits_left) = (ways_out(before), ways_out(after))
   proof search_matches_ways_out(before, exits, self)
+
+  // The same goes for the mine as it would be left.
   proof search_matches_ways_out(after, exits_left, self)
   if @has_way_out(exits) { return not @has_way_out(exits_left) }
   @is_walled_in(after) and not @is_walled_in(before)

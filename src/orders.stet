@@ -1,6 +1,6 @@
 // Everything that the player can do to a game.
 import ./accounts { dollars }
-import ./crew { Crew, StandingOrder, way_round_is_kept }
+import ./crew { Crew, StandingOrder }
 import ./game { Game, crew_names, shaft_head }
 import ./grid { Cell, Direction, depth_in_meters, is_surface, neighbor }
 import ./mine { stays_out_of_rock }
@@ -234,8 +234,6 @@ fn fill(edit game: Game, cell: Cell) -> Text {
     if game.mine.water.levels[cell] == 0 and crew.has_way_round(game.mine, cell) {
       crew.can_walk_out(filled)
     }
-  } by {
-    way_round_is_kept(crew, game.mine, filled, cell)
   }
 
   if game.crews.first_where(crew => crew.is_shut_in_by(game.mine, filled)) is some(crew) {
