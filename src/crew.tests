@@ -1,10 +1,6 @@
 import ./geology { Geology }
 import ./grid { Direction, cell_at, neighbor }
-import ./sketch
-
-fn mine_of(drawing: Str) -> Mine {
-  Mine { geology: Geology.uniform(:vein), workings: sketch.dig(drawing) }
-}
+import ./sketch { mine_of, place, tangled_mine }
 
 const untouched = Ore.survey(Geology.uniform(:vein))
 
@@ -79,10 +75,10 @@ fn has_way_out(mine: Mine, start: Cell) -> Bool {
 test "in any tunnels, a crew in danger reaches the surface just when there's a way" (
   bytes: [u8; 64],
   floods: [u8; 8],
-  place: u8,
+  number: u8,
 ) {
-  var mine = Mine { geology: Geology.uniform(:vein), workings: sketch.tangle(bytes) }
-  start = cell_at(place % 8, place / 8 % 8 + 1)
+  var mine = tangled_mine(bytes)
+  start = place(number)
   mine.workings.open_up(start)
   mine.water.seep(start, 5000)
   for index, flood in floods {
@@ -173,10 +169,10 @@ fn fewest_steps(mine: Mine, start: Cell, is_goal: fn(Cell) -> Bool) -> Int? {
 test "in any tunnels, a crew in danger takes a shortest way to the surface, or else to safety" (
   bytes: [u8; 64],
   floods: [u8; 64],
-  place: u8,
+  number: u8,
 ) {
-  var mine = Mine { geology: Geology.uniform(:vein), workings: sketch.tangle(bytes) }
-  start = cell_at(place % 8, place / 8 % 8 + 1)
+  var mine = tangled_mine(bytes)
+  start = place(number)
   mine.workings.open_up(start)
   mine.water.seep(start, each(4000, 7500))
   for index, flood in floods {

@@ -1,13 +1,6 @@
+import ./game { shaft_head }
 import ./geology { Geology }
-import ./mine { Mine }
-import ./ore { Ore }
-import ./sketch
-
-fn game_of(drawing: Str) -> Game {
-  var game = Game.new(1)
-  game.mine = Mine { geology: Geology.uniform(:slate), workings: sketch.dig(drawing) }
-  game
-}
+import ./sketch { crews_at, game_of }
 
 // The first three cells of the three rows under the surface.
 fn corner(game: Game, lens: Lens) -> List<Text> {
@@ -17,8 +10,8 @@ fn corner(game: Game, lens: Lens) -> List<Text> {
 }
 
 test "each view shows its own side of the same mine" {
-  var game = game_of("v#H\n...\n*%!")
-  game.crews[1].at = cell_at(0, 2)
+  var game = game_of("v#H\n...\n*%!", :slate)
+  game.crews = crews_at([shaft_head, cell_at(0, 2)])
   game.mine.water.seep(cell_at(1, 2), 4500)
   game.traffic[cell_at(1, 2)] = 700
   expect corner(game, :mine) == ["F↓░░H╗", "@2▄▄║", "++%!!!"]
@@ -40,8 +33,8 @@ test "the cursor is in sight at any size that has room for a cell" (
 }
 
 test "the water view shows a pump's hose, and crews in one cell are drawn together" {
-  var game = game_of("P##\n.##\n.##")
-  for edit crew in game.crews { crew.at = cell_at(0, 3) }
+  var game = game_of("P##\n.##\n.##", :slate)
+  game.crews = crews_at([cell_at(0, 3); 2])
   expect corner(game, :water) == ["P↑░░░░", "│ ░░░░", "@@░░░░"]
 }
 
@@ -51,7 +44,7 @@ test "any cell that takes a mark shows which it has, in every view and without c
   has_cursor: Bool,
   cell_width: u8,
 ) {
-  var game = game_of(if is_fall { "%" } else { "#" })
+  var game = game_of(if is_fall { "%" } else { "#" }, :slate)
   game.mine.geology = Geology.uniform(rock)
   cell = cell_at(0, 1)
   for lens in Lens.all {
@@ -71,8 +64,8 @@ test "in every view, a post shows without color on just its own cells, and hides
   column: u8,
   row: u8,
 ) {
-  var game = game_of("v#H\n...\n*%!")
-  game.crews[1].at = cell_at(0, 2)
+  var game = game_of("v#H\n...\n*%!", :slate)
+  game.crews = crews_at([shaft_head, cell_at(0, 2)])
   post = cell_at(column % width, row % 12)
   for lens in Lens.all {
     var plain = Frame.new((gutter + 2 * width, 20)), posted = Frame.new((gutter + 2 * width, 20))
@@ -94,9 +87,7 @@ test "in every view, a post shows without color on just its own cells, and hides
 }
 
 test "in every view, rock whose ore was worked out looks just like slate" {
-  var barren = game_of("#"), worked = game_of("#")
-  worked.mine.geology = Geology.uniform(each(:vein, :lode))
-  worked.ore = Ore.survey(worked.mine.geology)
+  var barren = game_of("#", :slate), worked = game_of("#", each(:vein, :lode))
   cell = cell_at(0, 1)
   expect corner(worked, :mine) != corner(barren, :mine)
 

@@ -7,6 +7,7 @@ import ./grid { Cell, cell_at, width }
 import ./mishaps { Mishap }
 import ./orders { Order }
 import ./saves
+import ./sketch { with_shaft_to }
 import ./workings { Kind, Tile }
 
 const junction = cell_at(shaft_column, 4)
@@ -40,12 +41,6 @@ fn Game.run_until_open(edit self, cell: Cell) -> Int {
 
 fn reloaded(game: Game) -> Game {
   saves.decode(saves.encode(game)) else panic("it didn't load")
-}
-
-fn with_shaft_to(last_row: Int) -> Game {
-  var game = Game.new(1)
-  for row in 1..=last_row { game.mine.workings.open_up(cell_at(shaft_column, row)) }
-  game
 }
 
 test "a tunnel is filled for $2,000, but not the surface or solid rock" {

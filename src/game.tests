@@ -1,6 +1,6 @@
 import ./calendar { ticks_per_day }
 import ./geology { Geology, first_vein_column, first_vein_row }
-import ./sketch
+import ./sketch { mine_of }
 
 fn Game.run_days(edit self, days: Int) {
   for _ in 0..days * ticks_per_day { @step() }
@@ -107,7 +107,7 @@ test "the end of the lease raises the alarm ahead of time" {
 
 test "a crew that's cut off raises the alarm, once" {
   var game = Game.new(1)
-  game.mine = Mine { geology: Geology.uniform(:granite), workings: sketch.dig("#\n.") }
+  game.mine = mine_of("#\n.")
   game.crews[0].at = cell_at(0, 2)
   for _ in 0..3 { game.step() }
   expect game.news.map(news => (news.text, news.is_alarm))
@@ -122,7 +122,7 @@ test "the goal can't be met without the lode" (seed: Int) {
 
 test "a crew that's trapped raises the alarm, and is lost if nobody helps" {
   var game = Game.new(1)
-  game.mine = Mine { geology: Geology.uniform(:granite), workings: sketch.dig("#\n.") }
+  game.mine = mine_of("#\n.")
   game.mine.water.seep(cell_at(0, 2), 5000)
   game.crews[0].at = cell_at(0, 2)
   game.step()

@@ -1,16 +1,9 @@
-import ./geology { Geology }
 import ./grid { Direction, cell_at, neighbor }
-import ./mine { Mine }
-import ./sketch
+import ./sketch { game_in, game_of, tangled_mine }
 import ./workings { Workings }
 
-fn game_of(take tunnels: Workings) -> Game {
-  mine = Mine { geology: Geology.uniform(:slate), workings: tunnels }
-  Game { ..Game.new(1), mine, generated_power: 600 }
-}
-
 test "two fans that blow against each other aren't said to have no way round" {
-  line = inspect(game_of(sketch.dig("v#v\n...")), cell_at(0, 1), :air)
+  line = inspect(game_of("v#v\n..."), cell_at(0, 1), :air)
   expect line.contains("air 100% fresh, fans opposed")
 }
 
@@ -36,7 +29,8 @@ test "in any tunnels, the reason that a fan gives for moving no air is true" (
   depth: u8,
 ) {
   // Beside the tangle, two shafts with a fan each meet at the bottom.
-  var tunnels = sketch.tangle(bytes)
+  var game = Game { ..game_in(tangled_mine(bytes)), generated_power: 600 }
+  edit tunnels = game.mine.workings
   bottom = 2 + depth % 7
   tunnels.open_up(cell_at(11, bottom))
   for column in [10, 12] {
@@ -44,15 +38,15 @@ test "in any tunnels, the reason that a fan gives for moving no air is true" (
     tunnels.fit(cell_at(column, 1), Fitting { kind: :fan, facing: each(:down, :up) })
   }
 
-  game = game_of(tunnels)
-  for cell, tile in tunnels.tiles {
+  dug = game.mine.workings
+  for cell, tile in dug.tiles {
     some(Fitting { kind: :fan, facing, .. }) = tile.fitting else continue
     line = inspect(game, cell, :air)
-    if has_way_round(cell, facing, at => tunnels.is_dug(at) and tunnels.active(at, :door) is none) {
+    if has_way_round(cell, facing, at => dug.is_dug(at) and dug.active(at, :door) is none) {
       expect not line.contains("no way round")
     }
 
-    if not has_way_round(cell, facing, at => tunnels.is_dug(at)) {
+    if not has_way_round(cell, facing, at => dug.is_dug(at)) {
       expect not line.contains("fans opposed")
     }
   }

@@ -1,14 +1,10 @@
 import ./geology { Geology }
 import ./grid { cell_at }
-import ./sketch
+import ./sketch { mine_of, place, tangled_mine }
 import ./walks { Walks }
 
-fn mine_of(drawing: Str) -> Mine {
-  Mine { geology: Geology.uniform(:vein), workings: sketch.dig(drawing) }
-}
-
-fn with_tubs(mine: Mine, cells: [Cell], carts: Int) -> Ore {
-  var ore = Ore.survey(mine.geology)
+fn with_tubs(cells: [Cell], carts: Int) -> Ore {
+  var ore = Ore.survey(Geology.uniform(:vein))
   for cell in cells { ore.fill_tub(cell_at(30, 50), 100, cell) }
   for _ in 0..carts { ore.add_cart(cell_at(0, 0)) }
   ore
@@ -17,7 +13,7 @@ fn with_tubs(mine: Mine, cells: [Cell], carts: Int) -> Ore {
 // Ticks for one cart to fetch one tub, or none if it never does.
 fn round_trip(drawing: Str, tub: Cell, hoist_percent: Int = 100) -> Int? {
   mine = mine_of(drawing)
-  var ore = with_tubs(mine, [tub], 1)
+  var ore = with_tubs([tub], 1)
   for ticks in 1..500 {
     _ = step(edit ore, mine, hoist_percent)
     if ore.sold > 0 { return ticks }
@@ -42,7 +38,7 @@ test "a shortcut speeds the carts, and a door in it slows them a little" {
 
 test "a tub behind a fall stays there, and doesn't hold up the others" {
   mine = mine_of(".\n..%.")
-  var ore = with_tubs(mine, [cell_at(3, 2), cell_at(1, 2)], 1)
+  var ore = with_tubs([cell_at(3, 2), cell_at(1, 2)], 1)
   for _ in 0..100 { _ = step(edit ore, mine, 100) }
   expect ore.sold == 100 and ore.tubs_at(cell_at(3, 2)) == 1
 }
@@ -57,14 +53,14 @@ test "water slows a cart from 25%, and stops it from 75%" {
 test "a cart goes round a flood, however much longer that takes" {
   var mine = mine_of(".\n...\n.#.\n...")
   mine.water.seep(cell_at(1, 2), 7500)
-  var ore = with_tubs(mine, [cell_at(2, 2)], 1), entered = List<Cell>()
+  var ore = with_tubs([cell_at(2, 2)], 1), entered = List<Cell>()
   for _ in 0..120 { entered += step(edit ore, mine, 100) }
   expect ore.sold == 100 and entered.has(cell_at(1, 4)) and not entered.has(cell_at(1, 2))
 }
 
 test "a loaded cart waits behind a flood, and comes up once it's pumped out" {
   var mine = mine_of(".\n...")
-  var ore = with_tubs(mine, [cell_at(2, 2)], 1)
+  var ore = with_tubs([cell_at(2, 2)], 1)
   while ore.carts[0].copper == 0 { _ = step(edit ore, mine, 100) }
   mine.water.seep(cell_at(1, 2), 7500)
   for _ in 0..50 { _ = step(edit ore, mine, 100) }
@@ -76,14 +72,14 @@ test "a loaded cart waits behind a flood, and comes up once it's pumped out" {
 
 test "the oldest tub is fetched first, even if another is nearer" {
   mine = mine_of(".\n....")
-  var ore = with_tubs(mine, [cell_at(3, 2), cell_at(1, 2)], 1)
+  var ore = with_tubs([cell_at(3, 2), cell_at(1, 2)], 1)
   while ore.sold == 0 { _ = step(edit ore, mine, 100) }
   expect ore.tubs.map(tub => tub.at) == [cell_at(1, 2)]
 }
 
 test "only one cart goes for each tub" {
   mine = mine_of(".\n..")
-  var ore = with_tubs(mine, [cell_at(1, 2), cell_at(1, 2)], 3)
+  var ore = with_tubs([cell_at(1, 2), cell_at(1, 2)], 3)
   _ = step(edit ore, mine, 100)
   expect ore.carts.count(cart => cart.errand is not none) == 2
 }
@@ -93,13 +89,13 @@ test "in any tunnels, carts sharing the work bring up just the tubs that have a 
   floods: [u8; 8],
   places: [u8; 4],
 ) {
-  var mine = Mine { geology: Geology.uniform(:vein), workings: sketch.tangle(bytes) }
+  var mine = tangled_mine(bytes)
   for index, flood in floods {
     mine.water.seep(cell_at(flood % 8, index + 1), Int(flood) * 50)
   }
 
-  cells: List<Cell> = places.map(place => cell_at(place % 8, place / 8 % 8 + 1))
-  var ore = with_tubs(mine, cells, 3)
+  cells: List<Cell> = places.map(place)
+  var ore = with_tubs(cells, 3)
   for _ in 0..700 {
     entered = step(edit ore, mine, 100)
     expect entered.all(cell => mine.is_passable(cell))
@@ -152,16 +148,14 @@ fn unclaimed(ore: Ore) -> List<Cell> {
 // Each number picks a cell of the tangle.
 type Event = tub(u8) | cart(u8) | flood(u8) | flood_cart(u8) | drain(u8) | dig(u8)
 
-fn place(number: u8) -> Cell { cell_at(number % 8, number / 8 % 8 + 1) }
-
 test "as tunnels open and close, every cart does just what a search for each tub would have it do" (
   bytes: [u8; 64],
   tubs: [u8; 6],
   carts: [u8; 3],
   events: [(Event, u8); 12],
 ) {
-  var mine = Mine { geology: Geology.uniform(:vein), workings: sketch.tangle(bytes) }
-  var ore = with_tubs(mine, tubs.map(place), 2)
+  var mine = tangled_mine(bytes)
+  var ore = with_tubs(tubs.map(place), 2)
   for number in carts { ore.add_cart(place(number)) }
   for (event, wait) in events {
     match event {

@@ -1,12 +1,9 @@
 import ./climate { Fouling }
-import ./geology { Geology }
 import ./grid { cell_at }
 import ./power { Speeds }
-import ./sketch
+import ./sketch { mine_of }
 
-fn shaft(rows: Int) -> Mine {
-  Mine { geology: Geology.uniform(:granite), workings: sketch.dig(".\n".repeat(rows)) }
-}
+fn shaft(rows: Int) -> Mine { mine_of(".\n".repeat(rows)) }
 
 test "water slows a crew, then keeps it away, and then drives it out" {
   var mine = shaft(1)

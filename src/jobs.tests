@@ -1,10 +1,5 @@
-import ./geology { Geology }
 import ./grid { cell_at }
-import ./sketch
-
-fn mine_of(drawing: Str) -> Mine {
-  Mine { geology: Geology.uniform(:slate), workings: sketch.dig(drawing) }
-}
+import ./sketch { mine_of }
 
 fn free(column: Int, row: Int) -> Hand { Hand { at: cell_at(column, row) } }
 

@@ -1,11 +1,10 @@
 import ./geology { Rock }
-import ./sketch
+import ./sketch { mine_of }
 import ./workings { hose_rows }
 
 // A shaft through wet rock, 20 rows deep, with `sump` at the bottom.
 fn after_a_day(sump: Str, pump_percent: Int, rock: Rock = :aquifer) -> Mine {
-  var mine = Mine { geology: Geology.uniform(rock), workings: sketch.dig(".\n".repeat(19) + sump) }
-
+  var mine = mine_of(".\n".repeat(19) + sump, rock)
   for _ in 0..144 {
     mine.step(Speeds { fans: 100, pumps: pump_percent, hoists: 100 }, [])
   }

@@ -1,14 +1,9 @@
 import ./geology { shaft_column }
 import ./grid { cell_at }
+import ./sketch { with_shaft_to }
 import ./workings { Fitting }
 
 const deep = cell_at(shaft_column, 9)
-
-fn with_deep_shaft() -> Game {
-  var game = Game.new(1)
-  for row in 1..=9 { game.mine.workings.open_up(cell_at(shaft_column, row)) }
-  game
-}
 
 fn Game.run_ticks(edit self, ticks: Int) {
   for _ in 0..ticks { @step() }
@@ -28,14 +23,14 @@ test "a power cut comes with a day's warning, and ends" {
 }
 
 test "a spring floods the shaft, and its water is counted" {
-  var game = with_deep_shaft()
+  var game = with_shaft_to(9)
   begin(edit game, :inrush(deep), in_days: 0, days: 2)
   game.run_ticks(40)
   expect game.mine.water.is_flooded(deep) and game.mine.water.seeped >= 10_000
 }
 
 test "gas fouls the air" {
-  var game = with_deep_shaft()
+  var game = with_shaft_to(9)
   begin(edit game, :gas(deep), in_days: 0, days: 2)
   game.run_ticks(10)
   expect game.mine.climate.percent_fresh(deep) < 50
@@ -44,7 +39,7 @@ test "gas fouls the air" {
 test "every kind of mishap happens, and no roof falls on a crew or a cart" {
   var kinds = Set<Text>()
   for seed in 0..60 {
-    var game = with_deep_shaft(), rng = random.new(seed)
+    var game = with_shaft_to(9), rng = random.new(seed)
     game.crews[0].at = deep
     game.ore.add_cart(cell_at(shaft_column, 8))
     strike(edit game, edit rng)
@@ -56,7 +51,7 @@ test "every kind of mishap happens, and no roof falls on a crew or a cart" {
 }
 
 test "each mishap is what its alarm says, and no roof falls on a fitting" {
-  var game = with_deep_shaft(), rng = random.new(each(0..20))
+  var game = with_shaft_to(9), rng = random.new(each(0..20))
   for row in 7..=8 {
     game.mine.workings.fit(cell_at(shaft_column, row), Fitting { kind: :door })
   }
@@ -76,7 +71,7 @@ test "each mishap is what its alarm says, and no roof falls on a fitting" {
 
 // The ticks at which something goes wrong in the first 60 days.
 fn unlucky_ticks(seed: Int) -> List<Int> {
-  var game = Game { ..with_deep_shaft(), seed, crews: [] }, ticks = List<Int>()
+  var game = Game { ..with_shaft_to(9), seed, crews: [] }, ticks = List<Int>()
   game.accounts.refund(100_000)
   for _ in 0..60 * ticks_per_day {
     game.step()

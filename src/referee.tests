@@ -9,8 +9,7 @@ import ./hazards { Danger }
 import ./mine { Mine }
 import ./mishaps { Mishap, Trouble }
 import ./orders { Order }
-import ./ore { Ore }
-import ./sketch
+import ./sketch { crews_at, game_in, game_of, place, tangled_mine }
 import ./workings { Kind }
 
 // Each number picks a cell of the tangle.
@@ -31,21 +30,15 @@ type Command = post(u8, u8) | call_up(u8) | free(u8) | call_up_all | free_all
 // The rows that play can reach.
 const played_cells = 10 * width
 
-fn place(number: u8) -> Cell { cell_at(number % 8, number / 8 % 8 + 1) }
-
 fn tangled_game(bytes: [u8; 64], floods: [u8; 8], starts: [u8; 3], rock: Rock) -> Game {
-  var mine = Mine { geology: Geology.uniform(rock), workings: sketch.tangle(bytes) }
+  var mine = tangled_mine(bytes, rock)
   for start in starts { mine.workings.open_up(place(start)) }
   for index, flood in floods {
     cell = cell_at(flood % 8, index + 1)
     if mine.workings.is_dug(cell) { mine.water.seep(cell, Int(flood) * 50) }
   }
 
-  var game = Game { seed: 1, ore: Ore.survey(mine.geology), mine }
-  for index, start in starts {
-    game.crews.push(Crew { name: crew_names[index], at: place(start) })
-  }
-
+  var game = Game { ..game_in(mine), crews: crews_at(starts.map(place)) }
   game.ore.add_cart(place(starts[0]))
   game
 }
@@ -580,9 +573,7 @@ test "a crew that a flood or a fall shuts in raises the alarm, whatever it's doi
   // Seed 4 brings the roof down on the one vacant cell that's deep enough, in tick 1921.
   (drawing, stand, is_flood) =
     each((".\n.#.....\n...", cell_at(2, 2), true), (".\n".repeat(7) + ".", cell_at(0, 8), false))
-  mine = Mine { geology: Geology.uniform(:vein), workings: sketch.dig(drawing) }
-  var game = Game { seed: 4, tick: 1920, ore: Ore.survey(mine.geology), mine }
-  game.crews.push(Crew { name: "Pascoe", at: stand })
+  var game = Game { ..game_of(drawing, :vein), seed: 4, tick: 1920, crews: crews_at([stand]) }
   if is_flood {
     for column in 0..3 { game.mine.water.seep(cell_at(column, 3), 7499) }
   }
@@ -606,10 +597,8 @@ test "however long an emergency lasts, and however danger comes and goes, each a
   turns: [(Turn, u8); 8],
 ) {
   (gate, pocket) = (cell_at(0, 1), cell_at(0, 2))
-  mine = Mine { geology: Geology.uniform(:granite), workings: sketch.dig(".\n.") }
-  var game = Game { seed: 1, ore: Ore.survey(mine.geology), mine }, memory = Memory {}
+  var game = Game { ..game_of(".\n."), crews: crews_at([pocket]) }, memory = Memory {}
   game.accounts.refund(100_000)
-  game.crews.push(Crew { name: "Pascoe", at: pocket })
   for (turn, wait) in [(Turn.shut_in, u8(0)), (:flood, 3)] + turns[..] {
     match turn {
       :dig_out => game.mine.workings.mark(gate, :normal)

@@ -1,7 +1,10 @@
-// Draws small mines for tests.
-import ./game { Game, shaft_head }
-import ./geology { shaft_column }
+// Sets up small mines and games for tests.
+import ./crew { Crew }
+import ./game { Game, crew_names, shaft_head }
+import ./geology { Geology, Rock, shaft_column }
 import ./grid { Cell, Direction, cell_at, cell_count }
+import ./mine { Mine }
+import ./ore { Ore }
 import ./workings { Fitting, Workings }
 
 fn fan(facing: Direction) -> Fitting { Fitting { kind: :fan, facing } }
@@ -46,11 +49,43 @@ pub fn tangle(bytes: [u8; 64]) -> Workings {
   dig(drawing)
 }
 
+// The cell of a tangle that a generated number picks.
+pub fn place(number: u8) -> Cell { cell_at(number % 8, number / 8 % 8 + 1) }
+
+// A mine that's all of one rock. Granite has no ore, and no water seeps from it.
+pub fn mine_of(drawing: Str, rock: Rock = :granite) -> Mine {
+  Mine { geology: Geology.uniform(rock), workings: dig(drawing) }
+}
+
+pub fn tangled_mine(bytes: [u8; 64], rock: Rock = :granite) -> Mine {
+  Mine { geology: Geology.uniform(rock), workings: tangle(bytes) }
+}
+
+// A game with no crews or carts.
+pub fn game_in(take mine: Mine) -> Game { Game { seed: 1, ore: Ore.survey(mine.geology), mine } }
+
+pub fn game_of(drawing: Str, rock: Rock = :granite) -> Game { game_in(mine_of(drawing, rock)) }
+
+// A crew in each cell: Pascoe's, then Okafor's, and so on.
+pub fn crews_at(cells: [Cell]) -> List<Crew> {
+  List.filled_by(cells.size, index => Crew { name: crew_names[index], at: cells[index] })
+}
+
 // Switches off the machine in this cell, or opens its door, if it has one.
 pub fn switch_off(edit mine: Workings, cell: Cell) {
   if mine.tiles[cell].fitting is some(fitting) {
     mine.fit(cell, Fitting { ..fitting, is_on: false })
   }
+}
+
+// The cell at this depth, straight under the shaft head.
+pub fn shaft_at(meters: Int) -> Cell { cell_at(shaft_column, meters / 20) }
+
+// A new campaign, with its shaft dug down to this row.
+pub fn with_shaft_to(last_row: Int) -> Game {
+  var game = Game.new(1)
+  for row in 1..=last_row { game.mine.workings.open_up(cell_at(shaft_column, row)) }
+  game
 }
 
 // The first cell of the gallery in `gallery_game`, and the last.
@@ -59,8 +94,7 @@ pub const gallery_end = gallery_mouth + 19
 
 // A new campaign with no crews, its shaft dug to 200 m and a gallery running right from its foot.
 pub fn gallery_game(last: Cell = gallery_end) -> Game {
-  var game = Game { ..Game.new(1), crews: [] }
-  for row in 1..=10 { game.mine.workings.open_up(cell_at(shaft_column, row)) }
+  var game = Game { ..with_shaft_to(10), crews: [] }
   for cell in gallery_mouth..=last { game.mine.workings.open_up(cell) }
   game
 }

@@ -2,14 +2,11 @@
 import ./calendar { ticks_per_day }
 import ./crew { Crew }
 import ./game { Game, shaft_head }
-import ./geology { Geology }
 import ./grid { Cell, width }
-import ./mine { Mine }
 import ./mishaps { Mishap }
 import ./orders { Order }
-import ./ore { Ore }
 import ./saves
-import ./sketch { gallery_game, gallery_mouth }
+import ./sketch { gallery_game, gallery_mouth, game_of }
 
 const far_end = gallery_mouth + 4
 
@@ -285,14 +282,13 @@ test "two crews fill a tub sooner, and get no more from the cell" {
 // Two posted crews stand on either side of one face of ore, with no carts. Pascoe's is at the
 // right.
 fn pincer() -> Game {
-  mine = Mine { geology: Geology.uniform(:vein), workings: sketch.dig(".#.\n.*.") }
   crews = [("Pascoe", pincer_face + 1), ("Okafor", pincer_face - 1)].map(((name, at)) => Crew {
     name,
     at,
     order: :posted(pincer_face),
   })
 
-  Game { seed: 1, ore: Ore.survey(mine.geology), mine, crews }
+  Game { ..game_of(".#.\n.*.", :vein), crews }
 }
 
 const pincer_face = 2 * width + 1

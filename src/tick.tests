@@ -10,13 +10,7 @@ import ./mishaps { Mishap }
 import ./orders
 import ./ore { Ore }
 import ./power { Priority, Speeds }
-import ./sketch
-
-// A mine with no crews or carts. No water seeps from granite.
-fn game_of(drawing: Str, rock: Rock = :granite) -> Game {
-  mine = Mine { geology: Geology.uniform(rock), workings: sketch.dig(drawing) }
-  Game { seed: 1, ore: Ore.survey(mine.geology), mine }
-}
+import ./sketch { game_of }
 
 // A supply of power, and the speeds that it gives to a 30 kW fan, a 20 kW pump and a 40 kW hoist.
 data Supply {

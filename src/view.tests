@@ -3,7 +3,7 @@ import ./game { Game }
 import ./grid { Cell, cell_at }
 import ./hazards { Danger }
 import ./mishaps { Mishap }
-import ./sketch { gallery_game, gallery_mouth, game_with_books }
+import ./sketch { gallery_game, gallery_mouth, game_with_books, shaft_at }
 
 const down = "\x1b[B"
 const up = "\x1b[A"
@@ -382,8 +382,6 @@ test "F fills the tunnel under the cursor while the clock is paused, and f still
   expect player.press("F").contains("There's no tunnel here to fill.")
   expect player.press("\x1b[Af").contains("Fitted a fan")
 }
-
-fn shaft_at(meters: Int) -> Cell { cell_at(9, meters / 20) }
 
 fn Player.fill(edit self, cell: Cell) -> Text {
   @app.cursor = cell

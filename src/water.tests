@@ -102,7 +102,7 @@ test "in any tunnels, just the water that there's no room for is bailed out, if 
   gaps: [u8; 64],
 ) {
   mine = sketch.tangle(bytes)
-  cells = List.filled_by(64, at => cell_at(at % 8, at / 8 + 1)).filter(cell => mine.is_dug(cell))
+  cells = List.filled_by(64, at => sketch.place(u8(at))).filter(cell => mine.is_dug(cell))
   var water = Water.new()
   for at, cell in cells { water.seep(cell, 10_000 - Int(gaps[at]) * 10) }
   for cell in cells {
