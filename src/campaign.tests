@@ -1,9 +1,10 @@
 // Plays a whole campaign by the player's orders alone, to show that the game can be won.
-import ./calendar { ticks_per_day }
+import ./calendar { ticks_per_day, ticks_per_hour }
 import ./game { Game }
 import ./geology { shaft_column }
 import ./grid { Cell, cell_at, column_of, width }
 import ./orders { Order }
+import ./play { Playable, Trial }
 import ./power
 import ./saves
 import ./workings { Kind }
@@ -17,26 +18,9 @@ const upcast = shaft_column + 2
 const roof = 53
 const floor = 58
 
-// `twin` gets the same orders as `game`, but is saved and loaded every day.
-type Manager { game: Game, twin: Game }
-
-fn Manager.try_order(edit self, order: Order) {
-  _ = orders.carry_out(edit @game, order) catch _ { "" }
-  _ = orders.carry_out(edit @twin, order) catch _ { "" }
-}
-
-fn Manager.pass_an_hour(edit self) {
-  for _ in 0..6 {
-    @game.step()
-    @twin.step()
-  }
-
-  if @game.tick % ticks_per_day == 0 {
-    @twin = saves.decode(saves.encode(@twin)) else panic("it didn't load")
-    expect @twin == @game
-    expect_nothing_lost(@game)
-  }
-
+fn Trial.pass_an_hour(edit self) {
+  @run_ticks(ticks_per_hour)
+  if @game.tick % ticks_per_day == 0 { expect_nothing_lost(@game) }
   @keep_house()
 }
 
@@ -51,23 +35,23 @@ fn expect_nothing_lost(game: Game) {
   }
 }
 
-fn Manager.keep_house(edit self) {
+fn Trial.keep_house(edit self) {
   (cash, wanted) = (@game.accounts.cash, power.demand(@game.mine.workings).total())
-  if cash < 10_000 { @try_order(:borrow) }
-  if cash > 50_000 { @try_order(:repay) }
-  if wanted > @game.generated_power + 20 { @try_order(:buy_generator) }
+  if cash < 10_000 { @act(:borrow) }
+  if cash > 50_000 { @act(:repay) }
+  if wanted > @game.generated_power + 20 { @act(:buy_generator) }
   needs_carts = @game.crews.any(crew => crew.duty is :waiting_for_carts)
-  if needs_carts and @game.tick % 36 == 0 and @game.ore.carts.size < 20 { @try_order(:buy_cart) }
+  if needs_carts and @game.tick % 36 == 0 and @game.ore.carts.size < 20 { @act(:buy_cart) }
 }
 
-fn Manager.build(edit self, column: Int, row: Int, kind: Kind) {
+fn Trial.build(edit self, column: Int, row: Int, kind: Kind) {
   while @game.accounts.cash < kind.price and @game.ending is none { @pass_an_hour() }
-  @try_order(:build(cell_at(column, row), kind))
+  @act(:build(cell_at(column, row), kind))
 }
 
 // Digs these cells before anything else, and waits until they're open.
-fn Manager.dig(edit self, cells: [Cell]) {
-  for cell in cells { @try_order(:mark(cell, :urgent)) }
+fn Trial.dig(edit self, cells: [Cell]) {
+  for cell in cells { @act(:mark(cell, :urgent)) }
   while @game.ending is none and not cells.all(cell => @game.mine.workings.is_open(cell)) {
     @pass_an_hour()
   }
@@ -81,17 +65,15 @@ fn across(row: Int, from: Int, to: Int) -> List<Cell> {
   List.filled_by(to - from + 1, at => cell_at(from + at, row))
 }
 
-fn Manager.mark_ore(edit self, from_row: Int, to_row: Int) {
+fn Trial.mark_ore(edit self, from_row: Int, to_row: Int) {
   for cell in from_row * width..to_row * width {
-    if @game.ore.unmined[cell] > 0 and column_of(cell) != pillar {
-      @try_order(:mark(cell, :normal))
-    }
+    if @game.ore.unmined[cell] > 0 and column_of(cell) != pillar { @act(:mark(cell, :normal)) }
   }
 }
 
 // Sinks both shafts a crosscut at a time, and works the veins that they pass through.
-fn Manager.sink_shafts(edit self) {
-  @try_order(:hire)
+fn Trial.sink_shafts(edit self) {
+  @act(:hire)
   @mark_ore(1, 8)
   @dig(down(upcast, 1, 3))
   for _ in 0..2 { @build(upcast, 1, :fan) }  // The second order turns it to blow up.
@@ -102,7 +84,7 @@ fn Manager.sink_shafts(edit self) {
     @build(pillar, above, :door)
     for column in [intake, upcast] {
       // Two pumps stay under the aquifer.
-      if above != 38 { @try_order(:clear(cell_at(column, above))) }
+      if above != 38 { @act(:clear(cell_at(column, above))) }
       if row >= 13 { @build(column, row, :pump) }
     }
 
@@ -110,7 +92,7 @@ fn Manager.sink_shafts(edit self) {
     if row >= 34 { @build(intake, row / 4 - 3, :fan) }
     if row is 26 | 47 {
       @mark_ore(row - 6, row)
-      for _ in 0..2 { @try_order(:hire) }
+      for _ in 0..2 { @act(:hire) }
     }
 
     above = row
@@ -118,7 +100,7 @@ fn Manager.sink_shafts(edit self) {
 }
 
 // Leads the air out under the lode and back over it, and then mines from the far end back.
-fn Manager.work_the_lode(edit self) {
+fn Trial.work_the_lode(edit self) {
   @dig(down(intake, 51, roof) + down(upcast, 51, roof) + across(roof, intake, 13))
   @build(pillar, 51, :door)
   @build(13, roof, :pump)
@@ -126,7 +108,7 @@ fn Manager.work_the_lode(edit self) {
   @build(pillar, roof, :door)
   for column in [17, 21, 25] {
     @dig(across(roof, column - 4, column))
-    @try_order(:clear(cell_at(column - 4, roof)))
+    @act(:clear(cell_at(column - 4, roof)))
     @build(column, roof, :pump)
     @dig(across(floor, column - 4, column) + down(column, roof, floor))
     @build(column - 4, roof + 1, :door)
@@ -140,7 +122,7 @@ fn Manager.work_the_lode(edit self) {
 
 test "a careful manager wins, and saving every day makes no difference" {
   set_time_limit(300s)
-  var manager = Manager { game: Game.new(1), twin: Game.new(1) }
+  var manager = Trial.new(Game.new(1), reload_every: ticks_per_day)
   manager.sink_shafts()
   manager.work_the_lode()
   while manager.game.ending is none { manager.pass_an_hour() }

@@ -6,6 +6,7 @@ import ./geology { shaft_column }
 import ./grid { Cell, cell_at, width }
 import ./mishaps { Mishap }
 import ./orders { Order }
+import ./play { Playable, reloaded }
 import ./saves
 import ./sketch { with_shaft_to }
 import ./workings { Kind, Tile }
@@ -13,43 +14,21 @@ import ./workings { Kind, Tile }
 const junction = cell_at(shaft_column, 4)
 const foot = cell_at(shaft_column, 5)
 
-fn Game.give(edit self, order: Order) -> ignorable Text {
-  orders.carry_out(edit self, order) catch e { e.reason }
-}
-
 // Why this cell can't be filled. Trying has to change nothing.
 fn Game.refusal(self, cell: Cell) -> Text {
   var tried = copy self
-  reason = tried.give(:fill(cell))
+  reason = tried.act(:fill(cell))
   expect tried == self
   reason
 }
 
-fn Game.run_to(edit self, tick: Int) {
-  while @tick < tick { @step() }
-}
-
-// Returns the tick on which the cell opens.
-fn Game.run_until_open(edit self, cell: Cell) -> Int {
-  while not @mine.workings.is_open(cell) {
-    expect @tick < 1000
-    @step()
-  }
-
-  @tick
-}
-
-fn reloaded(game: Game) -> Game {
-  saves.decode(saves.encode(game)) else panic("it didn't load")
-}
-
 test "a tunnel is filled for $2,000, but not the surface or solid rock" {
   var game = Game.new(1)
-  expect game.give(:fill(foot)) == "Filled in the tunnel at 100 m for $2,000."
+  expect game.act(:fill(foot)) == "Filled in the tunnel at 100 m for $2,000."
   expect game.mine.workings.tiles[foot] == Tile { ground: :solid, mark: :unmarked }
 
   soil = shaft_head + width + 1
-  game.give(:mark(soil, :normal))
+  game.act(:mark(soil, :normal))
   expect game.refusal(each(foot, shaft_head, shaft_head + 1, soil))
     == "There's no tunnel here to fill."
   expect game.mine.workings.is_marked(soil) and game.accounts.cash == 33_000
@@ -57,7 +36,7 @@ test "a tunnel is filled for $2,000, but not the surface or solid rock" {
 
 test "filling counts with the day's other costs" {
   var game = Game.new(1)
-  game.give(:fill(foot))
+  game.act(:fill(foot))
   game.run_to(108)
   expect game.accounts.yesterday.purchases == 2000
 }
@@ -65,9 +44,9 @@ test "filling counts with the day's other costs" {
 test "a filled cell is dug again with its rock's effort, whether or not the game is reloaded" {
   is_reloaded = each(false, true)
   var game = Game.new(1)
-  game.give(:fill(foot))
+  game.act(:fill(foot))
   if is_reloaded { game = reloaded(game) }
-  game.give(:mark(foot, :normal))
+  game.act(:mark(foot, :normal))
   game.run_to(4)
   expect game.crews[0].duty == :walking(foot)
   game.run_to(5)
@@ -80,23 +59,23 @@ test "a filled cell is dug again with its rock's effort, whether or not the game
 test "a fitting has to be sold first, and is named" {
   var game = Game.new(1)
   kind = each(Kind.all)
-  game.give(:build(junction + 1, kind))
-  if each(false, true) { game.give(:switch(junction + 1)) }
+  game.act(:build(junction + 1, kind))
+  if each(false, true) { game.act(:switch(junction + 1)) }
   expect game.refusal(junction + 1) == "There's a {kind.name} here. Sell it first with x."
 }
 
 test "once its door is sold, a cell can be filled if there's the cash" {
   var game = Game.new(1)
-  game.give(:build(junction + 1, :door))
-  game.give(:clear(junction + 1))
+  game.act(:build(junction + 1, :door))
+  game.act(:clear(junction + 1))
 
   var poor = copy game
   poor.accounts.charge(poor.accounts.cash - 1999)
   expect poor.refusal(junction + 1) == "That takes $2,000, and you have $1,999."
   poor.accounts.refund(1)
-  expect poor.give(:fill(junction + 1)).starts_with("Filled") and poor.accounts.cash == 0
+  expect poor.act(:fill(junction + 1)).starts_with("Filled") and poor.accounts.cash == 0
 
-  expect game.give(:fill(junction + 1)) == "Filled in the tunnel at 80 m for $2,000."
+  expect game.act(:fill(junction + 1)) == "Filled in the tunnel at 80 m for $2,000."
   expect game.accounts.cash == 32_750
 }
 
@@ -120,10 +99,10 @@ test "no air passes a filled cell" {
   var game = Game.new(1)
   for row in 1..=4 { game.mine.workings.open_up(cell_at(shaft_column + 2, row)) }
   fan = cell_at(shaft_column + 2, 1)
-  expect game.give(:build(fan, :fan)).contains("It blows down")
+  expect game.act(:build(fan, :fan)).contains("It blows down")
   expect gauges.inspect(game, fan, :air).contains("126 m³/s")
 
-  game.give(:fill(junction + 1))
+  game.act(:fill(junction + 1))
   game.step()
   airflow = game.mine.airflow(game.speeds())
   for row in 1..=4 {
@@ -137,7 +116,7 @@ test "no air passes a filled cell" {
 
 test "no water passes a filled cell, or seeps in at it" {
   var open = with_shaft_to(20), filled = with_shaft_to(20)
-  filled.give(:fill(cell_at(shaft_column, 16)))
+  filled.act(:fill(cell_at(shaft_column, 16)))
   open.run_to(144)
   filled.run_to(144)
   expect open.mine.water.seeped == 6912 and filled.mine.water.seeped == 3888
@@ -147,8 +126,8 @@ test "no water passes a filled cell, or seeps in at it" {
 test "a rope and a hose stop above a filled cell" {
   var game = Game.new(1)
   (first, second) = (shaft_head + width, shaft_head + 2 * width)
-  game.give(:build(first, :pump))
-  game.give(:fill(second + width))
+  game.act(:build(first, :pump))
+  game.act(:fill(second + width))
   expect game.mine.workings.hoses() == [[first, second]]
   ropes = game.mine.workings.ropes()
   expect ropes[shaft_head] and ropes[first] and ropes.count(has_rope => has_rope) == 2
@@ -157,8 +136,8 @@ test "a rope and a hose stop above a filled cell" {
 test "a pump that's walled in still lifts its water to the surface" {
   var game = Game.new(1)
   game.mine.water.seep(foot, 600)
-  game.give(:build(junction, :pump))
-  expect game.give(:fill(junction - width)).starts_with("Filled")
+  game.act(:build(junction, :pump))
+  expect game.act(:fill(junction - width)).starts_with("Filled")
   game.step()
   expect game.mine.water.pumped == 600
 }
@@ -167,7 +146,7 @@ test "a filled roof fall is unmarked rock, with none of the work that was done o
   var game = Game.new(1)
   game.mine.workings.collapse(foot)
   game.run_to(each(0, 20))
-  expect game.give(:fill(foot)) == "Filled in the tunnel at 100 m for $2,000."
+  expect game.act(:fill(foot)) == "Filled in the tunnel at 100 m for $2,000."
   expect game.mine.workings.tiles[foot] == Tile { ground: :solid, mark: :unmarked, progress: 0 }
   expect gauges.inspect(game, foot, :mine).starts_with("100 m · Slate")
   expect game.crews_now().map(crew => crew.explain(game.mine))
@@ -176,8 +155,8 @@ test "a filled roof fall is unmarked rock, with none of the work that was done o
 
 test "a spring or gas lets nothing in at a filled cell, until it's dug again" {
   var calm = Game.new(1)
-  calm.give(:fill(foot))
-  calm.give(:mark(foot, :normal))
+  calm.act(:fill(foot))
+  calm.act(:mark(foot, :normal))
   var troubled = copy calm
   troubled.mishaps.push(Mishap { trouble: each(:inrush(foot), :gas(foot)), start: 0, end: 288 })
 
@@ -196,7 +175,7 @@ test "filling an abandoned cell of wet sandstone stops its leak, and loses none 
   before = game.mine.water
   expect game.mine.geology.rock(abandoned) is :aquifer and before.levels[abandoned] > 0
 
-  expect game.give(:fill(abandoned)) == "Filled in the tunnel at 340 m for $2,000."
+  expect game.act(:fill(abandoned)) == "Filled in the tunnel at 340 m for $2,000."
   expect game.mine.water.levels[abandoned] == 0
   expect game.mine.water.levels.sum() == before.levels.sum()
   game.run_to(10 + 144)
@@ -211,9 +190,9 @@ test "a sump of 1,000 L can't be filled until it's pumped out, since its water c
   expect game.refusal(foot) == "The water here has nowhere to go. Pump it out first."
   expect poor.refusal(foot) == game.refusal(foot)
 
-  game.give(:build(junction, :pump))
+  game.act(:build(junction, :pump))
   game.run_to(17)
-  expect game.give(:fill(foot)).starts_with("Filled")
+  expect game.act(:fill(foot)).starts_with("Filled")
 }
 
 test "no water moves if there's too little cash" {
@@ -226,23 +205,23 @@ test "no water moves if there's too little cash" {
 test "ore that was worked out doesn't come back" {
   vein = junction + 3
   var worked = Game.new(1)
-  worked.give(:mark(vein, :normal))
+  worked.act(:mark(vein, :normal))
   worked.run_to(3 * 144)
   expect worked.mine.workings.is_open(vein) and worked.ore.sold == 600
 
   var game = Game { ..Game.new(1), ore: worked.ore }
   game.mine.workings.open_up(vein)
-  game.give(:fill(vein))
+  game.act(:fill(vein))
   expect gauges.inspect(game, vein, :mine)
     == "80 m · Worked-out rock · 11 h to dig · 16°C · seeps 1 L a tick"
   expect gauges.inspect(game, vein + 1, :mine).starts_with("80 m · Copper vein · 600 kg")
-  expect game.give(:mark_vein(vein)) == "Put the cursor on ore to mark its whole vein."
+  expect game.act(:mark_vein(vein)) == "Put the cursor on ore to mark its whole vein."
 
   var beside = copy game
-  beside.give(:mark_vein(vein + 1))
+  beside.act(:mark_vein(vein + 1))
   expect not beside.mine.workings.is_marked(vein)
 
-  game.give(:mark(vein, :normal))
+  game.act(:mark(vein, :normal))
   expect game.run_until_open(vein) == 70 and game.ore == worked.ore
 }
 
@@ -252,11 +231,11 @@ test "a crew that an old save left walled in says so, raises one alarm and can d
   game.crews = [Crew { name: "Pascoe", at: junction, order: each(:free, :called_up) }]
   game.mine.workings.fill(gate)
   game = reloaded(game)
-  expect game.give(:fill(foot)).starts_with("Filled")
+  expect game.act(:fill(foot)).starts_with("Filled")
   expect game.crews_now()[0].explain(game.mine) == "is cut off: every way out has been filled in"
   game.run_to(5)
-  game.give(:mark(gate, :normal))
-  _ = game.run_until_open(gate)
+  game.act(:mark(gate, :normal))
+  game.run_until_open(gate)
   expect game.news.map(news => (news.tick, news.is_alarm, news.text))
     == [(1, true, "Pascoe's crew is cut off: every way out has been filled in.")]
   expect game.crews[0].emergency is none
@@ -268,14 +247,14 @@ test "a crew that still has a tunnel to the surface blames what blocks that" {
   for row in 1..=4 { game.mine.workings.open_up(cell_at(shaft_column + 2, row)) }
   if each(false, true) {
     game.mine.workings.collapse(junction + 1)
-    game.give(:clear(junction + 1))
+    game.act(:clear(junction + 1))
   } else {
     game.mine.water.seep(junction + 1, 7500)
   }
 
   expect game.refusal(junction - width) == "That would shut in Pascoe's crew."
   game.mine.workings.collapse(junction - width)
-  expect game.give(:fill(junction - width)).starts_with("Filled")
+  expect game.act(:fill(junction - width)).starts_with("Filled")
   expect game.crews_now()[0].explain(game.mine)
     == "is cut off: water or a fall blocks every way out"
 }
@@ -290,9 +269,9 @@ test "F is refused if the water that it pushes aside would flood a crew's last w
   var game = Game.new(1)
   game.mine.workings.open_up(pocket)
   game.mine.water.seep(pocket, litres)
-  game.give(:hire)
+  game.act(:hire)
   for at in [1, 2] { game.crews[at].at = junction }
-  expect game.give(:fill(pocket)) == answer
+  expect game.act(:fill(pocket)) == answer
 }
 
 test "water with nowhere to go is given as the reason before a crew that would be shut in" {

@@ -1,10 +1,7 @@
 import ./calendar { ticks_per_day }
 import ./geology { Geology, first_vein_column, first_vein_row }
+import ./play { Playable }
 import ./sketch { mine_of }
-
-fn Game.run_days(edit self, days: Int) {
-  for _ in 0..days * ticks_per_day { @step() }
-}
 
 fn Game.has_heard(self, text: Str) -> Bool { @news.any(news => news.text.contains(text)) }
 
@@ -12,7 +9,7 @@ test "a marked cell of ore is dug, hauled and sold" {
   var game = Game.new(1)
   face = cell_at(first_vein_column, first_vein_row)
   game.mine.workings.mark(face, :normal)
-  game.run_days(3)
+  game.run_ticks(3 * ticks_per_day)
   expect game.mine.workings.is_open(face) and game.ore.sold == 600
   expect game.traffic[cell_at(shaft_column, 2)] > 0
   expect game.crews.all(each => each.duty == :idle(:nothing_marked))
@@ -24,14 +21,14 @@ test "one shaft can't give enough air to work out the first vein" {
     if game.ore.unmined[cell] > 0 { game.mine.workings.mark(cell, :normal) }
   }
 
-  game.run_days(20)
+  game.run_ticks(20 * ticks_per_day)
   expect 2000 < game.ore.sold < 8000
   expect game.crews.all(each => each.explain(game.mine).contains("bad air"))
 }
 
 test "a mine that's left idle is foreclosed, with warning, and then nothing more happens" {
   var game = Game.new(1)
-  game.run_days(40)
+  game.run_ticks(40 * ticks_per_day)
   expect game.ending == :foreclosed and game.has_heard("will foreclose in 1 day.")
   ended = game
   game.step()
@@ -84,7 +81,7 @@ test "the copper that's sold on the stroke of midnight counts toward a win" {
 test "the bank forecloses at the seventh midnight in overdraft" {
   var game = Game.new(1)
   game.accounts.charge(40_000)
-  game.run_days(8)
+  game.run_ticks(8 * ticks_per_day)
   expect game.ending == :foreclosed and game.tick == 108 + 6 * ticks_per_day
 }
 
@@ -92,7 +89,7 @@ test "each crew is paid at midnight, and the day's traffic fades" {
   var game = Game.new(1)
   game.crews.push(Crew { name: "Rojas", at: shaft_head })
   game.traffic[shaft_head] = 800
-  game.run_days(1)
+  game.run_ticks(ticks_per_day)
   expect game.accounts.yesterday.wages == 3 * 450 and game.traffic[shaft_head] == 400
 }
 
@@ -109,7 +106,7 @@ test "a crew that's cut off raises the alarm, once" {
   var game = Game.new(1)
   game.mine = mine_of("#\n.")
   game.crews[0].at = cell_at(0, 2)
-  for _ in 0..3 { game.step() }
+  game.run_ticks(3)
   expect game.news.map(news => (news.text, news.is_alarm))
     == [("Pascoe's crew is cut off: every way out has been filled in.", true)]
 }
@@ -134,8 +131,8 @@ test "a crew that's trapped raises the alarm, and is lost if nobody helps" {
       place: cell_at(0, 2),
     },
   ]
-  game.run_days(3)
+  game.run_ticks(3 * ticks_per_day)
   expect game.crews.size == 1 and game.crews_lost == 1 and game.accounts.cash < 0
-  game.run_days(1)
+  game.run_ticks(ticks_per_day)
   expect game.accounts.yesterday.purchases == 40_000
 }

@@ -9,6 +9,7 @@ import ./calendar
 import ./grid { cell_at }
 import ./mishaps { Mishap, Trouble }
 import ./orders
+import ./play { Playable }
 
 const save_file = "/saves/deep-copper/campaign.save"
 
@@ -36,7 +37,7 @@ fn start_and_hire(arguments: Str = "") -> HostProcess {
   sitting
 }
 
-fn saved_game() -> Game? { saves.decode(try read_file_bytes(save_file)) }
+fn saved_game(file: Str = save_file) -> Game? { saves.decode(try read_file_bytes(file)) }
 
 test "q saves, and the next sitting carries on from there" with scenarios {
   with_machine(() => {
@@ -63,7 +64,7 @@ test "a campaign that's reopened in the thick of things runs on just as it would
     game.mishaps.push(Mishap { trouble, start: 75, end: 400 })
   }
 
-  for _ in 0..80 { game.step() }
+  game.run_to(80)
   expect not game.ore.tubs.is_empty() or game.ore.carts.any(cart => cart.copper > 0)
   with_machine(() => {
     write_file(save_file, saves.encode(game))
@@ -77,7 +78,7 @@ test "a campaign that's reopened in the thick of things runs on just as it would
     expect resumed.tick > game.tick
 
     var unbroken = copy game
-    while unbroken.tick < resumed.tick { unbroken.step() }
+    unbroken.run_to(resumed.tick)
     expect resumed == unbroken
   })
 }
@@ -194,7 +195,7 @@ test "a save that's a link is refused before the screen opens, but its target is
     sitting = start_and_hire("real")
     sitting.type_text("q")
     expect sitting.wait_for_exit(1s) == 0
-    expect saves.decode(read_file_bytes(real_file) else [])?.crews.size == 3
+    expect saved_game(real_file)?.crews.size == 3
   })
 }
 
@@ -231,6 +232,6 @@ test "a campaign still opens and saves if only its folder is a link" with scenar
     sitting = start_and_hire()
     sitting.type_text("q")
     expect sitting.wait_for_exit(1s) == 0
-    expect saves.decode(read_file_bytes("/elsewhere/campaign.save") else [])?.crews.size == 3
+    expect saved_game("/elsewhere/campaign.save")?.crews.size == 3
   })
 }

@@ -1,13 +1,10 @@
 import ./geology { shaft_column }
 import ./grid { cell_at }
+import ./play { Playable }
 import ./sketch { with_shaft_to }
 import ./workings { Fitting }
 
 const deep = cell_at(shaft_column, 9)
-
-fn Game.run_ticks(edit self, ticks: Int) {
-  for _ in 0..ticks { @step() }
-}
 
 test "a power cut comes with a day's warning, and ends" {
   var game = Game.new(1)

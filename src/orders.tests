@@ -1,17 +1,14 @@
 import ./geology { first_vein_column, first_vein_row, shaft_column }
 import ./grid { cell_at }
+import ./play { Playable }
 
 const junction = cell_at(shaft_column, first_vein_row)
 
-fn answer(edit game: Game, order: Order) -> Text {
-  carry_out(edit game, order) catch e { e.reason }
-}
-
 test "a fan is bought once, and then turned toward each tunnel in turn" {
   var game = Game.new(1)
-  expect answer(edit game, :build(junction, :fan)).contains("It blows down")
+  expect game.act(:build(junction, :fan)).contains("It blows down")
   for facing in ["right", "up", "down"] {
-    expect answer(edit game, :build(junction, :fan)) == "The fan now blows {facing}."
+    expect game.act(:build(junction, :fan)) == "The fan now blows {facing}."
   }
 
   expect game.accounts.cash == 31_000
@@ -19,46 +16,46 @@ test "a fan is bought once, and then turned toward each tunnel in turn" {
 
 test "a fitting can be switched, and sold for half its price" {
   var game = Game.new(1)
-  _ = answer(edit game, :build(junction, :door))
-  expect answer(edit game, :switch(junction)) == "The door is open."
-  expect answer(edit game, :build(junction, :pump)).starts_with("There's a door here")
-  expect answer(edit game, :clear(junction)) == "Sold the door for $250."
+  game.act(:build(junction, :door))
+  expect game.act(:switch(junction)) == "The door is open."
+  expect game.act(:build(junction, :pump)).starts_with("There's a door here")
+  expect game.act(:clear(junction)) == "Sold the door for $250."
   expect game.mine == Game.new(1).mine and game.accounts.cash == 34_750
 }
 
 test "a fitting needs a tunnel" {
   var game = Game.new(1)
-  expect answer(edit game, :build(cell_at(0, 9), :hoist)) == "A hoist has to go in an open tunnel."
-  expect answer(edit game, :build(cell_at(0, 0), :fan)) == "A fan has to go underground."
-  expect answer(edit game, :build(cell_at(0, 0), :hoist)).starts_with("Fitted a hoist")
+  expect game.act(:build(cell_at(0, 9), :hoist)) == "A hoist has to go in an open tunnel."
+  expect game.act(:build(cell_at(0, 0), :fan)) == "A fan has to go underground."
+  expect game.act(:build(cell_at(0, 0), :hoist)).starts_with("Fitted a hoist")
 }
 
 test "a whole vein can be marked at once" {
   var game = Game.new(1)
-  expect answer(edit game, :mark_vein(cell_at(first_vein_column, first_vein_row)))
+  expect game.act(:mark_vein(cell_at(first_vein_column, first_vein_row)))
     == "Marked 16 cells of ore."
 }
 
 test "the bunkhouse holds nine crews, and one that's cut off can't be paid off" {
   var game = Game.new(1)
-  for _ in 0..7 { _ = answer(edit game, :hire) }
-  expect answer(edit game, :hire) == "The bunkhouse is full."
+  for _ in 0..7 { game.act(:hire) }
+  expect game.act(:hire) == "The bunkhouse is full."
   game.crews[8].at = junction
   game.mine.water.seep(junction - grid.width, 7500)
   expect game.crews_now()[8].duty == :cut_off
-  expect answer(edit game, :dismiss(none)) == "Paid off Tanaka's crew."
+  expect game.act(:dismiss(none)) == "Paid off Tanaka's crew."
 }
 
 test "whether a crew can be paid off goes by what it says now" {
   face = cell_at(first_vein_column, first_vein_row)
   var game = Game.new(1)
-  _ = answer(edit game, :dismiss(none))
-  _ = answer(edit game, :mark(face, :normal))
-  expect answer(edit game, :dismiss(none))
+  game.act(:dismiss(none))
+  game.act(:mark(face, :normal))
+  expect game.act(:dismiss(none))
     == "Only a crew that's idle, resting or standing by can be paid off."
   game.step()
-  _ = answer(edit game, :clear(face))
-  expect answer(edit game, :dismiss(none)) == "Paid off Pascoe's crew."
+  game.act(:clear(face))
+  expect game.act(:dismiss(none)) == "Paid off Pascoe's crew."
 }
 
 test "a crew in danger can't be paid off, whether or not it has a way out" {
@@ -66,27 +63,27 @@ test "a crew in danger can't be paid off, whether or not it has a way out" {
   for edit crew in game.crews { crew.at = junction }
   game.mine.water.seep(junction, 4000)
   game.mine.water.seep(junction - grid.width, each(0, 7500))
-  expect answer(edit game, :dismiss(none))
+  expect game.act(:dismiss(none))
     == "Only a crew that's idle, resting or standing by can be paid off."
 }
 
 test "a cart is paid for, and the power house holds 600 kW" {
   var game = Game { ..Game.new(1), generated_power: 540 }
-  expect answer(edit game, :buy_cart) == "Bought a cart for $1,500. You have 3."
-  expect answer(edit game, :buy_generator).ends_with("You have 600 kW.")
-  expect answer(edit game, :buy_generator) == "The power house is full."
+  expect game.act(:buy_cart) == "Bought a cart for $1,500. You have 3."
+  expect game.act(:buy_generator).ends_with("You have 600 kW.")
+  expect game.act(:buy_generator) == "The power house is full."
   expect game.accounts.cash == 35_000 - 1500 - 14_000
 }
 
 test "no order is taken once the campaign is over" (order: Order) {
   var game = Game { ..Game.new(1), ending: :won }
-  expect answer(edit game, order) == "The campaign is over."
+  expect game.act(order) == "The campaign is over."
 }
 
 test "what you can't afford is refused" {
   var game = Game.new(1)
-  for _ in 0..2 { _ = answer(edit game, :buy_generator) }
-  expect answer(edit game, :buy_generator) == "That takes $14,000, and you have $7,000."
+  for _ in 0..2 { game.act(:buy_generator) }
+  expect game.act(:buy_generator) == "That takes $14,000, and you have $7,000."
   expect game.power_supply() == 240
 }
 
@@ -103,6 +100,6 @@ test "an order that's refused changes nothing" (orders: List<Order>) {
 
 test "an order is refused if there's no crew to take it" {
   var game = Game { ..Game.new(1), crews: [] }
-  expect answer(edit game, each(:instruct(0, :free), :dismiss(0))) == "There's no such crew."
-  expect answer(edit game, each(:call_up_all, :free_all)) == "You have no crews."
+  expect game.act(each(:instruct(0, :free), :dismiss(0))) == "There's no such crew."
+  expect game.act(each(:call_up_all, :free_all)) == "You have no crews."
 }

@@ -9,6 +9,7 @@ import ./hazards { Danger }
 import ./mine { Mine }
 import ./mishaps { Mishap, Trouble }
 import ./orders { Order }
+import ./play { Playable }
 import ./sketch { crews_at, game_in, game_of, place, tangled_mine }
 import ./workings { Kind }
 
@@ -59,7 +60,7 @@ fn make(edit game: Game, move: Move) {
     }
   }
 
-  _ = orders.carry_out(edit game, order) catch _ { "" }
+  game.act(order)
 }
 
 fn give(edit game: Game, command: Command) {
@@ -72,7 +73,7 @@ fn give(edit game: Game, command: Command) {
     :free_all => :free_all
   }
 
-  _ = orders.carry_out(edit game, order) catch _ { "" }
+  game.act(order)
 }
 
 fn begin(edit game: Game, trouble: Trouble, cell: Cell) {
@@ -531,11 +532,11 @@ test "in any tunnels, F is refused for a crew's sake just when it would shut tha
     cell = place(u8(number))
     if game.crews.any(crew => crew.at == cell) { continue }
     var tried = copy game, deserted = Game { ..game, crews: [] }
-    answer = orders.carry_out(edit tried, :fill(cell)) catch e { e.reason }
+    answer = tried.act(:fill(cell))
     if first_victim(game, cell) is some(name) {
       expect answer == "That would shut in {name}'s crew." and tried == game
     } else {
-      expect answer == (orders.carry_out(edit deserted, :fill(cell)) catch e { e.reason })
+      expect answer == deserted.act(:fill(cell))
     }
   }
 }
@@ -625,7 +626,7 @@ test "in any tunnels, F minds only 1,000 L or more, and asks for a pump only whe
   for at, cell in cells { game.mine.water.seep(cell, Int(depths[at]) * 50) }
   for cell in cells {
     var tried = copy game
-    answer = orders.carry_out(edit tried, :fill(cell)) catch e { e.reason }
+    answer = tried.act(:fill(cell))
     if not answer.starts_with("The water here") { continue }
     expect game.mine.water.levels[cell] >= 1000 and tried == game
     has_room_for_pump = (orders.carry_out(edit tried, :build(cell, :pump)).size > 0) catch _ {

@@ -3,6 +3,7 @@ import system { FakeDisk }
 import ./geology { first_vein_column, first_vein_row, shaft_column }
 import ./grid { cell_at }
 import ./orders { Order }
+import ./play { Playable, Trial, loaded }
 
 // A mine with crews at work, carts on the move, a fan, a pump and mishaps about to begin.
 fn busy_game(seed: Int) -> Game {
@@ -28,21 +29,14 @@ fn busy_game(seed: Int) -> Game {
   game
 }
 
-fn play(edit game: Game, order: Order) {
-  _ = orders.carry_out(edit game, order) catch _ { "" }
-  for _ in 0..60 { game.step() }
-}
-
 test "a game that's saved and loaded again and again carries on just like one that isn't" (
   seed: u8,
   moves: [Order; 6],
 ) {
-  var unbroken = busy_game(seed), resumed = busy_game(seed)
+  var trial = Trial.new(busy_game(seed), reload_every: 60)
   for order in moves {
-    play(edit unbroken, order)
-    play(edit resumed, order)
-    resumed = decode(encode(resumed)) else panic("it didn't load")
-    expect resumed == unbroken
+    trial.act(order)
+    trial.run_ticks(60)
   }
 }
 
@@ -63,8 +57,8 @@ test "a power failure during a save leaves the old game or the new one"
   var is_saved = true
   save("campaign.save", newer) catch _ { is_saved = false }
   Disk.restart(each(0..4))
-  loaded = load("campaign.save")
-  expect loaded == newer or loaded == older and not is_saved
+  found = load("campaign.save")
+  expect found == newer or found == older and not is_saved
 }
 
 // The program wrote these before crews took orders: four crews at work on a vein and two shafts,
@@ -73,7 +67,7 @@ const before_orders: [u8] = embed "golden/before_orders.save.gz"
 const twenty_days_on: [u8] = embed "golden/before_orders_20_days_on.save.gz"
 
 test "a campaign from before there were orders opens, and plays as then, but for turning back" {
-  var resumed = decode(gzip.decompress(before_orders)) else panic("it didn't load")
+  var resumed = loaded(gzip.decompress(before_orders))
   for _ in 0..20 * 144 {
     // Crews then chose at every tick as if they hadn't yet set out.
     for edit crew in resumed.crews {

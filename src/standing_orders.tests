@@ -5,6 +5,7 @@ import ./game { Game, shaft_head }
 import ./grid { Cell, width }
 import ./mishaps { Mishap }
 import ./orders { Order }
+import ./play { Playable, Trial }
 import ./saves
 import ./sketch { gallery_game, gallery_mouth, game_of }
 
@@ -12,37 +13,6 @@ const far_end = gallery_mouth + 4
 
 // At 20 m, five columns right of the shaft.
 const soil = shaft_head + width + 5
-
-// `twin` gets the same orders as `game`, but is saved and loaded after every tick.
-type Trial { game: Game, twin: Game }
-
-fn Trial.new(game: Game) -> Trial { Trial { game, twin: game } }
-
-fn Trial.give(edit self, order: Order) -> ignorable Text {
-  _ = orders.carry_out(edit @twin, order) catch _ { "" }
-  orders.carry_out(edit @game, order) catch e { e.reason }
-}
-
-fn Trial.step(edit self) {
-  @game.step()
-  @twin.step()
-  @twin = saves.decode(saves.encode(@twin)) else panic("it didn't load")
-  expect @twin == @game
-}
-
-fn Trial.run_to(edit self, tick: Int) {
-  while @game.tick < tick { @step() }
-}
-
-// Returns the tick on which it comes true.
-fn Trial.run_until(edit self, is_done: fn(Game) -> Bool) -> ignorable Int {
-  while not is_done(@game) {
-    expect @game.tick < 3 * ticks_per_day
-    @step()
-  }
-
-  @game.tick
-}
 
 fn Trial.says(self, index: Size) -> Text { @game.crews_now()[index].explain(@game.mine) }
 
@@ -65,11 +35,11 @@ fn gassed(take game: Game) -> Game {
 
 test "crews that are called up stop work, walk to the surface and stand by" {
   var trial = Trial.new(short_gallery())
-  trial.give(:mark(far_end + 1, :normal))
-  trial.give(:call_up_all)
+  trial.act(:mark(far_end + 1, :normal))
+  trial.act(:call_up_all)
   for _ in 0..15 {
     expect trial.says(0) == "is coming up, as you ordered"
-    expect trial.give(:dismiss(0)).starts_with("Only a crew") and trial.game.crews.size == 2
+    expect trial.act(:dismiss(0)).starts_with("Only a crew") and trial.game.crews.size == 2
     trial.step()
   }
 
@@ -77,14 +47,14 @@ test "crews that are called up stop work, walk to the surface and stand by" {
   expect trial.says(0) == "is standing by on the surface"
   trial.run_to(40)
   expect trial.game.mine.workings.tiles[far_end + 1].progress == 0 and trial.news().is_empty()
-  expect trial.give(:dismiss(0)) == "Paid off Pascoe's crew."
+  expect trial.act(:dismiss(0)) == "Paid off Pascoe's crew."
 }
 
 test "a crew that's called up digs itself out and then comes up, and gets no help from another" {
   var start = short_gallery()
   start.mine.workings.collapse(gallery_mouth)
   var trial = Trial.new(start)
-  trial.give(:call_up_all)
+  trial.act(:call_up_all)
   (opened, surfaced) = (33, 45)
   for tick in 1..=surfaced {
     trial.step()
@@ -99,7 +69,7 @@ test "a crew that's called up digs itself out and then comes up, and gets no hel
 
 test "a crew that's called up in danger withdraws and rests, and then stands by" {
   var trial = Trial.new(gassed(short_gallery()))
-  trial.give(:instruct(0, :called_up))
+  trial.act(:instruct(0, :called_up))
   trial.step()
   expect trial.says(0).starts_with("is withdrawing from bad air")
   expect trial.run_until(game => game.crews[0].duty is :resting(_, _)) == 16
@@ -108,10 +78,10 @@ test "a crew that's called up in danger withdraws and rests, and then stands by"
 
 test "a crew that's freed on its way up goes back to its face" {
   var trial = Trial.new(short_gallery())
-  trial.give(:mark(far_end + 1, :normal))
-  trial.give(:call_up_all)
+  trial.act(:mark(far_end + 1, :normal))
+  trial.act(:call_up_all)
   trial.run_to(3)
-  trial.give(:instruct(0, :free))
+  trial.act(:instruct(0, :free))
   expect trial.run_until(game => game.crews[0].duty == :digging(far_end + 1)) == 7
 }
 
@@ -125,14 +95,14 @@ fn midnight_after(day: Int) -> Int { day * ticks_per_day - 36 }
 
 test "a crew gets half pay for each whole day that it's called up on the surface" {
   var trial = Trial.new(short_gallery())
-  trial.give(:mark(far_end + 1, :normal))
-  trial.give(:call_up_all)
+  trial.act(:mark(far_end + 1, :normal))
+  trial.act(:call_up_all)
   expect trial.wages_for_day(1) == 900
   expect trial.wages_for_day(2) == 450
   trial.run_to(300)
-  trial.give(:instruct(0, :free))
+  trial.act(:instruct(0, :free))
   trial.run_to(306)
-  trial.give(:instruct(0, :called_up))
+  trial.act(:instruct(0, :called_up))
   expect trial.wages_for_day(3) == 675
 }
 
@@ -140,31 +110,31 @@ test "half pay takes all of the day, from the stroke of midnight" {
   // It takes Pascoe's crew 15 ticks to come up.
   (crew, called_at, wages) = each((0, -15, 675), (0, -14, 900), (1, 0, 675), (1, 1, 900))
   var trial = Trial.new(Game { ..short_gallery(), tick: midnight_after(1) + called_at })
-  trial.give(:instruct(crew, :called_up))
+  trial.act(:instruct(crew, :called_up))
   expect trial.wages_for_day(2) == wages
 }
 
 test "a crew that's hired and called up gets half pay that day only if it's exactly 00:00" {
   (ticks_late, wages) = each((0, 225), (1, 450))
   var trial = Trial.new(Game { ..Game.new(1), crews: [], tick: midnight_after(1) + ticks_late })
-  for order in [Order.hire, :call_up_all] { trial.give(order) }
+  for order in [Order.hire, :call_up_all] { trial.act(order) }
   expect trial.wages_for_day(2) == wages
 }
 
 test "a crew that's paid off gets no wage for that day" {
   var trial = Trial.new(Game { ..Game.new(1), tick: midnight_after(1) - 1 })
-  trial.give(:dismiss(none))
+  trial.act(:dismiss(none))
   expect trial.wages_for_day(1) == 450
 }
 
 test "a tick of freedom costs a day's half pay, but an order that's taken back at once doesn't" {
   (ticks_free, wages) = each((0, 450), (1, 900))
   var trial = Trial.new(Game { ..Game.new(1), tick: midnight_after(1) })
-  trial.give(:call_up_all)
+  trial.act(:call_up_all)
   trial.run_to(midnight_after(2) - 1)
-  trial.give(:free_all)
-  for _ in 0..ticks_free { trial.step() }
-  trial.give(:call_up_all)
+  trial.act(:free_all)
+  trial.run_ticks(ticks_free)
+  trial.act(:call_up_all)
   expect trial.wages_for_day(2) == wages
 }
 
@@ -172,23 +142,19 @@ test "a crew that's called up but shut in gets full pay" {
   var start = Game { ..short_gallery(), tick: midnight_after(1) }
   start.mine.workings.collapse(gallery_mouth)
   var trial = Trial.new(start)
-  trial.give(:mark(gallery_mouth, :unmarked))
-  trial.give(:call_up_all)
+  trial.act(:mark(gallery_mouth, :unmarked))
+  trial.act(:call_up_all)
   expect trial.wages_for_day(2) == 450 + 225
-}
-
-fn Trial.run_until_open(edit self, cell: Cell) -> Int {
-  @run_until(game => game.mine.workings.is_open(cell))
 }
 
 test "a posted crew passes an urgent face outside its post, and is free when the post is done" {
   var trial = Trial.new(Game.new(1))
   for order in [Order.dismiss(1), :mark(soil, :urgent), :mark(soil + 1, :normal)] {
-    trial.give(order)
+    trial.act(order)
   }
 
-  expect trial.give(:instruct(0, :posted(soil + 7))) == "Nothing is marked within 100 m of here."
-  expect trial.give(:instruct(0, :posted(soil + 6))) == "Pascoe's crew is posted at 20 m."
+  expect trial.act(:instruct(0, :posted(soil + 7))) == "Nothing is marked within 100 m of here."
+  expect trial.act(:instruct(0, :posted(soil + 6))) == "Pascoe's crew is posted at 20 m."
   expect trial.run_until_open(soil + 1) == 43
   expect trial.says(0) == "has stopped: nothing is marked at its post"
   expect trial.run_until(game => game.crews[0].order is :free) == 44
@@ -198,11 +164,11 @@ test "a posted crew passes an urgent face outside its post, and is free when the
 
 test "a post lasts if it's marked again before the next tick, or if a new order is refused" {
   var trial = Trial.new(Game.new(1))
-  trial.give(:mark(soil, :normal))
-  trial.give(:instruct(0, :posted(soil)))
-  trial.give(:clear(soil))
-  trial.give(:instruct(0, :posted(soil + 1)))
-  trial.give(:mark(soil + 1, :normal))
+  trial.act(:mark(soil, :normal))
+  trial.act(:instruct(0, :posted(soil)))
+  trial.act(:clear(soil))
+  trial.act(:instruct(0, :posted(soil + 1)))
+  trial.act(:mark(soil + 1, :normal))
   trial.step()
   expect trial.game.crews[0].order == :posted(soil) and trial.news().is_empty()
 }
@@ -210,10 +176,10 @@ test "a post lasts if it's marked again before the next tick, or if a new order 
 test "a posted crew withdraws from danger and rests, and keeps to its post until it's freed" {
   var trial = Trial.new(gassed(short_gallery()))
   for order in [Order.dismiss(1), :mark(far_end + 1, :normal), :mark(soil, :urgent)] {
-    trial.give(order)
+    trial.act(order)
   }
 
-  trial.give(:instruct(0, :posted(far_end + 1)))
+  trial.act(:instruct(0, :posted(far_end + 1)))
   trial.step()
   expect trial.game.crews[0].duty is :withdrawing(_)
   trial.run_until(game => game.crews[0].duty is :resting(_, _))
@@ -222,7 +188,7 @@ test "a posted crew withdraws from danger and rests, and keeps to its post until
   expect trial.game.crews[0].order == :posted(far_end + 1)
   expect trial.game.mine.workings.tiles[soil].progress == 0
 
-  trial.give(:instruct(0, :free))
+  trial.act(:instruct(0, :free))
   trial.run_until(game => game.crews[0].duty == :digging(soil))
 }
 
@@ -231,10 +197,10 @@ test "a posted crew digs itself out outside its post, and then goes back to it" 
   start.mine.workings.collapse(gallery_mouth)
   var trial = Trial.new(start)
   for order in [Order.dismiss(1), :mark(far_end + 1, :normal), :mark(soil, :urgent)] {
-    trial.give(order)
+    trial.act(order)
   }
 
-  trial.give(:instruct(0, :posted(far_end + 6)))
+  trial.act(:instruct(0, :posted(far_end + 6)))
   expect trial.run_until_open(gallery_mouth) == 33
   trial.step()
   expect trial.game.crews[0].duty == :walking(far_end + 1)
@@ -244,9 +210,9 @@ test "two crews open a face sooner if either is posted, and a third stays away" 
   (hires, posted, opened): (Int, List<Size>, Int) =
     each((0, [], 42), (0, [1], 30), (0, [0], 30), (1, [0, 1, 2], 30))
   var trial = Trial.new(Game.new(1))
-  trial.give(:mark(soil, :normal))
-  for _ in 0..hires { trial.give(:hire) }
-  for index in posted { trial.give(:instruct(index, :posted(soil))) }
+  trial.act(:mark(soil, :normal))
+  for _ in 0..hires { trial.act(:hire) }
+  for index in posted { trial.act(:instruct(index, :posted(soil))) }
   trial.run_to(opened - 1)
   expect trial.game.crews[0].duty == :digging(soil)
   expect (trial.game.crews[1].duty == :digging(soil)) == not posted.is_empty()
@@ -266,8 +232,8 @@ test "two crews fill a tub sooner, and get no more from the cell" {
   (is_posted, filled) = each((false, 70), (true, 49))
   ore = shaft_head + 4 * width + 3
   var trial = Trial.new(Game.new(1)), tubs = List<Int>()
-  trial.give(:mark(ore, :normal))
-  if is_posted { trial.give(:instruct(1, :posted(ore))) }
+  trial.act(:mark(ore, :normal))
+  if is_posted { trial.act(:instruct(1, :posted(ore))) }
   while not trial.game.mine.workings.is_open(ore) {
     before = trial.game.ore.unmined[ore]
     tick = trial.run_until(game => game.ore.unmined[ore] != before)
@@ -304,7 +270,7 @@ test "a shared face gets the faster pace and half the slower, until one crew has
 
 test "a shared face's tubs go to the lower-numbered crew, or to the other while it has no room" {
   var game = pincer()
-  while not game.mine.workings.is_open(pincer_face) { game.step() }
+  game.run_until_open(pincer_face)
   expect game.ore.tubs.map(tub => tub.at - pincer_face) == [1, 1, 1, -1]
   expect game.crews.map(crew => crew.duty) == [:waiting_for_carts, :digging(pincer_face)]
 }

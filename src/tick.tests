@@ -9,6 +9,7 @@ import ./mine { Mine }
 import ./mishaps { Mishap }
 import ./orders
 import ./ore { Ore }
+import ./play { Playable }
 import ./power { Priority, Speeds }
 import ./sketch { game_of }
 
@@ -65,7 +66,7 @@ test "a pump that's switched off lifts nothing and costs nothing, until it's swi
   var game = game_of("#\nP")
   game.mine.water.seep(sump, 5000)
   _ = orders.carry_out(edit game, :switch(sump))
-  for _ in 0..108 { game.step() }  // until midnight
+  game.run_ticks(108)  // until midnight
   expect game.mine.water.levels[sump] == 5000 and game.accounts.yesterday.power == 0
 
   _ = orders.carry_out(edit game, :switch(sump))
@@ -79,7 +80,7 @@ test "a hoist lifts only as fast as its share of the power allows" {
   game.ore = Ore.survey(Geology.uniform(:vein))
   game.ore.fill_tub(cell_at(1, 6), 100, cell_at(0, 6))
   game.ore.add_cart(cell_at(0, 0))
-  while game.ore.sold == 0 { game.step() }
+  game.run_until(now => now.ore.sold > 0)
 
   // The cart is winched through the top cell, and hoisted through five, on each leg of its trip.
   ticks_per_cell = if supply.speeds.hoists == 0 { 8 } else { 100 / supply.speeds.hoists }
@@ -101,7 +102,7 @@ test "a fan blows only as hard as its share of the power allows" {
 test "the bill is for the power that was used" {
   (generated, is_cut, kilowatts) = each((200, false, 90), (70, false, 70), (100, true, 60))
   var game = powered_by(Supply { ..supplies[0], generated, is_cut })
-  for _ in 0..108 { game.step() }  // until midnight
+  game.run_ticks(108)  // until midnight
   expect game.accounts.yesterday.power == 108 * kilowatts / 40
 }
 
@@ -183,8 +184,7 @@ test "a roof fall takes five hours to clear, and then has the air of the tunnel 
   var game = game_of(".\n".repeat(5) + ".%")
   (stand, fall) = (cell_at(0, 6), cell_at(1, 6))
   game.crews.push(Crew { name: "Pascoe", at: stand })
-  while not game.mine.workings.is_open(fall) { game.step() }
-  expect game.tick == 30
+  expect game.run_until_open(fall) == 30
   expect game.mine.climate.percent_fresh(fall) == game.mine.climate.percent_fresh(stand) < 100
 }
 
@@ -198,7 +198,7 @@ test "a crew that's caught by a flood at the foot of a shaft goes up that shaft"
 
   game.step()
   expect game.mine.water.is_flooded(foot) and game.mine.is_passable(foot + 1)
-  for _ in 0..2 { game.step() }
+  game.run_ticks(2)
   expect game.crews[0].at == cell_at(3, 0)
 }
 
@@ -207,7 +207,7 @@ test "the alarm is raised when a flood closes behind a crew that's digging" {
   dip = cell_at(1, 3)
   game.crews.push(Crew { name: "Pascoe", at: cell_at(3, 2) })
   game.mishaps.push(Mishap { trouble: :inrush(dip), start: 0, end: 1000 })
-  while not game.mine.water.is_flooded(dip) { game.step() }
+  game.run_until(now => now.mine.water.is_flooded(dip))
   expect game.crews[0].duty is :digging(_)
   expect game.news.map(news => (news.text, news.is_alarm))
     == [("Pascoe's crew is cut off: water or a fall blocks every way out.", true)]

@@ -32,7 +32,7 @@ fn Player.wait_beats(edit self, beats: Int) {
 }
 
 // Starts the clock, and leaves it paused on this tick. Nothing may stop it sooner.
-fn Player.run_to(edit self, tick: Int) -> ignorable Text {
+fn Player.unpause_until(edit self, tick: Int) -> ignorable Text {
   @press(" ")
   for _ in @app.game.tick..tick { @app.beat() }
   expect @app.game.tick == tick
@@ -392,7 +392,7 @@ fn Player.fill(edit self, cell: Cell) -> Text {
 fn digging_the_vein() -> Player {
   var player = Player.new()
   player.press("C" + down.repeat(4) + right.repeat(3) + "v")
-  expect player.run_to(12).contains("1 Pascoe digging, 80 m")
+  expect player.unpause_until(12).contains("1 Pascoe digging, 80 m")
   player
 }
 
@@ -423,9 +423,9 @@ test "nine crews that are cut off at once are each named, and are shown so until
   var player = Player.new()
   player.press("c".repeat(7) + left + down.repeat(2) + "t" + down.repeat(3) + right.repeat(3))
   player.press(up.repeat(2) + left + up + "t")
-  player.run_to(12)
+  player.unpause_until(12)
   player.app.game.mine.workings.collapse(shaft_at(20))
-  page = player.run_to(13)
+  page = player.unpause_until(13)
   for name in game.crew_names {
     expect page.contains("{name}'s crew is cut off: water or a fall blocks every way out.")
   }
@@ -445,7 +445,7 @@ test "nine crews that are cut off at once are each named, and are shown so until
 test "a single alarm opens no page" {
   var player = digging_the_vein()
   player.app.game.mine.workings.collapse(shaft_at(20))
-  expect player.run_to(13)
+  expect player.unpause_until(13)
     .contains("Pascoe's crew is cut off: water or a fall blocks every way out.")
   expect player.app.page is none
 }
@@ -511,14 +511,14 @@ test "the most alarms that a tick can raise fit the screen" {
 test "on the smallest screen, the alarms scroll" {
   var player = on_the_brink([Fate.trapped; 9], 170, is_overdrawn: true)
   player.session.resize((60, 16))
-  first = player.run_to(170 * 144 - 36)
+  first = player.unpause_until(170 * 144 - 36)
   expect first.contains("Pascoe's crew is TRAPPED") and not first.contains("The lease ends")
   expect player.press(down.repeat(20)).contains("The lease ends in 10 days.")
 }
 
 test "an ending's page takes the place of the alarms" {
   var player = on_the_brink([Fate.trapped; 9], 180, is_overdrawn: false)
-  screen = player.run_to(180 * 144 - 36)
+  screen = player.unpause_until(180 * 144 - 36)
   expect screen.contains("The lease has run out.") and not screen.contains("Alarms")
 }
 
@@ -558,14 +558,14 @@ test "repaying the loan in the lease's last ten minutes wins, if the copper has 
   var player = Player.new()
   player.app.game = Game { ..game_with_books(sold, 150_000, 150_500), tick: 180 * 144 - 37 }
   expect player.press("l".repeat(15)).contains("Day 180/180 23:50 PAUSED  Cash $500  Loan $0")
-  screen = unwrapped(player.run_to(180 * 144 - 36))
+  screen = unwrapped(player.unpause_until(180 * 144 - 36))
   expect screen.contains(headline) and screen.contains("You leave off with {cash}, and owe $0.")
 }
 
 test "F fills a sump that a pump can't quite empty" {
   var player = Player.new()
   player.press(down.repeat(3) + "p" + down + right.repeat(3) + "t" + right.repeat(3) + "t")
-  player.run_to(9 * 144)
+  player.unpause_until(9 * 144)
   expect player.press("r").contains("2,586 L came in = 22 standing + 2,564 pumped out")
   player.press("\r")
   expect player.fill(shaft_at(100)).contains("Filled in the tunnel at 100 m for $2,000.")
@@ -613,18 +613,18 @@ test "a crew that has set out for a face doesn't turn back when the air there dr
   player.press(down.repeat(2) + "u" + left.repeat(9) + "u" + down.repeat(3) + "t" + right.repeat(9))
   player.press("tu" + down.repeat(10) + "u" + up.repeat(11) + right.repeat(3) + "v")
   face = shaft_at(260)
-  expect player.run_to(531).contains("Day 4/180 22:30")
+  expect player.unpause_until(531).contains("Day 4/180 22:30")
   for tick in [531, 532] {
-    player.run_to(tick)
+    player.unpause_until(tick)
     expect player.app.game.crews[1].duty == :walking(face)
   }
 
-  player.run_to(533)
+  player.unpause_until(533)
   okafor = player.app.game.crews[1]
   expect okafor.duty == :digging(face)
   expect player.app.game.mine.climate.percent_fresh(okafor.at) == 58
-  player.run_to(628)
+  player.unpause_until(628)
   expect not player.app.game.mine.workings.is_open(face)
-  player.run_to(629)
+  player.unpause_until(629)
   expect player.app.game.mine.workings.is_open(face)
 }

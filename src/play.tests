@@ -1,0 +1,79 @@
+// Plays games for tests, with no screen. Import Playable to get its methods on a Game.
+import ./calendar { ticks_per_day }
+import ./game { Game }
+import ./grid { Cell }
+import ./orders { Order }
+import ./saves
+
+pub trait Playable {
+  state(self) -> read Game
+
+  // Returns what the player is told, whether it's done or refused.
+  act(edit self, order: Order) -> ignorable Text
+
+  step(edit self)
+}
+
+Game is Playable {
+  fn state(self) -> read Game { self }
+
+  fn act(edit self, order: Order) -> ignorable Text {
+    orders.carry_out(edit self, order) catch e { e.reason }
+  }
+
+  fn step(edit self) { Game.step(edit self) }
+}
+
+pub fn Playable.run_ticks(edit self, ticks: Int) {
+  for _ in 0..ticks { @step() }
+}
+
+pub fn Playable.run_to(edit self, tick: Int) {
+  @run_ticks(tick - @state().tick)
+  expect @state().tick == tick
+}
+
+// Returns the tick on which it comes true, which has to be in the campaign's first three days.
+pub fn Playable.run_until(edit self, is_done: fn(Game) -> Bool) -> ignorable Int {
+  while not is_done(@state()) {
+    expect @state().tick < 3 * ticks_per_day
+    @step()
+  }
+
+  @state().tick
+}
+
+pub fn Playable.run_until_open(edit self, cell: Cell) -> ignorable Int {
+  @run_until(game => game.mine.workings.is_open(cell))
+}
+
+pub fn loaded(contents: [u8]) -> Game { saves.decode(contents) else panic("it didn't load") }
+
+pub fn reloaded(game: Game) -> Game { loaded(saves.encode(game)) }
+
+// A game with a twin that's played alike. Every so many ticks the twin is saved and loaded, and
+// then it has to be the same as the game.
+pub type Trial { pub readonly game: Game, twin: Game, reload_every: Int, ticks_run: Int = 0 }
+
+pub fn Trial.new(game: Game, reload_every: Int = 1) -> Trial {
+  Trial { game, twin: game, reload_every }
+}
+
+pub Trial is Playable {
+  fn state(self) -> read Game { @game }
+
+  fn act(edit self, order: Order) -> ignorable Text {
+    @twin.act(order)
+    @game.act(order)
+  }
+
+  fn step(edit self) {
+    @game.step()
+    @twin.step()
+    @ticks_run += 1
+    if @ticks_run % @reload_every == 0 {
+      @twin = reloaded(@twin)
+      expect @twin == @game
+    }
+  }
+}
