@@ -1,8 +1,10 @@
+import ./calendar { ticks_per_day }
+
 test "a day's sales and bills add up to the change in cash" {
   var accounts = Accounts.new(), rng = random.new(1)
   accounts.sell_copper(1000)
   accounts.buy(500)
-  for _ in 0..144 { accounts.meter(100) }
+  for _ in 0..ticks_per_day { accounts.meter(100) }
   accounts.close_day(900, edit rng)
   expect accounts.yesterday
     == Day { sales: 6000, purchases: 500, wages: 900, power: 360, interest: 450 }

@@ -41,7 +41,9 @@ fn Trial.keep_house(edit self) {
   if cash > 50_000 { @act(:repay) }
   if wanted > @game.generated_power + 20 { @act(:buy_generator) }
   needs_carts = @game.crews.any(crew => crew.duty is :waiting_for_carts)
-  if needs_carts and @game.tick % 36 == 0 and @game.ore.carts.size < 20 { @act(:buy_cart) }
+  if needs_carts and @game.tick % (6 * ticks_per_hour) == 0 and @game.ore.carts.size < 20 {
+    @act(:buy_cart)
+  }
 }
 
 fn Trial.build(edit self, column: Int, row: Int, kind: Kind) {

@@ -1,4 +1,5 @@
 // Filling in tunnels, and what the mine does afterwards.
+import ./calendar { ticks_per_day }
 import ./crew { Crew }
 import ./game { Game, shaft_head }
 import ./gauges
@@ -6,7 +7,7 @@ import ./geology { shaft_column }
 import ./grid { Cell, cell_at, width }
 import ./mishaps { Mishap }
 import ./orders { Order }
-import ./play { Playable, reloaded }
+import ./play { Playable, midnight_after, reloaded }
 import ./saves
 import ./sketch { with_shaft_to }
 import ./workings { Kind, Tile }
@@ -37,7 +38,7 @@ test "a tunnel is filled for $2,000, but not the surface or solid rock" {
 test "filling counts with the day's other costs" {
   var game = Game.new(1)
   game.act(:fill(foot))
-  game.run_to(108)
+  game.run_to(midnight_after(1))
   expect game.accounts.yesterday.purchases == 2000
 }
 
@@ -117,8 +118,8 @@ test "no air passes a filled cell" {
 test "no water passes a filled cell, or seeps in at it" {
   var open = with_shaft_to(20), filled = with_shaft_to(20)
   filled.act(:fill(cell_at(shaft_column, 16)))
-  open.run_to(144)
-  filled.run_to(144)
+  open.run_ticks(ticks_per_day)
+  filled.run_ticks(ticks_per_day)
   expect open.mine.water.seeped == 6912 and filled.mine.water.seeped == 3888
   expect filled.mine.water.levels[cell_at(shaft_column, 15)] == 288
 }
@@ -158,7 +159,11 @@ test "a spring or gas lets nothing in at a filled cell, until it's dug again" {
   calm.act(:fill(foot))
   calm.act(:mark(foot, :normal))
   var troubled = copy calm
-  troubled.mishaps.push(Mishap { trouble: each(:inrush(foot), :gas(foot)), start: 0, end: 288 })
+  troubled.mishaps.push(Mishap {
+    trouble: each(:inrush(foot), :gas(foot)),
+    start: 0,
+    end: 2 * ticks_per_day,
+  })
 
   calm.run_to(69)
   expect troubled.run_until_open(foot) == 69 and troubled.mine == calm.mine
@@ -178,7 +183,7 @@ test "filling an abandoned cell of wet sandstone stops its leak, and loses none 
   expect game.act(:fill(abandoned)) == "Filled in the tunnel at 340 m for $2,000."
   expect game.mine.water.levels[abandoned] == 0
   expect game.mine.water.levels.sum() == before.levels.sum()
-  game.run_to(10 + 144)
+  game.run_ticks(ticks_per_day)
   expect game.mine.water.seeped == before.seeped + 6912
 }
 
@@ -206,7 +211,7 @@ test "ore that was worked out doesn't come back" {
   vein = junction + 3
   var worked = Game.new(1)
   worked.act(:mark(vein, :normal))
-  worked.run_to(3 * 144)
+  worked.run_ticks(3 * ticks_per_day)
   expect worked.mine.workings.is_open(vein) and worked.ore.sold == 600
 
   var game = Game { ..Game.new(1), ore: worked.ore }

@@ -1,6 +1,6 @@
 import ./calendar { ticks_per_day }
 import ./geology { Geology, first_vein_column, first_vein_row }
-import ./play { Playable }
+import ./play { Playable, midnight_after, tick_at }
 import ./sketch { mine_of }
 
 fn Game.has_heard(self, text: Str) -> Bool { @news.any(news => news.text.contains(text)) }
@@ -36,7 +36,7 @@ test "a mine that's left idle is foreclosed, with warning, and then nothing more
 }
 
 test "the lease runs out after the last day" {
-  var game = Game { ..Game.new(1), tick: last_day * ticks_per_day - 38 }  // 23:40
+  var game = Game { ..Game.new(1), tick: tick_at(last_day, "23:40") }
   game.step()
   expect game.ending is none
   game.step()
@@ -61,9 +61,8 @@ test "on any day, the books as they stand decide a win, and only a winner is spa
   cash: i16,
 ) {
   (sold, debt, is_last_tick) = (each(199_999, 200_000), each(0, 10_000), each(false, true))
-  midnight = (Int(day) % last_day + 1) * ticks_per_day - 36
   var game = sketch.game_with_books(sold, debt, cash / 16)
-  game.tick = midnight - if is_last_tick { 1 } else { 2 }
+  game.tick = tick_at(Int(day) % last_day + 1, if is_last_tick { "23:50" } else { "23:40" })
   game.step()
   is_won = sold == 200_000 and debt == 0 and cash / 16 >= 0
   bills = if is_last_tick and not is_won { 901 + debt * 3 / 1000 } else { 0 }
@@ -71,7 +70,7 @@ test "on any day, the books as they stand decide a win, and only a winner is spa
 }
 
 test "the copper that's sold on the stroke of midnight counts toward a win" {
-  var game = Game { ..sketch.game_with_books(199_999, 0, 0), tick: last_day * ticks_per_day - 37 }
+  var game = Game { ..sketch.game_with_books(199_999, 0, 0), tick: tick_at(last_day, "23:50") }
   game.ore.fill_tub(cell_at(first_vein_column, first_vein_row), 1, shaft_head)
   game.ore.load(0)
   game.step()
@@ -82,7 +81,7 @@ test "the bank forecloses at the seventh midnight in overdraft" {
   var game = Game.new(1)
   game.accounts.charge(40_000)
   game.run_ticks(8 * ticks_per_day)
-  expect game.ending == :foreclosed and game.tick == 108 + 6 * ticks_per_day
+  expect game.ending == :foreclosed and game.tick == midnight_after(7)
 }
 
 test "each crew is paid at midnight, and the day's traffic fades" {
@@ -95,7 +94,7 @@ test "each crew is paid at midnight, and the day's traffic fades" {
 
 test "the end of the lease raises the alarm ahead of time" {
   days = each(30, 10, 1)
-  var game = Game { ..Game.new(1), tick: (last_day - days) * ticks_per_day - 37 }  // 23:50
+  var game = Game { ..Game.new(1), tick: tick_at(last_day - days, "23:50") }
   game.step()
   expect game.news.any(
     news => news.is_alarm and news.text.starts_with("The lease ends in {days} day")

@@ -5,6 +5,17 @@ import ./grid { Cell }
 import ./orders { Order }
 import ./saves
 
+// The tick at a time such as "23:50". Day 1 begins at 06:00, and a tick is ten minutes.
+pub fn tick_at(day: Int, time: Str) -> Int {
+  hours = time[..2].to_int() else panic("it has no hours")
+  minutes = time[3..].to_int() else panic("it has no minutes")
+  ((day - 1) * 24 + hours - 6) * 6 + minutes / 10
+}
+
+pub fn midnight_after(day: Int) -> Int { tick_at(day + 1, "00:00") }
+
+expect tick_at(1, "06:00") == 0 and tick_at(1, "23:50") == 107 and midnight_after(1) == 108
+
 pub trait Playable {
   state(self) -> read Game
 

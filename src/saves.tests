@@ -1,5 +1,6 @@
 import gzip
 import system { FakeDisk }
+import ./calendar { ticks_per_day }
 import ./geology { first_vein_column, first_vein_row, shaft_column }
 import ./grid { cell_at }
 import ./orders { Order }
@@ -7,7 +8,7 @@ import ./play { Playable, Trial, loaded }
 
 // A mine with crews at work, carts on the move, a fan, a pump and mishaps about to begin.
 fn busy_game(seed: Int) -> Game {
-  var game = Game { ..Game.new(seed), tick: 12 * 144 }
+  var game = Game { ..Game.new(seed), tick: 12 * ticks_per_day }
   for row in 1..=18 {
     for column in [shaft_column, shaft_column - 2] {
       game.mine.workings.open_up(cell_at(column, row))
@@ -68,7 +69,7 @@ const twenty_days_on: [u8] = embed "golden/before_orders_20_days_on.save.gz"
 
 test "a campaign from before there were orders opens, and plays as then, but for turning back" {
   var resumed = loaded(gzip.decompress(before_orders))
-  for _ in 0..20 * 144 {
+  for _ in 0..20 * ticks_per_day {
     // Crews then chose at every tick as if they hadn't yet set out.
     for edit crew in resumed.crews {
       if crew.duty is :walking(_) { crew.duty = :idle(:nothing_marked) }

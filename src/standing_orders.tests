@@ -5,7 +5,7 @@ import ./game { Game, shaft_head }
 import ./grid { Cell, width }
 import ./mishaps { Mishap }
 import ./orders { Order }
-import ./play { Playable, Trial }
+import ./play { Playable, Trial, midnight_after, tick_at }
 import ./saves
 import ./sketch { gallery_game, gallery_mouth, game_of }
 
@@ -90,9 +90,6 @@ fn Trial.wages_for_day(edit self, day: Int) -> Int {
   @game.accounts.yesterday.wages
 }
 
-// Day 1 begins at 06:00.
-fn midnight_after(day: Int) -> Int { day * ticks_per_day - 36 }
-
 test "a crew gets half pay for each whole day that it's called up on the surface" {
   var trial = Trial.new(short_gallery())
   trial.act(:mark(far_end + 1, :normal))
@@ -122,7 +119,7 @@ test "a crew that's hired and called up gets half pay that day only if it's exac
 }
 
 test "a crew that's paid off gets no wage for that day" {
-  var trial = Trial.new(Game { ..Game.new(1), tick: midnight_after(1) - 1 })
+  var trial = Trial.new(Game { ..Game.new(1), tick: tick_at(1, "23:50") })
   trial.act(:dismiss(none))
   expect trial.wages_for_day(1) == 450
 }
@@ -131,7 +128,7 @@ test "a tick of freedom costs a day's half pay, but an order that's taken back a
   (ticks_free, wages) = each((0, 450), (1, 900))
   var trial = Trial.new(Game { ..Game.new(1), tick: midnight_after(1) })
   trial.act(:call_up_all)
-  trial.run_to(midnight_after(2) - 1)
+  trial.run_to(tick_at(2, "23:50"))
   trial.act(:free_all)
   trial.run_ticks(ticks_free)
   trial.act(:call_up_all)

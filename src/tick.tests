@@ -9,7 +9,7 @@ import ./mine { Mine }
 import ./mishaps { Mishap }
 import ./orders
 import ./ore { Ore }
-import ./play { Playable }
+import ./play { Playable, midnight_after }
 import ./power { Priority, Speeds }
 import ./sketch { game_of }
 
@@ -66,7 +66,7 @@ test "a pump that's switched off lifts nothing and costs nothing, until it's swi
   var game = game_of("#\nP")
   game.mine.water.seep(sump, 5000)
   _ = orders.carry_out(edit game, :switch(sump))
-  game.run_ticks(108)  // until midnight
+  game.run_to(midnight_after(1))
   expect game.mine.water.levels[sump] == 5000 and game.accounts.yesterday.power == 0
 
   _ = orders.carry_out(edit game, :switch(sump))
@@ -102,8 +102,8 @@ test "a fan blows only as hard as its share of the power allows" {
 test "the bill is for the power that was used" {
   (generated, is_cut, kilowatts) = each((200, false, 90), (70, false, 70), (100, true, 60))
   var game = powered_by(Supply { ..supplies[0], generated, is_cut })
-  game.run_ticks(108)  // until midnight
-  expect game.accounts.yesterday.power == 108 * kilowatts / 40
+  game.run_to(midnight_after(1))
+  expect game.accounts.yesterday.power == game.tick * kilowatts / 40
 }
 
 // A crew at a face, in conditions that get steadily worse in just one way.

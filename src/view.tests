@@ -1,8 +1,10 @@
 // A Session runs the view with no terminal.
+import ./calendar { ticks_per_day }
 import ./game { Game }
 import ./grid { Cell, cell_at }
 import ./hazards { Danger }
 import ./mishaps { Mishap }
+import ./play { midnight_after, tick_at }
 import ./sketch { gallery_game, gallery_mouth, game_with_books, shaft_at }
 
 const down = "\x1b[B"
@@ -116,7 +118,7 @@ test "an alarm stops the clock on its own tick" {
   player.app.game.accounts.charge(40_000)
   player.press("+++ ")
   player.wait_beats(20)
-  expect player.app.game.tick == 108 and player.press("").contains("You're overdrawn")
+  expect player.app.game.tick == midnight_after(1) and player.press("").contains("You're overdrawn")
 }
 
 test "a new campaign opens with the guide, and both it and the keys fit the screen" {
@@ -167,7 +169,7 @@ test "the report puts each litre and kilogram in its own place" {
 
 test "the ending is shown, and n starts another campaign only from there" {
   var player = Player.new()
-  player.app.game.tick = game.last_day * 144 - 37  // 23:50
+  player.app.game.tick = tick_at(game.last_day, "23:50")
   player.press("n ")
   player.wait_beats(1)
   expect player.press("").contains("The lease has run out.")
@@ -214,7 +216,7 @@ test "the ending doesn't say that everyone came up while a crew is trapped" {
   pocket = cell_at(0, 2)
   campaign.mine.workings.open_up(pocket)
   campaign.mine.water.seep(pocket, 5000)
-  (campaign.crews[0].at, campaign.tick) = (pocket, game.last_day * 144 - 37)  // 23:50
+  (campaign.crews[0].at, campaign.tick) = (pocket, tick_at(game.last_day, "23:50"))
   player.press(" ")
   player.wait_beats(1)
   screen = player.press("")
@@ -392,7 +394,7 @@ fn Player.fill(edit self, cell: Cell) -> Text {
 fn digging_the_vein() -> Player {
   var player = Player.new()
   player.press("C" + down.repeat(4) + right.repeat(3) + "v")
-  expect player.unpause_until(12).contains("1 Pascoe digging, 80 m")
+  expect player.unpause_until(tick_at(1, "08:00")).contains("1 Pascoe digging, 80 m")
   player
 }
 
@@ -423,9 +425,9 @@ test "nine crews that are cut off at once are each named, and are shown so until
   var player = Player.new()
   player.press("c".repeat(7) + left + down.repeat(2) + "t" + down.repeat(3) + right.repeat(3))
   player.press(up.repeat(2) + left + up + "t")
-  player.unpause_until(12)
+  player.unpause_until(tick_at(1, "08:00"))
   player.app.game.mine.workings.collapse(shaft_at(20))
-  page = player.unpause_until(13)
+  page = player.unpause_until(tick_at(1, "08:10"))
   for name in game.crew_names {
     expect page.contains("{name}'s crew is cut off: water or a fall blocks every way out.")
   }
@@ -445,7 +447,7 @@ test "nine crews that are cut off at once are each named, and are shown so until
 test "a single alarm opens no page" {
   var player = digging_the_vein()
   player.app.game.mine.workings.collapse(shaft_at(20))
-  expect player.unpause_until(13)
+  expect player.unpause_until(tick_at(1, "08:10"))
     .contains("Pascoe's crew is cut off: water or a fall blocks every way out.")
   expect player.app.page is none
 }
@@ -457,7 +459,7 @@ type Fate = safe | cut_off | trapped | last_day | lost
 // It's 23:50 on this day. The crews that aren't safe are in pockets at the bottom of the map, where
 // their alarms are longest.
 fn on_the_brink(fates: [Fate], day: Int, is_overdrawn: Bool) -> Player {
-  var campaign = Game { ..Game.new(1), crews: [], tick: day * 144 - 37 }
+  var campaign = Game { ..Game.new(1), crews: [], tick: tick_at(day, "23:50") }
   campaign.accounts.refund(if is_overdrawn { 0 } else { 1_000_000 })
   campaign.accounts.charge(35_000)
   for index, fate in fates {
@@ -469,8 +471,8 @@ fn on_the_brink(fates: [Fate], day: Int, is_overdrawn: Bool) -> Player {
     campaign.mine.workings.open_up(each.at)
     if fate is :trapped | :last_day | :lost { campaign.mine.water.seep(each.at, 10_000) }
     flood = Danger { hazard: :water, at: each.at, reading: 100 }
-    if fate is :last_day { each.duty = :trapped(flood, 2 * 144 - 1) }
-    if fate is :lost { each.duty = :trapped(flood, 3 * 144 - 1) }
+    if fate is :last_day { each.duty = :trapped(flood, 2 * ticks_per_day - 1) }
+    if fate is :lost { each.duty = :trapped(flood, 3 * ticks_per_day - 1) }
     campaign.crews.push(each)
   }
 
@@ -511,14 +513,14 @@ test "the most alarms that a tick can raise fit the screen" {
 test "on the smallest screen, the alarms scroll" {
   var player = on_the_brink([Fate.trapped; 9], 170, is_overdrawn: true)
   player.session.resize((60, 16))
-  first = player.unpause_until(170 * 144 - 36)
+  first = player.unpause_until(midnight_after(170))
   expect first.contains("Pascoe's crew is TRAPPED") and not first.contains("The lease ends")
   expect player.press(down.repeat(20)).contains("The lease ends in 10 days.")
 }
 
 test "an ending's page takes the place of the alarms" {
   var player = on_the_brink([Fate.trapped; 9], 180, is_overdrawn: false)
-  screen = player.unpause_until(180 * 144 - 36)
+  screen = player.unpause_until(midnight_after(180))
   expect screen.contains("The lease has run out.") and not screen.contains("Alarms")
 }
 
@@ -556,16 +558,16 @@ test "repaying the loan in the lease's last ten minutes wins, if the copper has 
     (199_900, "The lease has run out.", "-$401"),
   )
   var player = Player.new()
-  player.app.game = Game { ..game_with_books(sold, 150_000, 150_500), tick: 180 * 144 - 37 }
+  player.app.game = Game { ..game_with_books(sold, 150_000, 150_500), tick: tick_at(180, "23:50") }
   expect player.press("l".repeat(15)).contains("Day 180/180 23:50 PAUSED  Cash $500  Loan $0")
-  screen = unwrapped(player.unpause_until(180 * 144 - 36))
+  screen = unwrapped(player.unpause_until(midnight_after(180)))
   expect screen.contains(headline) and screen.contains("You leave off with {cash}, and owe $0.")
 }
 
 test "F fills a sump that a pump can't quite empty" {
   var player = Player.new()
   player.press(down.repeat(3) + "p" + down + right.repeat(3) + "t" + right.repeat(3) + "t")
-  player.unpause_until(9 * 144)
+  player.unpause_until(tick_at(10, "06:00"))
   expect player.press("r").contains("2,586 L came in = 22 standing + 2,564 pumped out")
   player.press("\r")
   expect player.fill(shaft_at(100)).contains("Filled in the tunnel at 100 m for $2,000.")
@@ -613,18 +615,18 @@ test "a crew that has set out for a face doesn't turn back when the air there dr
   player.press(down.repeat(2) + "u" + left.repeat(9) + "u" + down.repeat(3) + "t" + right.repeat(9))
   player.press("tu" + down.repeat(10) + "u" + up.repeat(11) + right.repeat(3) + "v")
   face = shaft_at(260)
-  expect player.unpause_until(531).contains("Day 4/180 22:30")
-  for tick in [531, 532] {
-    player.unpause_until(tick)
+  expect player.unpause_until(tick_at(4, "22:30")).contains("Day 4/180 22:30")
+  for time in ["22:30", "22:40"] {
+    player.unpause_until(tick_at(4, time))
     expect player.app.game.crews[1].duty == :walking(face)
   }
 
-  player.unpause_until(533)
+  player.unpause_until(tick_at(4, "22:50"))
   okafor = player.app.game.crews[1]
   expect okafor.duty == :digging(face)
   expect player.app.game.mine.climate.percent_fresh(okafor.at) == 58
-  player.unpause_until(628)
+  player.unpause_until(tick_at(5, "14:40"))
   expect not player.app.game.mine.workings.is_open(face)
-  player.unpause_until(629)
+  player.unpause_until(tick_at(5, "14:50"))
   expect player.app.game.mine.workings.is_open(face)
 }
