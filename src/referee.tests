@@ -1,9 +1,12 @@
 // Plays generated games in a tangle of tunnels, and checks the rules after every order and tick.
-// The referee reads the game's state, but has its own idea of danger, of floods and of routes.
+// The referee reads the game's state, but has its own idea of danger, of floods and of routes. Keep
+// those apart from the game's, or one slip would change both.
+//
+// A generated game that's aimed at one rule is filed with that rule's other tests.
 import ./calendar { is_midnight, ticks_per_day }
 import ./crew { Crew }
-import ./game { Game, News, crew_names }
-import ./geology { Geology, Rock }
+import ./game { Game, News }
+import ./geology { Rock }
 import ./grid { Cell, Direction, are_adjacent, cell_at, neighbor, width }
 import ./hazards { Danger }
 import ./mine { Mine }
@@ -14,7 +17,7 @@ import ./sketch { crews_at, game_in, game_of, place, tangled_mine }
 import ./workings { Kind }
 
 // Each number picks a cell of the tangle.
-type Move =
+pub type Move =
   | mark(u8)
   | clear(u8)
   | build(u8, Kind)
@@ -26,12 +29,12 @@ type Move =
   | roof_fall(u8)
 
 // The first number picks a crew, and a post's second a cell in the tangle or near it.
-type Command = post(u8, u8) | call_up(u8) | free(u8) | call_up_all | free_all
+pub type Command = post(u8, u8) | call_up(u8) | free(u8) | call_up_all | free_all
 
 // The rows that play can reach.
-const played_cells = 10 * width
+pub const played_cells = 10 * width
 
-fn tangled_game(bytes: [u8; 64], floods: [u8; 8], starts: [u8; 3], rock: Rock) -> Game {
+pub fn tangled_game(bytes: [u8; 64], floods: [u8; 8], starts: [u8; 3], rock: Rock) -> Game {
   var mine = tangled_mine(bytes, rock)
   for start in starts { mine.workings.open_up(place(start)) }
   for index, flood in floods {
@@ -44,7 +47,7 @@ fn tangled_game(bytes: [u8; 64], floods: [u8; 8], starts: [u8; 3], rock: Rock) -
   game
 }
 
-fn make(edit game: Game, move: Move) {
+pub fn make_move(edit game: Game, move: Move) {
   order: Order = match move {
     :mark(number) => :mark(place(number), :normal)
     :clear(number) => :clear(place(number))
@@ -63,7 +66,7 @@ fn make(edit game: Game, move: Move) {
   game.act(order)
 }
 
-fn give(edit game: Game, command: Command) {
+pub fn give_command(edit game: Game, command: Command) {
   crews = max(game.crews.size, 1)
   order: Order = match command {
     :post(crew, cell) => :instruct(crew % crews, :posted(cell_at(cell % 13, cell / 13 % 14)))
@@ -82,7 +85,7 @@ fn begin(edit game: Game, trouble: Trouble, cell: Cell) {
   }
 }
 
-fn is_vacant(game: Game, cell: Cell) -> Bool {
+pub fn is_vacant(game: Game, cell: Cell) -> Bool {
   is_open(game.mine, cell)
     and game.mine.workings.tiles[cell].fitting is none
     and game.crews.all(each => each.at != cell)
@@ -91,7 +94,7 @@ fn is_vacant(game: Game, cell: Cell) -> Bool {
 
 fn is_open(mine: Mine, cell: Cell) -> Bool { mine.workings.tiles[cell].ground is :open }
 
-fn can_enter(mine: Mine, cell: Cell) -> Bool {
+pub fn can_enter(mine: Mine, cell: Cell) -> Bool {
   is_open(mine, cell) and mine.water.levels[cell] < 7500
 }
 
@@ -107,7 +110,7 @@ fn is_inviting(mine: Mine, cell: Cell) -> Bool {
     and mine.climate.degrees(cell) < 35
 }
 
-fn sides(cell: Cell) -> List<Cell> {
+pub fn sides(cell: Cell) -> List<Cell> {
   Direction.all.filter_map(direction => neighbor(cell, direction))
 }
 
@@ -207,20 +210,20 @@ fn expect_true_work(before: Game, after: Game, face: Cell, diggers: [Crew]) {
 }
 
 // What the referee has seen of the crews, by name.
-type Memory {
+pub data Referee {
   shut_in: Set<Text> = Set(),
   endangered: Set<Text> = Set(),          // since they were last shut in
   ticks_trapped: Map<Text, Int> = Map(),  // in a row
 }
 
-fn reaches_surface(start: Cell, is_allowed: fn(Cell) -> Bool) -> Bool {
+pub fn reaches_surface(start: Cell, is_allowed: fn(Cell) -> Bool) -> Bool {
   reach(start, is_allowed).any(cell => cell < width)
 }
 
 // Whatever a crew is doing, there's an alarm when it loses its last way out, when it's first in
 // danger there, when it has a day left and when it's lost. There's no other alarm about it, and no
 // other news while it's shut in, unless its post is done.
-fn Memory.expect_true_alarms(edit self, before: Game, after: Game) {
+fn Referee.expect_true_alarms(edit self, before: Game, after: Game) {
   for Crew { name, at: from, .. } in before.crews {
     news = after.news.filter(
       news => news.tick == after.tick and news.text.starts_with(name) and not is_finish(news, name)
@@ -266,7 +269,7 @@ fn Memory.expect_true_alarms(edit self, before: Game, after: Game) {
   }
 }
 
-fn Memory.watch(edit self, edit game: Game, ticks: Int) {
+pub fn Referee.watch_alarms(edit self, edit game: Game, ticks: Int) {
   for _ in 0..ticks {
     before = game
     game.step()
@@ -274,7 +277,7 @@ fn Memory.watch(edit self, edit game: Game, ticks: Int) {
   }
 }
 
-fn Memory.forget(edit self, name: Str) {
+fn Referee.forget(edit self, name: Str) {
   _ = @shut_in.swap_remove(name)
   _ = @endangered.swap_remove(name)
 }
@@ -289,7 +292,7 @@ fn expect_true_reading(mine: Mine, danger: Danger) {
 
 // Each reason is true, and is enough: a crew never stands idle while there's a face that it could
 // have.
-fn expect_true_reasons(game: Game) {
+pub fn expect_true_reasons(game: Game) {
   (mine, crews) = (game.mine, game.crews_now())
   all_marks = marked_cells(mine)
   for index, crew in crews {
@@ -404,7 +407,7 @@ fn expect_safety_first(game: Game) {
     == crew.step(game.crews, game.mine, game.ore).map(each => (each.at, each.duty))
 }
 
-fn Memory.referee(edit self, edit game: Game, ticks: Int) {
+pub fn Referee.watch(edit self, edit game: Game, ticks: Int) {
   expect_true_reasons(game)
   for _ in 0..ticks {
     before = game
@@ -423,10 +426,10 @@ test "in any tunnels, whatever is ordered and whatever goes wrong, each tick kee
   rock: Rock,
   moves: [(Move, u8); 10],
 ) {
-  var game = tangled_game(bytes, floods, starts, rock), memory = Memory {}
+  var game = tangled_game(bytes, floods, starts, rock), referee = Referee {}
   for (move, wait) in moves {
-    make(edit game, move)
-    memory.referee(edit game, wait % 50)
+    make_move(edit game, move)
+    referee.watch(edit game, wait % 50)
   }
 }
 
@@ -439,13 +442,13 @@ test "in any tunnels, crews that are posted and called up keep the rules, and sa
   moves: [(Move, [Command; 2], u8); 10],
 ) {
   set_time_limit(120s)
-  var game = tangled_game(bytes, floods, starts, rock), memory = Memory {}
-  for mark in marks { make(edit game, :mark(mark)) }
+  var game = tangled_game(bytes, floods, starts, rock), referee = Referee {}
+  for mark in marks { make_move(edit game, :mark(mark)) }
   for (move, commands, wait) in moves {
-    make(edit game, move)
-    for command in commands { give(edit game, command) }
+    make_move(edit game, move)
+    for command in commands { give_command(edit game, command) }
     expect_safety_first(game)
-    memory.referee(edit game, wait % 30)
+    referee.watch(edit game, wait % 30)
     expect_safety_first(game)
   }
 }
@@ -462,7 +465,7 @@ test "in any tunnels, however the water rises and falls, no crew turns back with
     game.mine.workings.mark(place(number), if is_urgent { :urgent } else { :normal })
   }
 
-  give(edit game, command)
+  give_command(edit game, command)
   for tide in tides {
     // The depths are from 20% to 41%, which takes in the limits for setting out and for
     // withdrawing.
@@ -549,11 +552,11 @@ test "in any tunnels, filling cells and digging them again keeps the rules" (
   moves: [(Move, Command, u8, u8); 10],
 ) {
   set_time_limit(120s)
-  var game = tangled_game(bytes, floods, starts, rock), memory = Memory {}
+  var game = tangled_game(bytes, floods, starts, rock), referee = Referee {}
   game.accounts.refund(200_000)
   for (move, command, number, wait) in moves {
-    make(edit game, move)
-    give(edit game, command)
+    make_move(edit game, move)
+    give_command(edit game, command)
 
     // Besides any cell, it tries those where there's most to go wrong.
     var targets = sides(game.crews.first()?.at else place(number)).filter(cell => cell >= width)
@@ -566,7 +569,7 @@ test "in any tunnels, filling cells and digging them again keeps the rules" (
     try_filling(edit game, place(number))
     try_filling(edit game, target)
     if wait % 2 == 0 and target < played_cells - width { game.mine.workings.mark(target, :normal) }
-    memory.referee(edit game, wait % 40)
+    referee.watch(edit game, wait % 40)
   }
 }
 
@@ -585,10 +588,10 @@ test "a crew that a flood or a fall shuts in raises the alarm, whatever it's doi
   }
 
   for _ in 0..each(0, 3) { game.ore.fill_tub(cell_at(30, 50), 10, stand) }
-  var memory = Memory {}
-  memory.watch(edit game, 1)
+  var referee = Referee {}
+  referee.watch_alarms(edit game, 1)
   expect reach(game.crews[0].at, cell => can_enter(game.mine, cell)).all(cell => cell >= width)
-  memory.watch(edit game, 30)
+  referee.watch_alarms(edit game, 30)
 }
 
 // A way out opens or closes, or the water rises or falls around the crew.
@@ -598,7 +601,7 @@ test "however long an emergency lasts, and however danger comes and goes, each a
   turns: [(Turn, u8); 8],
 ) {
   (gate, pocket) = (cell_at(0, 1), cell_at(0, 2))
-  var game = Game { ..game_of(".\n."), crews: crews_at([pocket]) }, memory = Memory {}
+  var game = Game { ..game_of(".\n."), crews: crews_at([pocket]) }, referee = Referee {}
   game.accounts.refund(100_000)
   for (turn, wait) in [(Turn.shut_in, u8(0)), (:flood, 3)] + turns[..] {
     match turn {
@@ -612,7 +615,7 @@ test "however long an emergency lasts, and however danger comes and goes, each a
     }
 
     // The longer waits end just before the last day begins, or well into it.
-    memory.watch(edit game, [1, 31, 287, 300][wait % 4])
+    referee.watch_alarms(edit game, [1, 31, 287, 300][wait % 4])
     if game.crews.all(crew => crew.at < width) { break }  // It has come up, or is lost.
   }
 }

@@ -1,48 +1,13 @@
-// A Session runs the view with no terminal.
 import ./calendar { ticks_per_day }
 import ./game { Game }
 import ./grid { Cell, cell_at }
 import ./hazards { Danger }
 import ./mishaps { Mishap }
 import ./play { midnight_after, tick_at }
+import ./player {
+  Player, at_the_sump, digging_the_vein, down, escape, left, right, shift_down, unwrapped, up,
+}
 import ./sketch { gallery_game, gallery_mouth, game_with_books, shaft_at }
-
-const down = "\x1b[B"
-const up = "\x1b[A"
-const left = "\x1b[D"
-const right = "\x1b[C"
-const shift_down = "\x1b[1;2B"
-
-type Player { app: App, session: ui.Session }
-
-fn Player.new() -> Player {
-  Player { app: App { game: Game.new(1) }, session: ui.Session.new((80, 24)) }
-}
-
-// Returns the text on the screen after these keys are typed.
-fn Player.press(edit self, keys: Str) -> ignorable Text {
-  @session.send_keys(keys)
-  edit app = @app
-  @session.render((edit provider) => with ui.View = edit provider { show(edit app) }).text()
-}
-
-fn Player.wait_beats(edit self, beats: Int) {
-  for _ in 0..beats {
-    @session.advance(@app.speed.period)
-    @press("")
-  }
-}
-
-// Starts the clock, and leaves it paused on this tick. Nothing may stop it sooner.
-fn Player.unpause_until(edit self, tick: Int) -> ignorable Text {
-  @press(" ")
-  for _ in @app.game.tick..tick { @app.beat() }
-  expect @app.game.tick == tick
-  @press(if @app.is_paused { "" } else { " " })
-}
-
-// Joins up the text that wraps inside a page's border.
-fn unwrapped(screen: Str) -> Text { screen.replace("│", " ").words().list().join(" ") }
 
 test "the clock runs only while it isn't paused, at the chosen speed" {
   var player = Player.new()
@@ -246,7 +211,8 @@ test "every ending accounts for the crews that were lost, and those that have no
 }
 
 test "a roof fall shows whether it will be cleared, on the map and in the line under it" {
-  var player = Player { ..Player.new(), app: App { game: gallery_game(), cursor: gallery_mouth } }
+  var player = Player.of(gallery_game())
+  player.app.cursor = gallery_mouth
   player.app.game.mine.workings.collapse(gallery_mouth)
   player.app.lens = each(Lens.all)
   for (keys, glyph, words) in [
@@ -261,8 +227,6 @@ test "a roof fall shows whether it will be cleared, on the map and in the line u
     expect lines[20].trim() == "200 m · Roof fall · {words}"
   }
 }
-
-const escape = "\x1b[27u"
 
 test "Tab chooses a crew until Esc with no pen down, wherever the cursor goes" {
   var player = Player.new()
@@ -390,14 +354,6 @@ fn Player.fill(edit self, cell: Cell) -> Text {
   @press("F")
 }
 
-// It's 08:00, and Pascoe's crew is the only one.
-fn digging_the_vein() -> Player {
-  var player = Player.new()
-  player.press("C" + down.repeat(4) + right.repeat(3) + "v")
-  expect player.unpause_until(tick_at(1, "08:00")).contains("1 Pascoe digging, 80 m")
-  player
-}
-
 test "F won't take a crew's last way out, with or without the cash" {
   var player = digging_the_vein()
   player.app.game.accounts.charge(each(0, 35_000))
@@ -476,7 +432,7 @@ fn on_the_brink(fates: [Fate], day: Int, is_overdrawn: Bool) -> Player {
     campaign.crews.push(each)
   }
 
-  Player { ..Player.new(), app: App { game: campaign } }
+  Player.of(campaign)
 }
 
 // Runs one beat, and returns how many alarms it raised.
@@ -557,8 +513,8 @@ test "repaying the loan in the lease's last ten minutes wins, if the copper has 
     (200_400, "The mine is yours, free and clear.", "$500"),
     (199_900, "The lease has run out.", "-$401"),
   )
-  var player = Player.new()
-  player.app.game = Game { ..game_with_books(sold, 150_000, 150_500), tick: tick_at(180, "23:50") }
+  var player = Player.of(game_with_books(sold, 150_000, 150_500))
+  player.app.game.tick = tick_at(180, "23:50")
   expect player.press("l".repeat(15)).contains("Day 180/180 23:50 PAUSED  Cash $500  Loan $0")
   screen = unwrapped(player.unpause_until(midnight_after(180)))
   expect screen.contains(headline) and screen.contains("You leave off with {cash}, and owe $0.")
@@ -572,15 +528,6 @@ test "F fills a sump that a pump can't quite empty" {
   player.press("\r")
   expect player.fill(shaft_at(100)).contains("Filled in the tunnel at 100 m for $2,000.")
   expect player.press("r").contains("2,586 L came in = 21 standing + 2,565 pumped out")
-}
-
-// The cursor is on the foot of the shaft, which has no pump.
-fn at_the_sump(litres: Size, has_fallen: Bool) -> Player {
-  var player = Player.new()
-  player.app.game.mine.water.seep(shaft_at(100), litres)
-  if has_fallen { player.app.game.mine.workings.collapse(shaft_at(100)) }
-  player.press(shift_down + "x")
-  player
 }
 
 test "F bails out 999 L at no extra cost, from a tunnel or a roof fall" {
