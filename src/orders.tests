@@ -1,8 +1,7 @@
-import ./geology { first_vein_column, first_vein_row, shaft_column }
+import ./geology { first_vein_column, first_vein_row }
 import ./grid { cell_at }
 import ./play { Playable }
-
-const junction = cell_at(shaft_column, first_vein_row)
+import ./sketch { junction }
 
 test "a fan is bought once, and then turned toward each tunnel in turn" {
   var game = Game.new(1)

@@ -3,6 +3,7 @@
 import extra/term_ui as ui
 import ./app { App }
 import ./game { Game }
+import ./grid { Cell }
 import ./play { tick_at }
 import ./sketch { shaft_at }
 import ./view
@@ -43,6 +44,11 @@ pub fn Player.unpause_until(edit self, tick: Int) -> ignorable Text {
   for _ in @app.game.tick..tick { @app.beat() }
   expect @app.game.tick == tick
   @press(if @app.is_paused { "" } else { " " })
+}
+
+pub fn Player.press_at(edit self, cell: Cell, keys: Str) -> ignorable Text {
+  @app.cursor = cell
+  @press(keys)
 }
 
 // Joins up the text that wraps inside a page's border.

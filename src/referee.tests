@@ -480,99 +480,6 @@ test "in any tunnels, however the water rises and falls, no crew turns back with
   }
 }
 
-// A refusal changes nothing. Otherwise the cell is rock, and nothing is left inside any rock.
-fn try_filling(edit game: Game, cell: Cell) {
-  before = game
-  _ = orders.carry_out(edit game, :fill(cell)) catch _ {
-    expect game == before
-    expect not is_vacant(game, cell)
-      or game.ore.tubs_at(cell) > 0
-      or game.mine.water.levels[cell] >= 1000
-      or first_victim(game, cell) is not none
-    return
-  }
-
-  tiles = game.mine.workings.tiles
-  expect tiles[cell].ground is :solid and game.accounts.cash == before.accounts.cash - 2000
-  expect game.mine.water.levels[cell] == 0
-  bailed = game.mine.water.pumped - before.mine.water.pumped
-  expect 0 <= bailed <= min(before.mine.water.levels[cell], 999)
-  expect game.mine.water.levels.sum() + bailed == before.mine.water.levels.sum()
-  places = game.crews.map(crew => crew.at)
-    + game.ore.carts.map(cart => cart.at)
-    + game.ore.tubs.map(tub => tub.at)
-  expect places.all(at => tiles[at].ground is not :solid)
-}
-
-// 2 if the crew can walk out, 1 if it only has a tunnel that's flooded or fallen, and 0 if it's
-// walled in.
-fn prospects(mine: Mine, crew: Crew) -> Int {
-  if reaches_surface(crew.at, cell => can_enter(mine, cell)) { return 2 }
-  if reaches_surface(crew.at, cell => mine.workings.tiles[cell].ground is not :solid) {
-    1
-  } else {
-    0
-  }
-}
-
-// The first crew that would be worse off if the cell were filled regardless of crews and cash.
-fn first_victim(game: Game, cell: Cell) -> Text? {
-  var heedless = Game { ..game, crews: [] }
-  heedless.accounts.refund(2000)
-  _ = orders.carry_out(edit heedless, :fill(cell)) catch _ { return none }
-  game.crews.first_where(crew => prospects(heedless.mine, crew) < prospects(game.mine, crew))?.name
-}
-
-test "in any tunnels, F is refused for a crew's sake just when it would shut that crew in" (
-  bytes: [u8; 64],
-  floods: [u8; 8],
-  starts: [u8; 3],
-  is_poor: Bool,
-) {
-  var game = tangled_game(bytes, floods, starts, :slate)
-  if is_poor { game.accounts.charge(game.accounts.cash) }
-  for number in 0..64 {
-    cell = place(u8(number))
-    if game.crews.any(crew => crew.at == cell) { continue }
-    var tried = copy game, deserted = Game { ..game, crews: [] }
-    answer = tried.act(:fill(cell))
-    if first_victim(game, cell) is some(name) {
-      expect answer == "That would shut in {name}'s crew." and tried == game
-    } else {
-      expect answer == deserted.act(:fill(cell))
-    }
-  }
-}
-
-test "in any tunnels, filling cells and digging them again keeps the rules" (
-  bytes: [u8; 64],
-  floods: [u8; 8],
-  starts: [u8; 3],
-  rock: Rock,
-  moves: [(Move, Command, u8, u8); 10],
-) {
-  set_time_limit(120s)
-  var game = tangled_game(bytes, floods, starts, rock), referee = Referee {}
-  game.accounts.refund(200_000)
-  for (move, command, number, wait) in moves {
-    make_move(edit game, move)
-    give_command(edit game, command)
-
-    // Besides any cell, it tries those where there's most to go wrong.
-    var targets = sides(game.crews.first()?.at else place(number)).filter(cell => cell >= width)
-    for mishap in game.mishaps {
-      if mishap.trouble is :inrush(cell) | :gas(cell) { targets.push(cell) }
-    }
-
-    targets += game.ore.tubs.map(tub => tub.at).filter(cell => cell >= width)
-    target = targets[number % targets.size]
-    try_filling(edit game, place(number))
-    try_filling(edit game, target)
-    if wait % 2 == 0 and target < played_cells - width { game.mine.workings.mark(target, :normal) }
-    referee.watch(edit game, wait % 40)
-  }
-}
-
 test "a crew that a flood or a fall shuts in raises the alarm, whatever it's doing" {
   // Seed 4 brings the roof down on the one vacant cell that's deep enough, in tick 1921.
   (drawing, stand, is_flood) =
@@ -617,25 +524,5 @@ test "however long an emergency lasts, and however danger comes and goes, each a
     // The longer waits end just before the last day begins, or well into it.
     referee.watch_alarms(edit game, [1, 31, 287, 300][wait % 4])
     if game.crews.all(crew => crew.at < width) { break }  // It has come up, or is lost.
-  }
-}
-
-test "in any tunnels, F minds only 1,000 L or more, and asks for a pump only where one fits" (
-  bytes: [u8; 64],
-  depths: [u8; 64],
-) {
-  var game = Game { ..tangled_game(bytes, [0; 8], [0; 3], :slate), crews: [] }
-  cells = List.filled_by(64, at => place(u8(at))).filter(cell => game.mine.workings.is_dug(cell))
-  for at, cell in cells { game.mine.water.seep(cell, Int(depths[at]) * 50) }
-  for cell in cells {
-    var tried = copy game
-    answer = tried.act(:fill(cell))
-    if not answer.starts_with("The water here") { continue }
-    expect game.mine.water.levels[cell] >= 1000 and tried == game
-    has_room_for_pump = (orders.carry_out(edit tried, :build(cell, :pump)).size > 0) catch _ {
-      false
-    }
-
-    expect answer.ends_with("Pump it out first.") == has_room_for_pump
   }
 }

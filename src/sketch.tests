@@ -81,6 +81,10 @@ pub fn switch_off(edit mine: Workings, cell: Cell) {
 // The cell at this depth, straight under the shaft head.
 pub fn shaft_at(meters: Int) -> Cell { cell_at(shaft_column, meters / 20) }
 
+// In a new campaign, where the level leaves the shaft, and the sump below that.
+pub const junction = shaft_at(80)
+pub const foot = shaft_at(100)
+
 // A new campaign, with its shaft dug down to this row.
 pub fn with_shaft_to(last_row: Int) -> Game {
   var game = Game.new(1)

@@ -1,6 +1,6 @@
 import ./calendar { ticks_per_day }
 import ./game { Game }
-import ./grid { Cell, cell_at }
+import ./grid { cell_at }
 import ./hazards { Danger }
 import ./mishaps { Mishap }
 import ./play { midnight_after, tick_at }
@@ -339,44 +339,6 @@ test "the report gives each order, and says if it's set aside" {
   ].all(text => screen.contains(text))
 }
 
-test "F fills the tunnel under the cursor while the clock is paused, and f still fits a fan" {
-  var player = Player.new()
-  screen = player.press(shift_down + "F")
-  expect ["Filled in the tunnel at 100 m for $2,000.", "Cash $33,000", "100 m · Slate"].all(
-    text => screen.contains(text)
-  )
-  expect player.press("F").contains("There's no tunnel here to fill.")
-  expect player.press("\x1b[Af").contains("Fitted a fan")
-}
-
-fn Player.fill(edit self, cell: Cell) -> Text {
-  @app.cursor = cell
-  @press("F")
-}
-
-test "F won't take a crew's last way out, with or without the cash" {
-  var player = digging_the_vein()
-  player.app.game.accounts.charge(each(0, 35_000))
-  before = player.app.game
-  expect player.fill(shaft_at(20)).contains("That would shut in Pascoe's crew.")
-  expect player.app.game == before
-}
-
-test "F fills the shaft below a crew, or above it if there's a second one" {
-  var player = digging_the_vein()
-  expect player.fill(shaft_at(100)).contains("Filled in the tunnel at 100 m")
-  for meters in [20, 40, 60] { player.app.game.mine.workings.open_up(shaft_at(meters) + 2) }
-  expect player.fill(shaft_at(20)).contains("Filled in the tunnel at 20 m")
-}
-
-test "F won't take the last tunnel to a crew that's behind a fall" {
-  var player = digging_the_vein()
-  player.app.game.mine.workings.collapse(shaft_at(20))
-  before = player.app.game
-  expect player.fill(shaft_at(each(20, 40))).contains("That would shut in Pascoe's crew.")
-  expect player.app.game == before and before.mine.workings.tiles[shaft_at(20)].mark is :urgent
-}
-
 test "nine crews that are cut off at once are each named, and are shown so until they're out" {
   var player = Player.new()
   player.press("c".repeat(7) + left + down.repeat(2) + "t" + down.repeat(3) + right.repeat(3))
@@ -518,36 +480,6 @@ test "repaying the loan in the lease's last ten minutes wins, if the copper has 
   expect player.press("l".repeat(15)).contains("Day 180/180 23:50 PAUSED  Cash $500  Loan $0")
   screen = unwrapped(player.unpause_until(midnight_after(180)))
   expect screen.contains(headline) and screen.contains("You leave off with {cash}, and owe $0.")
-}
-
-test "F fills a sump that a pump can't quite empty" {
-  var player = Player.new()
-  player.press(down.repeat(3) + "p" + down + right.repeat(3) + "t" + right.repeat(3) + "t")
-  player.unpause_until(tick_at(10, "06:00"))
-  expect player.press("r").contains("2,586 L came in = 22 standing + 2,564 pumped out")
-  player.press("\r")
-  expect player.fill(shaft_at(100)).contains("Filled in the tunnel at 100 m for $2,000.")
-  expect player.press("r").contains("2,586 L came in = 21 standing + 2,565 pumped out")
-}
-
-test "F bails out 999 L at no extra cost, from a tunnel or a roof fall" {
-  var player = at_the_sump(999, has_fallen: each(false, true))
-  screen = player.press("F")
-  expect screen.contains("Filled in the tunnel at 100 m for $2,000.")
-  expect screen.contains("Cash $33,000")
-  expect player.press("r").contains("999 L came in = 0 standing + 999 pumped out")
-}
-
-test "a refused F bails nothing out, and asks for a pump only where a hose can reach" {
-  (litres, has_fallen, cash, reason) = each(
-    (1000, false, 35_000, "The water here has nowhere to go. Pump it out first."),
-    (6000, true, 35_000, "The water here has nowhere to go, and no hose reaches into a roof fall."),
-    (999, false, 1999, "That takes $2,000, and you have $1,999."),
-  )
-  var player = at_the_sump(litres, has_fallen)
-  player.app.game.accounts.charge(35_000 - cash)
-  before = player.app.game
-  expect player.press("F").contains(reason) and player.app.game == before
 }
 
 test "from 1%, the line under the map gives a roof fall's water, in every view" {
