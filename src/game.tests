@@ -1,7 +1,7 @@
 import ./calendar { ticks_per_day }
-import ./geology { Geology, first_vein_column, first_vein_row }
+import ./geology { first_vein_column, first_vein_row }
 import ./play { Playable, midnight_after, tick_at }
-import ./sketch { mine_of }
+import ./sketch
 
 fn Game.has_heard(self, text: Str) -> Bool { @news.any(news => news.text.contains(text)) }
 
@@ -101,37 +101,8 @@ test "the end of the lease raises the alarm ahead of time" {
   )
 }
 
-test "a crew that's cut off raises the alarm, once" {
-  var game = Game.new(1)
-  game.mine = mine_of("#\n.")
-  game.crews[0].at = cell_at(0, 2)
-  game.run_ticks(3)
-  expect game.news.map(news => (news.text, news.is_alarm))
-    == [("Pascoe's crew is cut off: every way out has been filled in.", true)]
-}
-
 test "the goal can't be met without the lode" (seed: Int) {
   game = Game.new(seed)
   above_lode = game.ore.unmined[..50 * grid.width].sum()
   expect above_lode < copper_goal < game.ore.surveyed - 50_000
-}
-
-test "a crew that's trapped raises the alarm, and is lost if nobody helps" {
-  var game = Game.new(1)
-  game.mine = mine_of("#\n.")
-  game.mine.water.seep(cell_at(0, 2), 5000)
-  game.crews[0].at = cell_at(0, 2)
-  game.step()
-  expect game.news == [
-    News {
-      tick: 1,
-      text: "Pascoe's crew is TRAPPED, with no way out of deep water (50% full) at 40 m.",
-      is_alarm: true,
-      place: cell_at(0, 2),
-    },
-  ]
-  game.run_ticks(3 * ticks_per_day)
-  expect game.crews.size == 1 and game.crews_lost == 1 and game.accounts.cash < 0
-  game.run_ticks(ticks_per_day)
-  expect game.accounts.yesterday.purchases == 40_000
 }

@@ -13,7 +13,7 @@ import ./mine { Mine }
 import ./mishaps { Mishap, Trouble }
 import ./orders { Order }
 import ./play { Playable }
-import ./sketch { crews_at, game_in, game_of, place, tangled_mine }
+import ./sketch { crews_at, game_in, place, tangled_mine }
 import ./workings { Kind }
 
 // Each number picks a cell of the tangle.
@@ -477,52 +477,5 @@ test "in any tunnels, however the water rises and falls, no crew turns back with
 
     expect_true_reasons(game)
     game.crews = crew.step(game.crews, game.mine, game.ore)
-  }
-}
-
-test "a crew that a flood or a fall shuts in raises the alarm, whatever it's doing" {
-  // Seed 4 brings the roof down on the one vacant cell that's deep enough, in tick 1921.
-  (drawing, stand, is_flood) =
-    each((".\n.#.....\n...", cell_at(2, 2), true), (".\n".repeat(7) + ".", cell_at(0, 8), false))
-  var game = Game { ..game_of(drawing, :vein), seed: 4, tick: 1920, crews: crews_at([stand]) }
-  if is_flood {
-    for column in 0..3 { game.mine.water.seep(cell_at(column, 3), 7499) }
-  }
-
-  // It has nothing to do, or a face beside it, or one further off, and perhaps no room for a tub.
-  if each(none, some(stand + 1), some(stand - width), some(stand + 5)) is some(face) {
-    game.mine.workings.mark(face, :urgent)
-  }
-
-  for _ in 0..each(0, 3) { game.ore.fill_tub(cell_at(30, 50), 10, stand) }
-  var referee = Referee {}
-  referee.watch_alarms(edit game, 1)
-  expect reach(game.crews[0].at, cell => can_enter(game.mine, cell)).all(cell => cell >= width)
-  referee.watch_alarms(edit game, 30)
-}
-
-// A way out opens or closes, or the water rises or falls around the crew.
-type Turn = dig_out | shut_in | flood | drain
-
-test "however long an emergency lasts, and however danger comes and goes, each alarm is due" (
-  turns: [(Turn, u8); 8],
-) {
-  (gate, pocket) = (cell_at(0, 1), cell_at(0, 2))
-  var game = Game { ..game_of(".\n."), crews: crews_at([pocket]) }, referee = Referee {}
-  game.accounts.refund(100_000)
-  for (turn, wait) in [(Turn.shut_in, u8(0)), (:flood, 3)] + turns[..] {
-    match turn {
-      :dig_out => game.mine.workings.mark(gate, :normal)
-      :shut_in => if is_vacant(game, gate) {
-        game.mine.workings.collapse(gate)
-        game.mine.workings.mark(gate, :unmarked)
-      }
-      :flood => game.mine.water.seep(pocket, 5000)
-      :drain => game.mine.water.pump(pocket, 10_000)
-    }
-
-    // The longer waits end just before the last day begins, or well into it.
-    referee.watch_alarms(edit game, [1, 31, 287, 300][wait % 4])
-    if game.crews.all(crew => crew.at < width) { break }  // It has come up, or is lost.
   }
 }

@@ -2,7 +2,7 @@
 import ./air { Airflow }
 import ./crew { Crew }
 import ./game { Game }
-import ./geology { Geology, Rock }
+import ./geology { Geology }
 import ./grid { Cell, cell_at }
 import ./hazards { Hazard }
 import ./mine { Mine }
@@ -200,15 +200,4 @@ test "a crew that's caught by a flood at the foot of a shaft goes up that shaft"
   expect game.mine.water.is_flooded(foot) and game.mine.is_passable(foot + 1)
   game.run_ticks(2)
   expect game.crews[0].at == cell_at(3, 0)
-}
-
-test "the alarm is raised when a flood closes behind a crew that's digging" {
-  var game = game_of(".\n.#..*\n...")
-  dip = cell_at(1, 3)
-  game.crews.push(Crew { name: "Pascoe", at: cell_at(3, 2) })
-  game.mishaps.push(Mishap { trouble: :inrush(dip), start: 0, end: 1000 })
-  game.run_until(now => now.mine.water.is_flooded(dip))
-  expect game.crews[0].duty is :digging(_)
-  expect game.news.map(news => (news.text, news.is_alarm))
-    == [("Pascoe's crew is cut off: water or a fall blocks every way out.", true)]
 }

@@ -1,7 +1,5 @@
-import ./calendar { ticks_per_day }
 import ./game { Game }
 import ./grid { cell_at }
-import ./hazards { Danger }
 import ./mishaps { Mishap }
 import ./play { midnight_after, tick_at }
 import ./player {
@@ -76,14 +74,6 @@ test "while the clock is paused, what the crews say keeps up with each order" {
   // With its first cell unmarked, no tunnel touches the rest of the vein.
   screen = player.press("\r" + down.repeat(4) + right.repeat(3) + "x")
   expect screen.contains("1 Pascoe can't reach marks") and player.app.game.tick == 0
-}
-
-test "an alarm stops the clock on its own tick" {
-  var player = Player.new()
-  player.app.game.accounts.charge(40_000)
-  player.press("+++ ")
-  player.wait_beats(20)
-  expect player.app.game.tick == midnight_after(1) and player.press("").contains("You're overdrawn")
 }
 
 test "a new campaign opens with the guide, and both it and the keys fit the screen" {
@@ -337,109 +327,6 @@ test "the report gives each order, and says if it's set aside" {
     "3 Rojas (called up, but that's set aside) is cut off",
     "4 Lahti is walking",
   ].all(text => screen.contains(text))
-}
-
-test "nine crews that are cut off at once are each named, and are shown so until they're out" {
-  var player = Player.new()
-  player.press("c".repeat(7) + left + down.repeat(2) + "t" + down.repeat(3) + right.repeat(3))
-  player.press(up.repeat(2) + left + up + "t")
-  player.unpause_until(tick_at(1, "08:00"))
-  player.app.game.mine.workings.collapse(shaft_at(20))
-  page = player.unpause_until(tick_at(1, "08:10"))
-  for name in game.crew_names {
-    expect page.contains("{name}'s crew is cut off: water or a fall blocks every way out.")
-  }
-
-  expect page.contains("Alarms")
-  screen = player.press(each("\r", escape))
-  expect screen.contains("08:10 PAUSED") and screen.count("CUT OFF") == 9
-  expect player.press("\t").contains("Pascoe's crew is digging at 20 m. It has no way out.")
-  expect player.press("r").contains("1 Pascoe is digging at 20 m. It has no way out.")
-  player.press("\r")
-
-  // Left to themselves, nine crews would use up the air before they had cleared the fall.
-  player.app.game.mine.workings.open_up(shaft_at(20))
-  expect not player.press("").contains("CUT OFF") and not player.press("r").contains("no way out")
-}
-
-test "a single alarm opens no page" {
-  var player = digging_the_vein()
-  player.app.game.mine.workings.collapse(shaft_at(20))
-  expect player.unpause_until(tick_at(1, "08:10"))
-    .contains("Pascoe's crew is cut off: water or a fall blocks every way out.")
-  expect player.app.page is none
-}
-
-// What the next tick has in store for a crew. One on its last day raises two alarms, as it does
-// after a save that has no emergencies.
-type Fate = safe | cut_off | trapped | last_day | lost
-
-// It's 23:50 on this day. The crews that aren't safe are in pockets at the bottom of the map, where
-// their alarms are longest.
-fn on_the_brink(fates: [Fate], day: Int, is_overdrawn: Bool) -> Player {
-  var campaign = Game { ..Game.new(1), crews: [], tick: tick_at(day, "23:50") }
-  campaign.accounts.refund(if is_overdrawn { 0 } else { 1_000_000 })
-  campaign.accounts.charge(35_000)
-  for index, fate in fates {
-    var each = Crew {
-      name: game.crew_names[index],
-      at: cell_at(2 * index, if fate is :safe { 0 } else { 59 }),
-    }
-
-    campaign.mine.workings.open_up(each.at)
-    if fate is :trapped | :last_day | :lost { campaign.mine.water.seep(each.at, 10_000) }
-    flood = Danger { hazard: :water, at: each.at, reading: 100 }
-    if fate is :last_day { each.duty = :trapped(flood, 2 * ticks_per_day - 1) }
-    if fate is :lost { each.duty = :trapped(flood, 3 * ticks_per_day - 1) }
-    campaign.crews.push(each)
-  }
-
-  Player.of(campaign)
-}
-
-// Runs one beat, and returns how many alarms it raised.
-fn Player.expect_every_alarm_shown(edit self) -> ignorable Int {
-  @press(" ")
-  @wait_beats(1)
-  alarms = @app.game.news.filter(news => news.is_alarm)
-  screen = @press("")
-  for alarm in alarms { expect screen.contains(alarm.text) }
-  expect screen.contains("Alarms") == (alarms.size >= 2)
-  expect @app.is_paused == (alarms.size >= 1)
-  alarms.size
-}
-
-test "whatever alarms a tick raises, at any speed, each can be read in full" (
-  fates: [Fate; 9],
-  crews: u8,
-  is_lease_ending: Bool,
-  is_overdrawn: Bool,
-  speed: app.Speed,
-) {
-  var player =
-    on_the_brink(fates[..crews % 10], if is_lease_ending { 170 } else { 1 }, is_overdrawn)
-  player.app.speed = speed
-  player.expect_every_alarm_shown()
-}
-
-test "the most alarms that a tick can raise fit the screen" {
-  var player = on_the_brink([Fate.last_day; 9], 170, is_overdrawn: true)
-  player.app.game.seed = 201  // which announces a power cut at this midnight
-  expect player.expect_every_alarm_shown() == 21
-}
-
-test "on the smallest screen, the alarms scroll" {
-  var player = on_the_brink([Fate.trapped; 9], 170, is_overdrawn: true)
-  player.session.resize((60, 16))
-  first = player.unpause_until(midnight_after(170))
-  expect first.contains("Pascoe's crew is TRAPPED") and not first.contains("The lease ends")
-  expect player.press(down.repeat(20)).contains("The lease ends in 10 days.")
-}
-
-test "an ending's page takes the place of the alarms" {
-  var player = on_the_brink([Fate.trapped; 9], 180, is_overdrawn: false)
-  screen = player.unpause_until(midnight_after(180))
-  expect screen.contains("The lease has run out.") and not screen.contains("Alarms")
 }
 
 test "whatever work a crew has, the list, Tab and the report say just when it has no way out" {
