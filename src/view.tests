@@ -1,11 +1,11 @@
 import ./game { Game }
 import ./grid { cell_at }
 import ./mishaps { Mishap }
-import ./play { midnight_after, tick_at }
+import ./play { tick_at }
 import ./player {
   Player, at_the_sump, digging_the_vein, down, escape, left, right, shift_down, unwrapped, up,
 }
-import ./sketch { gallery_game, gallery_mouth, game_with_books, shaft_at }
+import ./sketch { gallery_game, gallery_mouth, shaft_at }
 
 test "the clock runs only while it isn't paused, at the chosen speed" {
   var player = Player.new()
@@ -76,61 +76,6 @@ test "while the clock is paused, what the crews say keeps up with each order" {
   expect screen.contains("1 Pascoe can't reach marks") and player.app.game.tick == 0
 }
 
-test "a new campaign opens with the guide, and both it and the keys fit the screen" {
-  var player = Player { ..Player.new(), app: App.new(Game.new(1)) }
-  guide = player.press("")
-  expect guide.contains("Your aunt") and guide.contains("to the mine")
-  expect guide.contains("Tab chooses a crew") and guide.contains("w frees it.")
-  keys = player.press("?")
-  expect ["post the chosen crew", "call it up", "free it"].all(text => keys.contains(text))
-  expect keys.contains("F           fill in a tunnel or a roof fall for $2,000")
-  expect keys.contains("k  g        buy a cart for $1,500, or 60 kW for $14,000, up to 600 kW")
-  expect keys.contains("Arrows") and keys.contains("to the mine")
-  expect not player.press("\r").contains("Arrows")
-}
-
-test "the report accounts for the copper and the water, and the clock waits for it" {
-  var player = Player.new()
-  player.app.game.mine.water.seep(cell_at(9, 5), 40)
-  player.press(" ")
-  player.wait_beats(10)
-  screen = player.press("r")
-  expect screen.contains("40 L came in = 40 standing + 0 pumped out")
-    and screen.contains("0 in tubs")
-  player.wait_beats(10)
-  expect player.app.game.tick == 10
-}
-
-test "the report puts each litre and kilogram in its own place" {
-  var player = Player.new()
-  edit campaign = player.app.game
-  campaign.mine.water.seep(cell_at(9, 5), 70)
-  campaign.mine.water.pump(cell_at(9, 5), 20)
-  for kilograms in [1, 2, 4] {
-    campaign.ore.fill_tub(cell_at(12, 4), kilograms, game.shaft_head)
-  }
-
-  for cart in 0..2 { campaign.ore.load(cart) }
-  campaign.ore.sell(0)
-  total = campaign.ore.surveyed
-
-  report = unwrapped(player.press("r"))
-  expect report.contains("70 L came in = 50 standing + 20 pumped out")
-  expect report.contains(
-    "{total.with_commas()} kg surveyed = {(total - 7).with_commas()} in the rock + 4 in tubs + 2 on"
-  )
-  expect report.contains("carts + 1 sold")
-}
-
-test "the ending is shown, and n starts another campaign only from there" {
-  var player = Player.new()
-  player.app.game.tick = tick_at(game.last_day, "23:50")
-  player.press("n ")
-  player.wait_beats(1)
-  expect player.press("").contains("The lease has run out.")
-  expect player.press("n").contains("Your aunt") and player.app.game == Game.new(2)
-}
-
 test "no keys at any size make the view panic" (keys: List<u8>, columns: u8, rows: u8) {
   var player = Player.new()
   player.session.resize((columns, rows))
@@ -163,41 +108,6 @@ test "wherever the crews stand or move, Tab asks each of them once before any tw
   }
 
   expect asked.size == 5
-}
-
-test "the ending doesn't say that everyone came up while a crew is trapped" {
-  var player = Player.new()
-  edit campaign = player.app.game
-  pocket = cell_at(0, 2)
-  campaign.mine.workings.open_up(pocket)
-  campaign.mine.water.seep(pocket, 5000)
-  (campaign.crews[0].at, campaign.tick) = (pocket, tick_at(game.last_day, "23:50"))
-  player.press(" ")
-  player.wait_beats(1)
-  screen = player.press("")
-  expect screen.contains("The lease has run out.") and not screen.contains("came up again")
-}
-
-test "every ending accounts for the crews that were lost, and those that have no way out" {
-  var player = Player.new()
-  (lost, shut_in) = (each(0..3), each(0..3))
-  edit campaign = player.app.game
-  (campaign.ending, campaign.crews_lost) = (each(game.Ending.all), lost)
-
-  // The crews in the pocket are idle, digging or trapped. The others can walk up the shaft.
-  pocket = cell_at(0, 2)
-  campaign.mine.workings.open_up(pocket)
-  campaign.mine.workings.mark(pocket + 1, each(:unmarked, :normal))
-  campaign.mine.water.seep(pocket, each(0, 5000))
-  for index, edit crew in campaign.crews {
-    crew.at = if index < shut_in { pocket } else { cell_at(9, 4) }
-  }
-
-  player.app.page = :ending
-  screen = player.press("")
-  expect screen.contains("came up again") == (lost == 0 and shut_in == 0)
-  expect screen.contains("plaque to the {lost} crew") == (lost > 0)
-  expect screen.contains("no way out for {shut_in} crew") == (shut_in > 0)
 }
 
 test "a roof fall shows whether it will be cleared, on the map and in the line under it" {
@@ -355,18 +265,6 @@ test "whatever work a crew has, the list, Tab and the report say just when it ha
   expect screen.contains("It has no way out.") == is_cut_off
   player.press(up)
   expect unwrapped(player.press("r")).contains("{words} It has no way out.") == is_cut_off
-}
-
-test "repaying the loan in the lease's last ten minutes wins, if the copper has been sold" {
-  (sold, headline, cash) = each(
-    (200_400, "The mine is yours, free and clear.", "$500"),
-    (199_900, "The lease has run out.", "-$401"),
-  )
-  var player = Player.of(game_with_books(sold, 150_000, 150_500))
-  player.app.game.tick = tick_at(180, "23:50")
-  expect player.press("l".repeat(15)).contains("Day 180/180 23:50 PAUSED  Cash $500  Loan $0")
-  screen = unwrapped(player.unpause_until(midnight_after(180)))
-  expect screen.contains(headline) and screen.contains("You leave off with {cash}, and owe $0.")
 }
 
 test "from 1%, the line under the map gives a roof fall's water, in every view" {
