@@ -1,7 +1,14 @@
+import ./crew { Crew }
+import ./game { Game }
 import ./grid { cell_at }
-import ./sketch { mine_of }
+import ./play { tick_at }
+import ./player { Player, down, left, right, up }
+import ./referee { Command, expect_true_reasons, give_command, tangled_game }
+import ./sketch { mine_of, place, shaft_at }
 
 fn free(column: Int, row: Int) -> Hand { Hand { at: cell_at(column, row) } }
+
+// Choosing a face
 
 test "a face goes to the nearest crew, whichever was hired first" {
   expect assign(mine_of(".\n.\n.\n*"), [free(0, 1), free(0, 3)])
@@ -37,6 +44,24 @@ test "a crew stays at a face that it wouldn't set out for" {
   expect assign(mine, [free(0, 2)])[0] is some(:wait(:unsafe(_)))
 }
 
+test "a crew that won't go to a face waits where it is, and uses air there" {
+  var game = sketch.gallery_game()
+  game.crews.push(Crew { name: "Pascoe", at: sketch.gallery_mouth })
+  game.mine.workings.mark(sketch.gallery_end + 1, :normal)
+  for cell in sketch.gallery_mouth + 8..=sketch.gallery_end { game.mine.water.seep(cell, 9000) }
+  var deserted = Game { ..game, crews: [] }
+  for _ in 0..3 {
+    game.step()
+    deserted.step()
+  }
+
+  Crew { at, duty, .. } = game.crews[0]
+  expect at == sketch.gallery_mouth and duty is :idle(:unsafe(_))
+  expect game.mine.climate.percent_fresh(at) < deserted.mine.climate.percent_fresh(at)
+}
+
+// Keeping to the face that it's walking to
+
 test "a crew that's walking to a face gives it up only for what it would withdraw from" {
   (face, stand, way) = (cell_at(3, 2), cell_at(2, 2), cell_at(1, 2))
   hand = Hand { ..free(0, 2), heading_for: face }
@@ -57,6 +82,58 @@ test "a crew that's walking to a face still takes a better one, if it would set 
   mine.water.seep(stand, 3000)
   expect assign(mine, [hand]) == [:walk(far, stand)]
 }
+
+test "a crew that has set out for a face doesn't turn back when the air there drops below 60%" {
+  var player = Player.new()
+  player.press(down.repeat(2) + "u" + left.repeat(9) + "u" + down.repeat(3) + "t" + right.repeat(9))
+  player.press("tu" + down.repeat(10) + "u" + up.repeat(11) + right.repeat(3) + "v")
+  face = shaft_at(260)
+  expect player.unpause_until(tick_at(4, "22:30")).contains("Day 4/180 22:30")
+  for time in ["22:30", "22:40"] {
+    player.unpause_until(tick_at(4, time))
+    expect player.app.game.crews[1].duty == :walking(face)
+  }
+
+  player.unpause_until(tick_at(4, "22:50"))
+  okafor = player.app.game.crews[1]
+  expect okafor.duty == :digging(face)
+  expect player.app.game.mine.climate.percent_fresh(okafor.at) == 58
+  player.unpause_until(tick_at(5, "14:40"))
+  expect not player.app.game.mine.workings.is_open(face)
+  player.unpause_until(tick_at(5, "14:50"))
+  expect player.app.game.mine.workings.is_open(face)
+}
+
+test "in any tunnels, however the water rises and falls, no crew turns back without cause" (
+  bytes: [u8; 64],
+  starts: [u8; 3],
+  marks: [(u8, Bool); 4],
+  command: Command,
+  tides: [[u8; 64]; 8],
+) {
+  var game = tangled_game(bytes, [0; 8], starts, :slate)
+  for (number, is_urgent) in marks {
+    game.mine.workings.mark(place(number), if is_urgent { :urgent } else { :normal })
+  }
+
+  give_command(edit game, command)
+  for tide in tides {
+    // The depths are from 20% to 41%, which takes in the limits for setting out and for
+    // withdrawing.
+    for number, depth in tide {
+      cell = place(u8(number))
+      game.mine.water.pump(cell, 10_000)
+      if game.mine.workings.is_open(cell) {
+        game.mine.water.seep(cell, 2000 + Int(depth) % 22 * 100)
+      }
+    }
+
+    expect_true_reasons(game)
+    game.crews = crew.step(game.crews, game.mine, game.ore)
+  }
+}
+
+// Posts, and sharing a face
 
 test "a posted crew's reasons speak only of its post" {
   // The face at the left is urgent, and is in reach and safe, but it's outside the post.

@@ -392,21 +392,6 @@ fn has_face(crew: Crew, face: Cell) -> Bool {
   is_bound_for(crew, face) or crew.duty is :waiting_for_carts and are_adjacent(crew.at, face)
 }
 
-// Freeing the crews that are fleeing, resting or shut in changes nothing that any crew does.
-fn expect_safety_first(game: Game) {
-  var freed = copy game.crews
-  for edit each in freed { each.order = :free }
-  unordered = crew.step(freed, game.mine, game.ore)
-  for at, edit each in freed {
-    is_bound = reaches_surface(each.at, cell => can_enter(game.mine, cell))
-      and unordered[at].duty is not :withdrawing(_) | :resting(_, _)
-    if is_bound { each.order = game.crews[at].order }
-  }
-
-  expect crew.step(freed, game.mine, game.ore).map(each => (each.at, each.duty))
-    == crew.step(game.crews, game.mine, game.ore).map(each => (each.at, each.duty))
-}
-
 pub fn Referee.watch(edit self, edit game: Game, ticks: Int) {
   expect_true_reasons(game)
   for _ in 0..ticks {
@@ -430,52 +415,5 @@ test "in any tunnels, whatever is ordered and whatever goes wrong, each tick kee
   for (move, wait) in moves {
     make_move(edit game, move)
     referee.watch(edit game, wait % 50)
-  }
-}
-
-test "in any tunnels, crews that are posted and called up keep the rules, and safety comes first" (
-  bytes: [u8; 64],
-  floods: [u8; 8],
-  starts: [u8; 3],
-  rock: Rock,
-  marks: [u8; 6],
-  moves: [(Move, [Command; 2], u8); 10],
-) {
-  set_time_limit(120s)
-  var game = tangled_game(bytes, floods, starts, rock), referee = Referee {}
-  for mark in marks { make_move(edit game, :mark(mark)) }
-  for (move, commands, wait) in moves {
-    make_move(edit game, move)
-    for command in commands { give_command(edit game, command) }
-    expect_safety_first(game)
-    referee.watch(edit game, wait % 30)
-    expect_safety_first(game)
-  }
-}
-
-test "in any tunnels, however the water rises and falls, no crew turns back without cause" (
-  bytes: [u8; 64],
-  starts: [u8; 3],
-  marks: [(u8, Bool); 4],
-  command: Command,
-  tides: [[u8; 64]; 8],
-) {
-  var game = tangled_game(bytes, [0; 8], starts, :slate)
-  for (number, is_urgent) in marks {
-    game.mine.workings.mark(place(number), if is_urgent { :urgent } else { :normal })
-  }
-
-  give_command(edit game, command)
-  for tide in tides {
-    // The depths are from 20% to 41%, which takes in the limits for setting out and for
-    // withdrawing.
-    for number, depth in tide {
-      cell = place(u8(number))
-      game.mine.water.pump(cell, 10_000)
-      if is_open(game.mine, cell) { game.mine.water.seep(cell, 2000 + Int(depth) % 22 * 100) }
-    }
-
-    expect_true_reasons(game)
-    game.crews = crew.step(game.crews, game.mine, game.ore)
   }
 }

@@ -1,12 +1,16 @@
 // What crews do when they're given orders, over whole ticks.
 import ./calendar { ticks_per_day }
 import ./crew { Crew }
-import ./game { Game, shaft_head }
-import ./grid { Cell, width }
+import ./game { Game, crew_names, shaft_head }
+import ./geology { Rock }
+import ./grid { cell_at, width }
 import ./mishaps { Mishap }
 import ./orders { Order }
 import ./play { Playable, Trial, midnight_after, tick_at }
-import ./saves
+import ./player { Player, down, escape, right }
+import ./referee {
+  Command, Move, Referee, can_enter, give_command, make_move, reaches_surface, tangled_game,
+}
 import ./sketch { gallery_game, gallery_mouth, game_of }
 
 const far_end = gallery_mouth + 4
@@ -32,6 +36,8 @@ fn gassed(take game: Game) -> Game {
   game.mishaps.push(Mishap { trouble: :gas(far_end), start: 0, end: 2 * ticks_per_day })
   game
 }
+
+// Calling up
 
 test "crews that are called up stop work, walk to the surface and stand by" {
   var trial = Trial.new(short_gallery())
@@ -84,6 +90,8 @@ test "a crew that's freed on its way up goes back to its face" {
   trial.act(:instruct(0, :free))
   expect trial.run_until(game => game.crews[0].duty == :digging(far_end + 1)) == 7
 }
+
+// Pay
 
 fn Trial.wages_for_day(edit self, day: Int) -> Int {
   @run_to(midnight_after(day))
@@ -144,6 +152,8 @@ test "a crew that's called up but shut in gets full pay" {
   expect trial.wages_for_day(2) == 450 + 225
 }
 
+// Posts
+
 test "a posted crew passes an urgent face outside its post, and is free when the post is done" {
   var trial = Trial.new(Game.new(1))
   for order in [Order.dismiss(1), :mark(soil, :urgent), :mark(soil + 1, :normal)] {
@@ -203,6 +213,8 @@ test "a posted crew digs itself out outside its post, and then goes back to it" 
   expect trial.game.crews[0].duty == :walking(far_end + 1)
 }
 
+// Sharing a face
+
 test "two crews open a face sooner if either is posted, and a third stays away" {
   (hires, posted, opened): (Int, List<Size>, Int) =
     each((0, [], 42), (0, [1], 30), (0, [0], 30), (1, [0, 1, 2], 30))
@@ -221,7 +233,7 @@ test "two crews open a face sooner if either is posted, and a third stays away" 
   expect trial.run_until_open(soil) == opened
   trial.step()
   expect trial.news() == posted.map(
-    index => (31, false, "{game.crew_names[index]}'s crew has finished at its post at 20 m.")
+    index => (31, false, "{crew_names[index]}'s crew has finished at its post at 20 m.")
   )
 }
 
@@ -270,4 +282,109 @@ test "a shared face's tubs go to the lower-numbered crew, or to the other while 
   game.run_until_open(pincer_face)
   expect game.ore.tubs.map(tub => tub.at - pincer_face) == [1, 1, 1, -1]
   expect game.crews.map(crew => crew.duty) == [:waiting_for_carts, :digging(pincer_face)]
+}
+
+// The keys and the screen
+
+test "an order for one crew needs a crew to be chosen" {
+  var player = Player.new()
+  expect player.press(each("m", "z", "w")).contains("Press Tab to choose a crew.")
+  expect player.app.game == Game.new(1)
+}
+
+test "z and w call up and free the chosen crew, and Z and W every crew that there is" {
+  var player = Player.new()
+  var screen = player.press("\tz")
+  expect screen.contains("Pascoe's crew is called up.") and screen.contains("Pascoe standing by")
+  expect player.app.game.crews.map(crew => crew.order) == [:called_up, :free]
+  screen = player.press("Zcw")
+  expect screen.contains("Pascoe's crew is free.")
+  expect player.app.game.crews.map(crew => crew.order) == [:free, :called_up, :free]
+  expect player.press("W").contains("Every crew is free.")
+  expect player.app.game.crews.all(crew => crew.order is :free)
+}
+
+test "m posts the chosen crew at the cursor, if anything is marked near it" {
+  var player = Player.new()
+  expect player.press("\t" + down + right + "m").contains("Nothing is marked within 100 m of here.")
+  expect player.app.game == Game.new(1)
+  expect player.press("tt" + down + "m").contains("Pascoe's crew is posted at 40 m.")
+  expect player.app.game.crews.map(crew => crew.order) == [:posted(cell_at(10, 2)), :free]
+}
+
+test "the news that a post is finished doesn't stop the clock" {
+  var player = Player.new()
+  player.press("\t\t" + down + right.repeat(5) + "ttm ")
+  player.wait_beats(31)
+  expect player.app.notice == "Okafor's crew has finished at its post at 20 m."
+  expect player.app.game.tick == 31 and not player.app.is_paused
+}
+
+test "the list shows who's chosen and each order, and the map the chosen crew's post" {
+  var player = Player.new()
+  player.press("c".repeat(7) + "\t" + down + right + "ttm\tz")
+  var screen = player.press("{each(1..=5)}")
+  expect [
+    " 1*Pascoe walking to 20 m",
+    ">2↑Okafor standing by",
+    " 3 Rojas ",
+    " 9 Bevan  no free face",
+  ].all(text => screen.contains(text))
+  expect screen.contains("Crews  * posted  ↑ called up") and not screen.contains(":░")
+
+  screen = player.press("\t".repeat(8))
+  expect screen.contains(">1*Pascoe") and screen.contains("░░" + ":░".repeat(11) + "░░")
+  expect not player.press(escape).contains(":░")
+}
+
+test "the report gives each order, and says if it's set aside" {
+  var player = Player.new()
+  player.press("cc\t" + down + right + "tt" + down + "m\tz\tz")
+  edit campaign = player.app.game
+  campaign.mine.workings.open_up(cell_at(0, 2))
+  campaign.crews[2].at = cell_at(0, 2)
+  screen = player.press("r")
+  expect [
+    "1 Pascoe (posted at 40 m) is walking",
+    "2 Okafor (called up) is standing by",
+    "3 Rojas (called up, but that's set aside) is cut off",
+    "4 Lahti is walking",
+  ].all(text => screen.contains(text))
+}
+
+// Under the referee
+
+// Freeing the crews that are fleeing, resting or shut in changes nothing that any crew does.
+fn expect_safety_first(game: Game) {
+  var freed = copy game.crews
+  for edit each in freed { each.order = :free }
+  unordered = crew.step(freed, game.mine, game.ore)
+  for at, edit each in freed {
+    is_bound = reaches_surface(each.at, cell => can_enter(game.mine, cell))
+      and unordered[at].duty is not :withdrawing(_) | :resting(_, _)
+    if is_bound { each.order = game.crews[at].order }
+  }
+
+  expect crew.step(freed, game.mine, game.ore).map(each => (each.at, each.duty))
+    == crew.step(game.crews, game.mine, game.ore).map(each => (each.at, each.duty))
+}
+
+test "in any tunnels, crews that are posted and called up keep the rules, and safety comes first" (
+  bytes: [u8; 64],
+  floods: [u8; 8],
+  starts: [u8; 3],
+  rock: Rock,
+  marks: [u8; 6],
+  moves: [(Move, [Command; 2], u8); 10],
+) {
+  set_time_limit(120s)
+  var game = tangled_game(bytes, floods, starts, rock), referee = Referee {}
+  for mark in marks { make_move(edit game, :mark(mark)) }
+  for (move, commands, wait) in moves {
+    make_move(edit game, move)
+    for command in commands { give_command(edit game, command) }
+    expect_safety_first(game)
+    referee.watch(edit game, wait % 30)
+    expect_safety_first(game)
+  }
 }

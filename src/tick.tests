@@ -148,22 +148,6 @@ fn expected_work(mine: Mine, cell: Cell) -> Int {
   100 - max(water - 14, 0) - max(80 - air, 0) - 4 * max(degrees - 28, 0)
 }
 
-test "a crew that won't go to a face waits where it is, and uses air there" {
-  var game = sketch.gallery_game()
-  game.crews.push(Crew { name: "Pascoe", at: sketch.gallery_mouth })
-  game.mine.workings.mark(sketch.gallery_end + 1, :normal)
-  for cell in sketch.gallery_mouth + 8..=sketch.gallery_end { game.mine.water.seep(cell, 9000) }
-  var deserted = Game { ..game, crews: [] }
-  for _ in 0..3 {
-    game.step()
-    deserted.step()
-  }
-
-  Crew { at, duty, .. } = game.crews[0]
-  expect at == sketch.gallery_mouth and duty is :idle(:unsafe(_))
-  expect game.mine.climate.percent_fresh(at) < deserted.mine.climate.percent_fresh(at)
-}
-
 test "a crew isn't said to be cut off once another has dug through to it" {
   var game = game_of(".\n%\n.")
   game.crews = [

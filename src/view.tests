@@ -1,9 +1,7 @@
-import ./game { Game }
 import ./grid { cell_at }
 import ./mishaps { Mishap }
-import ./play { tick_at }
 import ./player {
-  Player, at_the_sump, digging_the_vein, down, escape, left, right, shift_down, unwrapped, up,
+  Player, at_the_sump, digging_the_vein, down, escape, right, shift_down, unwrapped, up,
 }
 import ./sketch { gallery_game, gallery_mouth, shaft_at }
 
@@ -173,72 +171,6 @@ test "when a crew is lost, the choice ends if it was that one, and otherwise sta
   expect player.press("\t").contains(if tabs == 1 { ">1 Okafor" } else { ">2 Rojas" })
 }
 
-test "an order for one crew needs a crew to be chosen" {
-  var player = Player.new()
-  expect player.press(each("m", "z", "w")).contains("Press Tab to choose a crew.")
-  expect player.app.game == Game.new(1)
-}
-
-test "z and w call up and free the chosen crew, and Z and W every crew that there is" {
-  var player = Player.new()
-  var screen = player.press("\tz")
-  expect screen.contains("Pascoe's crew is called up.") and screen.contains("Pascoe standing by")
-  expect player.app.game.crews.map(crew => crew.order) == [:called_up, :free]
-  screen = player.press("Zcw")
-  expect screen.contains("Pascoe's crew is free.")
-  expect player.app.game.crews.map(crew => crew.order) == [:free, :called_up, :free]
-  expect player.press("W").contains("Every crew is free.")
-  expect player.app.game.crews.all(crew => crew.order is :free)
-}
-
-test "m posts the chosen crew at the cursor, if anything is marked near it" {
-  var player = Player.new()
-  expect player.press("\t" + down + right + "m").contains("Nothing is marked within 100 m of here.")
-  expect player.app.game == Game.new(1)
-  expect player.press("tt" + down + "m").contains("Pascoe's crew is posted at 40 m.")
-  expect player.app.game.crews.map(crew => crew.order) == [:posted(cell_at(10, 2)), :free]
-}
-
-test "the news that a post is finished doesn't stop the clock" {
-  var player = Player.new()
-  player.press("\t\t" + down + right.repeat(5) + "ttm ")
-  player.wait_beats(31)
-  expect player.app.notice == "Okafor's crew has finished at its post at 20 m."
-  expect player.app.game.tick == 31 and not player.app.is_paused
-}
-
-test "the list shows who's chosen and each order, and the map the chosen crew's post" {
-  var player = Player.new()
-  player.press("c".repeat(7) + "\t" + down + right + "ttm\tz")
-  var screen = player.press("{each(1..=5)}")
-  expect [
-    " 1*Pascoe walking to 20 m",
-    ">2↑Okafor standing by",
-    " 3 Rojas ",
-    " 9 Bevan  no free face",
-  ].all(text => screen.contains(text))
-  expect screen.contains("Crews  * posted  ↑ called up") and not screen.contains(":░")
-
-  screen = player.press("\t".repeat(8))
-  expect screen.contains(">1*Pascoe") and screen.contains("░░" + ":░".repeat(11) + "░░")
-  expect not player.press(escape).contains(":░")
-}
-
-test "the report gives each order, and says if it's set aside" {
-  var player = Player.new()
-  player.press("cc\t" + down + right + "tt" + down + "m\tz\tz")
-  edit campaign = player.app.game
-  campaign.mine.workings.open_up(cell_at(0, 2))
-  campaign.crews[2].at = cell_at(0, 2)
-  screen = player.press("r")
-  expect [
-    "1 Pascoe (posted at 40 m) is walking",
-    "2 Okafor (called up) is standing by",
-    "3 Rojas (called up, but that's set aside) is cut off",
-    "4 Lahti is walking",
-  ].all(text => screen.contains(text))
-}
-
 test "whatever work a crew has, the list, Tab and the report say just when it has no way out" {
   (distance, tubs, words) = each(
     (0, 0, "is digging at 80 m."),
@@ -272,25 +204,4 @@ test "from 1%, the line under the map gives a roof fall's water, in every view" 
   var player = at_the_sump(litres, has_fallen: true)
   expect player.press("{each(1..=5)}").lines()[20].trim()
     == "100 m · Roof fall · not marked, so nobody will clear it{water}"
-}
-
-test "a crew that has set out for a face doesn't turn back when the air there drops below 60%" {
-  var player = Player.new()
-  player.press(down.repeat(2) + "u" + left.repeat(9) + "u" + down.repeat(3) + "t" + right.repeat(9))
-  player.press("tu" + down.repeat(10) + "u" + up.repeat(11) + right.repeat(3) + "v")
-  face = shaft_at(260)
-  expect player.unpause_until(tick_at(4, "22:30")).contains("Day 4/180 22:30")
-  for time in ["22:30", "22:40"] {
-    player.unpause_until(tick_at(4, time))
-    expect player.app.game.crews[1].duty == :walking(face)
-  }
-
-  player.unpause_until(tick_at(4, "22:50"))
-  okafor = player.app.game.crews[1]
-  expect okafor.duty == :digging(face)
-  expect player.app.game.mine.climate.percent_fresh(okafor.at) == 58
-  player.unpause_until(tick_at(5, "14:40"))
-  expect not player.app.game.mine.workings.is_open(face)
-  player.unpause_until(tick_at(5, "14:50"))
-  expect player.app.game.mine.workings.is_open(face)
 }
