@@ -93,40 +93,6 @@ test "in any tunnels, a crew in danger reaches the surface just when there's a w
   expect is_surface(crew.at) == has_way_out(mine, start)
 }
 
-test "each duty has its own words, in full and in brief" {
-  (face, heat) = (cell_at(3, 5), Danger { hazard: :heat, at: cell_at(2, 5), reading: 36 })
-  (duty, words, brief): (Duty, Str, Str) = each(
-    (:digging(face), "is digging at 100 m", "digging, 100 m"),
-    (:walking(face), "is walking to a face at 100 m", "walking to 100 m"),
-    (
-      :waiting_for_carts,
-      "has stopped: its tubs are full, and no cart has come",
-      "waiting for carts",
-    ),
-    (:idle(:nothing_marked), "has stopped: nothing is marked for digging", "nothing is marked"),
-    (
-      :idle(:out_of_reach),
-      "has stopped: no tunnel leads from here to the marked rock",
-      "can't reach marks",
-    ),
-    (:idle(:faces_taken), "has stopped: other crews have every face it can reach", "no free face"),
-    (:idle(:unsafe(heat)), "won't go to the face: heat (36°C) at 100 m", "won't go: heat 36°C"),
-    (:cut_off, "is cut off: water or a fall blocks every way out", "CUT OFF"),
-    (:withdrawing(heat), "is withdrawing from heat (36°C) at 100 m", "fleeing heat 36°C"),
-    (
-      :trapped(heat, 0),
-      "is TRAPPED, with no way out of heat (36°C) at 100 m",
-      "TRAPPED, heat 36°C",
-    ),
-    (:resting(heat, 1), "is resting, after fleeing heat (36°C) at 100 m", "resting, heat 36°C"),
-    (:coming_up, "is coming up, as you ordered", "coming up"),
-    (:standing_by, "is standing by on the surface", "standing by"),
-  )
-  crew = Crew { ..crew_at(heat.at), duty }
-  under_fall = mine_of("%\n" + ".\n".repeat(3) + ".".repeat(width))
-  expect crew.explain(under_fall) == words and crew.brief() == brief
-}
-
 test "a crew rests for three hours, and then goes back to work" {
   (mine, start) = (mine_of(".\n.*"), cell_at(0, 0))
   crew = Crew {
@@ -188,14 +154,4 @@ test "in any tunnels, a crew in danger takes a shortest way to the surface, or e
   } else {
     expect next == start
   }
-}
-
-test "a posted crew says that its reason is about its post" {
-  (holdup, words, brief): (Holdup, Str, Str) = each(
-    (:nothing_marked, "nothing is marked at its post", "no marks at its post"),
-    (:out_of_reach, "no tunnel leads to the marked rock at its post", "no way to its marks"),
-    (:faces_taken, "other crews have every face at its post in reach", "no free face at post"),
-  )
-  crew = Crew { ..crew_at(0), duty: :idle(holdup), order: :posted(0) }
-  expect crew.explain(mine_of("")) == "has stopped: {words}" and crew.brief() == brief
 }

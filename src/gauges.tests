@@ -1,6 +1,7 @@
 import ./grid { Direction, cell_at, neighbor }
-import ./sketch { game_in, game_of, tangled_mine }
-import ./workings { Workings }
+import ./mishaps { Mishap }
+import ./player { Player, at_the_sump, down }
+import ./sketch { gallery_game, gallery_mouth, game_in, game_of, tangled_mine }
 
 test "two fans that blow against each other aren't said to have no way round" {
   line = inspect(game_of("v#v\n..."), cell_at(0, 1), :air)
@@ -50,4 +51,53 @@ test "in any tunnels, the reason that a fan gives for moving no air is true" (
       expect not line.contains("fans opposed")
     }
   }
+}
+
+test "a fan in a dead end says why it moves no air" {
+  var player = Player.new()
+  expect player.press(down + "f").contains("fan on, 30 kW · air 100% fresh, no way round")
+}
+
+test "one key fits each machine, and the gauges show a shortage and who bears it" {
+  var player = Player.new()
+  screen = player.press(down + "f" + down + "d" + down + "h" + down + "p" + down + "p")
+  expect ["F↓", "D▌", "H╗", "P↑", "Power 139 of 120 kW", "Hoists   80 kW  only 76%"].all(
+    text => screen.contains(text)
+  )
+  expect player.press("o").contains("Pumps    29 kW  only 34%")
+  expect player.press("p").contains("There's a pump here")
+}
+
+test "the gauges show what a power cut leaves" {
+  var player = Player.new()
+  player.app.game.mishaps.push(Mishap { trouble: :power_cut, start: 0, end: 100 })
+  screen = player.press((down + "f").repeat(3))
+  expect ["Power 130 of 72 kW CUT", "Fans     90 kW  only 80%", "Hoists   40 kW  stopped"].all(
+    text => screen.contains(text)
+  )
+}
+
+test "a roof fall shows whether it will be cleared, on the map and in the line under it" {
+  var player = Player.of(gallery_game())
+  player.app.cursor = gallery_mouth
+  player.app.game.mine.workings.collapse(gallery_mouth)
+  player.app.lens = each(Lens.all)
+  for (keys, glyph, words) in [
+    ("", "%!", "clearing is urgent"),
+    ("x", "%%", "not marked, so nobody will clear it"),
+    ("t", "%+", "marked for clearing"),
+    ("u", "%!", "clearing is urgent"),
+    ("e", "%%", "not marked, so nobody will clear it"),
+  ] {
+    lines = player.press(keys).lines()
+    expect lines.any(line => line.starts_with(" 200 ") and line.contains(glyph))
+    expect lines[20].trim() == "200 m · Roof fall · {words}"
+  }
+}
+
+test "from 1%, the line under the map gives a roof fall's water, in every view" {
+  (litres, water) = each((99, ""), (100, " · water 1%"), (6000, " · water 60%"))
+  var player = at_the_sump(litres, has_fallen: true)
+  expect player.press("{each(1..=5)}").lines()[20].trim()
+    == "100 m · Roof fall · not marked, so nobody will clear it{water}"
 }

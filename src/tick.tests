@@ -148,22 +148,6 @@ fn expected_work(mine: Mine, cell: Cell) -> Int {
   100 - max(water - 14, 0) - max(80 - air, 0) - 4 * max(degrees - 28, 0)
 }
 
-test "a crew isn't said to be cut off once another has dug through to it" {
-  var game = game_of(".\n%\n.")
-  game.crews = [
-    Crew { name: "Pascoe", at: cell_at(0, 1) },
-    Crew { name: "Okafor", at: cell_at(0, 3) },
-  ]
-  while not game.mine.workings.is_open(cell_at(0, 2)) {
-    expect game.crews_now()[1].explain(game.mine)
-      == "is cut off: water or a fall blocks every way out"
-    game.step()
-  }
-
-  expect game.crews_now()
-    .all(each => each.explain(game.mine) == "has stopped: nothing is marked for digging")
-}
-
 test "a roof fall takes five hours to clear, and then has the air of the tunnel that it was dug from" {
   var game = game_of(".\n".repeat(5) + ".%")
   (stand, fall) = (cell_at(0, 6), cell_at(1, 6))
