@@ -1,6 +1,8 @@
-// The crew that Tab chooses.
+// The crew that Tab chooses, and the trouble that `a` goes to.
 import ./grid { cell_at }
-import ./player { Player, down, escape, shift_down }
+import ./play { tick_at }
+import ./player { Player, cell_line, digging_the_vein, down, escape, left, message, shift_down, up }
+import ./sketch { shaft_at }
 
 test "Tab asks the second of two crews that share a cell" {
   var player = Player.new()
@@ -68,4 +70,43 @@ test "when a crew is lost, the choice ends if it was that one, and otherwise sta
   expect player.press("c").contains(" 3 Pascoe")
   expect player.app.chosen_crew() == if tabs == 1 { none } else { some(0) }
   expect player.press("\t").contains(if tabs == 1 { ">1 Okafor" } else { ">2 Rojas" })
+}
+
+test "after Esc, Tab's crew still answers but takes no order, and Tab goes on from it" {
+  var player = Player.new()
+  screen = player.press("c\t\t" + escape)
+  for listed in [" 1 Pascoe", " 2 Okafor", " 3 Rojas"] { expect screen.contains(listed) }
+  expect not screen.contains(">")
+  expect message(screen) == "Okafor's crew has stopped: nothing is marked for digging."
+  expect message(player.press("z")) == "Press Tab to choose a crew."
+  expect player.press("\t").contains(">3 Rojas")
+}
+
+test "C pays off the last crew after Esc, and Tab starts again only if it paid off the chosen one" {
+  (keys, paid_off, chosen) = each((escape, "Lahti", ">3 Rojas"), ("", "Okafor", ">1 Pascoe"))
+  var player = Player.new()
+  expect message(player.press("cc\t\t" + keys + "C")) == "Paid off {paid_off}'s crew."
+  expect player.press("\t").contains(chosen)
+}
+
+test "after Esc, Tab goes on from the number that it had reached, even if that crew has gone" {
+  var player = Player.new()
+  expect message(player.press("c\t\t\t" + escape + "C")) == "Paid off Rojas's crew."
+  expect player.press("\t").contains(">2 Okafor")
+}
+
+test "a lifts the pen and goes to the latest trouble, if there's been any" {
+  var newcomer = Player.new()
+  expect message(newcomer.press("a")) == "All is quiet."
+
+  var player = digging_the_vein()
+  player.app.game.mine.workings.collapse(shaft_at(20))
+  player.unpause_until(tick_at(1, "08:10"))
+  expect player.press(up.repeat(4) + left.repeat(3) + "e").contains("ERASING MARKS")
+  expect player.app.cursor == shaft_head
+
+  screen = player.press("a")
+  expect not screen.contains("ERASING MARKS") and player.app.pen is none
+  expect player.app.cursor == player.app.game.crews[0].at and cell_line(screen).starts_with("80 m")
+  expect message(screen) == "Pascoe's crew is cut off: water or a fall blocks every way out."
 }

@@ -1,7 +1,8 @@
 import ./grid { Direction, cell_at, neighbor }
 import ./mishaps { Mishap }
-import ./player { Player, at_the_sump, down }
-import ./sketch { gallery_game, gallery_mouth, game_in, game_of, tangled_mine }
+import ./play { tick_at }
+import ./player { Player, at_the_sump, cell_line, down, right, unwrapped }
+import ./sketch { gallery_game, gallery_mouth, game_in, game_of, shaft_at, tangled_mine }
 
 test "two fans that blow against each other aren't said to have no way round" {
   line = inspect(game_of("v#v\n..."), cell_at(0, 1), :air)
@@ -89,15 +90,43 @@ test "a roof fall shows whether it will be cleared, on the map and in the line u
     ("u", "%!", "clearing is urgent"),
     ("e", "%%", "not marked, so nobody will clear it"),
   ] {
-    lines = player.press(keys).lines()
-    expect lines.any(line => line.starts_with(" 200 ") and line.contains(glyph))
-    expect lines[20].trim() == "200 m · Roof fall · {words}"
+    screen = player.press(keys)
+    expect screen.lines().any(line => line.starts_with(" 200 ") and line.contains(glyph))
+    expect cell_line(screen) == "200 m · Roof fall · {words}"
   }
 }
 
 test "from 1%, the line under the map gives a roof fall's water, in every view" {
   (litres, water) = each((99, ""), (100, " · water 1%"), (6000, " · water 60%"))
   var player = at_the_sump(litres, has_fallen: true)
-  expect player.press("{each(1..=5)}").lines()[20].trim()
+  expect cell_line(player.press("{each(1..=5)}"))
     == "100 m · Roof fall · not marked, so nobody will clear it{water}"
+}
+
+test "a part-worked cell of ore shows what's left, and the gauges and the report what it earned" {
+  var player = Player.new()
+  player.press(down.repeat(4) + right.repeat(3) + "tt")
+  expect player.unpause_until(tick_at(2, "18:00")).contains("@1++◆◆")
+
+  screen = player.press("x")
+  expect screen.contains("@1◆◆◆◆")
+  expect cell_line(screen) == "80 m · Copper vein · 150 kg, 11 h a tub · 16°C · seeps 1 L a tick"
+  for gauge in ["Carts 0/2 busy, 0 tubs", "Copper $5.91/kg", "Yesterday -$558"] {
+    expect screen.contains(gauge)
+  }
+
+  expect unwrapped(player.press("r"))
+    .contains("Yesterday sales $900, wages $900, power $108, interest $450, other costs $0")
+}
+
+test "in the ore view, the line under the map gives a cart's time to the surface" {
+  (keys, has_fallen, trip) = each(
+    ("", false, "1 h 00 min by cart to the surface"),
+    ("\r", false, "5 h 40 min by cart to the surface"),  // Enter switches the hoist off.
+    ("", true, "no way out for carts"),
+  )
+  var player = Player.new()
+  if has_fallen { player.app.game.mine.workings.collapse(shaft_at(20)) }
+  screen = player.press(keys + down.repeat(4) + right.repeat(2) + "5")
+  expect cell_line(screen) == "80 m · {trip} · 0 tubs"
 }

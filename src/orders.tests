@@ -1,6 +1,7 @@
 import ./geology { first_vein_column, first_vein_row }
 import ./grid { cell_at }
 import ./play { Playable }
+import ./player { Player, down, message }
 import ./sketch { junction }
 
 test "a fan is bought once, and then turned toward each tunnel in turn" {
@@ -101,4 +102,23 @@ test "an order is refused if there's no crew to take it" {
   var game = Game { ..Game.new(1), crews: [] }
   expect game.act(each(:instruct(0, :free), :dismiss(0))) == "There's no such crew."
   expect game.act(each(:call_up_all, :free_all)) == "You have no crews."
+}
+
+test "b borrows $10,000 at a time, up to the bank's limit" {
+  var player = Player.new()
+  expect message(player.press("b")) == "Borrowed $10,000."
+  expect player.press("b".repeat(9)).lines()[0].contains("Cash $135,000  Loan $250,000")
+  expect message(player.press("b")) == "The bank won't lend you more than $250,000."
+}
+
+test "o goes round the three ways to share a shortage" {
+  var player = Player.new()
+  for priority in ["hoists first", "shared evenly", "pumps first"] {
+    expect message(player.press("o")) == "When power is short: {priority}."
+  }
+}
+
+test "Enter needs a fitting to switch" {
+  var player = Player.new()
+  expect message(player.press(down + "\r")) == "There's nothing here to switch."
 }

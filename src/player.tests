@@ -13,6 +13,8 @@ pub const up = "\x1b[A"
 pub const left = "\x1b[D"
 pub const right = "\x1b[C"
 pub const shift_down = "\x1b[1;2B"
+pub const page_up = "\x1b[5~"
+pub const page_down = "\x1b[6~"
 pub const escape = "\x1b[27u"
 
 pub data Player { app: App, session: ui.Session }
@@ -50,6 +52,12 @@ pub fn Player.press_at(edit self, cell: Cell, keys: Str) -> ignorable Text {
   @app.cursor = cell
   @press(keys)
 }
+
+// The line under the map, which describes the cursor's cell, on a screen of 24 rows.
+pub fn cell_line(screen: Str) -> Str { screen.lines()[20].trim() }
+
+// The line under that.
+pub fn message(screen: Str) -> Str { screen.lines()[21].trim() }
 
 // Joins up the text that wraps inside a page's border.
 pub fn unwrapped(screen: Str) -> Text { screen.replace("│", " ").words().list().join(" ") }

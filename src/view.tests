@@ -1,7 +1,7 @@
 // The clock, the cursor and the screen as a whole. A rule's own keys and words are tested with the
 // rest of that rule.
 import ./grid { cell_at }
-import ./player { Player, down, right, shift_down }
+import ./player { Player, cell_line, down, page_down, page_up, right, shift_down }
 
 test "the clock runs only while it isn't paused, at the chosen speed" {
   var player = Player.new()
@@ -39,4 +39,21 @@ test "no keys at any size make the view panic" (keys: List<u8>, columns: u8, row
     player.press(choices[key % choices.size])
     player.wait_beats(1)
   }
+}
+
+test "PgDn and PgUp move the cursor 200 m, and it stops at the bottom" {
+  var player = Player.new()
+  expect cell_line(player.press(page_down)).starts_with("200 m")
+  expect cell_line(player.press(page_down.repeat(5))).starts_with("1180 m")
+  expect cell_line(player.press(page_up)).starts_with("980 m")
+}
+
+test "a screen that's smaller than 60x16 only asks to be enlarged" {
+  var player = Player.new()
+  player.session.resize(each((59, 24), (80, 15)))
+  expect player.press("").trim() == "Enlarge to 60x16, or q"
+
+  player.session.resize((60, 16))
+  screen = player.press("")
+  expect screen.contains("Day 1/180") and screen.contains("◆◆") and not screen.contains("Enlarge")
 }
