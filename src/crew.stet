@@ -1,13 +1,14 @@
 // What a crew does next, and why. Its duty holds the reason that it isn't digging.
 import ./accounts { daily_wage }
 import ./calendar { ticks_per_day, ticks_per_hour }
-import ./grid { Cell, are_adjacent, cell_count, depth_in_meters, is_surface, width }
+import ./grid { Cell, are_adjacent, cell_count, depth_in_meters, is_surface }
 import ./hazards { Danger, danger_at }
 import ./jobs { Assignment, Hand, Holdup }
 import ./mine { Mine }
 import ./ore { Ore }
 import ./posts
-import ./walks { Route, Walks }
+import ./routes { has_way_out, is_way_out, ways_out }
+import ./walks { Walks }
 
 const rest_ticks = 3 * ticks_per_hour
 
@@ -217,93 +218,14 @@ spec fn must_leave(mine: Mine, crew: Crew) -> Bool {
   is_in_danger(mine, crew.at) or (crew.duty is :withdrawing(_) and not is_surface(crew.at))
 }
 
-// A chain of passable cells that ends at the surface.
-spec fn is_way_out(mine: Mine, route: [Cell]) -> Bool {
-  route.size > 0
-    and is_surface(route[route.size - 1])
-    and (every at in 0..route.size { mine.is_passable(route[at]) })
-    and every at in 1..route.size { are_adjacent(route[at - 1], route[at]) }
-}
-
-// It's on the surface, or a way out begins beside it.
-pub spec fn Crew.can_walk_out(self, mine: Mine) -> Bool {
-  is_surface(@at) or any route: Route {
-    is_way_out(mine, route.cells) and are_adjacent(@at, route.cells[0])
-  }
-}
-
-// It can walk out without entering this cell.
-pub spec fn Crew.has_way_round(self, mine: Mine, cell: Cell) -> Bool {
-  is_surface(@at) or any route: Route {
-    is_way_out(mine, route.cells)
-      and are_adjacent(@at, route.cells[0])
-      and not route.cells.has(cell)
-  }
-}
-
-pub spec fn Crew.is_joined_to_surface(self, mine: Mine) -> Bool {
-  any route: Route { is_tunnel_down(mine, route.cells, @at) }
-}
-
-// A chain of dug cells from the surface to `end`. They may be flooded, or have fallen in.
-spec fn is_tunnel_down(mine: Mine, route: [Cell], end: Cell) -> Bool {
-  route.size > 0
-    and is_surface(route[0])
-    and route[route.size - 1] == end
-    and (every at in 0..route.size { mine.workings.is_dug(route[at]) })
-    and every at in 1..route.size { are_adjacent(route[at - 1], route[at]) }
-}
-
-// The walks to the surface.
-pub fn ways_out(mine: Mine) -> Walks {
-  claim every cell: Cell { result.passable[cell] == mine.is_passable(cell) }
-  claim every cell: Cell { result.goals.has(cell) == is_surface(cell) }
-
-  surface: List<Cell> = List.filled_by(width, column => column)
-  prove every cell: Cell {
-    if is_surface(cell) { surface[cell] == cell }
-  }
-
-  Walks.toward(surface, List.filled_by(cell_count, cell => mine.is_passable(cell)))
-}
-
-pub fn Crew.has_way_out(self, exits: Walks) -> Bool {
-  is_surface(@at) or exits.next_step(@at) is not none
-}
-
 // It has no way out, and its duty doesn't say so.
 pub fn Crew.is_working_shut_in(self, exits: Walks) -> Bool {
-  @duty is :digging(_) | :walking(_) | :waiting_for_carts and not @has_way_out(exits)
-}
-
-// The search finds a way out just when there is one.
-proof fn search_matches_ways_out(mine: Mine, exits: Walks, crew: Crew) {
-  require every cell: Cell { exits.passable[cell] == mine.is_passable(cell) }
-  require every cell: Cell { exits.goals.has(cell) == is_surface(cell) }
-  claim crew.has_way_out(exits) == crew.can_walk_out(mine)
-
-  prove every route: Route {
-    if is_way_out(mine, route.cells) { exits.ways[route.cells[0]] is not none }
-  } by {
-    if is_way_out(mine, route.cells) { walks.finds_every_route(exits, route.cells) }
-  }
-
-  if not is_surface(crew.at) and exits.next_step(crew.at) is some(next) {
-    route_is_enough(mine, crew, Route { cells: exits.route_from(next) })
-  }
-}
-
-proof fn route_is_enough(mine: Mine, crew: Crew, route: Route) {
-  claim if is_way_out(mine, route.cells) and are_adjacent(crew.at, route.cells[0]) {
-    crew.can_walk_out(mine)
-  }
-
-  claim if is_tunnel_down(mine, route.cells, crew.at) { crew.is_joined_to_surface(mine) }
+  @duty is :digging(_) | :walking(_) | :waiting_for_carts and not has_way_out(exits, @at)
 }
 
 // An emergency only gets worse, until there's a way out again.
 pub fn Crew.update_emergency(edit self, exits: Walks) {
-  @emergency = if @has_way_out(exits) {
+  @emergency = if has_way_out(exits, @at) {
     none
   } else if @duty is :trapped(_, _) {
     :endangered
@@ -357,7 +279,7 @@ pub fn Crew.post(self) -> Cell? {
 fn Crew.hand(self, exits: Walks) -> Hand {
   Hand {
     at: @at,
-    post: if @has_way_out(exits) { @post() } else { none },
+    post: if has_way_out(exits, @at) { @post() } else { none },
     heading_for: if @duty is :walking(face) { face } else { none },
   }
 }
@@ -398,45 +320,6 @@ pub fn StandingOrder.describe(self) -> Text {
   }
 }
 
-// No tunnel joins it to the surface, not even one that's flooded or has fallen in.
-fn Crew.is_walled_in(self, mine: Mine) -> Bool {
-  claim result == not @is_joined_to_surface(mine)
-
-  tunnels = Walks.toward([@at], List.filled_by(cell_count, cell => mine.workings.is_dug(cell)))
-  prove every route: Route {
-    if is_tunnel_down(mine, route.cells, @at) { tunnels.ways[route.cells[0]] is not none }
-  } by {
-    if is_tunnel_down(mine, route.cells, @at) { walks.finds_every_route(tunnels, route.cells) }
-  }
-
-  prove every mouth in 0..width {
-    if tunnels.ways[mouth] is not none { @is_joined_to_surface(mine) }
-  } by {
-    route_is_enough(mine, self, Route { cells: tunnels.route_from(mouth) })
-  }
-
-  tunnels.ways[..width].all(way => way is none)
-}
-
-// Whether a change to the mine takes the crew's last way out, or if it's already behind a fall or a
-// flood, its last tunnel to the surface.
-pub fn Crew.is_shut_in_by(self, before: Mine, after: Mine) -> Bool {
-  claim result
-    == if @can_walk_out(before) {
-      not @can_walk_out(after)
-    } else {
-      @is_joined_to_surface(before) and not @is_joined_to_surface(after)
-    }
-
-  (exits, exits_left) = (ways_out(before), ways_out(after))
-  proof search_matches_ways_out(before, exits, self)
-
-  // The same goes for the mine as it would be left.
-  proof search_matches_ways_out(after, exits_left, self)
-  if @has_way_out(exits) { return not @has_way_out(exits_left) }
-  @is_walled_in(after) and not @is_walled_in(before)
-}
-
 // What the crew is doing or why it has stopped, to follow its name.
 pub fn Crew.explain(self, mine: Mine) -> Text {
   is_posted = @order is :posted(_)
@@ -453,7 +336,7 @@ pub fn Crew.explain(self, mine: Mine) -> Text {
     :idle(:out_of_reach) => "has stopped: no tunnel leads from here to the marked rock"
     :idle(:faces_taken) => "has stopped: other crews have every face it can reach"
     :idle(:unsafe(danger)) => "won't go to the face: {danger.describe()}"
-    :cut_off if @is_walled_in(mine) => "is cut off: every way out has been filled in"
+    :cut_off if routes.is_walled_in(mine, @at) => "is cut off: every way out has been filled in"
     :cut_off => "is cut off: water or a fall blocks every way out"
     :withdrawing(danger) => "is withdrawing from {danger.describe()}"
     :trapped(danger, _) => "is TRAPPED, with no way out of {danger.describe()}"

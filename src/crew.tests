@@ -1,5 +1,5 @@
 import ./geology { Geology }
-import ./grid { Direction, cell_at, neighbor }
+import ./grid { Direction, cell_at, neighbor, width }
 import ./sketch { mine_of, place, tangled_mine }
 
 const untouched = Ore.survey(Geology.uniform(:vein))
@@ -56,7 +56,7 @@ test "a crew beyond a flood is cut off, and is lost only if it has nowhere safe"
 }
 
 // Spreads out from the cell until it finds daylight or runs out of tunnel.
-fn has_way_out(mine: Mine, start: Cell) -> Bool {
+fn finds_daylight(mine: Mine, start: Cell) -> Bool {
   var reached: List<Cell> = [start], at = 0
   while at < reached.size {
     for direction in Direction.all {
@@ -90,7 +90,7 @@ test "in any tunnels, a crew in danger reaches the surface just when there's a w
     if not is_surface(crew.at) { crew = after(1, crew, mine) }
   }
 
-  expect is_surface(crew.at) == has_way_out(mine, start)
+  expect is_surface(crew.at) == finds_daylight(mine, start)
 }
 
 test "a crew rests for three hours, and then goes back to work" {

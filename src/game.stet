@@ -15,6 +15,7 @@ import ./mishaps { Mishap }
 import ./ore { Ore }
 import ./posts
 import ./power { Priority, Speeds }
+import ./routes
 import ./water { Water }
 import ./workings { Workings }
 
@@ -181,7 +182,7 @@ fn Game.move_crews(edit self) {
   claim @crews_lost > old @crews_lost or @accounts == old @accounts
 
   var moved = crew.step(@crews, @mine, @ore)
-  exits = crew.ways_out(@mine)
+  exits = routes.ways_out(@mine)
   for edit each in moved { each.update_emergency(exits) }
   before = replace(edit @crews, moved.filter(each => not each.is_lost()))
   for at, after in moved { @report_on(before[at], after) }
@@ -251,9 +252,9 @@ fn Game.dig(edit self) {
 
 // A way out that has just been dug ends an emergency, even if the next tick closes it again.
 fn Game.end_emergencies(edit self) {
-  exits = crew.ways_out(@mine)
+  exits = routes.ways_out(@mine)
   for edit each in @crews {
-    if each.has_way_out(exits) { each.emergency = none }
+    if routes.has_way_out(exits, each.at) { each.emergency = none }
   }
 }
 

@@ -6,6 +6,7 @@ import ./grid { Cell, Direction, depth_in_meters, is_surface, neighbor }
 import ./mine { stays_out_of_rock }
 import ./posts
 import ./power
+import ./routes { can_walk_out, has_way_round, is_joined_to_surface, is_shut_in_by }
 import ./water
 import ./workings { Fitting, Kind, Mark, Tile }
 
@@ -200,18 +201,18 @@ fn fill(edit game: Game, cell: Cell) -> Text {
 
   // No crew loses its last way out, or the last tunnel by which it could be rescued.
   claim every crew in game.crews {
-    if crew.can_walk_out(old game.mine) { crew.can_walk_out(game.mine) }
+    if can_walk_out(old game.mine, crew.at) { can_walk_out(game.mine, crew.at) }
   }
 
   claim every crew in game.crews {
-    if crew.is_joined_to_surface(old game.mine) {
-      crew.can_walk_out(game.mine) or crew.is_joined_to_surface(game.mine)
+    if is_joined_to_surface(old game.mine, crew.at) {
+      can_walk_out(game.mine, crew.at) or is_joined_to_surface(game.mine, crew.at)
     }
   }
 
   // A tunnel that's clear and dry, and that no crew needs, can be filled by anyone with the money.
   claim if is_clear(old game, cell)
-      and (every crew in old game.crews { crew.has_way_round(old game.mine, cell) })
+      and (every crew in old game.crews { has_way_round(old game.mine, crew.at, cell) })
       and (old game.mine.water).levels[cell] == 0
       and old game.accounts.cash >= 2000 {
     succeeds
@@ -231,12 +232,12 @@ fn fill(edit game: Game, cell: Cell) -> Text {
     else fail refused(too_wet(game.mine.workings.tiles[cell].ground))
   filled.workings.fill(cell)
   prove every crew in game.crews {
-    if game.mine.water.levels[cell] == 0 and crew.has_way_round(game.mine, cell) {
-      crew.can_walk_out(filled)
+    if game.mine.water.levels[cell] == 0 and has_way_round(game.mine, crew.at, cell) {
+      can_walk_out(filled, crew.at)
     }
   }
 
-  if game.crews.first_where(crew => crew.is_shut_in_by(game.mine, filled)) is some(crew) {
+  if game.crews.first_where(crew => is_shut_in_by(game.mine, filled, crew.at)) is some(crew) {
     fail refused("That would shut in {crew.name}'s crew.")
   }
 

@@ -10,6 +10,7 @@ import ./gauges { heading, run, tonnes, warning }
 import ./grid
 import ./orders
 import ./posts
+import ./routes
 import ./workings { Kind }
 
 pub fn show(edit app: App, page: Page) {
@@ -127,9 +128,9 @@ fn keys() {
 }
 
 fn report(campaign: Game) {
-  exits = crew.ways_out(campaign.mine)
+  exits = routes.ways_out(campaign.mine)
   for index, each in campaign.crews_now() {
-    aside = if each.has_way_out(exits) { "" } else { ", but that's set aside" }
+    aside = if routes.has_way_out(exits, each.at) { "" } else { ", but that's set aside" }
     order = if each.order is :free { "" } else { "({each.order.describe()}{aside}) " }
     plight = if each.is_working_shut_in(exits) { " {crew.no_way_out}" } else { "" }
     topic("{index + 1} {each.name}", "{order}{each.explain(campaign.mine)}.{plight}")
@@ -174,8 +175,9 @@ fn ending(campaign: Game) {
     "By day {min(calendar.day_of(campaign.tick), game.last_day)} you had sold {tonnes(campaign.ore.sold)} t of copper. You leave off with {dollars(campaign.accounts.cash)}, and owe {dollars(campaign.accounts.debt)}."
   )
 
-  exits = crew.ways_out(campaign.mine)
-  (lost, shut_in) = (campaign.crews_lost, campaign.crews.count(each => not each.has_way_out(exits)))
+  exits = routes.ways_out(campaign.mine)
+  (lost, shut_in) =
+    (campaign.crews_lost, campaign.crews.count(each => not routes.has_way_out(exits, each.at)))
   if lost == 0 and shut_in == 0 { ui.text("Everyone who went down came up again.") }
   if shut_in > 0 {
     ui.text("There's still no way out for {shut_in.with_noun("crew", "crews")}.")

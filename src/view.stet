@@ -8,6 +8,7 @@ import ./cutaway { Lens }
 import ./gauges { heading, quiet, run, sidebar_width, warning }
 import ./mine { Mine }
 import ./pages
+import ./routes
 import ./walks { Walks }
 import ./workings
 
@@ -98,7 +99,7 @@ fn draw(edit frame: Frame, app: App) {
   post = if app.chosen_crew() is some(index) { crews[index].post() } else { none }
   cutaway.draw(edit map, app.game, crews, app.lens, app.cursor, post)
   frame.put_frame(0, header_rows, map)
-  exits = crew.ways_out(app.game.mine)
+  exits = routes.ways_out(app.game.mine)
   for row, line in sidebar(app, crews, exits, frame.columns - map.columns - 1).first_items(rows) {
     frame.put_row(map.columns, header_rows + row, line)
   }
