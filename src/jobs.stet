@@ -287,7 +287,11 @@ proof fn search_matches_tunnels(mine: Mine, at: Cell, tunnels: Walks, face: Cell
       is_in_reach(mine, at, face)
     }
   } by {
-    tunnel_is_enough(mine, at, face, Route { cells: tunnels.route_from(stand) })
+    // The walk that the search found is an example of such a tunnel.
+    found = Route { cells: tunnels.route_from(stand) }
+    prove if Site { face, stand }.is_in(mine) and tunnels.ways[stand] is not none {
+      is_tunnel(mine, face, found.cells, at)
+    }
   }
 
   claim if is_in_reach(mine, at, face) {
@@ -303,11 +307,5 @@ proof fn search_matches_tunnels(mine: Mine, at: Cell, tunnels: Walks, face: Cell
     }
   } by {
     if is_tunnel(mine, face, route.cells, at) { walks.finds_every_route(tunnels, route.cells) }
-  }
-}
-
-proof fn tunnel_is_enough(mine: Mine, at: Cell, face: Cell, route: Route) {
-  claim if mine.workings.is_marked(face) and is_tunnel(mine, face, route.cells, at) {
-    is_in_reach(mine, at, face)
   }
 }

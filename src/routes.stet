@@ -70,17 +70,11 @@ proof fn search_matches_ways_out(mine: Mine, exits: Walks, from: Cell) {
     if is_way_out(mine, route.cells) { walks.finds_every_route(exits, route.cells) }
   }
 
+  // The walk that the search found is an example of a way out.
   if not is_surface(from) and exits.next_step(from) is some(next) {
-    route_is_enough(mine, from, Route { cells: exits.route_from(next) })
+    found = Route { cells: exits.route_from(next) }
+    prove is_way_out(mine, found.cells) and are_adjacent(from, found.cells[0])
   }
-}
-
-proof fn route_is_enough(mine: Mine, from: Cell, route: Route) {
-  claim if is_way_out(mine, route.cells) and are_adjacent(from, route.cells[0]) {
-    can_walk_out(mine, from)
-  }
-
-  claim if is_tunnel_down(mine, route.cells, from) { is_joined_to_surface(mine, from) }
 }
 
 // No tunnel joins the cell to the surface, not even one that's flooded or has fallen in.
@@ -94,10 +88,12 @@ pub fn is_walled_in(mine: Mine, from: Cell) -> Bool {
     if is_tunnel_down(mine, route.cells, from) { walks.finds_every_route(tunnels, route.cells) }
   }
 
+  // If the search got to the surface, its walk is an example of such a tunnel.
   prove every mouth in 0..width {
     if tunnels.ways[mouth] is not none { is_joined_to_surface(mine, from) }
   } by {
-    route_is_enough(mine, from, Route { cells: tunnels.route_from(mouth) })
+    found = Route { cells: tunnels.route_from(mouth) }
+    prove if tunnels.ways[mouth] is not none { is_tunnel_down(mine, found.cells, from) }
   }
 
   tunnels.ways[..width].all(way => way is none)
