@@ -6,6 +6,7 @@ import ./accounts { Accounts, dollars }
 import ./calendar { day_of, is_midnight }
 import ./climate { Fouling }
 import ./crew { Crew }
+import ./duties
 import ./geology { shaft_column }
 import ./grid { Cell, cell_at, cell_count, depth_in_meters }
 import ./haulage
@@ -96,9 +97,9 @@ pub fn Game.speeds(self) -> Speeds {
 
 // The crews as the player should see them, with reasons that are true of the mine as it is now.
 pub fn Game.crews_now(self) -> List<Crew> {
-  claim crew.reasons_are_true(@mine, @ore, @crews, result)
+  claim duties.reasons_are_true(@mine, @ore, @crews, result)
 
-  crew.reconsider(@crews, @mine, @ore)
+  duties.reconsider(@crews, @mine, @ore)
 }
 
 // Whether the cell's rock held ore, and all of that has been dug out.
@@ -181,7 +182,7 @@ fn Game.foulings(self) -> List<Fouling> {
 fn Game.move_crews(edit self) {
   claim @crews_lost > old @crews_lost or @accounts == old @accounts
 
-  var moved = crew.step(@crews, @mine, @ore)
+  var moved = duties.step(@crews, @mine, @ore)
   exits = routes.ways_out(@mine)
   for edit each in moved { each.update_emergency(exits) }
   before = replace(edit @crews, moved.filter(each => not each.is_lost()))

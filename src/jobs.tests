@@ -1,4 +1,5 @@
 import ./crew { Crew }
+import ./duties
 import ./game { Game }
 import ./grid { cell_at }
 import ./play { tick_at }
@@ -129,7 +130,7 @@ test "in any tunnels, however the water rises and falls, no crew turns back with
     }
 
     expect_true_reasons(game)
-    game.crews = crew.step(game.crews, game.mine, game.ore)
+    game.crews = duties.step(game.crews, game.mine, game.ore)
   }
 }
 

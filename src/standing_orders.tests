@@ -1,6 +1,7 @@
 // What crews do when they're given orders, over whole ticks.
 import ./calendar { ticks_per_day }
 import ./crew { Crew }
+import ./duties
 import ./game { Game, crew_names, shaft_head }
 import ./geology { Rock }
 import ./grid { cell_at, width }
@@ -358,15 +359,15 @@ test "the report gives each order, and says if it's set aside" {
 fn expect_safety_first(game: Game) {
   var freed = copy game.crews
   for edit each in freed { each.order = :free }
-  unordered = crew.step(freed, game.mine, game.ore)
+  unordered = duties.step(freed, game.mine, game.ore)
   for at, edit each in freed {
     is_bound = reaches_surface(each.at, cell => can_enter(game.mine, cell))
       and unordered[at].duty is not :withdrawing(_) | :resting(_, _)
     if is_bound { each.order = game.crews[at].order }
   }
 
-  expect crew.step(freed, game.mine, game.ore).map(each => (each.at, each.duty))
-    == crew.step(game.crews, game.mine, game.ore).map(each => (each.at, each.duty))
+  expect duties.step(freed, game.mine, game.ore).map(each => (each.at, each.duty))
+    == duties.step(game.crews, game.mine, game.ore).map(each => (each.at, each.duty))
 }
 
 test "in any tunnels, crews that are posted and called up keep the rules, and safety comes first" (

@@ -1,3 +1,4 @@
+import ./crew { endurance_ticks }
 import ./geology { Geology }
 import ./grid { Direction, cell_at, neighbor, width }
 import ./sketch { mine_of, place, tangled_mine }
