@@ -1,8 +1,7 @@
 // A crew: where it stands, what it's doing and what it was told. Its duty holds the reason that it
 // isn't digging, and duties.stet chooses that.
-import ./accounts { daily_wage }
 import ./calendar { ticks_per_day }
-import ./grid { Cell, depth_in_meters, is_surface }
+import ./grid { Cell, depth_in_meters }
 import ./hazards { Danger }
 import ./jobs { Holdup }
 import ./mine { Mine }
@@ -60,16 +59,6 @@ pub fn Crew.update_emergency(edit self, exits: Walks) {
 
 pub fn Crew.post(self) -> Cell? {
   if @order is :posted(post) { post } else { none }
-}
-
-// Runs before the crew moves, so the tick in which it reaches the surface doesn't count.
-pub fn Crew.count_standby(edit self) {
-  @standby_ticks = if @order is :called_up and is_surface(@at) { @standby_ticks + 1 } else { 0 }
-}
-
-// For the day that has just ended.
-pub fn Crew.wage(self) -> Size {
-  if @standby_ticks >= ticks_per_day { daily_wage / 2 } else { daily_wage }
 }
 
 pub fn Crew.is_lost(self) -> Bool { @duty is :trapped(_, ticks) and ticks >= endurance_ticks }

@@ -17,6 +17,7 @@ import ./ore { Ore }
 import ./posts
 import ./power { Priority, Speeds }
 import ./routes
+import ./wages
 import ./water { Water }
 import ./workings { Workings }
 
@@ -139,7 +140,7 @@ pub fn Game.step(edit self) uses nothing {
   if @ending is not none { return }
   @tick += 1
   @end_finished_posts()
-  for edit each in @crews { each.count_standby() }
+  for edit each in @crews { wages.count_standby(edit each) }
   var rng = random.stream(@seed, @tick)
   mishaps.step(edit self, edit rng)
   speeds = @speeds()
@@ -268,7 +269,7 @@ fn Game.haul(edit self, hoist_percent: Int) {
 }
 
 fn Game.close_day(edit self, edit rng: random.Rng) {
-  @accounts.close_day(@crews.sum(each => each.wage()), edit rng)
+  @accounts.close_day(@crews.sum(each => wages.due(each)), edit rng)
   for edit passes in @traffic { passes /= 2 }
 
   overdrawn = @accounts.days_overdrawn

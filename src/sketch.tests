@@ -103,6 +103,13 @@ pub fn gallery_game(last: Cell = gallery_end) -> Game {
   game
 }
 
+pub const far_end = gallery_mouth + 4
+
+// Pascoe's crew is at the far end of a gallery of five cells, and Okafor's at the shaft head.
+pub fn short_gallery() -> Game {
+  Game { ..gallery_game(far_end), crews: crews_at([far_end, shaft_head]) }
+}
+
 // A new campaign that has sold this many kilograms, owes this much and has this much cash.
 pub fn game_with_books(sold: Int, debt: Int, cash: Int) -> Game {
   var game = Game.new(1)

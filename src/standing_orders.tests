@@ -7,14 +7,12 @@ import ./geology { Rock }
 import ./grid { cell_at, width }
 import ./mishaps { Mishap }
 import ./orders { Order }
-import ./play { Playable, Trial, midnight_after, tick_at }
+import ./play { Playable, Trial }
 import ./player { Player, down, escape, right }
 import ./referee {
   Command, Move, Referee, can_enter, give_command, make_move, reaches_surface, tangled_game,
 }
-import ./sketch { gallery_game, gallery_mouth, game_of }
-
-const far_end = gallery_mouth + 4
+import ./sketch { far_end, gallery_mouth, game_of, short_gallery }
 
 // At 20 m, five columns right of the shaft.
 const soil = shaft_head + width + 5
@@ -23,14 +21,6 @@ fn Trial.says(self, index: Size) -> Text { @game.crews_now()[index].explain(@gam
 
 fn Trial.news(self) -> List<(Int, Bool, Text)> {
   @game.news.map(news => (news.tick, news.is_alarm, news.text))
-}
-
-// Pascoe's crew is at the far end of a gallery of five cells, and Okafor's at the shaft head.
-fn short_gallery() -> Game {
-  Game {
-    ..gallery_game(far_end),
-    crews: [Crew { name: "Pascoe", at: far_end }, Crew { name: "Okafor", at: shaft_head }],
-  }
 }
 
 fn gassed(take game: Game) -> Game {
@@ -90,67 +80,6 @@ test "a crew that's freed on its way up goes back to its face" {
   trial.run_to(3)
   trial.act(:instruct(0, :free))
   expect trial.run_until(game => game.crews[0].duty == :digging(far_end + 1)) == 7
-}
-
-// Pay
-
-fn Trial.wages_for_day(edit self, day: Int) -> Int {
-  @run_to(midnight_after(day))
-  @game.accounts.yesterday.wages
-}
-
-test "a crew gets half pay for each whole day that it's called up on the surface" {
-  var trial = Trial.new(short_gallery())
-  trial.act(:mark(far_end + 1, :normal))
-  trial.act(:call_up_all)
-  expect trial.wages_for_day(1) == 900
-  expect trial.wages_for_day(2) == 450
-  trial.run_to(300)
-  trial.act(:instruct(0, :free))
-  trial.run_to(306)
-  trial.act(:instruct(0, :called_up))
-  expect trial.wages_for_day(3) == 675
-}
-
-test "half pay takes all of the day, from the stroke of midnight" {
-  // It takes Pascoe's crew 15 ticks to come up.
-  (crew, called_at, wages) = each((0, -15, 675), (0, -14, 900), (1, 0, 675), (1, 1, 900))
-  var trial = Trial.new(Game { ..short_gallery(), tick: midnight_after(1) + called_at })
-  trial.act(:instruct(crew, :called_up))
-  expect trial.wages_for_day(2) == wages
-}
-
-test "a crew that's hired and called up gets half pay that day only if it's exactly 00:00" {
-  (ticks_late, wages) = each((0, 225), (1, 450))
-  var trial = Trial.new(Game { ..Game.new(1), crews: [], tick: midnight_after(1) + ticks_late })
-  for order in [Order.hire, :call_up_all] { trial.act(order) }
-  expect trial.wages_for_day(2) == wages
-}
-
-test "a crew that's paid off gets no wage for that day" {
-  var trial = Trial.new(Game { ..Game.new(1), tick: tick_at(1, "23:50") })
-  trial.act(:dismiss(none))
-  expect trial.wages_for_day(1) == 450
-}
-
-test "a tick of freedom costs a day's half pay, but an order that's taken back at once doesn't" {
-  (ticks_free, wages) = each((0, 450), (1, 900))
-  var trial = Trial.new(Game { ..Game.new(1), tick: midnight_after(1) })
-  trial.act(:call_up_all)
-  trial.run_to(tick_at(2, "23:50"))
-  trial.act(:free_all)
-  trial.run_ticks(ticks_free)
-  trial.act(:call_up_all)
-  expect trial.wages_for_day(2) == wages
-}
-
-test "a crew that's called up but shut in gets full pay" {
-  var start = Game { ..short_gallery(), tick: midnight_after(1) }
-  start.mine.workings.collapse(gallery_mouth)
-  var trial = Trial.new(start)
-  trial.act(:mark(gallery_mouth, :unmarked))
-  trial.act(:call_up_all)
-  expect trial.wages_for_day(2) == 450 + 225
 }
 
 // Posts
