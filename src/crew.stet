@@ -1,10 +1,9 @@
 // A crew: where it stands, what it's doing and what it was told. Its duty holds the reason that it
 // isn't digging, and duties.stet chooses that.
 import ./calendar { ticks_per_day }
-import ./grid { Cell, depth_in_meters }
+import ./grid { Cell }
 import ./hazards { Danger }
 import ./jobs { Holdup }
-import ./mine { Mine }
 import ./routes { has_way_out }
 import ./walks { Walks }
 
@@ -65,61 +64,4 @@ pub fn Crew.is_lost(self) -> Bool { @duty is :trapped(_, ticks) and ticks >= end
 
 pub fn Crew.has_one_day_left(self) -> Bool {
   @duty is :trapped(_, ticks) and ticks == endurance_ticks - ticks_per_day
-}
-
-pub fn StandingOrder.describe(self) -> Text {
-  match self {
-    :free => "free"
-    :posted(post) => "posted at {depth_in_meters(post)} m"
-    :called_up => "called up"
-  }
-}
-
-// What the crew is doing or why it has stopped, to follow its name.
-pub fn Crew.explain(self, mine: Mine) -> Text {
-  is_posted = @order is :posted(_)
-  match @duty {
-    :digging(face) => "is digging at {depth_in_meters(face)} m"
-    :walking(face) => "is walking to a face at {depth_in_meters(face)} m"
-    :waiting_for_carts => "has stopped: its tubs are full, and no cart has come"
-    :idle(:nothing_marked) if is_posted => "has stopped: nothing is marked at its post"
-    :idle(:out_of_reach) if is_posted =>
-      "has stopped: no tunnel leads to the marked rock at its post"
-    :idle(:faces_taken) if is_posted =>
-      "has stopped: other crews have every face at its post in reach"
-    :idle(:nothing_marked) => "has stopped: nothing is marked for digging"
-    :idle(:out_of_reach) => "has stopped: no tunnel leads from here to the marked rock"
-    :idle(:faces_taken) => "has stopped: other crews have every face it can reach"
-    :idle(:unsafe(danger)) => "won't go to the face: {danger.describe()}"
-    :cut_off if routes.is_walled_in(mine, @at) => "is cut off: every way out has been filled in"
-    :cut_off => "is cut off: water or a fall blocks every way out"
-    :withdrawing(danger) => "is withdrawing from {danger.describe()}"
-    :trapped(danger, _) => "is TRAPPED, with no way out of {danger.describe()}"
-    :resting(danger, _) => "is resting, after fleeing {danger.describe()}"
-    :coming_up => "is coming up, as you ordered"
-    :standing_by => "is standing by on the surface"
-  }
-}
-
-// The same in at most 20 columns.
-pub fn Crew.brief(self) -> Text {
-  is_posted = @order is :posted(_)
-  match @duty {
-    :digging(face) => "digging, {depth_in_meters(face)} m"
-    :walking(face) => "walking to {depth_in_meters(face)} m"
-    :waiting_for_carts => "waiting for carts"
-    :idle(:nothing_marked) if is_posted => "no marks at its post"
-    :idle(:out_of_reach) if is_posted => "no way to its marks"
-    :idle(:faces_taken) if is_posted => "no free face at post"
-    :idle(:nothing_marked) => "nothing is marked"
-    :idle(:out_of_reach) => "can't reach marks"
-    :idle(:faces_taken) => "no free face"
-    :idle(:unsafe(danger)) => "won't go: {danger.brief()}"
-    :cut_off => "CUT OFF"
-    :withdrawing(danger) => "fleeing {danger.brief()}"
-    :trapped(danger, _) => "TRAPPED, {danger.brief()}"
-    :resting(danger, _) => "resting, {danger.brief()}"
-    :coming_up => "coming up"
-    :standing_by => "standing by"
-  }
 }

@@ -1,14 +1,12 @@
 // What the player is told about a crew. Its alarms are in alarms.tests.
-import ./crew { Crew, Duty }
+import ./crew { Duty }
 import ./grid { cell_at, width }
-import ./hazards { Danger }
-import ./jobs { Holdup }
 import ./player { Player, digging_the_vein, down, right, shift_down, unwrapped, up }
 import ./sketch { game_of, mine_of, shaft_at }
 
 test "each duty has its own words, in full and in brief" {
   (face, heat) = (cell_at(3, 5), Danger { hazard: :heat, at: cell_at(2, 5), reading: 36 })
-  (duty, words, brief): (Duty, Str, Str) = each(
+  (duty, words, listed): (Duty, Str, Str) = each(
     (:digging(face), "is digging at 100 m", "digging, 100 m"),
     (:walking(face), "is walking to a face at 100 m", "walking to 100 m"),
     (
@@ -37,17 +35,17 @@ test "each duty has its own words, in full and in brief" {
   )
   crew = Crew { name: "Pascoe", at: heat.at, duty }
   under_fall = mine_of("%\n" + ".\n".repeat(3) + ".".repeat(width))
-  expect crew.explain(under_fall) == words and crew.brief() == brief
+  expect explain(crew, under_fall) == words and brief(crew) == listed
 }
 
 test "a posted crew says that its reason is about its post" {
-  (holdup, words, brief): (Holdup, Str, Str) = each(
+  (holdup, words, listed): (Holdup, Str, Str) = each(
     (:nothing_marked, "nothing is marked at its post", "no marks at its post"),
     (:out_of_reach, "no tunnel leads to the marked rock at its post", "no way to its marks"),
     (:faces_taken, "other crews have every face at its post in reach", "no free face at post"),
   )
   crew = Crew { name: "Pascoe", at: 0, duty: :idle(holdup), order: :posted(0) }
-  expect crew.explain(mine_of("")) == "has stopped: {words}" and crew.brief() == brief
+  expect explain(crew, mine_of("")) == "has stopped: {words}" and brief(crew) == listed
 }
 
 test "Tab finds a crew, which says why it has stopped" {
@@ -103,11 +101,11 @@ test "a crew isn't said to be cut off once another has dug through to it" {
     Crew { name: "Okafor", at: cell_at(0, 3) },
   ]
   while not game.mine.workings.is_open(cell_at(0, 2)) {
-    expect game.crews_now()[1].explain(game.mine)
+    expect explain(game.crews_now()[1], game.mine)
       == "is cut off: water or a fall blocks every way out"
     game.step()
   }
 
   expect game.crews_now()
-    .all(each => each.explain(game.mine) == "has stopped: nothing is marked for digging")
+    .all(each => explain(each, game.mine) == "has stopped: nothing is marked for digging")
 }

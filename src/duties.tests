@@ -1,4 +1,5 @@
 import ./crew { endurance_ticks }
+import ./crew_words { explain }
 import ./geology { Geology }
 import ./grid { Direction, cell_at, neighbor, width }
 import ./sketch { mine_of, place, tangled_mine }
@@ -14,18 +15,18 @@ fn crew_at(cell: Cell) -> Crew { Crew { name: "Pascoe", at: cell } }
 
 test "a crew walks to a face and digs" {
   mine = mine_of(".\n..*")
-  expect after(1, crew_at(cell_at(0, 0)), mine).explain(mine) == "is walking to a face at 40 m"
-  expect after(4, crew_at(cell_at(0, 0)), mine).explain(mine) == "is digging at 40 m"
+  expect explain(after(1, crew_at(cell_at(0, 0)), mine), mine) == "is walking to a face at 40 m"
+  expect explain(after(4, crew_at(cell_at(0, 0)), mine), mine) == "is digging at 40 m"
 }
 
 test "a crew withdraws from water, rests, and won't go back while it's there" {
   var mine = mine_of(".\n..*")
   mine.water.seep(cell_at(1, 2), 8000)
   crew = crew_at(cell_at(1, 2))
-  expect after(2, crew, mine).explain(mine) == "is withdrawing from deep water (80% full) at 40 m"
-  expect after(4, crew, mine).explain(mine)
+  expect explain(after(2, crew, mine), mine) == "is withdrawing from deep water (80% full) at 40 m"
+  expect explain(after(4, crew, mine), mine)
     == "is resting, after fleeing deep water (80% full) at 40 m"
-  expect after(40, crew, mine).explain(mine)
+  expect explain(after(40, crew, mine), mine)
     == "won't go to the face: deep water (80% full) at 40 m"
   expect after(40, crew, mine).at == cell_at(0, 0)
 }

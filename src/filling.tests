@@ -2,6 +2,7 @@
 // filling_refusals.tests.
 import ./calendar { ticks_per_day }
 import ./crew { Crew }
+import ./crew_words { explain }
 import ./game { Game, shaft_head }
 import ./gauges
 import ./geology { shaft_column }
@@ -38,7 +39,7 @@ test "a filled roof fall is unmarked rock, with none of the work that was done o
   expect game.act(:fill(foot)) == "Filled in the tunnel at 100 m for $2,000."
   expect game.mine.workings.tiles[foot] == Tile { ground: :solid, mark: :unmarked, progress: 0 }
   expect gauges.inspect(game, foot, :mine).starts_with("100 m · Slate")
-  expect game.crews_now().map(crew => crew.explain(game.mine))
+  expect game.crews_now().map(crew => explain(crew, game.mine))
     == List.filled(2, "has stopped: nothing is marked for digging")
 }
 
@@ -149,7 +150,7 @@ test "a crew that an old save left walled in says so, raises one alarm and can d
   game.mine.workings.fill(gate)
   game = reloaded(game)
   expect game.act(:fill(foot)).starts_with("Filled")
-  expect game.crews_now()[0].explain(game.mine) == "is cut off: every way out has been filled in"
+  expect explain(game.crews_now()[0], game.mine) == "is cut off: every way out has been filled in"
   game.run_to(5)
   game.act(:mark(gate, :normal))
   game.run_until_open(gate)

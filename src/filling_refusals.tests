@@ -1,6 +1,7 @@
 // When F is refused, and when it isn't, in the sequence of its reasons. What it does once it's
 // allowed is in filling.tests.
 import ./crew { Crew }
+import ./crew_words { explain }
 import ./game { Game, shaft_head }
 import ./geology { Rock, shaft_column }
 import ./grid { Cell, cell_at, width }
@@ -169,7 +170,7 @@ test "a crew that still has a tunnel to the surface blames what blocks that" {
   expect game.refusal(junction - width) == "That would shut in Pascoe's crew."
   game.mine.workings.collapse(junction - width)
   expect game.act(:fill(junction - width)).starts_with("Filled")
-  expect game.crews_now()[0].explain(game.mine)
+  expect explain(game.crews_now()[0], game.mine)
     == "is cut off: water or a fall blocks every way out"
 }
 

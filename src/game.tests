@@ -1,4 +1,5 @@
 import ./calendar { ticks_per_day }
+import ./crew_words { explain }
 import ./geology { first_vein_column, first_vein_row }
 import ./play { Playable }
 
@@ -20,7 +21,7 @@ test "one shaft can't give enough air to work out the first vein" {
 
   game.run_ticks(20 * ticks_per_day)
   expect 2000 < game.ore.sold < 8000
-  expect game.crews.all(each => each.explain(game.mine).contains("bad air"))
+  expect game.crews.all(each => explain(each, game.mine).contains("bad air"))
 }
 
 test "each crew is paid at midnight, and the day's traffic fades" {

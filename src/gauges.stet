@@ -5,6 +5,7 @@ import ./air { Airflow }
 import ./app { App }
 import ./calendar { day_of, time_of }
 import ./crew { Crew, StandingOrder }
+import ./crew_words
 import ./cutaway { Lens }
 import ./game { Game }
 import ./geology
@@ -89,7 +90,7 @@ fn crew_line(crew: Crew, number: Int, is_chosen: Bool) -> List<Run> {
       "{if is_chosen { ">" } else { " " }}{number}{badge(crew.order)}{crew.name.pad_end(6)}",
       Style { reverse: is_chosen },
     ),
-    run(" {crew.brief()}", Style { color: :numbered(cutaway.crew_color(crew)) }),
+    run(" {crew_words.brief(crew)}", Style { color: :numbered(cutaway.crew_color(crew)) }),
   ]
 }
 

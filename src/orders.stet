@@ -1,6 +1,7 @@
 // Everything that the player can do to a game.
 import ./accounts { dollars }
 import ./crew { Crew, StandingOrder }
+import ./crew_words
 import ./game { Game, crew_names, shaft_head }
 import ./grid { Cell, Direction, depth_in_meters, is_surface, neighbor }
 import ./mine { stays_out_of_rock }
@@ -315,13 +316,13 @@ fn instruct(edit game: Game, index: Size, standing: StandingOrder) -> Text {
   }
 
   game.crews[index].order = standing
-  "{game.crews[index].name}'s crew is {standing.describe()}."
+  "{game.crews[index].name}'s crew is {crew_words.describe_order(standing)}."
 }
 
 fn instruct_all(edit game: Game, standing: StandingOrder) -> Text {
   if game.crews.is_empty() { fail refused("You have no crews.") }
   for edit crew in game.crews { crew.order = standing }
-  "Every crew is {standing.describe()}."
+  "Every crew is {crew_words.describe_order(standing)}."
 }
 
 fn buy_generator(edit game: Game) -> Text {

@@ -5,6 +5,7 @@ import ./accounts { dollars }
 import ./app { App, Page }
 import ./calendar
 import ./crew
+import ./crew_words
 import ./game { Ending, Game }
 import ./gauges { heading, run, tonnes, warning }
 import ./grid
@@ -131,9 +132,14 @@ fn report(campaign: Game) {
   exits = routes.ways_out(campaign.mine)
   for index, each in campaign.crews_now() {
     aside = if routes.has_way_out(exits, each.at) { "" } else { ", but that's set aside" }
-    order = if each.order is :free { "" } else { "({each.order.describe()}{aside}) " }
+    order = if each.order is :free {
+      ""
+    } else {
+      "({crew_words.describe_order(each.order)}{aside}) "
+    }
+
     plight = if each.is_working_shut_in(exits) { " {crew.no_way_out}" } else { "" }
-    topic("{index + 1} {each.name}", "{order}{each.explain(campaign.mine)}.{plight}")
+    topic("{index + 1} {each.name}", "{order}{crew_words.explain(each, campaign.mine)}.{plight}")
   }
 
   ui.separator()

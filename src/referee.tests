@@ -5,6 +5,7 @@
 // A generated game that's aimed at one rule is filed with that rule's other tests.
 import ./calendar { is_midnight, ticks_per_day }
 import ./crew { Crew }
+import ./crew_words { explain }
 import ./game { Game, News }
 import ./geology { Rock }
 import ./grid { Cell, Direction, are_adjacent, cell_at, neighbor, width }
@@ -345,7 +346,7 @@ pub fn expect_true_reasons(game: Game) {
         expect_true_reading(mine, danger)
         if was.duty is :walking(face) and in_reach == [face] { expect not is_safe(mine, danger.at) }
       }
-      :cut_off => expect crew.explain(mine).contains("water or a fall")
+      :cut_off => expect explain(crew, mine).contains("water or a fall")
         == reaches_surface(crew.at, cell => mine.workings.tiles[cell].ground is not :solid)
       :withdrawing(_) => expect has_way_out
       :trapped(danger, _) => {

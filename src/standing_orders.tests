@@ -1,6 +1,7 @@
 // What crews do when they're given orders, over whole ticks.
 import ./calendar { ticks_per_day }
 import ./crew { Crew }
+import ./crew_words { explain }
 import ./duties
 import ./game { Game, crew_names, shaft_head }
 import ./geology { Rock }
@@ -17,7 +18,7 @@ import ./sketch { far_end, gallery_mouth, game_of, short_gallery }
 // At 20 m, five columns right of the shaft.
 const soil = shaft_head + width + 5
 
-fn Trial.says(self, index: Size) -> Text { @game.crews_now()[index].explain(@game.mine) }
+fn Trial.says(self, index: Size) -> Text { explain(@game.crews_now()[index], @game.mine) }
 
 fn Trial.news(self) -> List<(Int, Bool, Text)> {
   @game.news.map(news => (news.tick, news.is_alarm, news.text))

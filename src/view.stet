@@ -4,6 +4,7 @@ import extra/tui { Frame, Key, Run, Style }
 import ./app { App }
 import ./calendar
 import ./crew { Crew }
+import ./crew_words
 import ./cutaway { Lens }
 import ./gauges { heading, quiet, run, sidebar_width, warning }
 import ./mine { Mine }
@@ -131,7 +132,7 @@ fn sidebar(app: App, crews: [Crew], exits: Walks, columns: Size) -> List<List<Ru
 
 // What a crew says. If it's shut in and there's no room to add that, it takes a second line.
 fn answer(asked: Crew, mine: Mine, exits: Walks, columns: Size) -> List<List<Run>> {
-  said = run("{asked.name}'s crew {asked.explain(mine)}.", Style {
+  said = run("{asked.name}'s crew {crew_words.explain(asked, mine)}.", Style {
     color: :numbered(cutaway.crew_color(asked)),
   })
 
