@@ -10,9 +10,6 @@ import ./walks { Walks }
 // A crew that's trapped in danger for this long is lost.
 pub const endurance_ticks = 3 * ticks_per_day
 
-// Follows the explanation of a crew that works on while it's shut in.
-pub const no_way_out = "It has no way out."
-
 pub type Duty =
   | digging(face: Cell)
   | walking(face: Cell)
@@ -38,11 +35,6 @@ pub data Crew {
   emergency: Emergency? = none,  // none while it has a way out
   order: StandingOrder = :free,
   standby_ticks: Size = 0,  // the whole ticks in a row that it has spent called up on the surface
-}
-
-// It has no way out, and its duty doesn't say so.
-pub fn Crew.is_working_shut_in(self, exits: Walks) -> Bool {
-  @duty is :digging(_) | :walking(_) | :waiting_for_carts and not has_way_out(exits, @at)
 }
 
 // An emergency only gets worse, until there's a way out again.

@@ -1,10 +1,90 @@
-// What the player is told about a crew.
+// What the player is told about a crew. That mostly goes by its duty. But a crew that loses its
+// last way out works on if it has a face, so the crew list, its answer and its alarm each allow for
+// that.
 import ./crew { Crew, StandingOrder }
 import ./grid { Cell, depth_in_meters }
 import ./hazards { Danger }
 import ./jobs { Holdup }
 import ./mine { Mine }
-import ./routes
+import ./routes { has_way_out }
+import ./walks { Walks }
+
+pub table Tone | color: u8 {
+  working      | 120
+  stopped      | 221
+  in_trouble   | 210
+}
+
+pub data Listing { text: Text, tone: Tone }
+
+// For the crew list, where having no way out counts for more than any work.
+pub fn listing(crew: Crew, exits: Walks) -> Listing {
+  if is_working_shut_in(crew, exits) { return Listing { text: cut_off.brief, tone: :in_trouble } }
+  Listing { text: wording(crew).brief, tone: tone(crew) }
+}
+
+// For Tab and the report. The first sentence follows the crew's name, and any other is a warning.
+pub fn answer(crew: Crew, mine: Mine, exits: Walks) -> List<Text> {
+  var sentences: List<Text> = ["{explain(crew, mine)}."]
+  if is_working_shut_in(crew, exits) { sentences.push("It has no way out.") }
+  sentences
+}
+
+// For the news that a crew is withdrawing, or that its emergency is new or worse.
+pub fn news(crew: Crew, mine: Mine) -> Text {
+  plight = if crew.emergency == :shut_in {
+    explain_cut_off(crew, mine)
+  } else {
+    explain(crew, mine)
+  }
+
+  "{crew.name}'s crew {plight}."
+}
+
+// For the report, to go before the crew's answer. A free crew has none.
+pub fn order_note(crew: Crew, exits: Walks) -> Text {
+  if crew.order is :free { return "" }
+  aside = if has_way_out(exits, crew.at) { "" } else { ", but that's set aside" }
+  "({describe_order(crew.order)}{aside}) "
+}
+
+pub fn describe_order(order: StandingOrder) -> Text {
+  match order {
+    :free => "free"
+    :posted(post) => "posted at {depth(post)}"
+    :called_up => "called up"
+  }
+}
+
+// It has no way out, and its duty doesn't say so.
+fn is_working_shut_in(crew: Crew, exits: Walks) -> Bool {
+  crew.duty is :digging(_) | :walking(_) | :waiting_for_carts and not has_way_out(exits, crew.at)
+}
+
+// The rest goes by the duty alone.
+
+pub fn tone(crew: Crew) -> Tone {
+  match crew.duty {
+    :digging(_) | :walking(_) => :working
+    :waiting_for_carts | :idle(_) | :resting(_, _) | :coming_up | :standing_by => :stopped
+    :cut_off | :withdrawing(_) | :trapped(_, _) => :in_trouble
+  }
+}
+
+// What the crew is doing or why it has stopped, to follow its name.
+pub fn explain(crew: Crew, mine: Mine) -> Text {
+  if crew.duty is :cut_off { explain_cut_off(crew, mine) } else { wording(crew).full }
+}
+
+fn explain_cut_off(crew: Crew, mine: Mine) -> Text {
+  cause = if routes.is_walled_in(mine, crew.at) {
+    "every way out has been filled in"
+  } else {
+    "water or a fall blocks every way out"
+  }
+
+  "{cut_off.full}: {cause}"
+}
 
 // `brief` is for the crew list, which has 20 columns for it. `full` follows the crew's name.
 data Wording { brief: Text, full: Text }
@@ -52,28 +132,3 @@ fn facing(danger: Danger, brief: Str, full: Str) -> Wording {
 }
 
 fn depth(cell: Cell) -> Text { "{depth_in_meters(cell)} m" }
-
-pub fn brief(crew: Crew) -> Text { wording(crew).brief }
-
-// What the crew is doing or why it has stopped, to follow its name.
-pub fn explain(crew: Crew, mine: Mine) -> Text {
-  if crew.duty is :cut_off { explain_cut_off(crew, mine) } else { wording(crew).full }
-}
-
-fn explain_cut_off(crew: Crew, mine: Mine) -> Text {
-  cause = if routes.is_walled_in(mine, crew.at) {
-    "every way out has been filled in"
-  } else {
-    "water or a fall blocks every way out"
-  }
-
-  "{cut_off.full}: {cause}"
-}
-
-pub fn describe_order(order: StandingOrder) -> Text {
-  match order {
-    :free => "free"
-    :posted(post) => "posted at {depth(post)}"
-    :called_up => "called up"
-  }
-}

@@ -35,7 +35,8 @@ test "each duty has its own words, in full and in brief" {
   )
   crew = Crew { name: "Pascoe", at: heat.at, duty }
   under_fall = mine_of("%\n" + ".\n".repeat(3) + ".".repeat(width))
-  expect explain(crew, under_fall) == words and brief(crew) == listed
+  expect explain(crew, under_fall) == words
+  expect listing(crew, routes.ways_out(mine_of("..." + "\n...".repeat(4)))).text == listed
 }
 
 test "a posted crew says that its reason is about its post" {
@@ -45,7 +46,8 @@ test "a posted crew says that its reason is about its post" {
     (:faces_taken, "other crews have every face at its post in reach", "no free face at post"),
   )
   crew = Crew { name: "Pascoe", at: 0, duty: :idle(holdup), order: :posted(0) }
-  expect explain(crew, mine_of("")) == "has stopped: {words}" and brief(crew) == listed
+  expect explain(crew, mine_of("")) == "has stopped: {words}"
+  expect listing(crew, routes.ways_out(mine_of(""))).text == listed
 }
 
 test "Tab finds a crew, which says why it has stopped" {
@@ -90,6 +92,7 @@ test "whatever work a crew has, the list, Tab and the report say just when it ha
   expect screen.contains("Pascoe CUT OFF") == is_cut_off
   expect screen.contains("Pascoe's crew {words}")
   expect screen.contains("It has no way out.") == is_cut_off
+  expect screen.contains("q quit") == not (is_cut_off and tubs == 3)  // That takes a second line.
   player.press(up)
   expect unwrapped(player.press("r")).contains("{words} It has no way out.") == is_cut_off
 }

@@ -3,6 +3,7 @@ import extra/tui { Frame, Style }
 import ./air { Airflow }
 import ./calendar
 import ./crew { Crew }
+import ./crew_words
 import ./game { Game }
 import ./geology { Rock }
 import ./grid { Cell, cell_at, column_of, height, is_surface, row_of, width }
@@ -274,7 +275,7 @@ fn Scene.traffic_look(self, cell: Cell) -> Look {
 fn Scene.occupant(self, cell: Cell) -> (Text, u8)? {
   if @crews.find_where(crew => crew.at == cell) is some(index) {
     is_shared = @crews.count(crew => crew.at == cell) > 1
-    return (if is_shared { "@@" } else { "@{index + 1}" }, crew_color(@crews[index]))
+    return (if is_shared { "@@" } else { "@{index + 1}" }, crew_words.tone(@crews[index]).color)
   }
 
   if @game.mine.workings.tiles[cell].fitting is some(fitting) { return @fitting_look(fitting) }
@@ -293,14 +294,6 @@ fn Scene.occupant(self, cell: Cell) -> (Text, u8)? {
     (if tubs > 1 { "oo" } else { "o " }, 214)
   } else {
     none
-  }
-}
-
-pub fn crew_color(crew: Crew) -> u8 {
-  match crew.duty {
-    :digging(_) | :walking(_) => 120
-    :waiting_for_carts | :idle(_) | :resting(_, _) | :coming_up | :standing_by => 221
-    :cut_off | :withdrawing(_) | :trapped(_, _) => 210
   }
 }
 

@@ -217,17 +217,9 @@ fn Game.report_on(edit self, before: Crew, after: Crew) {
 
   if after.emergency is none {
     sets_out = after.duty is :withdrawing(_) and before.duty is not :withdrawing(_)
-    if sets_out {
-      @announce("{after.name}'s crew {crew_words.explain(after, @mine)}.", place: after.at)
-    }
+    if sets_out { @announce(crew_words.news(after, @mine), place: after.at) }
   } else if after.emergency != before.emergency {
-    // A crew that has a face works on, so its duty doesn't show that it's cut off.
-    plight = if after.emergency == :shut_in { Crew { ..after, duty: :cut_off } } else { after }
-    @announce(
-      "{after.name}'s crew {crew_words.explain(plight, @mine)}.",
-      is_alarm: true,
-      place: after.at,
-    )
+    @announce(crew_words.news(after, @mine), is_alarm: true, place: after.at)
   }
 
   if after.has_one_day_left() {

@@ -12,6 +12,7 @@ import ./geology
 import ./grid { Cell, depth_in_meters, is_surface }
 import ./haulage
 import ./power
+import ./walks { Walks }
 import ./workings { Fitting, Mark }
 
 pub const sidebar_width = 30
@@ -55,7 +56,7 @@ pub fn lens_tabs(current: Lens) -> List<Run> {
 // A line of the sidebar, whose first column is kept for pointing to the chosen crew.
 pub fn indented(line: [Run]) -> List<Run> { [run(" ")] + line }
 
-pub fn sidebar(game: Game, crews: [Crew], chosen: Size?) -> List<List<Run>> {
+pub fn sidebar(game: Game, crews: [Crew], exits: Walks, chosen: Size?) -> List<List<Run>> {
   (wanted, speeds) = (power.demand(game.mine.workings), game.speeds())
   supply = "{wanted.total()} of {game.power_supply()} kW"
   is_cut = game.power_supply() < game.generated_power
@@ -80,17 +81,21 @@ pub fn sidebar(game: Game, crews: [Crew], chosen: Size?) -> List<List<Run>> {
   ]
 
   above.map(line => indented(line))
-    + List.filled_by(crews.size, index => crew_line(crews[index], index + 1, chosen == index))
+    + List.filled_by(
+      crews.size,
+      index => crew_line(crews[index], exits, index + 1, chosen == index),
+    )
     + below.map(line => indented(line))
 }
 
-fn crew_line(crew: Crew, number: Int, is_chosen: Bool) -> List<Run> {
+fn crew_line(crew: Crew, exits: Walks, number: Int, is_chosen: Bool) -> List<Run> {
+  listing = crew_words.listing(crew, exits)
   [
     run(
       "{if is_chosen { ">" } else { " " }}{number}{badge(crew.order)}{crew.name.pad_end(6)}",
       Style { reverse: is_chosen },
     ),
-    run(" {crew_words.brief(crew)}", Style { color: :numbered(cutaway.crew_color(crew)) }),
+    run(" {listing.text}", Style { color: :numbered(listing.tone.color) }),
   ]
 }
 

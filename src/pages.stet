@@ -131,15 +131,8 @@ fn keys() {
 fn report(campaign: Game) {
   exits = routes.ways_out(campaign.mine)
   for index, each in campaign.crews_now() {
-    aside = if routes.has_way_out(exits, each.at) { "" } else { ", but that's set aside" }
-    order = if each.order is :free {
-      ""
-    } else {
-      "({crew_words.describe_order(each.order)}{aside}) "
-    }
-
-    plight = if each.is_working_shut_in(exits) { " {crew.no_way_out}" } else { "" }
-    topic("{index + 1} {each.name}", "{order}{crew_words.explain(each, campaign.mine)}.{plight}")
+    answer = crew_words.answer(each, campaign.mine, exits).join(" ")
+    topic("{index + 1} {each.name}", crew_words.order_note(each, exits) + answer)
   }
 
   ui.separator()

@@ -112,13 +112,7 @@ fn draw(edit frame: Frame, app: App) {
 
 // The gauges, and then as much news as fits.
 fn sidebar(app: App, crews: [Crew], exits: Walks, columns: Size) -> List<List<Run>> {
-  listed = crews.map(each => if each.is_working_shut_in(exits) {
-    Crew { ..each, duty: :cut_off }
-  } else {
-    each
-  })
-
-  var lines = gauges.sidebar(app.game, listed, app.chosen_crew()) + [[]]
+  var lines = gauges.sidebar(app.game, crews, exits, app.chosen_crew()) + [[]]
   for news in app.game.news.last_items(12).reversed() {
     item = [
       run("Day {calendar.day_of(news.tick)} ", if news.is_alarm { warning } else { heading }),
@@ -130,19 +124,15 @@ fn sidebar(app: App, crews: [Crew], exits: Walks, columns: Size) -> List<List<Ru
   lines
 }
 
-// What a crew says. If it's shut in and there's no room to add that, it takes a second line.
+// What a crew says. If there's no room beside that for a warning, it takes a line of its own.
 fn answer(asked: Crew, mine: Mine, exits: Walks, columns: Size) -> List<List<Run>> {
-  said = run("{asked.name}'s crew {crew_words.explain(asked, mine)}.", Style {
-    color: :numbered(cutaway.crew_color(asked)),
-  })
-
-  if not asked.is_working_shut_in(exits) { return [[said]] }
-  plight = run(crew.no_way_out, warning)
-  if said.text.size + 1 + plight.text.size <= columns {
-    [[said, run(" "), plight]]
-  } else {
-    [[said], [plight]]
-  }
+  sentences = crew_words.answer(asked, mine, exits)
+  style = Style { color: :numbered(crew_words.tone(asked).color) }
+  said = run("{asked.name}'s crew {sentences[0]}", style)
+  warnings = sentences[1..].map(sentence => run(sentence, warning))
+  line = [said] + warnings.flat_map(each => [run(" "), each])
+  if line.sum(part => part.text.size) <= columns { return [line] }
+  [[said]] + warnings.map(each => [each])
 }
 
 fn footer(app: App, crews: [Crew], exits: Walks, columns: Size) -> List<List<Run>> {
