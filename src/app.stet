@@ -22,12 +22,19 @@ pub table Page | title: Str {
   ending       | "The end"
 }
 
+// Where Tab has got to in the list of crews.
+pub type TabStop =
+  // This crew takes orders. It's kept by name, since its index changes when an earlier crew goes.
+  | chosen(name: Text)
+  // Esc has ended the choice, but not the round. Tab goes on from this place in the list, and the
+  // crew there still answers for a cell that it shares.
+  | let_go(index: Size)
+
 pub data App {
   game: Game,
   cursor: Cell = shaft_head,
-  pen: Mark? = none,          // the mark that the cursor leaves as it moves
-  asked_crew: Size? = none,   // the index of the crew that Tab last went to
-  chosen_name: Text? = none,  // of the crew that takes orders, since a crew's index can change
+  pen: Mark? = none,  // the mark that the cursor leaves as it moves
+  tab_stop: TabStop? = none,
   lens: Lens = :mine,
   speed: Speed = :slow,
   is_paused: Bool = true,
@@ -56,9 +63,11 @@ pub fn App.tell(edit self, notice: Str, is_warning: Bool = false) {
 }
 
 pub fn App.order(edit self, order: Order) {
+  // A new crew may get the name of a chosen one that has gone, and mustn't get the choice with it.
+  if order is :hire and @tab_index() is none { @tab_stop = none }
+
   answer = orders.carry_out(edit @game, order) catch e { return @tell(e.reason, is_warning: true) }
   if not answer.is_empty() { @tell(answer) }
-  @follow_chosen_crew()
 }
 
 pub fn App.instruct_chosen_crew(edit self, standing: StandingOrder) {
@@ -84,32 +93,32 @@ pub fn App.change_speed(edit self, by: Int) { @speed = Speed.all.get(Int(@speed)
 // Goes through the crews by number, since several may share a cell.
 pub fn App.visit_next_crew(edit self) {
   if @game.crews.is_empty() { return }
-  next = if @asked_crew is some(last) { (last + 1) % @game.crews.size } else { 0 }
-  (@asked_crew, @cursor, @pen) = (next, @game.crews[next].at, none)
-  @chosen_name = @game.crews[next].name
+  next = if @tab_index() is some(last) { (last + 1) % @game.crews.size } else { 0 }
+  (@cursor, @pen) = (@game.crews[next].at, none)
+  @tab_stop = :chosen(@game.crews[next].name)
+}
+
+// Returns none before the first Tab, and if the chosen crew has since been paid off or lost.
+fn App.tab_index(self) -> Size? {
+  match try @tab_stop {
+    :chosen(name) => @game.crews.find_where(crew => crew.name == name)
+    :let_go(index) => index
+  }
 }
 
 pub fn App.chosen_crew(self) -> Size? {
-  name = try @chosen_name
-  @game.crews.find_where(crew => crew.name == name)
-}
-
-// The choice ends with its crew, or it would pass to the next one that's hired under that name.
-fn App.follow_chosen_crew(edit self) {
-  if @chosen_name is none { return }
-  @asked_crew = @chosen_crew()
-  if @asked_crew is none { @chosen_name = none }
+  if @tab_stop is some(:chosen(_)) { @tab_index() } else { none }
 }
 
 // Lifts the pen, or if none is down, leaves no crew chosen.
 pub fn App.let_go(edit self) {
-  if @pen is none { @chosen_name = none }
+  if @pen is none and @chosen_crew() is some(index) { @tab_stop = :let_go(index) }
   @pen = none
 }
 
 // The index of the crew that answers for the cursor's cell.
 pub fn App.crew_at_cursor(self) -> Size? {
-  if @asked_crew is some(asked) and @game.crews.get(asked)?.at == @cursor { return asked }
+  if @tab_index() is some(asked) and @game.crews.get(asked)?.at == @cursor { return asked }
   @game.crews.find_where(crew => crew.at == @cursor)
 }
 
@@ -124,7 +133,6 @@ pub fn App.beat(edit self) {
   for _ in 0..@speed.ticks {
     if @is_paused { return }
     @game.step()
-    @follow_chosen_crew()
     latest = @game.latest_news()
     if latest.count(news => news.is_alarm) >= 2 { @page = :alarms }
     if @game.ending is not none { (@is_paused, @page) = (true, :ending) }
