@@ -7,7 +7,7 @@ import ./game { Game, News, crew_names }
 import ./grid { cell_at, width }
 import ./hazards { Danger }
 import ./mishaps { Mishap }
-import ./orders
+import ./actions
 import ./play { Playable, Trial, loaded, midnight_after, tick_at }
 import ./player { Player, digging_the_vein, down, escape, left, right, up }
 import ./referee { Referee, can_enter, is_vacant, reaches_surface }
@@ -97,11 +97,11 @@ test "running out of work adds no alarm, but a second fall after a rescue does" 
   var game = gallery_game()
   stand = gallery_mouth + 2
   game.crews.push(Crew { name: "Pascoe", at: stand })
-  _ = orders.carry_out(edit game, :mark(stand - width, :normal))
+  _ = actions.carry_out(edit game, :mark(stand - width, :normal))
   game.step()
   game.mine.workings.collapse(gallery_mouth)
   game.step()
-  _ = orders.carry_out(edit game, :clear(gallery_mouth))
+  _ = actions.carry_out(edit game, :clear(gallery_mouth))
   game.run_ticks(14 * ticks_per_hour)
   expect game.mine.workings.is_open(stand - width) and game.crews[0].duty is :cut_off
 
@@ -109,7 +109,7 @@ test "running out of work adds no alarm, but a second fall after a rescue does" 
   expect crew_news(game).map(news => (news.tick, news.is_alarm, news.text)) == [(2, true, cut_off)]
 
   // The second fall comes at once, or after a while.
-  _ = orders.carry_out(edit game, :mark(gallery_mouth, :normal))
+  _ = actions.carry_out(edit game, :mark(gallery_mouth, :normal))
   game.run_until_open(gallery_mouth)
   game.run_ticks(each(0, 1, 6))
   game.mine.workings.collapse(gallery_mouth)

@@ -3,7 +3,7 @@ import ./crew { StandingOrder }
 import ./cutaway { Lens }
 import ./game { Game, shaft_head }
 import ./grid { Cell, Direction, neighbor }
-import ./orders { Order }
+import ./actions { Action }
 import ./workings { Mark }
 
 // The clock runs `ticks` ticks of the game in each `period`.
@@ -62,30 +62,33 @@ pub fn App.tell(edit self, notice: Str, is_warning: Bool = false) {
   (@notice, @is_warning) = (notice, is_warning)
 }
 
-pub fn App.order(edit self, order: Order) {
+pub fn App.act(edit self, action: Action) {
   // A new crew may get the name of a chosen one that has gone, and mustn't get the choice with it.
-  if order is :hire and @tab_index() is none { @tab_stop = none }
+  if action is :hire and @tab_index() is none { @tab_stop = none }
 
-  answer = orders.carry_out(edit @game, order) catch e { return @tell(e.reason, is_warning: true) }
+  answer = actions.carry_out(edit @game, action) catch e {
+    return @tell(e.reason, is_warning: true)
+  }
+
   if not answer.is_empty() { @tell(answer) }
 }
 
 pub fn App.instruct_chosen_crew(edit self, standing: StandingOrder) {
   index = @chosen_crew() else return @tell("Press Tab to choose a crew.", is_warning: true)
-  @order(:instruct(index, standing))
+  @act(:instruct(index, standing))
 }
 
 pub fn App.move(edit self, direction: Direction, cells: Int) {
   for _ in 0..cells {
     @cursor = neighbor(@cursor, direction) else return
-    if @pen is some(mark) { @order(:mark(@cursor, mark)) }
+    if @pen is some(mark) { @act(:mark(@cursor, mark)) }
   }
 }
 
 // Puts this pen down, or lifts it if it's down already.
 pub fn App.toggle_pen(edit self, mark: Mark) {
   @pen = if @pen == mark { none } else { mark }
-  if @pen is not none { @order(:mark(@cursor, mark)) }
+  if @pen is not none { @act(:mark(@cursor, mark)) }
 }
 
 pub fn App.change_speed(edit self, by: Int) { @speed = Speed.all.get(Int(@speed) + by) else @speed }

@@ -1,9 +1,9 @@
-// Plays a whole campaign by the player's orders alone, to show that the game can be won.
+// Plays a whole campaign by the player's actions alone, to show that the game can be won.
 import ./calendar { ticks_per_day, ticks_per_hour }
 import ./game { Game }
 import ./geology { shaft_column }
 import ./grid { Cell, cell_at, column_of, width }
-import ./orders { Order }
+import ./actions { Action }
 import ./play { Playable, Trial }
 import ./power
 import ./saves
@@ -78,7 +78,7 @@ fn Trial.sink_shafts(edit self) {
   @act(:hire)
   @mark_ore(1, 8)
   @dig(down(upcast, 1, 3))
-  for _ in 0..2 { @build(upcast, 1, :fan) }  // The second order turns it to blow up.
+  for _ in 0..2 { @build(upcast, 1, :fan) }  // The second time turns it to blow up.
 
   var above = 4
   for row in [9, 13, 17, 21, 26, 30, 34, 38, 41, 47, 51] {

@@ -55,7 +55,7 @@ test "Tab finds a crew, which says why it has stopped" {
   expect player.press(shift_down + "\t").contains("Pascoe's crew has stopped: nothing is marked")
 }
 
-test "while the clock is paused, what the crews say keeps up with each order" {
+test "while the clock is paused, what the crews say keeps up with each action" {
   var player = Player.new()
   var screen = player.press(down.repeat(4) + right.repeat(3) + "vc")
   expect not screen.contains("nothing is marked")

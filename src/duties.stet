@@ -95,7 +95,7 @@ pub fn step(crews: [Crew], mine: Mine, ore: Ore) -> List<Crew> {
 }
 
 // Returns the crews where they stand, each with the duty that it would choose right now. The duties
-// from `step` go out of date as soon as anyone digs, hauls or gives an order.
+// from `step` go out of date as soon as anyone digs or hauls, or the player acts.
 pub fn reconsider(crews: [Crew], mine: Mine, ore: Ore) -> List<Crew> {
   claim reasons_are_true(mine, ore, crews, result)
   claim every at in 0..crews.size {

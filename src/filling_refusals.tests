@@ -6,7 +6,7 @@ import ./game { Game, shaft_head }
 import ./geology { Rock, shaft_column }
 import ./grid { Cell, cell_at, width }
 import ./mine { Mine }
-import ./orders
+import ./actions
 import ./play { Playable }
 import ./player { at_the_sump, digging_the_vein }
 import ./referee {
@@ -108,7 +108,7 @@ test "in any tunnels, F minds only 1,000 L or more, and asks for a pump only whe
     answer = tried.act(:fill(cell))
     if not answer.starts_with("The water here") { continue }
     expect game.mine.water.levels[cell] >= 1000 and tried == game
-    has_room_for_pump = (orders.carry_out(edit tried, :build(cell, :pump)).size > 0) catch _ {
+    has_room_for_pump = (actions.carry_out(edit tried, :build(cell, :pump)).size > 0) catch _ {
       false
     }
 
@@ -189,7 +189,7 @@ fn prospects(mine: Mine, crew: Crew) -> Int {
 fn first_victim(game: Game, cell: Cell) -> Text? {
   var heedless = Game { ..game, crews: [] }
   heedless.accounts.refund(2000)
-  _ = orders.carry_out(edit heedless, :fill(cell)) catch _ { return none }
+  _ = actions.carry_out(edit heedless, :fill(cell)) catch _ { return none }
   game.crews.first_where(crew => prospects(heedless.mine, crew) < prospects(game.mine, crew))?.name
 }
 
@@ -243,7 +243,7 @@ test "no water moves if there's too little cash" {
 // A refusal changes nothing. Otherwise the cell is rock, and nothing is left inside any rock.
 fn try_filling(edit game: Game, cell: Cell) {
   before = game
-  _ = orders.carry_out(edit game, :fill(cell)) catch _ {
+  _ = actions.carry_out(edit game, :fill(cell)) catch _ {
     expect game == before
     expect not is_vacant(game, cell)
       or game.ore.tubs_at(cell) > 0

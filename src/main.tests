@@ -8,7 +8,7 @@ import server/scenarios {
 import ./calendar
 import ./grid { cell_at }
 import ./mishaps { Mishap, Trouble }
-import ./orders
+import ./actions
 import ./play { Playable }
 
 const save_file = "/saves/deep-copper/campaign.save"
@@ -59,7 +59,7 @@ test "q saves, and the next sitting carries on from there" with scenarios {
 test "a campaign that's reopened in the thick of things runs on just as it would have"
     with scenarios {
   var game = Game.new(7)
-  _ = orders.carry_out(edit game, :mark_vein(cell_at(12, 4)))
+  _ = actions.carry_out(edit game, :mark_vein(cell_at(12, 4)))
   for trouble in [Trouble.power_cut, :inrush(cell_at(9, 5)), :gas(cell_at(9, 1))] {
     game.mishaps.push(Mishap { trouble, start: 75, end: 400 })
   }

@@ -9,7 +9,7 @@ import ./crew_words
 import ./game { Ending, Game }
 import ./gauges { heading, run, tonnes, warning }
 import ./grid
-import ./orders
+import ./actions
 import ./posts
 import ./routes
 import ./workings { Kind }
@@ -107,14 +107,14 @@ fn keys() {
     ),
     ("Enter", "switch a machine on or off, or open or shut a door"),
     ("x", "clear a mark, or sell a fitting for half its price"),
-    ("F", "fill in a tunnel or a roof fall for {dollars(orders.fill_price)}"),
+    ("F", "fill in a tunnel or a roof fall for {dollars(actions.fill_price)}"),
     (
       "c  C",
-      "hire a crew for {dollars(orders.hiring_fee)} and {dollars(accounts.daily_wage)} a day, or pay one off",
+      "hire a crew for {dollars(actions.hiring_fee)} and {dollars(accounts.daily_wage)} a day, or pay one off",
     ),
     (
       "k  g",
-      "buy a cart for {dollars(orders.cart_price)}, or {orders.generator_power} kW for {dollars(orders.generator_price)}, up to {orders.max_generated_power} kW",
+      "buy a cart for {dollars(actions.cart_price)}, or {actions.generator_power} kW for {dollars(actions.generator_price)}, up to {actions.max_generated_power} kW",
     ),
     ("o", "choose who goes short of power: pumps, hoists or both"),
     ("b  l", "borrow or repay {dollars(accounts.loan_step)}"),

@@ -2,7 +2,7 @@
 import ./calendar { ticks_per_day }
 import ./game { Game }
 import ./grid { Cell }
-import ./orders { Order }
+import ./actions { Action }
 import ./saves
 
 // The tick at a time such as "23:50". Day 1 begins at 06:00, and a tick is ten minutes.
@@ -20,7 +20,7 @@ pub trait Playable {
   state(self) -> read Game
 
   // Returns what the player is told, whether it's done or refused.
-  act(edit self, order: Order) -> ignorable Text
+  act(edit self, action: Action) -> ignorable Text
 
   step(edit self)
 }
@@ -28,8 +28,8 @@ pub trait Playable {
 Game is Playable {
   fn state(self) -> read Game { self }
 
-  fn act(edit self, order: Order) -> ignorable Text {
-    orders.carry_out(edit self, order) catch e { e.reason }
+  fn act(edit self, action: Action) -> ignorable Text {
+    actions.carry_out(edit self, action) catch e { e.reason }
   }
 
   fn step(edit self) { Game.step(edit self) }
@@ -73,9 +73,9 @@ pub fn Trial.new(game: Game, reload_every: Int = 1) -> Trial {
 pub Trial is Playable {
   fn state(self) -> read Game { @game }
 
-  fn act(edit self, order: Order) -> ignorable Text {
-    @twin.act(order)
-    @game.act(order)
+  fn act(edit self, action: Action) -> ignorable Text {
+    @twin.act(action)
+    @game.act(action)
   }
 
   fn step(edit self) {

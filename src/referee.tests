@@ -1,4 +1,4 @@
-// Plays generated games in a tangle of tunnels, and checks the rules after every order and tick.
+// Plays generated games in a tangle of tunnels, and checks the rules after every action and tick.
 // The referee reads the game's state, but has its own idea of danger, of floods and of routes. Keep
 // those apart from the game's, or one slip would change both.
 //
@@ -12,7 +12,7 @@ import ./grid { Cell, Direction, are_adjacent, cell_at, neighbor, width }
 import ./hazards { Danger }
 import ./mine { Mine }
 import ./mishaps { Mishap, Trouble }
-import ./orders { Order }
+import ./actions { Action }
 import ./play { Playable }
 import ./sketch { crews_at, game_in, place, tangled_mine }
 import ./workings { Kind }
@@ -49,7 +49,7 @@ pub fn tangled_game(bytes: [u8; 64], floods: [u8; 8], starts: [u8; 3], rock: Roc
 }
 
 pub fn make_move(edit game: Game, move: Move) {
-  order: Order = match move {
+  action: Action = match move {
     :mark(number) => :mark(place(number), :normal)
     :clear(number) => :clear(place(number))
     :build(number, kind) => :build(place(number), kind)
@@ -64,12 +64,12 @@ pub fn make_move(edit game: Game, move: Move) {
     }
   }
 
-  game.act(order)
+  game.act(action)
 }
 
 pub fn give_command(edit game: Game, command: Command) {
   crews = max(game.crews.size, 1)
-  order: Order = match command {
+  action: Action = match command {
     :post(crew, cell) => :instruct(crew % crews, :posted(cell_at(cell % 13, cell / 13 % 14)))
     :call_up(crew) => :instruct(crew % crews, :called_up)
     :free(crew) => :instruct(crew % crews, :free)
@@ -77,7 +77,7 @@ pub fn give_command(edit game: Game, command: Command) {
     :free_all => :free_all
   }
 
-  game.act(order)
+  game.act(action)
 }
 
 fn begin(edit game: Game, trouble: Trouble, cell: Cell) {
@@ -405,7 +405,7 @@ pub fn Referee.watch(edit self, edit game: Game, ticks: Int) {
   }
 }
 
-test "in any tunnels, whatever is ordered and whatever goes wrong, each tick keeps the rules" (
+test "in any tunnels, whatever the player does and whatever goes wrong, each tick keeps the rules" (
   bytes: [u8; 64],
   floods: [u8; 8],
   starts: [u8; 3],

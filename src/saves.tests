@@ -3,7 +3,7 @@ import system { FakeDisk }
 import ./calendar { ticks_per_day }
 import ./geology { first_vein_column, first_vein_row, shaft_column }
 import ./grid { cell_at }
-import ./orders { Order }
+import ./actions { Action }
 import ./play { Playable, Trial, loaded }
 
 // A mine with crews at work, carts on the move, a fan, a pump and mishaps about to begin.
@@ -15,7 +15,7 @@ fn busy_game(seed: Int) -> Game {
     }
   }
 
-  setup: List<Order> = [
+  setup: List<Action> = [
     :mark_vein(cell_at(first_vein_column, first_vein_row)),
     :mark(cell_at(shaft_column - 1, 9), :urgent),
     :build(cell_at(shaft_column, 1), :fan),
@@ -23,8 +23,8 @@ fn busy_game(seed: Int) -> Game {
     :hire,
   ]
 
-  for order in setup {
-    _ = orders.carry_out(edit game, order) catch e { panic("{e.reason}") }
+  for action in setup {
+    _ = actions.carry_out(edit game, action) catch e { panic("{e.reason}") }
   }
 
   game
@@ -32,11 +32,11 @@ fn busy_game(seed: Int) -> Game {
 
 test "a game that's saved and loaded again and again carries on just like one that isn't" (
   seed: u8,
-  moves: [Order; 6],
+  moves: [Action; 6],
 ) {
   var trial = Trial.new(busy_game(seed), reload_every: 60)
-  for order in moves {
-    trial.act(order)
+  for action in moves {
+    trial.act(action)
     trial.run_ticks(60)
   }
 }

@@ -7,7 +7,7 @@ import ./game { Game, crew_names, shaft_head }
 import ./geology { Rock }
 import ./grid { cell_at, width }
 import ./mishaps { Mishap }
-import ./orders { Order }
+import ./actions { Action }
 import ./play { Playable, Trial }
 import ./player { Player, down, escape, right }
 import ./referee {
@@ -87,8 +87,8 @@ test "a crew that's freed on its way up goes back to its face" {
 
 test "a posted crew passes an urgent face outside its post, and is free when the post is done" {
   var trial = Trial.new(Game.new(1))
-  for order in [Order.dismiss(1), :mark(soil, :urgent), :mark(soil + 1, :normal)] {
-    trial.act(order)
+  for action in [Action.dismiss(1), :mark(soil, :urgent), :mark(soil + 1, :normal)] {
+    trial.act(action)
   }
 
   expect trial.act(:instruct(0, :posted(soil + 7))) == "Nothing is marked within 100 m of here."
@@ -113,8 +113,8 @@ test "a post lasts if it's marked again before the next tick, or if a new order 
 
 test "a posted crew withdraws from danger and rests, and keeps to its post until it's freed" {
   var trial = Trial.new(gassed(short_gallery()))
-  for order in [Order.dismiss(1), :mark(far_end + 1, :normal), :mark(soil, :urgent)] {
-    trial.act(order)
+  for action in [Action.dismiss(1), :mark(far_end + 1, :normal), :mark(soil, :urgent)] {
+    trial.act(action)
   }
 
   trial.act(:instruct(0, :posted(far_end + 1)))
@@ -134,8 +134,8 @@ test "a posted crew digs itself out outside its post, and then goes back to it" 
   var start = short_gallery()
   start.mine.workings.collapse(gallery_mouth)
   var trial = Trial.new(start)
-  for order in [Order.dismiss(1), :mark(far_end + 1, :normal), :mark(soil, :urgent)] {
-    trial.act(order)
+  for action in [Action.dismiss(1), :mark(far_end + 1, :normal), :mark(soil, :urgent)] {
+    trial.act(action)
   }
 
   trial.act(:instruct(0, :posted(far_end + 6)))

@@ -7,7 +7,7 @@ import ./grid { Cell, cell_at }
 import ./hazards { Hazard }
 import ./mine { Mine }
 import ./mishaps { Mishap }
-import ./orders
+import ./actions
 import ./ore { Ore }
 import ./play { Playable, midnight_after }
 import ./power { Priority, Speeds }
@@ -65,11 +65,11 @@ test "a pump that's switched off lifts nothing and costs nothing, until it's swi
   sump = cell_at(0, 2)
   var game = game_of("#\nP")
   game.mine.water.seep(sump, 5000)
-  _ = orders.carry_out(edit game, :switch(sump))
+  _ = actions.carry_out(edit game, :switch(sump))
   game.run_to(midnight_after(1))
   expect game.mine.water.levels[sump] == 5000 and game.accounts.yesterday.power == 0
 
-  _ = orders.carry_out(edit game, :switch(sump))
+  _ = actions.carry_out(edit game, :switch(sump))
   game.step()
   expect game.mine.water.levels[sump] == 4400
 }

@@ -54,26 +54,26 @@ fn press(edit app: App, key: Key, cells: Int) {
     :char('u') => app.toggle_pen(:urgent)
     :char('e') => app.toggle_pen(:unmarked)
     :escape => app.let_go()
-    :char('v') => app.order(:mark_vein(here))
-    :char('f') => app.order(:build(here, :fan))
-    :char('d') => app.order(:build(here, :door))
-    :char('p') => app.order(:build(here, :pump))
-    :char('h') => app.order(:build(here, :hoist))
-    :enter => app.order(:switch(here))
-    :char('x') => app.order(:clear(here))
-    :char('F') => app.order(:fill(here))
-    :char('c') => app.order(:hire)
-    :char('C') => app.order(:dismiss(app.chosen_crew()))
+    :char('v') => app.act(:mark_vein(here))
+    :char('f') => app.act(:build(here, :fan))
+    :char('d') => app.act(:build(here, :door))
+    :char('p') => app.act(:build(here, :pump))
+    :char('h') => app.act(:build(here, :hoist))
+    :enter => app.act(:switch(here))
+    :char('x') => app.act(:clear(here))
+    :char('F') => app.act(:fill(here))
+    :char('c') => app.act(:hire)
+    :char('C') => app.act(:dismiss(app.chosen_crew()))
     :char('m') => app.instruct_chosen_crew(:posted(here))
     :char('z') => app.instruct_chosen_crew(:called_up)
-    :char('Z') => app.order(:call_up_all)
+    :char('Z') => app.act(:call_up_all)
     :char('w') => app.instruct_chosen_crew(:free)
-    :char('W') => app.order(:free_all)
-    :char('k') => app.order(:buy_cart)
-    :char('g') => app.order(:buy_generator)
-    :char('o') => app.order(:change_priority)
-    :char('b') => app.order(:borrow)
-    :char('l') => app.order(:repay)
+    :char('W') => app.act(:free_all)
+    :char('k') => app.act(:buy_cart)
+    :char('g') => app.act(:buy_generator)
+    :char('o') => app.act(:change_priority)
+    :char('b') => app.act(:borrow)
+    :char('l') => app.act(:repay)
     :char(digit) if digit is '1'..='5' => app.lens = Lens.all[Int(digit) - Int('1')]
     :char(' ') => app.is_paused = not app.is_paused
     :char('+' | '=') => app.change_speed(1)

@@ -1,5 +1,5 @@
 import ./game { Game }
-import ./orders { Order }
+import ./actions { Action }
 import ./play { Playable, Trial, midnight_after, tick_at }
 import ./sketch { far_end, gallery_mouth, short_gallery }
 
@@ -32,7 +32,7 @@ test "half pay takes all of the day, from the stroke of midnight" {
 test "a crew that's hired and called up gets half pay that day only if it's exactly 00:00" {
   (ticks_late, wages) = each((0, 225), (1, 450))
   var trial = Trial.new(Game { ..Game.new(1), crews: [], tick: midnight_after(1) + ticks_late })
-  for order in [Order.hire, :call_up_all] { trial.act(order) }
+  for action in [Action.hire, :call_up_all] { trial.act(action) }
   expect trial.wages_for_day(2) == wages
 }
 

@@ -75,9 +75,9 @@ test "a cart is paid for, and the power house holds 600 kW" {
   expect game.accounts.cash == 35_000 - 1500 - 14_000
 }
 
-test "no order is taken once the campaign is over" (order: Order) {
+test "no action is taken once the campaign is over" (action: Action) {
   var game = Game { ..Game.new(1), ending: :won }
-  expect game.act(order) == "The campaign is over."
+  expect game.act(action) == "The campaign is over."
 }
 
 test "what you can't afford is refused" {
@@ -87,11 +87,11 @@ test "what you can't afford is refused" {
   expect game.power_supply() == 240
 }
 
-test "an order that's refused changes nothing" (orders: List<Order>) {
+test "an action that's refused changes nothing" (attempts: List<Action>) {
   var game = Game.new(1)
-  for order in orders {
+  for action in attempts {
     before = game
-    _ = carry_out(edit game, order) catch _ {
+    _ = carry_out(edit game, action) catch _ {
       expect game == before
       ""
     }

@@ -1,4 +1,5 @@
-// Everything that the player can do to a game.
+// Everything that the player can do to a game. Each is an action. An order is just the kind that
+// tells a crew what to do, which the crew then keeps as its StandingOrder.
 import ./accounts { dollars }
 import ./crew { Crew, StandingOrder }
 import ./crew_words
@@ -18,7 +19,7 @@ pub const generator_price = 14_000
 pub const generator_power = 60
 pub const max_generated_power = 600
 
-pub type Order =
+pub type Action =
   | mark(Cell, Mark)
   | mark_vein(Cell)
   | build(Cell, Kind)  // On a fan, building a fan turns it.
@@ -41,21 +42,21 @@ pub data Refused { reason: Text }
 fn refused(reason: Str) -> Refused { Refused { reason } }
 
 // Returns what was done, in words for the player.
-pub fn carry_out(edit game: Game, order: Order) -> Text {
+pub fn carry_out(edit game: Game, action: Action) -> Text {
   // Only filling moves any water. It lifts none, lets none in and bails out less than 1,000 L.
-  claim order is :fill(_) or game.mine.water == old game.mine.water
+  claim action is :fill(_) or game.mine.water == old game.mine.water
   claim water.has_not_risen((old game.mine.water).levels, game.mine.water.levels)
   claim game.mine.water.seeped == old game.mine.water.seeped
     and 0 <= game.mine.water.pumped - old game.mine.water.pumped < 1000
 
-  // No order moves any copper.
+  // No action moves any copper.
   claim game.ore.unmined == old game.ore.unmined
     and game.ore.tubs == old game.ore.tubs
     and game.ore.sold == old game.ore.sold
     and game.ore.surveyed == old game.ore.surveyed
 
   if game.ending is not none { fail refused("The campaign is over.") }
-  dispatch(edit game, order) catch accounts.Refusal(refusal) {
+  dispatch(edit game, action) catch accounts.Refusal(refusal) {
     fail refused(match refusal {
       :too_dear(price) => "That takes {dollars(price)}, and you have {dollars(game.accounts.cash)}."
       :no_credit => "The bank won't lend you more than {dollars(accounts.credit_limit)}."
@@ -64,8 +65,8 @@ pub fn carry_out(edit game: Game, order: Order) -> Text {
   }
 }
 
-fn dispatch(edit game: Game, order: Order) -> Text {
-  match order {
+fn dispatch(edit game: Game, action: Action) -> Text {
+  match action {
     :mark(cell, mark) => {
       game.mine.workings.mark(cell, mark)
       ""
