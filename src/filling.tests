@@ -3,7 +3,7 @@
 import ./calendar { ticks_per_day }
 import ./crew { Crew }
 import ./crew_words { explain }
-import ./game { Game, shaft_head }
+import ./game { shaft_head }
 import ./gauges
 import ./geology { shaft_column }
 import ./grid { cell_at, width }
@@ -11,7 +11,6 @@ import ./mishaps { Mishap }
 import ./play { Playable, midnight_after, reloaded, tick_at }
 import ./player { Player, at_the_sump, down, right, shift_down, up }
 import ./sketch { foot, junction, shaft_at, with_shaft_to }
-import ./workings { Tile }
 
 // Filling a cell
 

@@ -2,14 +2,15 @@
 import extra/term_ui as ui
 import extra/tui { Style }
 import ./accounts { dollars }
+import ./actions
 import ./app { App, Page }
 import ./calendar
 import ./crew
 import ./crew_words
+import ./filling
 import ./game { Ending, Game }
 import ./gauges { heading, run, tonnes, warning }
 import ./grid
-import ./actions
 import ./posts
 import ./routes
 import ./workings { Kind }
@@ -107,7 +108,7 @@ fn keys() {
     ),
     ("Enter", "switch a machine on or off, or open or shut a door"),
     ("x", "clear a mark, or sell a fitting for half its price"),
-    ("F", "fill in a tunnel or a roof fall for {dollars(actions.fill_price)}"),
+    ("F", "fill in a tunnel or a roof fall for {dollars(filling.price)}"),
     (
       "c  C",
       "hire a crew for {dollars(actions.hiring_fee)} and {dollars(accounts.daily_wage)} a day, or pay one off",
