@@ -53,6 +53,8 @@ game give the limits, reaches and prices.
   the cure. Once a crew is walking to a face, only the limits for withdrawing keep it from that one.
 - What's around a crew alone decides whether it works or withdraws. To choose a job it may also read
   the mine's gauges, so that it doesn't walk back into air that it has just fled.
+- What a crew says is what it would do about the mine as it is now, so it changes with each thing that
+  I do. But one that's withdrawing or resting gives the reading that it fled.
 
 ### Danger and emergencies
 - A crew that withdraws takes the shortest way to the surface, even through bad air, and rests for
