@@ -237,7 +237,13 @@ test "nine crews that are cut off at once are each named, and are shown so until
   expect player.press("r").contains("1 Pascoe is digging at 20 m. It has no way out.")
   player.press("\r")
 
-  // Left to themselves, nine crews would use up the air before they had cleared the fall.
+  // Left to themselves, nine crews use up the air before they have cleared the fall.
+  var unaided = copy player.app.game
+  unaided.run_until(
+    now => now.crews.all(crew => crew.duty is :trapped(Danger { hazard: :bad_air, .. }, _))
+  )
+  expect not unaided.mine.workings.is_open(shaft_at(20))
+
   player.app.game.mine.workings.open_up(shaft_at(20))
   expect not player.press("").contains("CUT OFF") and not player.press("r").contains("no way out")
 }

@@ -5,11 +5,13 @@ import extra/tui
 import server/scenarios {
   HostProcess, becomes_true, main_host, read_file_bytes, run_command, start_command, write_file,
 }
+import ./actions
 import ./calendar
 import ./grid { cell_at }
 import ./mishaps { Mishap, Trouble }
-import ./actions
 import ./play { Playable }
+import ./player { message }
+import ./sketch { junction, shaft_at }
 
 const save_file = "/saves/deep-copper/campaign.save"
 
@@ -233,5 +235,25 @@ test "a campaign still opens and saves if only its folder is a link" with scenar
     sitting.type_text("q")
     expect sitting.wait_for_exit(1s) == 0
     expect saved_game("/elsewhere/campaign.save")?.crews.size == 3
+  })
+}
+
+test "a failed save's warning takes an alarm's place under the map, but the news keeps the alarm"
+    with scenarios {
+  var game = Game.new(7)
+  game.crews[0].at = junction
+  game.mine.workings.collapse(shaft_at(20))
+  with_machine(() => {
+    write_file(save_file, saves.encode(game))
+    sitting = start_command("", has_terminal: true)
+    press(sitting, "", "Your aunt")
+    press(sitting, "\r ", "06:10 PAUSED")
+    expect message(screen(sitting)).starts_with("Pascoe's crew is cut off")
+
+    main_host().edit_disk(disk => { disk.free_bytes = 0 })
+    _ = tasks.sleep(31s)
+    expect message(screen(sitting)).starts_with("Not saved")
+    expect screen(sitting).contains("Day 1 Pascoe's crew is cut")
+    sitting.signal(:kill)
   })
 }
