@@ -1,5 +1,6 @@
 // Alarms: when a crew with no way out raises them, and how any alarm stops the clock and is shown.
 import gzip
+import ./actions
 import ./app { App, Speed }
 import ./calendar { ticks_per_day, ticks_per_hour }
 import ./crew { Crew }
@@ -7,7 +8,6 @@ import ./game { Game, News, crew_names }
 import ./grid { cell_at, width }
 import ./hazards { Danger }
 import ./mishaps { Mishap }
-import ./actions
 import ./play { Playable, Trial, loaded, midnight_after, tick_at }
 import ./player { Player, digging_the_vein, down, escape, left, right, up }
 import ./referee { Referee, can_enter, is_vacant, reaches_surface }

@@ -1,9 +1,9 @@
 // A sitting: the game, and the cursor, pen and clock with which the player runs it.
+import ./actions { Action }
 import ./crew { StandingOrder }
 import ./cutaway { Lens }
 import ./game { Game, shaft_head }
 import ./grid { Cell, Direction, neighbor }
-import ./actions { Action }
 import ./workings { Mark }
 
 // The clock runs `ticks` ticks of the game in each `period`.

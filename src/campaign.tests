@@ -3,10 +3,8 @@ import ./calendar { ticks_per_day, ticks_per_hour }
 import ./game { Game }
 import ./geology { shaft_column }
 import ./grid { Cell, cell_at, column_of, width }
-import ./actions { Action }
 import ./play { Playable, Trial }
 import ./power
-import ./saves
 import ./workings { Kind }
 
 // The air goes down the inherited shaft and comes up a second one, past a pillar of rock.

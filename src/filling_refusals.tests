@@ -1,12 +1,12 @@
 // When F is refused, and when it isn't, in the sequence of its reasons. What it does once it's
 // allowed is in filling.tests.
+import ./actions
 import ./crew { Crew }
 import ./crew_words { explain }
 import ./game { Game, shaft_head }
 import ./geology { Rock, shaft_column }
 import ./grid { Cell, cell_at, width }
 import ./mine { Mine }
-import ./actions
 import ./play { Playable }
 import ./player { at_the_sump, digging_the_vein }
 import ./referee {

@@ -1,8 +1,8 @@
 // Plays games for tests, with no screen. Import Playable to get its methods on a Game.
+import ./actions { Action }
 import ./calendar { ticks_per_day }
 import ./game { Game }
 import ./grid { Cell }
-import ./actions { Action }
 import ./saves
 
 // The tick at a time such as "23:50". Day 1 begins at 06:00, and a tick is ten minutes.
@@ -19,7 +19,8 @@ expect tick_at(1, "06:00") == 0 and tick_at(1, "23:50") == 107 and midnight_afte
 pub trait Playable {
   state(self) -> read Game
 
-  // Returns what the player is told, whether it's done or refused.
+  // Returns what the player is told, whether it's done or refused. Where a refusal should fail the
+  // test, call actions.carry_out instead.
   act(edit self, action: Action) -> ignorable Text
 
   step(edit self)

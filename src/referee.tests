@@ -3,6 +3,7 @@
 // those apart from the game's, or one slip would change both.
 //
 // A generated game that's aimed at one rule is filed with that rule's other tests.
+import ./actions { Action }
 import ./calendar { is_midnight, ticks_per_day }
 import ./crew { Crew }
 import ./crew_words { explain }
@@ -12,7 +13,6 @@ import ./grid { Cell, Direction, are_adjacent, cell_at, neighbor, width }
 import ./hazards { Danger }
 import ./mine { Mine }
 import ./mishaps { Mishap, Trouble }
-import ./actions { Action }
 import ./play { Playable }
 import ./sketch { crews_at, game_in, place, tangled_mine }
 import ./workings { Kind }

@@ -1,9 +1,9 @@
 import gzip
 import system { FakeDisk }
+import ./actions { Action }
 import ./calendar { ticks_per_day }
 import ./geology { first_vein_column, first_vein_row, shaft_column }
 import ./grid { cell_at }
-import ./actions { Action }
 import ./play { Playable, Trial, loaded }
 
 // A mine with crews at work, carts on the move, a fan, a pump and mishaps about to begin.

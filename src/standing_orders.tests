@@ -1,4 +1,5 @@
 // What crews do when they're given orders, over whole ticks.
+import ./actions { Action }
 import ./calendar { ticks_per_day }
 import ./crew { Crew }
 import ./crew_words { explain }
@@ -7,7 +8,6 @@ import ./game { Game, crew_names, shaft_head }
 import ./geology { Rock }
 import ./grid { cell_at, width }
 import ./mishaps { Mishap }
-import ./actions { Action }
 import ./play { Playable, Trial }
 import ./player { Player, down, escape, right }
 import ./referee {
@@ -24,7 +24,7 @@ fn Trial.news(self) -> List<(Int, Bool, Text)> {
   @game.news.map(news => (news.tick, news.is_alarm, news.text))
 }
 
-fn gassed(take game: Game) -> Game {
+fn with_gas(take game: Game) -> Game {
   game.mishaps.push(Mishap { trouble: :gas(far_end), start: 0, end: 2 * ticks_per_day })
   game
 }
@@ -66,7 +66,7 @@ test "a crew that's called up digs itself out and then comes up, and gets no hel
 }
 
 test "a crew that's called up in danger withdraws and rests, and then stands by" {
-  var trial = Trial.new(gassed(short_gallery()))
+  var trial = Trial.new(with_gas(short_gallery()))
   trial.act(:instruct(0, :called_up))
   trial.step()
   expect trial.says(0).starts_with("is withdrawing from bad air")
@@ -112,7 +112,7 @@ test "a post lasts if it's marked again before the next tick, or if a new order 
 }
 
 test "a posted crew withdraws from danger and rests, and keeps to its post until it's freed" {
-  var trial = Trial.new(gassed(short_gallery()))
+  var trial = Trial.new(with_gas(short_gallery()))
   for action in [Action.dismiss(1), :mark(far_end + 1, :normal), :mark(soil, :urgent)] {
     trial.act(action)
   }

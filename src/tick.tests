@@ -1,4 +1,5 @@
 // How a tick joins the parts. These tests run `Game.step`, and look only at what comes of it.
+import ./actions
 import ./air { Airflow }
 import ./crew { Crew }
 import ./game { Game }
@@ -7,7 +8,6 @@ import ./grid { Cell, cell_at }
 import ./hazards { Hazard }
 import ./mine { Mine }
 import ./mishaps { Mishap }
-import ./actions
 import ./ore { Ore }
 import ./play { Playable, midnight_after }
 import ./power { Priority, Speeds }

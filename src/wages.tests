@@ -1,5 +1,5 @@
-import ./game { Game }
 import ./actions { Action }
+import ./game { Game }
 import ./play { Playable, Trial, midnight_after, tick_at }
 import ./sketch { far_end, gallery_mouth, short_gallery }
 
